@@ -19,51 +19,70 @@ pub spec fn Seat.is_free_at(self, minute: Int) -> Bool {
     and (every repair in @repairs { not (repair.from <= minute < repair.to) })
 }
 
-fn interrupts(busy: Span, arrival: Int, stay: Stay) -> Bool { busy.from - stay < arrival < busy.to }
+pub spec fn Seat.is_free_for(self, arrival: Int, stay: Int) -> Bool {
+  every minute in arrival..arrival + stay { @is_free_at(minute) }
+}
+
+spec fn is_clear_of(spans: [Span], arrival: Int, stay: Int) -> Bool {
+  every busy in spans { arrival + stay <= busy.from or busy.to <= arrival }
+}
+
+// The code compares whole spans, which comes to the same as looking at every minute.
+proof fn spans_decide(seat: Seat, arrival: Int, stay: Int) {
+  require stay >= 1
+  claim seat.is_free_for(arrival, stay)
+    == (is_clear_of(seat.sessions, arrival, stay) and is_clear_of(seat.repairs, arrival, stay))
+
+  // Whatever interrupts a stay takes the seat at the first minute that the two share.
+  prove every busy in seat.sessions {
+    if arrival < busy.to { not seat.is_free_at(max(arrival, busy.from)) }
+  }
+
+  prove every busy in seat.repairs {
+    if arrival < busy.to { not seat.is_free_at(max(arrival, busy.from)) }
+  }
+}
+
+fn interrupts(spans: [Span], arrival: Int, stay: Stay) -> Bool {
+  spans.any(busy => busy.from - stay < arrival < busy.to)
+}
 
 pub fn Seat.is_broken_during(self, arrival: Int, stay: Stay) -> Bool {
-  @repairs.any(repair => interrupts(repair, arrival, stay))
+  interrupts(@repairs, arrival, stay)
 }
 
 // Whether someone who arrives then could keep this seat for their whole stay.
 pub fn Seat.stays_free(self, arrival: Int, stay: Stay) -> Bool {
-  claim result == every minute in arrival..arrival + stay { @is_free_at(minute) }
+  claim result == @is_free_for(arrival, stay)
 
-  // Whatever interrupts a stay takes the seat at the first minute that the two share.
-  prove every busy in @sessions {
-    if interrupts(busy, arrival, stay) { not @is_free_at(max(arrival, busy.from)) }
-  }
-
-  prove every busy in @repairs {
-    if interrupts(busy, arrival, stay) { not @is_free_at(max(arrival, busy.from)) }
-  }
-
-  not @is_broken_during(arrival, stay)
-    and not @sessions.any(session => interrupts(session, arrival, stay))
+  proof spans_decide(self, arrival, stay)
+  not interrupts(@repairs, arrival, stay) and not interrupts(@sessions, arrival, stay)
 }
 
 // Answers `stays_free` for each minute of a period, with one pass over the records.
 pub fn Seat.openings(self, period: Span, stay: Stay) -> List<Bool> {
-  claim result.size == period.minutes()
-  claim every i in 0..result.size { result[i] == @stays_free(period.from + i, stay) }
+  claim result.size == period.to - period.from
+  claim every i in 0..result.size { result[i] == @is_free_for(period.from + i, stay) }
 
   var is_open = List.filled(period.minutes(), true)
-  rule_out(edit is_open, period, @sessions, stay)
-  rule_out(edit is_open, period, @repairs, stay)
+  rule_out(edit is_open, period.from, @sessions, stay)
+  rule_out(edit is_open, period.from, @repairs, stay)
+  prove every i in 0..is_open.size { is_open[i] == @is_free_for(period.from + i, stay) } by {
+    spans_decide(self, period.from + i, stay)
+  }
+
   is_open
 }
 
-fn rule_out(edit is_open: List<Bool>, period: Span, spans: [Span], stay: Stay) {
-  require is_open.size == period.minutes()
+fn rule_out(edit is_open: List<Bool>, start: Int, spans: [Span], stay: Stay) {
   claim is_open.size == (old is_open).size
   claim every i in 0..is_open.size {
-    is_open[i]
-      == ((old is_open)[i] and not spans.any(busy => interrupts(busy, period.from + i, stay)))
+    is_open[i] == ((old is_open)[i] and is_clear_of(spans, start + i, stay))
   }
 
   for busy in spans {
-    first = max(busy.from - stay + 1 - period.from, 0)
-    end = min(busy.to - period.from, is_open.size)
+    first = max(busy.from - stay + 1 - start, 0)
+    end = min(busy.to - start, is_open.size)
     if first < end { is_open[first..end].fill(false) }
   }
 }

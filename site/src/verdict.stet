@@ -1,0 +1,70 @@
+// What a group finds when it walks in. The brief's three rules are stated here.
+import ./availability { Availability }
+import ./runs { is_run, longest_run }
+import ./seat { Seat }
+
+pub type GroupSize = Size where it >= 1
+
+// A group sits together, or finds enough seats that are scattered, or finds too few.
+pub type Verdict = together | scattered | full
+
+// Whether a group can have `size` seats from `first` on: there's no aisle among them, and at no
+// minute of the stay is any of them taken or broken.
+spec fn can_sit(seats: [Seat], first: Int, size: Int, arrival: Int, stay: Int) -> Bool {
+  0 <= first and first + size <= seats.size and every i in first..first + size {
+    seats[i].bank == seats[first].bank and seats[i].is_free_for(arrival, stay)
+  }
+}
+
+spec fn fits(seats: [Seat], size: Int, arrival: Int, stay: Int) -> Bool {
+  any first in 0..seats.size { can_sit(seats, first, size, arrival, stay) }
+}
+
+// The right answer, straight from the records. The code is proved to agree with this.
+pub spec fn verdict_at(seats: [Seat], size: Int, arrival: Int, stay: Int) -> Verdict {
+  if fits(seats, size, arrival, stay) { return :together }
+  if seats.count(seat => seat.is_free_for(arrival, stay)) >= size { :scattered } else { :full }
+}
+
+// An owner is never told to rearrange a lounge that was simply too busy.
+pub proof fn scattered_means_enough_seats(
+  seats: [Seat],
+  size: Int,
+  arrival: Int,
+  stay: Int,
+  minute: Int,
+) {
+  require verdict_at(seats, size, arrival, stay) == :scattered
+  require arrival <= minute < arrival + stay
+  claim seats.count(seat => seat.is_free_at(minute)) >= size
+}
+
+// How many seats stay free for a whole stay, and the most of them that are side by side.
+pub data Vacancy { free: Size, longest: Size }
+
+pub fn Vacancy.verdict(self, size: GroupSize) -> Verdict {
+  if @longest >= size { :together } else if @free >= size { :scattered } else { :full }
+}
+
+pub fn vacancy_at(edit availability: Availability, arrival: Int) -> Vacancy {
+  spec seats = old availability.seats
+  spec stay = old availability.stay
+  claim identical(availability.seats, seats) and availability.stay == stay
+  claim result.free == seats.count(seat => seat.is_free_for(arrival, stay))
+  claim every size: GroupSize {
+    result.verdict(size) == verdict_at(seats, size, arrival, stay)
+  }
+
+  free = availability.at(arrival)
+  run = longest_run(availability.seats, free)
+  prove every size in 1..=run.size { can_sit(seats, run.first, size, arrival, stay) }
+  prove every size: GroupSize {
+    every first in 0..seats.size {
+      if can_sit(seats, first, size, arrival, stay) {
+        is_run(seats, free, first, first + size) and size <= run.size
+      }
+    }
+  }
+
+  Vacancy { free: free.count(is_free => is_free), longest: run.size }
+}
