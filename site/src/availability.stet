@@ -1,15 +1,12 @@
-// Which seats a group could keep for its stay, asked once or for months of minutes in turn.
+// Which seats a group could keep for its stay, asked for months of minutes in turn.
 import ./seat { Seat, Stay }
 import ./span { Span }
 
 // A week of answers is kept at a time, so a long season takes no more memory than a short one.
 const cached_minutes = 7 * 24 * 60
 
-pub fn free_seats(seats: [Seat], arrival: Int, stay: Stay) -> List<Bool> {
-  claim result.size == seats.size
-  claim every i in 0..seats.size { result[i] == seats[i].is_free_for(arrival, stay) }
-
-  seats.map(seat => seat.stays_free(arrival, stay))
+pub spec fn free_seats(seats: [Seat], arrival: Int, stay: Int) -> [Bool] {
+  seats.map(seat => seat.is_free_for(arrival, stay))
 }
 
 // Gives the same answers as `free_seats`, without reading every record for each minute.

@@ -79,3 +79,29 @@ pub fn run_broken_by(seats: [Seat], free: [Bool], seat: Size, size: Size) -> Run
 
   if end - first == size { Run { first, size } } else { none }
 }
+
+spec fn breaks_a_run(seats: [Seat], free: [Bool], seat: Int, size: Int) -> Bool {
+  any first in 0..seats.size { is_only_obstacle(seats, free, seat, first, first + size) }
+}
+
+pub spec fn are_the_breakers(listed: [Size], seats: [Seat], free: [Bool], size: Int) -> Bool {
+  (every i in 1..listed.size { listed[i - 1] < listed[i] })
+    and every seat: Size { listed.has(seat) == breaks_a_run(seats, free, seat, size) }
+}
+
+// The seats that each, by themselves, keep a group of this size from sitting together.
+pub fn breakers(seats: [Seat], free: [Bool], size: Size) -> List<Size> {
+  require free.size == seats.size and size >= 1
+  claim are_the_breakers(result, seats, free, size)
+
+  var found = List<Size>()
+  for seat in 0..seats.size {
+    invariant every other: Size {
+      found.has(other) == (other < seat and breaks_a_run(seats, free, other, size))
+    }
+
+    if run_broken_by(seats, free, seat, size) is not none { found.push(seat) }
+  }
+
+  found
+}

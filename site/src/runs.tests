@@ -18,11 +18,9 @@ fn longest(picture: Str) -> Run {
   longest_run(seats, free)
 }
 
-fn breakers(picture: Str, size: Size) -> List<Int> {
+fn blamed(picture: Str, size: Size) -> List<Size> {
   (seats, free) = room(picture)
-  List
-    .filled_by(seats.size, i => Int(i))
-    .filter(i => run_broken_by(seats, free, i, size) is not none)
+  breakers(seats, free, size)
 }
 
 test "the longest run is the first of its size" {
@@ -37,11 +35,11 @@ test "a run stops at an aisle" {
 }
 
 test "a seat breaks a run from its middle or from its end" {
-  expect breakers("..x..", 5) == [2]
-  expect breakers("x....x", 5) == [0, 5]
+  expect blamed("..x..", 5) == [2]
+  expect blamed("x....x", 5) == [0, 5]
 }
 
 test "a seat isn't blamed if freeing it wouldn't be enough" {
-  expect breakers("..xx..", 5) == []
-  expect breakers("..x|..", 5) == []
+  expect blamed("..xx..", 5) == []
+  expect blamed("..x|..", 5) == []
 }

@@ -46,14 +46,16 @@ pub fn Vacancy.verdict(self, size: GroupSize) -> Verdict {
   if @longest >= size { :together } else if @free >= size { :scattered } else { :full }
 }
 
+pub spec fn Vacancy.is_true_of(self, seats: [Seat], arrival: Int, stay: Int) -> Bool {
+  @free == seats.count(seat => seat.is_free_for(arrival, stay))
+    and every size: GroupSize { @verdict(size) == verdict_at(seats, size, arrival, stay) }
+}
+
 pub fn vacancy_at(edit availability: Availability, arrival: Int) -> Vacancy {
   spec seats = old availability.seats
   spec stay = old availability.stay
   claim identical(availability.seats, seats) and availability.stay == stay
-  claim result.free == seats.count(seat => seat.is_free_for(arrival, stay))
-  claim every size: GroupSize {
-    result.verdict(size) == verdict_at(seats, size, arrival, stay)
-  }
+  claim result.is_true_of(seats, arrival, stay)
 
   free = availability.at(arrival)
   run = longest_run(availability.seats, free)

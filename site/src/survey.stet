@@ -1,0 +1,78 @@
+// A whole season, judged as if a group had walked in at every minute of it.
+import ./availability { Availability, free_seats }
+import ./runs
+import ./seat { Seat, Stay }
+import ./span { Span }
+import ./verdict { GroupSize, Vacancy, Verdict, vacancy_at, verdict_at }
+
+pub type Survey {
+  pub readonly seats: Frozen<List<Seat>>,
+  pub readonly stay: Stay,
+  pub readonly start: Int,
+  // There's one for each minute from `start` on.
+  pub readonly vacancies: List<Vacancy>,
+}
+  claim every i in 0..@vacancies.size { @vacancies[i].is_true_of(@seats, @start + i, @stay) }
+
+// A stay that would outlast the season isn't judged, since the records can't say how it ends.
+pub fn Survey.new(seats: Frozen<List<Seat>>, season: Span, stay: Stay) -> Survey {
+  claim identical(result.seats, seats) and result.stay == stay and result.start == season.from
+  claim result.vacancies.size == max(season.to - season.from - stay + 1, 0)
+
+  var availability = Availability(seats, season.from, stay)
+  var vacancies = List<Vacancy>()
+  for i in 0..season.minutes() - stay + 1 {
+    vacancies.push(vacancy_at(edit availability, season.from + i))
+  }
+
+  Survey { seats, stay, start: season.from, vacancies }
+}
+
+// Returns none for a minute that wasn't judged.
+pub fn Survey.at(self, minute: Int) -> Vacancy? { @vacancies.get(minute - @start) }
+
+// The vacancies of the minutes in a span that were judged.
+pub fn Survey.during(self, span: Span) -> [Vacancy] {
+  count = @vacancies.size
+  @vacancies[(span.from - @start).clamp(0, count)..(span.to - @start).clamp(0, count)]
+}
+
+pub fn Survey.minutes_of(self, wanted: Verdict, size: GroupSize) -> Size {
+  claim result == range_list(0, @vacancies.size)
+    .count(i => verdict_at(@seats, size, @start + i, @stay) == wanted)
+
+  @vacancies.count(vacancy => vacancy.verdict(size) == wanted)
+}
+
+// A minute that was lost to scattering, and the seats that broke a run then. There are none if
+// every run had two or more seats in the way.
+pub data Loss { minute: Int, breakers: List<Size> }
+
+pub fn Survey.losses(self, size: GroupSize) -> List<Loss> {
+  // These are just the scattered minutes, each listed once.
+  claim every i in 1..result.size { result[i - 1].minute < result[i].minute }
+  claim every loss in result {
+    @start <= loss.minute < @start + @vacancies.size
+      and verdict_at(@seats, size, loss.minute, @stay) == :scattered
+  }
+
+  claim every i in 0..@vacancies.size {
+    if verdict_at(@seats, size, @start + i, @stay) == :scattered {
+      any loss in result { loss.minute == @start + i }
+    }
+  }
+
+  claim every loss in result {
+    runs.are_the_breakers(loss.breakers, @seats, free_seats(@seats, loss.minute, @stay), size)
+  }
+
+  var availability = Availability(@seats, @start, @stay)
+  var losses = List<Loss>()
+  for i, vacancy in @vacancies {
+    if vacancy.verdict(size) != :scattered { continue }
+    minute = @start + i
+    losses.push(Loss { minute, breakers: runs.breakers(@seats, availability.at(minute), size) })
+  }
+
+  losses
+}
