@@ -1,0 +1,49 @@
+fn names(text: Str) -> Text { Layout.read(text).seats.map(seat => seat.name).join(" ") }
+
+fn reasons(text: Str) -> List<Text> {
+  Layout.read(text).problems.map(problem => "{problem.line}: {problem.reason}")
+}
+
+test "an aisle or a new row starts a new bank" {
+  layout = Layout.read("Window: 1-3 | 4 5\n\n| 6, 7 || 8 |")
+  expect layout.seats.map(seat => seat.bank) == [0, 0, 0, 1, 1, 2, 2, 3]
+  expect layout.rows == [
+    Row { name: "Window", banks: [[0, 1, 2], [3, 4]] },
+    Row { name: "Row 2", banks: [[5, 6], [7]] },
+  ]
+}
+
+test "seats share a bank just when no aisle or line break is between them" (gaps: List<u8>) {
+  var text = "0"
+  for i, gap in gaps { text.add("{[" ", " | ", "\n"][gap % 3]}{i + 1}") }
+  seats = Layout.read(text).seats
+  expect seats.size == min(gaps.size + 1, max_seats)
+  for i in 1..seats.size {
+    expect (seats[i].bank == seats[i - 1].bank) == (gaps[i - 1] % 3 == 0)
+  }
+}
+
+test "ranges are written in many ways" {
+  expect names("A1-A3 B9-11") == "A1 A2 A3 B9 B10 B11"
+  expect names("11 - 9, 1~2") == "11 10 9 1 2"
+  expect names("PC-08-PC-10 PC-20 커플1–커플2 VIP") == "PC-08 PC-09 PC-10 PC-20 커플1 커플2 VIP"
+}
+
+test "a seat is found whatever its case and leading zeros" {
+  layout = Layout.read("PC07 PC70")
+  expect layout.find(" pc7 ") == 0 and layout.find("PC070") == 1 and layout.find("7") is none
+}
+
+test "each mistake is reported with its line" {
+  expect reasons("1-3\n\n03\nB:\nA1-B4\n5-\n10-99999") == [
+    "3: Seat 03 is listed twice.",
+    "4: This row has no seats.",
+    "5: “A1-B4” isn't a range such as 1-6 or A1-A6.",
+    "6: “5-” isn't a range such as 1-6 or A1-A6.",
+    "7: That's more than 1,000 seats.",
+  ]
+  expect reasons("1-1000") == []
+  expect reasons("1-1000\nVIP") == ["2: That's more than 1,000 seats."]
+}
+
+test "any text can be read without a panic" (text: Text) { _ = Layout.read(text) }
