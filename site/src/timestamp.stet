@@ -1,0 +1,92 @@
+// Reads the starts and ends of sessions, as billing programs and spreadsheets write them.
+import time
+import ./calendar { day, hour }
+import ./problem { Unreadable }
+
+// A time with seconds falls between two minutes. A start is rounded down and an end is rounded up,
+// so a seat never looks free in a minute when it was used.
+type ClockTime { rounded_down: Int, rounded_up: Int }
+
+type Written = date(midnight: Int) | clock(ClockTime) | both(midnight: Int, clock: ClockTime)
+
+pub fn read_start(text: Str) -> Int {
+  match parse(text) {
+    some(:date(midnight)) => midnight
+    some(:both(midnight, clock)) => midnight + clock.rounded_down
+    some(:clock(_)) | none => fail not_a_time(text)
+  }
+}
+
+// A date alone includes all of that day, and a time alone is the next one after the start.
+pub fn read_end(text: Str, start: Int) -> Int {
+  match parse(text) {
+    some(:date(midnight)) => midnight + day
+    some(:both(midnight, clock)) => midnight + clock.rounded_up
+    some(:clock(clock)) => start + (clock.rounded_up - start).floor_mod(day)
+    none => fail not_a_time(text)
+  }
+}
+
+fn not_a_time(text: Str) -> Unreadable {
+  Unreadable { reason: "“{text}” isn't a date and time such as 2026-09-04 18:30." }
+}
+
+fn parse(text: Str) -> Written? {
+  (plain, half) = without_half_of_day(text.lower_ascii())
+  colon = plain.find(':') else return :date(try parse_date(plain))
+  hour_start = (plain[..colon].bytes.find_last_where(byte => not byte.is_digit()) else -1) + 1
+  clock = try parse_clock(plain[hour_start..].trim(), half)
+  date = plain[..hour_start]
+  if date.is_blank() { :clock(clock) } else { :both(try parse_date(date), clock) }
+}
+
+table Half  | english: Str | korean: Str | first_hour: Int {
+  morning   | "am"         | "오전"      | 0
+  afternoon | "pm"         | "오후"      | 12
+}
+
+fn without_half_of_day(text: Str) -> (Text, Half?) {
+  for half in Half.all {
+    for word in [half.english, half.korean] {
+      if text.contains(word) { return (text.replace(word, " "), half) }
+    }
+  }
+
+  (text, none)
+}
+
+const date_separators = ascii_set("-/. t")
+
+// The year has to come first, since 03/04 is a different day in different countries.
+fn parse_date(text: Str) -> Int? {
+  var numbers = List<Int>(), at = 0
+  while at < text.size {
+    end = at + text.bytes[at..].find_in_or_end(date_separators)
+    numbers.push(try text[at..end].parse_digits(10))
+    at = text.bytes.skip(end, date_separators)
+  }
+
+  [year, month, day_of_month] = numbers else return none
+  if not (1900 <= year <= 2999) { return none }
+  calendar.midnight(try time.Date.of(year, month, day_of_month))
+}
+
+fn parse_clock(text: Str, half: Half?) -> ClockTime? {
+  (hours_text, some(rest)) = text.cut(':') else return none
+  (minutes_text, seconds_text) = rest.cut(':')
+  var hours = try hours_text.parse_digits(10)
+  minutes = try minutes_text.parse_digits(10)
+  seconds = try (seconds_text else "0").to_float()
+  if half is some(known) {
+    if not (1 <= hours <= 12) { return none }
+    hours = hours % 12 + known.first_hour
+  }
+
+  is_end_of_day = hours == 24 and minutes == 0 and seconds == 0.0
+  if not (is_end_of_day or (hours < 24 and minutes < 60 and 0.0 <= seconds < 60.0)) { return none }
+  rounded_down = hours * hour + minutes
+  ClockTime {
+    rounded_down,
+    rounded_up: if seconds > 0.0 { rounded_down + 1 } else { rounded_down },
+  }
+}
