@@ -1,0 +1,12 @@
+import ./layout { Row }
+import ./seat { Seat }
+import ./span { Span }
+
+// A lounge's floor, and what happened at each seat over a season.
+pub data Lounge { rows: List<Row>, seats: Frozen<List<Seat>>, season: Span }
+
+pub fn Lounge.contents(self) -> Text {
+  sessions = @seats.sum(seat => seat.sessions.size).with_noun("session", "sessions")
+  repairs = @seats.sum(seat => seat.repairs.size).with_noun("repair", "repairs")
+  "{@seats.size.with_noun("seat", "seats")}, {sessions}, {repairs}"
+}

@@ -1,0 +1,70 @@
+import ./timestamp
+
+const noon = timestamp.read_start("2026-09-04 12:00") catch _ { panic("that's a time") }
+
+fn lounge_of(sessions: Str, repairs: Str = "") -> Lounge {
+  reading = Records { rows: "1-3", sessions, repairs }.read()
+  expect reading.session_problems == [] and reading.repair_problems == []
+  :ready(lounge) = reading.outcome else panic("the records weren't read")
+  lounge
+}
+
+test "sessions go to their seats, and the season runs from the first to the last" {
+  lounge = lounge_of("3, 2026-09-04 13:00, 15:00\n1, 2026-09-04 12:00, 2026-09-04 12:30")
+  expect lounge.seats.map(seat => seat.sessions)
+    == [[Span { from: noon, to: noon + 30 }], [], [Span { from: noon + 60, to: noon + 180 }]]
+  expect lounge.season == Span { from: noon, to: noon + 180 }
+  expect lounge.contents() == "3 seats, 2 sessions, 0 repairs"
+}
+
+test "a spreadsheet's tabs, quotes, headers, blanks and extra columns are understood" {
+  month = "\u{feff}좌석\t시작\t종료\t요금\r\n\"02\"\t2026-09-04 12:00\t13:00\t1,500\r\n\t\t\t\r\n"
+  expect lounge_of(month + month).seats.map(seat => seat.sessions.size) == [0, 2, 0]
+}
+
+test "a repair with no end lasts, and doesn't stretch the season" {
+  lounge = lounge_of("1, 2026-09-04 12:00, 13:00", repairs: "2, 2020-01-01")
+  expect lounge.season == Span { from: noon, to: noon + 60 }
+  expect lounge.seats.map(seat => seat.is_broken_during(noon + 59, 1)) == [false, true, false]
+}
+
+test "each line that can't be used is reported, and the rest are kept" {
+  sessions = """
+    1, 2026-09-04 12:00, 13:00
+    9, 2026-09-04 12:00, 13:00
+    1, noon, 13:00
+
+    1, 2026-09-04 12:00,
+    1, 2026-09-04 12:00, 2026-09-04 11:00
+    1, 2026-09-04 12:00, 2026-10-04 13:00
+    1 2026-09-04 12:00 13:00
+    "1, 2026-09-04 12:00, 13:00
+    2, 2026-09-04 12:00, 13:00
+    """
+  reading = Records { rows: "1-3", sessions }.read()
+  expect reading.session_problems.map(it => "{it.line}: {it.reason}") == [
+    "2: Seat “9” isn't in any row.",
+    "3: “noon” isn't a date and time such as 2026-09-04 18:30.",
+    "5: This session has no end.",
+    "6: This session ends before it starts.",
+    "7: This session lasts over a week, so a date may be mistyped.",
+    "8: This needs a seat, a start and an end, with commas or tabs between them.",
+    "9: This line has a stray quote or line break.",
+  ]
+  expect reading.outcome is :ready(lounge) and lounge.contents() == "3 seats, 2 sessions, 0 repairs"
+}
+
+fn advice(rows: Str, sessions: Str) -> Text? {
+  if Records { rows, sessions }.read().outcome is :stuck(text) { text } else { none }
+}
+
+test "there's no lounge without good rows and a session" {
+  expect advice("", "1, 2026-09-04 12:00, 13:00") == "Start by listing your rows."
+  expect advice("1 1", "1, 2026-09-04 12:00, 13:00") == "Mend the rows first."
+  expect advice("1", "1, 2026-09-04 12:00, 12:00") == "Add at least one session."
+}
+
+test "a mistyped year is pointed out" {
+  expect advice("1", "1, 2062-09-04 12:00, 13:00\n1, 2026-09-04 12:00, 13:00")
+    == "The sessions run from 4 Sep 2026 to 4 Sep 2062, which is over 400 days. Check lines 2 and 1, or paste fewer months."
+}
