@@ -25,8 +25,8 @@ const repairs = [
 ]
 
 // Parties that arrive in each hour of the day.
-const school_day = [6, 4, 3, 2, 1, 1, 1, 1, 2, 3, 4, 5, 6, 7, 8, 10, 12, 12, 11, 13, 13, 12, 10, 8]
-const day_off = [9, 7, 5, 3, 2, 1, 1, 2, 3, 6, 9, 12, 14, 16, 17, 17, 16, 15, 14, 15, 15, 13, 11, 9]
+const school_day = [3, 2, 2, 1, 1, 1, 1, 1, 1, 2, 2, 2, 3, 3, 3, 4, 6, 5, 4, 7, 8, 7, 4, 3]
+const day_off = [5, 4, 2, 2, 1, 1, 1, 1, 2, 2, 3, 4, 7, 14, 22, 24, 18, 9, 7, 16, 22, 15, 7, 5]
 
 // How busy each week is. Midterms empty the lounge, and it fills up after the college entrance
 // exam.

@@ -1,0 +1,19 @@
+// The group that the owner is asking about, and what the season holds for it.
+import ./seat { Stay }
+import ./source
+import ./survey { Survey }
+import ./verdict { GroupSize }
+
+pub const sizes: List<GroupSize> = [2, 3, 4, 5, 6, 7, 8, 9, 10]
+pub const stays: List<Stay> = [1, 30, 60, 90, 120, 180, 240]
+
+pub var size: GroupSize = 5
+pub var stay: Stay = 60
+
+// A survey serves every size, so only a change of stay or of records repeats it.
+pub live survey = Survey(source.lounge.seats, source.lounge.season, @stay)
+pub live losses = @survey.losses(@size)
+
+pub fn choose_size(chosen: GroupSize) { @size = chosen }
+
+pub fn choose_stay(chosen: Stay) { @stay = chosen }

@@ -1,0 +1,4 @@
+// The lounge that the page shows.
+import ./sample { sample_season }
+
+pub live lounge = sample_season()

@@ -1,0 +1,82 @@
+// The season's answer in a sentence, and how it changes with the size of the group.
+import ./calendar { duration_label }
+import ./group
+import ./verdict { Verdict }
+import ./wording { percent, percent_label, total_label, verdict_label }
+
+pub view Summary() {
+  <section class="summary">
+    <div>
+      <Headline/>
+      <Shares/>
+    </div>
+    <BySize/>
+  </section>
+}
+
+view Headline() {
+  if group.survey.vacancies.is_empty() {
+    <h1>"These records are shorter than a stay of {duration_label(group.stay)}."</h1>
+    <p class="lead">"Choose a shorter stay, or add more sessions."</p>
+  } else {
+    <h1>
+      if group.losses.is_empty() {
+        "Groups of {group.size} lost no time to scattered seating."
+      } else {
+        "For "
+        <em>{total_label(group.losses.size)}</em>
+        " there were seats for {group.size} friends, but not side by side."
+      }
+    </h1>
+    <p class="lead">
+      "Imagine them walking in at each minute of the season. They need {group.size} working "
+      "computers in a row, with no aisle between, that all stay free for {duration_label(group.stay)}."
+    </p>
+  }
+}
+
+view Shares() {
+  live judged = group.survey.vacancies.size
+  live shares = Verdict.all.map(verdict => (verdict, group.survey.minutes_of(verdict, group.size)))
+
+  <div class="share-bar" aria-hidden="true">
+    for (verdict, minutes) in @shares key verdict.name {
+      <span class="is-{verdict.name}" style.width="{percent(minutes, @judged)}%"></span>
+    }
+  </div>
+  <dl class="shares">
+    for (verdict, minutes) in @shares key verdict.name {
+      <div>
+        <dt class="key is-{verdict.name}">{verdict_label(verdict)}</dt>
+        <dd>{total_label(minutes)} " " <small>{percent_label(minutes, @judged)}</small></dd>
+      </div>
+    }
+  </dl>
+}
+
+view BySize() {
+  live totals = group.sizes.map(size => group.survey.minutes_of(:scattered, size))
+  live most = @totals.max() else 0
+
+  <div class="panel by-size">
+    <h2>"Time lost, by size of group"</h2>
+    <div class="bars">
+      for i, size in group.sizes key size {
+        total = total_label(@totals[i])
+        <button
+          class="plain"
+          aria-label="Groups of {size} lost {total}"
+          aria-pressed={size == group.size}
+          on.click={group.choose_size(size)}
+        >
+          <span class="track">
+            <span class="bar" style.height="{percent(@totals[i], @most)}%">
+              <small>{total}</small>
+            </span>
+          </span>
+          "{size}"
+        </button>
+      }
+    </div>
+  </div>
+}
