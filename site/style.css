@@ -1,6 +1,6 @@
 @import "stet/look";
 
-@palette { color: #ffb03a; gray: cool }
+@palette { color: #45d6b0; gray: cool; buttons: ink }
 
 /* The page is always dark, as a lounge is. Amber only ever means time lost to scattering. */
 :root {
@@ -28,6 +28,8 @@
   --page-margin: max(clamp(0.75rem, 2.5vw, 2rem), (100% - 84rem) / 2);
   scroll-padding-top: 6.5rem;
 }
+
+h1, h2, h3, p { margin: 0; }
 
 main { display: grid; grid-template-columns: minmax(0, 1fr); gap: 1.25rem; padding: 1rem var(--page-margin) 3rem; }
 

@@ -1,3 +1,5 @@
+import ./source
+import ./source_bar { SourceBar }
 import ./summary { Summary }
 import ./toolbar { Toolbar }
 
@@ -5,7 +7,12 @@ view Page() {
   <div class="dark">
     <Toolbar/>
     <main>
-      <Summary/>
+      if source.is_loading {
+        <p class="muted" role="status">"Counting the seats…"</p>
+      } else {
+        <SourceBar/>
+        <Summary/>
+      }
     </main>
   </div>
 }

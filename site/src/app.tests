@@ -1,9 +1,10 @@
-import test_tabs { css, open_tab }
+import test_tabs { css }
+import ./helpers { open_page }
 
 with test_tabs
 
 test "the page opens on the sample, and follows the group's size and stay" {
-  tab = open_tab("/")
+  tab = open_page()
   expect tab.has_text(css("h1"), "there were seats for 5 friends")
   tab.click("Group of 3")
   expect tab.has_text(css("h1"), "there were seats for 3 friends")

@@ -23,6 +23,8 @@ pub data Reading {
   outcome: Outcome,
 }
 
+pub fn Reading.bad_lines(self) -> Int { @session_problems.size + @repair_problems.size }
+
 pub fn Records.read(self) -> Reading {
   layout = Layout.read(@rows)
   if not layout.problems.is_empty() {

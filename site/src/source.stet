@@ -1,4 +1,30 @@
-// The lounge that the page shows.
+// The lounge that the page shows: the owner's, which is kept in this browser, or else the sample.
+import storage
+import ./lounge { Lounge }
+import ./records { Records }
 import ./sample { sample_season }
 
-pub live lounge = sample_season()
+const own_key = "own"
+
+// A year of sessions is too large for a `storage.slot`.
+live store = storage.records<Records>("records")
+var prefers_sample = false
+
+pub live is_loading = @store.is_loading
+pub live saved: Records? = @store.all.get(own_key)
+
+live reading = @saved?.read()
+live own: Lounge? = if @reading?.outcome is some(:ready(found)) { found } else { none }
+
+pub live is_sample = @prefers_sample or @own is none
+pub live lines_left_out = if @is_sample { 0 } else { @reading?.bad_lines() else 0 }
+pub live lounge = if not @prefers_sample and @own is some(found) { found } else { sample_season() }
+
+pub fn save(take pasted: Records) {
+  @store.set(own_key, pasted)
+  @prefers_sample = false
+}
+
+pub fn forget() { @store.remove(own_key) }
+
+pub fn show_sample(is_wanted: Bool) { @prefers_sample = is_wanted }

@@ -1,0 +1,121 @@
+// The dialog in which an owner pastes rows, sessions and repairs.
+import extra/code_view { CodeField }
+import widgets/dialog
+import ./example
+import ./layout { Layout }
+import ./problem { Problem }
+import ./records { Reading, Records }
+import ./source
+
+const most_problems_shown = 5
+
+pub view Editor(edit draft: Records, on.close) {
+  // Months of sessions are too slow to read at each key, so they're read when the form is sent.
+  var checked: Records? = none
+  live reading: Reading? = @checked?.read()
+  live session_problems = @reading?.session_problems else []
+  live repair_problems = @reading?.repair_problems else []
+  live bad_lines = @reading?.bad_lines() else 0
+  live floor = Layout.read(@draft.rows)
+
+  fn accept() {
+    source.save(@draft)
+    on.close()
+  }
+
+  fn check() {
+    @checked = @draft
+    if @reading?.outcome is some(:ready(_)) and @bad_lines == 0 { accept() }
+  }
+
+  <dialog.AlertDialog class="editor" aria-label="Your records" on.close={on.close()}>
+    <form on.submit={check()}>
+      <hgroup>
+        <h2>"Your records"</h2>
+        <p>"They're kept in this browser, and are never sent anywhere."</p>
+      </hgroup>
+      <div class="fields">
+        <Field
+          label="Rows"
+          text={edit @draft.rows}
+          placeholder={"Window: 1-6 | 7-12\nBack: 13-20"}
+          problems={@floor.problems}
+        >
+          "One row to a line, with its seats in order. Put | at each aisle."
+        </Field>
+        <Preview floor={@floor}/>
+        <Field
+          label="Sessions"
+          text={edit @draft.sessions}
+          placeholder="3, 2026-09-04 18:30, 2026-09-04 21:10"
+          problems={@session_problems}
+        >
+          "Seat, start and end, as from a spreadsheet. The end can be just a time."
+        </Field>
+        <Field
+          label="Repairs"
+          text={edit @draft.repairs}
+          placeholder="14, 2026-09-02, 2026-09-05"
+          problems={@repair_problems}
+        >
+          "The same, if you had any. Leave the end blank if it's still broken."
+        </Field>
+      </div>
+      <footer>
+        if @draft == Records {} {
+          <button type="button" class="ghost aside" on.click={@draft = example.friday_night}>
+            "Fill in an example"
+          </button>
+        }
+        if @checked == @draft and @reading is some(reading) {
+          <p role="alert" class="danger aside">
+            match reading.outcome {
+              :stuck(advice) => "{advice}"
+              :ready(_) => "Mend those lines, or their seats will count as free."
+            }
+          </p>
+          if reading.outcome is :ready(_) {
+            <button type="button" on.click={accept()}>
+              "Leave out {@bad_lines.with_noun("line", "lines")}"
+            </button>
+          }
+        }
+        <button type="button" on.click={on.close()}>"Close"</button>
+        <button class="primary">"Show my lounge"</button>
+      </footer>
+    </form>
+  </dialog.AlertDialog>
+}
+
+view Field(label: Str, edit text: Text, placeholder: Str, problems: [Problem], children: view()) {
+  <div class="field">
+    <h3>{label}</h3>
+    <small>children()</small>
+    <CodeField aria-label={label} placeholder={placeholder} value={edit @text}/>
+    <ul class="problems">
+      for problem in problems[..min(problems.size, most_problems_shown)] key problem.line {
+        <li>"Line {problem.line}: {problem.reason}"</li>
+      }
+      if problems.size > most_problems_shown {
+        <li>"And {(problems.size - most_problems_shown).with_commas()} more."</li>
+      }
+    </ul>
+  </div>
+}
+
+view Preview(floor: Layout) {
+  <div class="preview">
+    if floor.rows.is_empty() {
+      <p class="muted">"Your floor appears here as you type its rows."</p>
+    }
+    for i, row in floor.rows key i {
+      <div class="desks">
+        for j, bank in row.banks key j {
+          <span class="bank">
+            for seat in bank { <span>{floor.seats[seat].name}</span> }
+          </span>
+        }
+      </div>
+    }
+  </div>
+}

@@ -1,0 +1,99 @@
+import test_tabs { BrowserTab, css, role, wait }
+import ./helpers {
+  friday_repairs, friday_rows, friday_sessions, open_friday, open_page, wait_until_loaded,
+}
+
+with test_tabs
+
+const friday_line = "Your lounge · 4 Sep 2026 · 10 seats, 9 sessions, 1 repair"
+
+fn source_line(tab: BrowserTab) -> Text { tab.texts(css(".source-bar p")).join("") }
+
+fn shows_sample(tab: BrowserTab) -> Bool { source_line(tab).starts_with("An invented sample") }
+
+fn paste_records(tab: BrowserTab, rows: Str, sessions: Str, repairs: Str = "") {
+  tab.click(css(".source-bar .primary"))
+  tab.type(role(:field, "Rows"), rows)
+  tab.type(role(:field, "Sessions"), sessions)
+  tab.type(role(:field, "Repairs"), repairs)
+  tab.click("Show my lounge")
+}
+
+test "pasted records outlast a reload, and a look at the sample" {
+  set_time_limit(120s)
+  tab = open_page()
+  paste_records(tab, friday_rows, friday_sessions, repairs: friday_repairs)
+  wait(1s)
+  tab.reload()
+  wait_until_loaded(tab)
+  expect source_line(tab) == friday_line
+  tab.click("Open the sample")
+  expect shows_sample(tab)
+  tab.click("Back to my lounge")
+  expect source_line(tab) == friday_line
+  tab.click("Edit my records")
+  expect tab.value(role(:field, "Sessions")) == friday_sessions
+}
+
+test "records are forgotten only once that's confirmed" {
+  set_time_limit(120s)
+  tab = open_friday()
+  tab.click("Forget my records")
+  tab.press("escape")
+  expect source_line(tab) == friday_line
+  tab.click("Forget my records")
+  tab.click("Forget")
+  expect shows_sample(tab)
+  tab.click("Paste your own records")
+  expect tab.value(role(:field, "Sessions")) == ""
+}
+
+test "a bad line is never left out without the owner's say" {
+  set_time_limit(120s)
+  tab = open_page()
+  paste_records(tab, friday_rows, "{friday_sessions}\n11, 2026-09-04 12:00, 13:00")
+  expect tab.texts(css(".problems li")) == ["Line 10: Seat “11” isn't in any row."]
+  expect tab.is_visible("Leave out 1 line")
+
+  // The offer was about the old text, so an edit withdraws it.
+  tab.type(role(:field, "Rows"), "1-3")
+  expect not tab.is_visible("Leave out 1 line")
+  tab.click("Show my lounge")
+  expect tab.texts(css(".problems li")).last() == "And 3 more."
+  tab.click("Leave out 8 lines")
+  expect source_line(tab)
+    == "Your lounge · 4 Sep 2026 · 3 seats, 2 sessions, 0 repairs · 8 lines left out"
+}
+
+test "a form that's half filled gives advice, and survives being closed" {
+  set_time_limit(120s)
+  tab = open_page()
+  paste_records(tab, friday_rows, "")
+  expect tab.is_visible("Add at least one session.")
+  expect tab.count(css(".preview .bank")) == 3
+  tab.click("Close")
+  expect shows_sample(tab)
+  tab.click("Paste your own records")
+  expect tab.value(role(:field, "Rows")) == friday_rows
+}
+
+test "the example can be shown as it is" {
+  set_time_limit(120s)
+  tab = open_page()
+  tab.click("Paste your own records")
+  tab.click("Fill in an example")
+  tab.click("Show my lounge")
+  expect source_line(tab) == "Your lounge · 4 Sep 2026 · 18 seats, 8 sessions, 1 repair"
+}
+
+test "another tab's records arrive without erasing what's being typed" {
+  set_time_limit(120s)
+  first = open_page()
+  first.click("Paste your own records")
+  first.type(role(:field, "Rows"), "1-4")
+  _ = open_friday()
+  wait(1s)
+  expect first.value(role(:field, "Rows")) == "1-4"
+  first.click("Close")
+  expect source_line(first) == friday_line
+}

@@ -1,0 +1,51 @@
+import json
+import test_tabs { BrowserTab, becomes_true, css, open_tab }
+import ./records { Records }
+
+// The page tests share one Friday, which is small enough to work out by hand. For five friends who
+// stay an hour, arrivals from 12:00 to 23:00 are judged, and they find this:
+//
+//   12:00 to 13:00  together
+//   13:01 to 14:30  scattered, by the player at seat 3
+//   14:31 to 15:59  scattered, by seats 1 and 3 at once
+//   16:00 to 16:59  scattered, by the player at seat 1
+//   17:00           together
+//   17:01 to 18:00  scattered, by the repair of seat 4
+//   18:01 to 19:59  too few seats
+//   20:00 to 20:59  scattered, by the repair of seat 4
+//   21:00 to 23:00  together
+pub const friday_rows = "Front: 1-5 | 6-7\nBack: 8-10"
+pub const friday_repairs = "4, 2026-09-04 18:00, 21:00"
+pub const friday_sessions = """
+  10, 2026-09-04 12:00, 12:30
+  3, 2026-09-04 14:00, 16:00
+  1, 2026-09-04 15:30, 17:00
+  6, 2026-09-04 19:00, 20:00
+  7, 2026-09-04 19:00, 20:00
+  8, 2026-09-04 19:00, 20:00
+  9, 2026-09-04 19:00, 20:00
+  10, 2026-09-04 19:00, 20:00
+  10, 2026-09-04 23:00, 24:00
+  """
+
+pub fn open_page() -> BrowserTab {
+  tab = open_tab("/")
+  wait_until_loaded(tab)
+  tab
+}
+
+pub fn wait_until_loaded(tab: BrowserTab) {
+  expect becomes_true(5s, () => tab.count(css("h1")) == 1)
+}
+
+// Opens the page on these records, as if they'd been pasted in another tab.
+pub fn open_records(rows: Str, sessions: Str, repairs: Str = "") -> BrowserTab {
+  tab = open_page()
+  tab.store_file("records/own", json.encode(Records { rows, sessions, repairs }).bytes)
+  expect becomes_true(5s, () => tab.is_visible("Your lounge"))
+  tab
+}
+
+pub fn open_friday() -> BrowserTab {
+  open_records(friday_rows, friday_sessions, repairs: friday_repairs)
+}

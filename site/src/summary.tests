@@ -1,0 +1,28 @@
+import test_tabs { css }
+import ./helpers { open_friday, open_records }
+
+with test_tabs
+
+test "the totals are those worked out by hand" {
+  tab = open_friday()
+  expect tab.texts(css("h1"))
+    == ["For 5 h 59 min there were seats for 5 friends, but not side by side."]
+  expect tab.texts(css(".shares dd")) == ["3 h 3 min 28%", "5 h 59 min 54%", "1 h 59 min 18%"]
+  tab.type("Staying", "1 min")
+  expect tab.texts(css(".shares dd")) == ["6 h 50%", "5 h 42%", "1 h 8%"]
+}
+
+test "each size has its own bar, which chooses it" {
+  tab = open_friday()
+  expect tab.texts(css(".bar")) == [
+    "0 min", "0 min", "6 h 58 min", "5 h 59 min", "9 h 2 min", "9 h 2 min", "9 h 2 min",
+    "7 h 33 min", "1 h 33 min",
+  ]
+  tab.click("Groups of 3 lost 0 min")
+  expect tab.texts(css("h1")) == ["Groups of 3 lost no time to scattered seating."]
+}
+
+test "records that are shorter than the stay say so" {
+  tab = open_records("1-5", "1, 2026-09-04 12:00, 12:30")
+  expect tab.texts(css("h1")) == ["These records are shorter than a stay of 1 h."]
+}
