@@ -3,6 +3,8 @@
 <head>
   <meta charset="utf-8">
   <meta name="viewport" content="width=device-width, initial-scale=1">
+  <meta name="color-scheme" content="dark">
+  <meta name="description" content="See when groups could not sit together in a gaming lounge, even though enough computers were free.">
   <title>Seats Side by Side</title>
   %SCRIPTS%
   %STYLES%

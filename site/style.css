@@ -2,26 +2,25 @@
 
 @palette { color: #45d6b0; gray: cool; buttons: ink }
 
-/* The page is always dark, as a lounge is. Amber only ever means time lost to scattering. */
+/* The screen is dark, as a lounge is, and the light colors are for paper. Amber always means scattering. */
 :root {
-  color-scheme: dark;
-  --background: #0d1020;
-  --card: #151a2e;
-  --popover: #181e35;
-  --muted: #1e243d;
-  --secondary: #252c49;
-  --accent: #2d3556;
-  --border: #272e4b;
+  --background: light-dark(#fff, #0d1020);
+  --card: light-dark(#f6f7fb, #151a2e);
+  --popover: light-dark(#fff, #181e35);
+  --muted: light-dark(#eef0f7, #1e243d);
+  --secondary: light-dark(#eaecf5, #252c49);
+  --accent: light-dark(#e5e8f3, #2d3556);
+  --border: light-dark(#d9dcea, #272e4b);
 
-  --together: #45d6b0;
-  --scattered: #ffb03a;
-  --full: #9a86fd;
-  --playing: #46557f;
-  --broken: #ff5f7e;
-  --calm: #173a40;
-  --heat-1: #5b4d33;
-  --heat-2: #8f6b33;
-  --heat-3: #c68b35;
+  --together: light-dark(#0c8f6f, #45d6b0);
+  --scattered: light-dark(#c96f00, #ffb03a);
+  --full: light-dark(#7560e8, #9a86fd);
+  --playing: light-dark(#aab4d1, #46557f);
+  --broken: light-dark(#d92d52, #ff5f7e);
+  --calm: light-dark(#d5ece6, #173a40);
+  --heat-1: light-dark(#f7dfb5, #5b4d33);
+  --heat-2: light-dark(#f0be70, #8f6b33);
+  --heat-3: light-dark(#e29632, #c68b35);
   --heat-4: var(--scattered);
 
   --side-width: 27rem;
@@ -41,8 +40,16 @@ main { display: grid; grid-template-columns: minmax(0, 1fr); gap: 1.25rem; paddi
 /* Each of these names a color, which a key or a drawing then uses. */
 .is-together { --mark: var(--together); }
 .is-scattered { --mark: var(--scattered); }
-.is-full { --mark: var(--full); }
+.is-full, .shade-crowded { --mark: var(--full); }
+.is-heat { --mark: linear-gradient(90deg, var(--heat-1) 25%, var(--heat-2) 0 50%, var(--heat-3) 0 75%, var(--heat-4) 0); }
+.shade-unknown { --mark: var(--background); }
+.shade-calm { --mark: var(--calm); }
+.shade-heat1 { --mark: var(--heat-1); }
+.shade-heat2 { --mark: var(--heat-2); }
+.shade-heat3 { --mark: var(--heat-3); }
+.shade-heat4 { --mark: var(--heat-4); }
 
 .keys { display: flex; flex-wrap: wrap; gap: 0.2rem 1rem; }
 .key { color: var(--muted-foreground); font-size: 0.8rem; font-weight: 400; white-space: nowrap; }
 .key::before { content: ""; display: inline-block; width: 0.7rem; height: 0.7rem; margin-right: 0.4rem; border-radius: 3px; background: var(--mark); vertical-align: -1px; }
+.key.is-heat::before { width: 2.4rem; }

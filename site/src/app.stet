@@ -1,5 +1,8 @@
+import widgets/tooltips
+import ./group
 import ./source
 import ./source_bar { SourceBar }
+import ./strips { Strips }
 import ./summary { Summary }
 import ./toolbar { Toolbar }
 
@@ -12,7 +15,11 @@ view Page() {
       } else {
         <SourceBar/>
         <Summary/>
+        if group.survey.judged() is not none {
+          <Strips/>
+        }
       }
     </main>
+    <tooltips.Tooltips/>
   </div>
 }

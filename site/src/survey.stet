@@ -28,6 +28,8 @@ pub fn Survey.new(seats: Frozen<List<Seat>>, season: Span, stay: Stay) -> Survey
   Survey { seats, stay, start: season.from, vacancies }
 }
 
+pub fn Survey.judged(self) -> Span? { Span.between(@start, @start + @vacancies.size) }
+
 // Returns none for a minute that wasn't judged.
 pub fn Survey.at(self, minute: Int) -> Vacancy? { @vacancies.get(minute - @start) }
 

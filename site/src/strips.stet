@@ -1,0 +1,89 @@
+// The season as a strip of hours for each week.
+import ./calendar { date_label, duration_label, hour, moment_label, time_label, weekday, weekdays }
+import ./group
+import ./heat { Shade, Tally, Week }
+import ./wording { percent_label, total_label }
+
+pub view Strips() {
+  live weeks = heat.weeks(group.survey, group.size)
+
+  <section class="panel">
+    <header>
+      <div>
+        <h2>"The season, hour by hour"</h2>
+        <p>"Each strip is a week."</p>
+      </div>
+      <div class="keys">
+        <span class="key shade-calm">"No time lost"</span>
+        <span class="key is-heat">"A little to a lot lost to scattering"</span>
+        <span class="key shade-crowded">"Mostly too few seats"</span>
+      </div>
+    </header>
+    <div class="line" aria-hidden="true">
+      <span></span>
+      <div class="strip">
+        for name in weekdays { <span>{name[..3]}</span> }
+      </div>
+      <span class="total">"Lost"</span>
+    </div>
+    if @weeks.size > 1 { <TypicalWeek hours={heat.typical_week(@weeks)}/> }
+    for week in @weeks key week.span.from { <OneWeek week={week}/> }
+  </section>
+}
+
+view TypicalWeek(hours: [Tally]) {
+  live all = heat.total(hours)
+
+  <div class="line typical">
+    <span>"All weeks"</span>
+    <Strip>
+      view cell(i) {
+        lost = percent_label(hours[i].scattered, hours[i].judged())
+        <Cell
+          shade={hours[i].shade()}
+          data-tip="{weekday(i * hour)}s, {time_label(i * hour)}: {lost} lost"
+        />
+      }
+    </Strip>
+    <span class="total">{percent_label(@all.scattered, @all.judged())}</span>
+  </div>
+}
+
+view OneWeek(week: Week) {
+  <div class="line week">
+    <span>{date_label(week.span.from)}</span>
+    <Strip>
+      view cell(i) {
+        from = week.span.from + i * hour
+        <Cell
+          shade={week.hours[i].shade()}
+          data-tip="{moment_label(from)}: {describe(week.hours[i])}"
+        />
+      }
+    </Strip>
+    <span class="total">{total_label(heat.total(week.hours).scattered)}</span>
+  </div>
+}
+
+fn describe(tally: Tally) -> Text {
+  if tally.judged() == 0 { return "outside the records" }
+  lost = "{duration_label(tally.scattered)} lost"
+  if tally.full == 0 {
+    lost
+  } else {
+    "{lost}, and {duration_label(tally.full)} with too few seats"
+  }
+}
+
+// `cell` draws one of the week's hours, which are counted from midnight on Monday.
+view Strip(cell: view(Int)) {
+  <div class="strip" aria-hidden="true">
+    for day in 0..7 {
+      <div class="day">
+        for i in 0..24 { cell(day * 24 + i) }
+      </div>
+    }
+  </div>
+}
+
+view Cell(shade: Shade, ...span) {<span class="hour shade-{shade.name}" ...></span>}
