@@ -4,6 +4,7 @@ import ./source
 import ./source_bar { SourceBar }
 import ./strips { Strips }
 import ./summary { Summary }
+import ./timeline { Timeline }
 import ./toolbar { Toolbar }
 
 view Page() {
@@ -17,6 +18,7 @@ view Page() {
         <Summary/>
         if group.survey.judged() is not none {
           <Strips/>
+          <Timeline/>
         }
       }
     </main>

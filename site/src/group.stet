@@ -1,6 +1,7 @@
 // The group that the owner is asking about, and what the season holds for it.
 import ./seat { Stay }
 import ./source
+import ./span { join_minutes }
 import ./survey { Survey }
 import ./verdict { GroupSize }
 
@@ -13,6 +14,9 @@ pub var stay: Stay = 60
 // A survey serves every size, so only a change of stay or of records repeats it.
 pub live survey = Survey(source.lounge.seats, source.lounge.season, @stay)
 pub live losses = @survey.losses(@size)
+
+// A spell is an unbroken stretch of lost time.
+pub live spells = join_minutes(@losses.map(loss => loss.minute))
 
 pub fn choose_size(chosen: GroupSize) { @size = chosen }
 

@@ -49,3 +49,9 @@ pub fn open_records(rows: Str, sessions: Str, repairs: Str = "") -> BrowserTab {
 pub fn open_friday() -> BrowserTab {
   open_records(friday_rows, friday_sessions, repairs: friday_repairs)
 }
+
+pub const scrubber = "Time of arrival"
+
+pub fn arrival(tab: BrowserTab) -> Text {
+  tab.attribute(scrubber, "aria-valuetext") else panic("the cursor has no time")
+}

@@ -5,6 +5,10 @@ import ./span { Span }
 // A lounge's floor, and what happened at each seat over a season.
 pub data Lounge { rows: List<Row>, seats: Frozen<List<Seat>>, season: Span }
 
+pub fn Lounge.longest_bank(self) -> Int {
+  @rows.flat_map(row => row.banks.map(bank => bank.size)).max() else 0
+}
+
 pub fn Lounge.contents(self) -> Text {
   sessions = @seats.sum(seat => seat.sessions.size).with_noun("session", "sessions")
   repairs = @seats.sum(seat => seat.repairs.size).with_noun("repair", "repairs")

@@ -14,10 +14,30 @@ pub fn Span.has(self, minute: Int) -> Bool { @from <= minute < @to }
 
 pub fn Span.overlaps(self, other: Span) -> Bool { @from < other.to and other.from < @to }
 
+// Joins each stretch of consecutive minutes into a span.
+pub fn join_minutes(minutes: [Int]) -> List<Span> {
+  claim every minute: Int { result.any(span => span.has(minute)) == minutes.has(minute) }
+
+  var spans = List<Span>()
+  for minute in minutes {
+    if spans.last() is some(previous) and previous.to == minute {
+      spans[spans.size - 1].to = minute + 1
+    } else {
+      spans.push(Span { from: minute, to: minute + 1 })
+    }
+  }
+
+  spans
+}
+
 test "spans that only touch don't overlap" {
   hour = Span { from: 0, to: 60 }
   expect hour.has(0) and hour.has(59) and not hour.has(60)
   expect hour.overlaps(Span { from: 59, to: 90 })
   expect not hour.overlaps(Span { from: 60, to: 90 })
   expect Span.between(60, 60) is none
+}
+
+test "minutes that follow each other are joined" {
+  expect join_minutes([3, 4, 5, 7]) == [Span { from: 3, to: 6 }, Span { from: 7, to: 8 }]
 }

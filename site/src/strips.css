@@ -14,6 +14,11 @@
 .hour { flex: 1; background: var(--mark); }
 .hour:hover { filter: brightness(1.6); }
 
+.week button { font-size: inherit; line-height: inherit; }
+.week button:is(:hover, [aria-current="true"]) { background: none; color: var(--foreground); font-weight: 700; }
+.week .hour:not(.shade-unknown) { cursor: zoom-in; }
+.marked { z-index: 1; outline: 2px solid var(--foreground); }
+
 .typical { margin-bottom: 0.6rem; color: var(--foreground); font-weight: 600; }
 .typical .day { height: 2rem; }
 

@@ -2,6 +2,8 @@
 import ./calendar { date_label, duration_label, hour, moment_label, time_label, weekday, weekdays }
 import ./group
 import ./heat { Shade, Tally, Week }
+import ./position { Zoom }
+import ./span { Span }
 import ./wording { percent_label, total_label }
 
 pub view Strips() {
@@ -11,7 +13,7 @@ pub view Strips() {
     <header>
       <div>
         <h2>"The season, hour by hour"</h2>
-        <p>"Each strip is a week."</p>
+        <p>"Each strip is a week. Choose one, or any hour in it, to zoom in."</p>
       </div>
       <div class="keys">
         <span class="key shade-calm">"No time lost"</span>
@@ -50,19 +52,39 @@ view TypicalWeek(hours: [Tally]) {
 }
 
 view OneWeek(week: Week) {
+  live marked_day: Int? = if week.span.has(position.cursor) {
+    (position.cursor - week.span.from) / calendar.day
+  } else {
+    none
+  }
+
   <div class="line week">
-    <span>{date_label(week.span.from)}</span>
-    <Strip>
+    <button
+      class="plain"
+      aria-label="Week of {date_label(week.span.from)}"
+      aria-current={week.span.overlaps(position.shown)}
+      on.click={zoom_to(week.span, :week)}
+    >
+      {date_label(week.span.from)}
+    </button>
+    <Strip marked_day={@marked_day}>
       view cell(i) {
-        from = week.span.from + i * hour
+        span = calendar.period_around(week.span.from + i * hour, hour)
         <Cell
           shade={week.hours[i].shade()}
-          data-tip="{moment_label(from)}: {describe(week.hours[i])}"
+          data-tip="{moment_label(span.from)}: {describe(week.hours[i])}"
+          on.click={if week.hours[i].judged() > 0 { zoom_to(span, :day) }}
         />
       }
     </Strip>
     <span class="total">{total_label(heat.total(week.hours).scattered)}</span>
   </div>
+}
+
+// The cursor goes to the first lost minute, since that's what the owner has come to see.
+fn zoom_to(span: Span, level: Zoom) {
+  first_loss = group.losses.first_where(loss => span.has(loss.minute))
+  position.visit(first_loss?.minute else span.from, level)
 }
 
 fn describe(tally: Tally) -> Text {
@@ -76,10 +98,10 @@ fn describe(tally: Tally) -> Text {
 }
 
 // `cell` draws one of the week's hours, which are counted from midnight on Monday.
-view Strip(cell: view(Int)) {
+view Strip(cell: view(Int), marked_day: Int? = none) {
   <div class="strip" aria-hidden="true">
     for day in 0..7 {
-      <div class="day">
+      <div class="day" class.marked={marked_day == day}>
         for i in 0..24 { cell(day * 24 + i) }
       </div>
     }

@@ -1,0 +1,127 @@
+// A week, a day or a few hours up close, with a cursor to drag through them.
+import icons { Icon }
+import ./calendar { dates_label, day_label, moment_label, periods_over, time_label, weekday }
+import ./group
+import ./heat
+import ./plots { Plots }
+import ./position { Zoom }
+import ./wording { percent, total_label }
+
+pub view Timeline() {
+  live lost = heat.tally(group.survey, position.shown, group.size).scattered
+
+  <section class="panel" id="timeline">
+    <header>
+      <div>
+        <h2>
+          match position.zoom {
+            :week => "{dates_label(position.shown)}"
+            :day => "{day_label(position.shown.from)}"
+            :hours => "{moment_label(position.shown.from)} to {time_label(position.shown.to)}"
+          }
+        </h2>
+        <p class="key is-scattered">"{total_label(@lost)} lost to scattering"</p>
+      </div>
+      <Controls/>
+    </header>
+    <div class="charts">
+      <Axis/>
+      <Plots/>
+      <Scrubber/>
+    </div>
+  </section>
+}
+
+view Controls() {
+  <div class="controls">
+    <button
+      class="icon ghost"
+      aria-label="Earlier"
+      disabled={position.shown.from <= position.limits.from}
+      on.click={position.move_by(-position.zoom.minutes)}
+    >
+      <Icon name={icons.chevron_left}/>
+    </button>
+    <div class="segmented" role="group" aria-label="Zoom">
+      for level in Zoom.all {
+        <button aria-pressed={level == position.zoom} on.click={position.set_zoom(level)}>
+          {level.label}
+        </button>
+      }
+    </div>
+    <button
+      class="icon ghost"
+      aria-label="Later"
+      disabled={position.shown.to >= position.limits.to}
+      on.click={position.move_by(position.zoom.minutes)}
+    >
+      <Icon name={icons.chevron_right}/>
+    </button>
+  </div>
+}
+
+view Axis() {
+  <div class="axis" aria-hidden="true">
+    for i, tick in periods_over(position.shown, position.zoom.tick) key i {
+      <span>
+        if position.zoom == :week { "{weekday(tick.from)[..3]}" } else { "{time_label(tick.from)}" }
+      </span>
+    }
+  </div>
+}
+
+// This lies over the charts, and marks the group's arrival and its stay.
+view Scrubber() {
+  var is_dragging = false
+
+  <div
+    class="scrubber"
+    role="slider"
+    tabindex="0"
+    aria-label="Time of arrival"
+    aria-valuemin="0"
+    aria-valuemax={position.shown.minutes() - 1}
+    aria-valuenow={position.cursor - position.shown.from}
+    aria-valuetext={moment_label(position.cursor)}
+    on.pointerdown={
+      @is_dragging = event.button == 0
+      // A finger may only be starting to scroll the page.
+      if @is_dragging and not event.touch { follow(event) }
+    }
+    on.pointermove={if @is_dragging { follow(event) }}
+    on.pointerup={
+      if @is_dragging { follow(event) }
+      @is_dragging = false
+    }
+    on.pointercancel={@is_dragging = false}
+    on.dblclick={position.zoom_in()}
+    on.keydown={press(event)}
+  >
+    <span
+      class="stay"
+      style.left="{percent(position.cursor - position.shown.from, position.shown.minutes())}%"
+      style.width="{percent(group.stay, position.shown.minutes())}%"
+    ></span>
+  </div>
+}
+
+fn follow(pointer: PointerEvent) {
+  minutes = position.shown.minutes()
+  offset = (pointer.x / pointer.width * F64(minutes)).to_int_clamped(0, minutes - 1)
+  position.move_to(position.shown.from + offset)
+}
+
+fn press(event: KeyEvent) {
+  if event.ctrl or event.meta or event.alt { return }
+  match event.key {
+    "ArrowLeft" => position.move_by(-position.zoom.step)
+    "ArrowRight" => position.move_by(position.zoom.step)
+    "Home" => position.move_to(position.shown.from)
+    "End" => position.move_to(position.shown.to - 1)
+    "+" | "=" => position.zoom_in()
+    "-" => position.zoom_out()
+    else => return
+  }
+
+  event.prevent_default()
+}

@@ -1,0 +1,66 @@
+import test_tabs { BrowserTab, css }
+import ./helpers { arrival, open_friday, open_records, scrubber }
+
+with test_tabs
+
+fn heading(tab: BrowserTab) -> Text {
+  tab.texts(css("#timeline h2, #timeline header p")).join(": ")
+}
+
+test "the plots and their shading match the day worked out by hand" {
+  tab = open_friday()
+  expect tab.attribute(css(".plot-run .curve"), "d")
+    == "M720 0H720V-5H781V-3H960V-4H1020V-5H1021V-3H1260V-5H1381V0"
+  expect tab.attribute(css(".plot-free .curve"), "d")
+    == "M720 0H720V-9H750V-10H781V-9H871V-8H960V-9H1020V-10H1021V-9H1081V-4H1200V-9"
+      + "H1260V-10H1321V-9H1381V0"
+  expect tab.attribute(css(".plot-run .lost"), "d")
+    == "M781 0H1020V1H781ZM1021 0H1081V1H1021ZM1200 0H1260V1H1200Z"
+}
+
+test "the page zooms from a week's strip down to a few hours" {
+  tab = open_friday()
+  tab.click("Week of 31 Aug")
+  expect heading(tab) == "31 Aug to 6 Sep 2026: 5 h 59 min lost to scattering"
+  tab.click(css(".week .day:nth-child(5) .hour:nth-child(18)"))
+  expect heading(tab) == "Fri 4 Sep: 5 h 59 min lost to scattering"
+  expect arrival(tab) == "Fri 4 Sep, 17:01"
+  tab.click("4 hours")
+  expect heading(tab) == "Fri 4 Sep, 16:00 to 20:00: 2 h lost to scattering"
+  tab.click("Later")
+  expect heading(tab) == "Fri 4 Sep, 20:00 to 00:00: 1 h lost to scattering"
+  expect tab.is_disabled("Later") and tab.is_enabled("Earlier")
+}
+
+test "the keys move the cursor, but never out of the records" {
+  tab = open_friday()
+  expect arrival(tab) == "Fri 4 Sep, 13:01"
+  tab.press_in(scrubber, "right")
+  expect arrival(tab) == "Fri 4 Sep, 13:06"
+  tab.press("home")
+  tab.press("left")
+  expect arrival(tab) == "Fri 4 Sep, 12:00"
+  tab.press("end")
+  expect arrival(tab) == "Fri 4 Sep, 23:00"
+  tab.type("Staying", "4 h")
+  expect arrival(tab) == "Fri 4 Sep, 20:00"
+}
+
+test "a drag moves the cursor until it's let go or interrupted" {
+  set_time_limit(120s)
+  tab = open_records("1-5", "3, 2026-09-03 12:00, 2026-09-06 12:00")
+  tab.click("Later")
+  width = tab.bounding_box(scrubber).width
+  tab.point_at(scrubber, width * 6.5 / 24.0, 40.0)
+  tab.pointer_down()
+  expect arrival(tab).starts_with("Fri 4 Sep, 06:")
+  tab.point_at(scrubber, width + 10.0, 40.0)
+  tab.pointer_up()
+  tab.point_at(scrubber, 10.0, 40.0)
+  expect arrival(tab) == "Fri 4 Sep, 23:59"
+
+  tab.finger_down(scrubber, 100.0, 40.0)
+  tab.cancel_touch()
+  tab.point_at(scrubber, 20.0, 40.0)
+  expect arrival(tab) == "Fri 4 Sep, 23:59"
+}
