@@ -8,8 +8,8 @@
   --card: light-dark(#f6f7fb, #151a2e);
   --popover: light-dark(#fff, #181e35);
   --muted: light-dark(#eef0f7, #1e243d);
-  --secondary: light-dark(#eaecf5, #252c49);
-  --accent: light-dark(#e5e8f3, #2d3556);
+  --secondary: light-dark(#eaecf5, #222944);
+  --accent: light-dark(#e5e8f3, #282f4e);
   --border: light-dark(#d9dcea, #272e4b);
 
   --together: light-dark(#0c8f6f, #45d6b0);
@@ -38,9 +38,12 @@ main { display: grid; grid-template-columns: minmax(0, 1fr); gap: 1.25rem; paddi
 .panel > header p { color: var(--muted-foreground); font-size: 0.85rem; }
 
 /* Each of these names a color, which a key or a drawing then uses. */
-.is-together { --mark: var(--together); }
+.is-together, .is-free { --mark: var(--together); }
 .is-scattered { --mark: var(--scattered); }
 .is-full, .shade-crowded { --mark: var(--full); }
+.is-playing { --mark: var(--playing); }
+.is-soon { --mark: repeating-linear-gradient(135deg, var(--playing) 0 3px, var(--calm) 3px 6px); }
+.is-broken { --mark: var(--broken); }
 .is-heat { --mark: linear-gradient(90deg, var(--heat-1) 25%, var(--heat-2) 0 50%, var(--heat-3) 0 75%, var(--heat-4) 0); }
 .shade-unknown { --mark: var(--background); }
 .shade-calm { --mark: var(--calm); }

@@ -1,4 +1,5 @@
 import widgets/tooltips
+import ./arrival { Arrival }
 import ./group
 import ./source
 import ./source_bar { SourceBar }
@@ -18,7 +19,12 @@ view Page() {
         <Summary/>
         if group.survey.judged() is not none {
           <Strips/>
-          <Timeline/>
+          <div class="close-up">
+            <Timeline/>
+            <div class="beside">
+              <Arrival/>
+            </div>
+          </div>
         }
       }
     </main>

@@ -55,3 +55,7 @@ pub const scrubber = "Time of arrival"
 pub fn arrival(tab: BrowserTab) -> Text {
   tab.attribute(scrubber, "aria-valuetext") else panic("the cursor has no time")
 }
+
+pub fn visit_hour(tab: BrowserTab, hour: Int) {
+  tab.click(css(".week .day:nth-child(5) .hour:nth-child({hour + 1})"))
+}

@@ -26,8 +26,8 @@ task open_at_worst_minute {
   run while not source.is_loading
   restart on source.lounge.season
 
-  worst = group.losses.max_by(loss => group.survey.at(loss.minute)?.free else 0)
-  @chosen = worst?.minute else source.lounge.season.from
+  worst = group.losses.max_by(loss => group.survey.at(loss.minute)?.free else 0)?.minute
+  @chosen = worst else source.lounge.season.from
 }
 
 pub fn move_to(minute: Int) { @chosen = minute.clamp(@limits.from, @limits.to - 1) }

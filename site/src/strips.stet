@@ -83,8 +83,8 @@ view OneWeek(week: Week) {
 
 // The cursor goes to the first lost minute, since that's what the owner has come to see.
 fn zoom_to(span: Span, level: Zoom) {
-  first_loss = group.losses.first_where(loss => span.has(loss.minute))
-  position.visit(first_loss?.minute else span.from, level)
+  first_loss = group.losses.first_where(loss => span.has(loss.minute))?.minute
+  position.visit(first_loss else span.from, level)
 }
 
 fn describe(tally: Tally) -> Text {
@@ -108,4 +108,4 @@ view Strip(cell: view(Int), marked_day: Int? = none) {
   </div>
 }
 
-view Cell(shade: Shade, ...span) {<span class="hour shade-{shade.name}" ...></span>}
+view Cell(shade: Shade, ...span) {<span class="hour shade-{shade.name}" role="presentation" ...></span>}

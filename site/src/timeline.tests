@@ -1,5 +1,5 @@
 import test_tabs { BrowserTab, css }
-import ./helpers { arrival, open_friday, open_records, scrubber }
+import ./helpers { arrival, open_friday, open_records, scrubber, visit_hour }
 
 with test_tabs
 
@@ -22,7 +22,7 @@ test "the page zooms from a week's strip down to a few hours" {
   tab = open_friday()
   tab.click("Week of 31 Aug")
   expect heading(tab) == "31 Aug to 6 Sep 2026: 5 h 59 min lost to scattering"
-  tab.click(css(".week .day:nth-child(5) .hour:nth-child(18)"))
+  visit_hour(tab, 17)
   expect heading(tab) == "Fri 4 Sep: 5 h 59 min lost to scattering"
   expect arrival(tab) == "Fri 4 Sep, 17:01"
   tab.click("4 hours")

@@ -1,0 +1,114 @@
+// What the group finds at the cursor's minute.
+import icons { Icon }
+import ./calendar { moment_label }
+import ./floor { Desk, Floor }
+import ./group
+import ./position
+import ./runs { Run }
+import ./scene { Scene, SeatState }
+import ./source
+import ./wording { verdict_label }
+
+pub view Arrival() {
+  live found = Scene(source.lounge.seats, group.size, position.cursor, group.stay)
+
+  <section class="panel arrival">
+    <header>
+      <h2>{moment_label(position.cursor)}</h2>
+      <strong class="verdict is-{@found.verdict.name}">{verdict_label(@found.verdict)}</strong>
+    </header>
+    <Transport/>
+    <Floor>
+      view desk(seat) {
+        state = @found.states.get(seat) else return
+        if @found.near_misses.any(miss => miss.seat == seat) {
+          <Desk
+            seat={seat}
+            note="{state.label}, and breaks a run"
+            class={if state == :broken { "breaker is-broken" } else { "breaker is-scattered" }}
+          />
+        } else {
+          <Desk
+            seat={seat}
+            note={state.label}
+            class="is-{state.name}"
+            class.in-run={@found.longest.has(seat)}
+          />
+        }
+      }
+    </Floor>
+    <div class="keys">
+      for state in SeatState.all { <span class="key is-{state.name}">{state.label}</span> }
+      <span class="key is-scattered">"Breaks a run"</span>
+      <span class="key is-free longest">"Longest run"</span>
+    </div>
+    <p class="story">{story(@found)}</p>
+  </section>
+}
+
+fn story(found: Scene) -> Text {
+  free = found.free.with_noun("seat stays", "seats stay")
+  match found.verdict {
+    :together =>
+      "{free} free, and {found.longest.size} are side by side at {run_label(found.longest)}."
+    :scattered => "{free} free, but the longest run is {found.longest.size}. {advice(found)}"
+    :full => "{free} free, so no seating plan would fit {group.size}. This isn't counted as lost."
+  }
+}
+
+fn advice(found: Scene) -> Text {
+  miss = found.easiest_fix() else return "Freeing any one seat wouldn't be enough."
+  obstacle = "Only seat {name_of(miss.seat)} keeps the group from {run_label(miss.run)}"
+  spare = miss.spare else return "{obstacle}, and it's out for repair."
+  "{obstacle}, and seat {name_of(spare)} is free for its player."
+}
+
+fn name_of(seat: Int) -> Text { source.lounge.seats[seat].name }
+
+fn run_label(run: Run) -> Text {
+  "{name_of(run.first)} to {name_of(run.first + run.size - 1)}"
+}
+
+view Transport() {
+  var is_playing = false
+  live is_at_end = position.cursor == position.limits.to - 1
+
+  task play {
+    run while @is_playing
+
+    while not @is_at_end {
+      await sleep(150ms)
+      position.move_by(position.zoom.step)
+    }
+
+    @is_playing = false
+  }
+
+  fn jump(minute: Int?) {
+    @is_playing = false
+    position.move_to(minute else return)
+  }
+
+  <div class="transport">
+    <button
+      class="small"
+      disabled={position.previous_spell is none}
+      on.click={jump(position.previous_spell)}
+    >
+      <Icon name={icons.skip_back}/>
+      "Previous loss"
+    </button>
+    <button class="small" disabled={@is_at_end} on.click={@is_playing = not @is_playing}>
+      <Icon name={if @is_playing { icons.pause } else { icons.play }}/>
+      if @is_playing { "Pause" } else { "Play" }
+    </button>
+    <button
+      class="small"
+      disabled={position.next_spell is none}
+      on.click={jump(position.next_spell)}
+    >
+      "Next loss"
+      <Icon name={icons.skip_forward}/>
+    </button>
+  </div>
+}

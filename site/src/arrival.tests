@@ -1,0 +1,57 @@
+import test_tabs { BrowserTab, css, wait }
+import ./helpers { open_friday, visit_hour }
+
+with test_tabs
+
+fn told(tab: BrowserTab) -> List<Text> { tab.texts(css(".arrival h2, .verdict, .story")) }
+
+test "the floor shows the player who is in the way, and where they could go" {
+  tab = open_friday()
+  expect told(tab) == [
+    "Fri 4 Sep, 13:01",
+    "Enough seats, but scattered",
+    "9 seats stay free, but the longest run is 3. Only seat 3 keeps the group from 1 to 5, and seat 6 is free for its player.",
+  ]
+  expect tab.texts(css(".in-run")) == ["8", "9", "10"]
+  expect tab.name_of(css(".breaker")) == "3: Goes during the stay, and breaks a run"
+  visit_hour(tab, 15)
+  expect told(tab)[2]
+    == "8 seats stay free, but the longest run is 3. Freeing any one seat wouldn't be enough."
+  expect tab.texts(css(".desk.is-playing")) == ["3"] and tab.texts(css(".desk.is-soon")) == ["1"]
+}
+
+test "no seat is blamed when the group fits, or when too few are free" {
+  tab = open_friday()
+  visit_hour(tab, 19)
+  expect told(tab)[1..] == [
+    "Too few seats",
+    "4 seats stay free, so no seating plan would fit 5. This isn't counted as lost.",
+  ]
+  expect tab.texts(css(".desk.is-broken")) == ["4"] and tab.count(css(".breaker")) == 0
+  visit_hour(tab, 21)
+  expect told(tab)[1..]
+    == ["Could sit together", "10 seats stay free, and 5 are side by side at 1 to 5."]
+}
+
+test "the buttons step from one loss to the next" {
+  tab = open_friday()
+  expect tab.is_disabled("Previous loss")
+  tab.click("Next loss")
+  tab.click("Next loss")
+  expect told(tab)[0] == "Fri 4 Sep, 20:00" and tab.is_disabled("Next loss")
+  expect told(tab)[2].ends_with("Only seat 4 keeps the group from 1 to 5, and it's out for repair.")
+  tab.click("Previous loss")
+  expect told(tab)[0] == "Fri 4 Sep, 17:01"
+}
+
+test "the day plays until it's paused, or the records end" {
+  tab = open_friday()
+  tab.click("Play")
+  wait(1s)
+  tab.click("Pause")
+  wait(1s)
+  expect told(tab)[0] == "Fri 4 Sep, 13:31"
+  tab.click("Play")
+  wait(30s)
+  expect told(tab)[0] == "Fri 4 Sep, 23:00" and tab.is_disabled("Play")
+}

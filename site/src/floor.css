@@ -1,0 +1,27 @@
+.floor { display: grid; gap: 0.45rem; max-height: 34rem; padding: 0.6rem 0.7rem 0.9rem; overflow: auto; border-radius: 10px; background: var(--background); }
+.floor-row small { color: var(--muted-foreground); font-size: 0.68rem; }
+.banks { display: flex; gap: 3px; }
+.aisle { flex: 0 0 0.7rem; }
+
+/* The thick top edge is the monitor. */
+.desk {
+  flex: 1 1 0;
+  width: 0;
+  min-width: 1.4rem;
+  max-width: 3rem;
+  height: 2rem;
+  padding: 0;
+  overflow: hidden;
+  border-top: 4px solid rgb(255 255 255 / 0.25);
+  border-radius: 3px 3px 8px 8px;
+  background: var(--mark);
+  color: var(--foreground);
+  font-size: 0.62rem;
+  font-weight: 600;
+  line-height: 1.7rem;
+  text-align: center;
+  white-space: nowrap;
+}
+
+.desk:is(.is-free, .is-broken, .is-scattered, .shade-heat3, .shade-heat4) { color: var(--background); }
+.desk.in-run { box-shadow: 0 0 0 1.5px var(--foreground), 0 0 12px var(--together); }
