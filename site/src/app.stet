@@ -1,6 +1,7 @@
 import widgets/tooltips
 import ./arrival { Arrival }
 import ./group
+import ./ranking { Ranking }
 import ./source
 import ./source_bar { SourceBar }
 import ./strips { Strips }
@@ -25,6 +26,7 @@ view Page() {
               <Arrival/>
             </div>
           </div>
+          <Ranking/>
         }
       }
     </main>

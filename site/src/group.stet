@@ -1,4 +1,5 @@
 // The group that the owner is asking about, and what the season holds for it.
+import ./blame
 import ./seat { Stay }
 import ./source
 import ./span { join_minutes }
@@ -14,6 +15,7 @@ pub var stay: Stay = 60
 // A survey serves every size, so only a change of stay or of records repeats it.
 pub live survey = Survey(source.lounge.seats, source.lounge.season, @stay)
 pub live losses = @survey.losses(@size)
+pub live ranking = blame.rank(source.lounge.seats, @losses, @stay)
 
 // A spell is an unbroken stretch of lost time.
 pub live spells = join_minutes(@losses.map(loss => loss.minute))

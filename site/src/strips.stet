@@ -108,4 +108,6 @@ view Strip(cell: view(Int), marked_day: Int? = none) {
   </div>
 }
 
-view Cell(shade: Shade, ...span) {<span class="hour shade-{shade.name}" role="presentation" ...></span>}
+view Cell(shade: Shade, ...span) {
+  <span class="hour shade-{shade.name}" role="presentation" ...></span>
+}

@@ -1,0 +1,32 @@
+import test_tabs { css }
+import ./helpers { open_friday, open_records }
+
+with test_tabs
+
+test "the seats are ranked by how long each was the only one in the way" {
+  tab = open_friday()
+  expect tab.texts(css(".culprits tbody td")).filter(text => text != "")
+    == ["1", "4", "2 h", "2 h", "2", "3", "1 h 30 min", "–", "3", "1", "1 h", "–"]
+  expect tab.texts(css(".ranking header strong")) == ["75%"]
+  expect tab.texts(css(".map .desk.shade-heat4")) == ["4"]
+  expect tab.texts(css(".map .desk.shade-heat2")) == ["1"]
+  expect tab.count(css(".map .desk.shade-calm")) == 7
+}
+
+test "the ranking says why it's empty" {
+  tab = open_friday()
+  tab.click("Group of 6")
+  expect tab.is_visible("No seat is to blame, since no row has 6 seats without an aisle.")
+  tab.click("Group of 2")
+  expect tab.is_visible("No seat ever broke a run by itself.")
+}
+
+test "a long ranking is in pages, and ties share a place" {
+  rows = List.filled_by(12, i => "a{i} b{i}").join("\n")
+  sessions = List.filled_by(12, i => "a{i}, 2026-09-04 12:00, 14:00").join("\n")
+  tab = open_records(rows, sessions)
+  tab.click("Group of 2")
+  expect tab.count(css(".culprits td", text: "1")) == 10
+  tab.click("Next page")
+  expect tab.count(css(".culprits td", text: "1")) == 2
+}
