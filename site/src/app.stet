@@ -6,7 +6,7 @@ import ./source
 import ./source_bar { SourceBar }
 import ./strips { Strips }
 import ./summary { Summary }
-import ./timeline { Timeline }
+import ./timeline { SeatBySeat, Timeline }
 import ./toolbar { Toolbar }
 
 view Page() {
@@ -25,6 +25,7 @@ view Page() {
             <div class="beside">
               <Arrival/>
             </div>
+            <SeatBySeat/>
           </div>
           <Ranking/>
         }

@@ -1,5 +1,6 @@
 // Adds up which seats broke runs.
 import ./seat { Seat, Stay }
+import ./span { Span, join_minutes }
 import ./survey { Loss }
 
 // `for_repair` is the part of `minutes` in which a repair was in the way.
@@ -48,4 +49,13 @@ fn by_seat(seats: [Seat], losses: [Loss], stay: Stay) -> List<Culprit> {
 // Seats that are tied share a place.
 pub fn place(ranking: [Culprit], culprit: Culprit) -> Int {
   1 + ranking.count(other => other.minutes > culprit.minutes)
+}
+
+// The stretches of time in which a seat broke a run.
+pub fn spells_of(losses: [Loss], seat: Size) -> List<Span> {
+  join_minutes(losses.filter_map(loss => if loss.breakers.has(seat) {
+    some(loss.minute)
+  } else {
+    none
+  }))
 }

@@ -5,7 +5,8 @@ figcaption { margin: 0; padding: 0.45rem 0 0.2rem; color: var(--foreground); fon
 .plot-run { --line: var(--together); --height: 7.5rem; }
 .frame { position: relative; height: var(--height); background: var(--background); }
 svg { position: absolute; inset: 0; width: 100%; height: 100%; }
-.lost { fill: var(--scattered); opacity: 0.3; }
+.lost { fill: var(--scattered); opacity: 0.28; }
+.lost-edge { fill: var(--scattered); }
 .curve { fill: var(--line); fill-opacity: 0.2; stroke: var(--line); stroke-width: 1.5; stroke-linejoin: round; vector-effect: non-scaling-stroke; }
 
 .level { position: absolute; right: 0; left: 0; color: var(--muted-foreground); font-size: 0.7rem; }

@@ -24,13 +24,15 @@ pub view Plots() {
 
 view Plot(kind: Literal, title: Str, values: [Int], most: Int) {
   live top = max(most, group.size)
+  live lost = paths.bars(group.spells, position.shown)
   live left = max(group.survey.start - position.shown.from, 0)
 
   <figure class="plot plot-{kind}">
     <figcaption>{title}</figcaption>
     <div class="frame">
       <svg viewBox="0 0 {position.shown.minutes()} 1" preserveAspectRatio="none" aria-hidden="true">
-        <path class="lost" d={paths.bars(group.spells, position.shown)}/>
+        <path class="lost" d={@lost}/>
+        <path class="lost-edge" transform="scale(1 0.04)" d={@lost}/>
       </svg>
       <svg
         viewBox="0 {-@top} {position.shown.minutes()} {@top}"

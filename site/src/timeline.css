@@ -2,6 +2,8 @@
 
 .charts { --gutter: 2.4rem; position: relative; user-select: none; }
 
+.hint { margin: 0.6rem 0 0 2.4rem; color: var(--muted-foreground); font-size: 0.8rem; }
+
 .axis { display: flex; margin-left: var(--gutter); color: var(--muted-foreground); font-size: clamp(0.6rem, 2vw, 0.75rem); }
 .axis span { flex: 1; min-width: 0; padding-left: 0.3em; border-left: 1px solid var(--accent); }
 

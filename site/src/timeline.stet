@@ -3,6 +3,7 @@ import icons { Icon }
 import ./calendar { dates_label, day_label, moment_label, periods_over, time_label, weekday }
 import ./group
 import ./heat
+import ./lanes { LaneKeys, Lanes }
 import ./plots { Plots }
 import ./position { Zoom }
 import ./wording { percent, total_label }
@@ -24,12 +25,32 @@ pub view Timeline() {
       </div>
       <Controls/>
     </header>
-    <div class="charts">
-      <Axis/>
-      <Plots/>
-      <Scrubber/>
-    </div>
+    <Charts label="Time of arrival"><Plots/></Charts>
+    <p class="hint">
+      "Drag to change when the group arrives. A seat only counts if it stays free for the whole stay."
+    </p>
   </section>
+}
+
+pub view SeatBySeat() {
+  <section class="panel">
+    <header>
+      <div>
+        <h2>"Seat by seat"</h2>
+        <p>"A session can break a run before it starts, if the group would still be there."</p>
+      </div>
+      <LaneKeys/>
+    </header>
+    <Charts label="Time of arrival, seat by seat"><Lanes/></Charts>
+  </section>
+}
+
+view Charts(label: Str, children: view()) {
+  <div class="charts">
+    <Axis/>
+    children()
+    <Scrubber label={label}/>
+  </div>
 }
 
 view Controls() {
@@ -71,14 +92,14 @@ view Axis() {
 }
 
 // This lies over the charts, and marks the group's arrival and its stay.
-view Scrubber() {
+view Scrubber(label: Str) {
   var is_dragging = false
 
   <div
     class="scrubber"
     role="slider"
     tabindex="0"
-    aria-label="Time of arrival"
+    aria-label={label}
     aria-valuemin="0"
     aria-valuemax={position.shown.minutes() - 1}
     aria-valuenow={position.cursor - position.shown.from}

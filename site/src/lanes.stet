@@ -1,0 +1,50 @@
+// Each seat's sessions and repairs, along the timeline.
+import ./blame
+import ./group
+import ./paths
+import ./position
+import ./source
+import ./span { Span }
+
+pub view Lanes() {
+  live losses = group.losses.filter(loss => position.shown.has(loss.minute))
+
+  <div class="lanes">
+    for i, row in source.lounge.rows key i {
+      for j, bank in row.banks key j {
+        <div>
+          for seat in bank {
+            name = source.lounge.seats.get(seat)?.name else continue
+            <div class="seat">
+              <span>{name}</span>
+              <Lane seat={seat} spells={blame.spells_of(@losses, seat)} shown={position.shown}/>
+            </div>
+          }
+        </div>
+      }
+    }
+  </div>
+}
+
+// `spells` are the times when this seat broke a run.
+pub view Lane(seat: Size, spells: [Span], shown: Span) {
+  <svg class="lane" viewBox="0 0 {shown.minutes()} 1" preserveAspectRatio="none" aria-hidden="true">
+    if source.lounge.seats.get(seat) is some(found) {
+      <path class="is-playing" d={paths.bars(found.sessions, shown)}/>
+      <path class="is-broken" d={paths.bars(found.repairs, shown)}/>
+    }
+    <path
+      class="is-scattered"
+      transform="translate(0 0.3) scale(1 0.4)"
+      d={paths.bars(spells, shown)}
+    />
+  </svg>
+}
+
+pub view LaneKeys() {
+  <div class="keys">
+    <span class="key is-playing">"In use"</span>
+    <span class="key is-broken">"Broken"</span>
+    <span class="key is-scattered">"Breaks a run"</span>
+  </div>
+}
