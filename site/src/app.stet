@@ -2,6 +2,8 @@ import widgets/tooltips
 import ./arrival { Arrival }
 import ./group
 import ./ranking { Ranking }
+import ./seat_card { SeatCard }
+import ./selection
 import ./source
 import ./source_bar { SourceBar }
 import ./strips { Strips }
@@ -28,6 +30,7 @@ view Page() {
             <SeatBySeat/>
           </div>
           <Ranking/>
+          if selection.seat is some(seat) { <SeatCard seat={seat}/> }
         }
       }
     </main>

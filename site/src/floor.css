@@ -24,4 +24,5 @@
 }
 
 .desk:is(.is-free, .is-broken, .is-scattered, .shade-heat3, .shade-heat4) { color: var(--background); }
+.desk:hover { filter: brightness(1.2); }
 .desk.in-run { box-shadow: 0 0 0 1.5px var(--foreground), 0 0 12px var(--together); }

@@ -1,4 +1,5 @@
 // The lounge from above.
+import ./selection
 import ./source
 
 // `desk` draws the seat at a position.
@@ -19,10 +20,16 @@ pub view Floor(desk: view(Size)) {
 }
 
 // A class on the desk gives its color, and `note` says what that means.
-pub view Desk(seat: Size, note: Str, ...span) {
+pub view Desk(seat: Size, note: Str, ...button) {
   live name = source.lounge.seats.get(seat)?.name else ""
 
-  <span class="desk" role="img" aria-label="{@name}: {note}" data-tip="{@name}: {note}" ...>
+  <button
+    class="plain desk"
+    aria-label="{@name}: {note}"
+    data-tip="{@name}: {note}"
+    on.click={selection.open(seat)}
+    ...
+  >
     {@name}
-  </span>
+  </button>
 }

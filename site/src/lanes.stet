@@ -3,6 +3,7 @@ import ./blame
 import ./group
 import ./paths
 import ./position
+import ./selection
 import ./source
 import ./span { Span }
 
@@ -16,7 +17,8 @@ pub view Lanes() {
           for seat in bank {
             name = source.lounge.seats.get(seat)?.name else continue
             <div class="seat">
-              <span>{name}</span>
+              // The floor has the same buttons, so these needn't slow down the Tab key.
+              <button class="plain" tabindex="-1" on.click={selection.open(seat)}>{name}</button>
               <Lane seat={seat} spells={blame.spells_of(@losses, seat)} shown={position.shown}/>
             </div>
           }

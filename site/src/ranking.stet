@@ -5,6 +5,7 @@ import ./blame
 import ./floor { Desk, Floor }
 import ./group
 import ./heat { heat_shade }
+import ./selection
 import ./source
 import ./wording { percent, percent_label, total_label }
 
@@ -74,7 +75,13 @@ view Culprits(most: Int) {
       view cell(line, field) {
         match field {
           "place" => "{line.place}"
-          "name" => "{line.name}"
+          "name" => <button
+            class="link"
+            aria-label="Open seat {line.name}"
+            on.click={selection.open(line.seat)}
+          >
+            {line.name}
+          </button>
           "minutes" => "{total_label(line.minutes)}"
           "bar" => <Bar line={line} most={most}/>
           else => if line.for_repair == 0 { "–" } else { "{total_label(line.for_repair)}" }

@@ -1,0 +1,31 @@
+import test_tabs { css, role, wait }
+import ./helpers { arrival, open_friday, open_records }
+
+with test_tabs
+
+test "a seat in the ranking opens, and leads to its longest spell" {
+  tab = open_friday()
+  tab.click("Open seat 1")
+  expect tab.texts(css(".seat-card dd"))
+    == ["1 h", "Place 3 of 10", "0 min", "1 h", "From Fri 4 Sep, 16:00"]
+  expect tab.attribute(css(".seat-card path.is-playing"), "d") == "M6690 0H6780V1H6690Z"
+  tab.click("Go to its longest spell")
+  wait(1s)
+  expect arrival(tab) == "Fri 4 Sep, 16:00" and tab.count(role(:dialog)) == 0
+}
+
+test "a seat on the floor opens, even if it was never in the way" {
+  tab = open_friday()
+  tab.click("10: Free")
+  expect tab.texts(css(".seat-card p"))
+    == ["3 sessions and 0 repairs", "This seat never broke a run of 5 by itself."]
+}
+
+test "a seat closes if another tab removes it from the rows" {
+  tab = open_friday()
+  tab.click("10: Free")
+  expect tab.count(role(:dialog)) == 1
+  _ = open_records("1-2", "1, 2026-10-01 12:00, 14:00")
+  wait(1s)
+  expect tab.count(role(:dialog)) == 0 and arrival(tab) == "Thu 1 Oct, 12:00"
+}
