@@ -33,7 +33,19 @@ fn cells_of(line: Str, separator: csv.Separator) -> List<Text> {
     fail Unreadable { reason: "This line has a stray quote or line break." }
   }
 
-  rows.flat_map(row => row.map(cell => Text(cell.trim())))
+  join_dates_to_times(rows.flat_map(row => row.map(cell => Text(cell.trim()))))
+}
+
+// Some programs give a date and its time a column each, which would read as a start and an end.
+fn join_dates_to_times(take cells: List<Text>) -> List<Text> {
+  for i in reverse 2..cells.size {
+    if timestamp.is_date_then_time(cells[i - 1], cells[i]) {
+      clock = cells.remove(i)
+      cells[i - 1].add(" {clock}")
+    }
+  }
+
+  cells
 }
 
 // Returns none for a line that takes up no seat: a blank, a header, or one that ends as it starts.

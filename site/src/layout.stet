@@ -108,8 +108,8 @@ fn Numbered.through(self, last: Numbered) -> List<Text> {
   List.filled_by(distance.abs() + 1, i => "{@prefix}{(Int(@number) + i * step).zero_pad(digits)}")
 }
 
-// Spreadsheets drop leading zeros, so "pc07" and "PC7" are the same seat.
+// Spreadsheets drop leading zeros, so "pc 07" and "PC7" are the same seat.
 fn name_key(name: Str) -> Text {
-  lower = unicode.lower(unicode.trim(name))
+  lower = unicode.lower(unicode.trim(name)).replace(" ", "")
   if Numbered.read(lower) is some(parts) { "{parts.prefix}{parts.number}" } else { lower }
 }

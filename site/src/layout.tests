@@ -29,9 +29,9 @@ test "ranges are written in many ways" {
   expect names("PC-08-PC-10 PC-20 커플1–커플2 VIP") == "PC-08 PC-09 PC-10 PC-20 커플1 커플2 VIP"
 }
 
-test "a seat is found whatever its case and leading zeros" {
+test "a seat is found whatever its case, spaces and leading zeros" {
   layout = Layout.read("PC07 PC70")
-  expect layout.find(" pc7 ") == 0 and layout.find("PC070") == 1 and layout.find("7") is none
+  expect layout.find(" pc 7 ") == 0 and layout.find("PC070") == 1 and layout.find("7") is none
 }
 
 test "each mistake is reported with its line" {

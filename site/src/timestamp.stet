@@ -27,6 +27,10 @@ pub fn read_end(text: Str, start: Int) -> Int {
   }
 }
 
+pub fn is_date_then_time(first: Str, second: Str) -> Bool {
+  not first.has(':') and parse(first) is some(:date(_)) and parse(second) is some(:clock(_))
+}
+
 fn not_a_time(text: Str) -> Unreadable {
   Unreadable { reason: "“{text}” isn't a date and time such as 2026-09-04 18:30." }
 }
