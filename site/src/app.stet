@@ -1,3 +1,4 @@
+import widgets/toasts
 import widgets/tooltips
 import ./arrival { Arrival }
 import ./group
@@ -35,5 +36,6 @@ view Page() {
       }
     </main>
     <tooltips.Tooltips/>
+    <toasts.ToastList/>
   </div>
 }

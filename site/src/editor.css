@@ -3,6 +3,7 @@
 .fields { display: grid; grid-template-columns: repeat(auto-fit, minmax(min(24rem, 100%), 1fr)); gap: 1rem 1.5rem; }
 .field { --code-min-height: 11rem; --code-max-height: 11rem; display: grid; grid-template-columns: minmax(0, 1fr); align-content: start; gap: 0.3rem; }
 .field:first-child { --code-min-height: 7rem; }
+.title { display: flex; align-items: center; justify-content: space-between; }
 .field h3 { font-size: 0.95rem; }
 .problems { margin: 0; padding: 0; color: var(--destructive); font-size: 0.82rem; list-style: none; overflow-wrap: anywhere; }
 

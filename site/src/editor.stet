@@ -1,11 +1,14 @@
 // The dialog in which an owner pastes rows, sessions and repairs.
+import uploads
 import extra/code_view { CodeField }
 import widgets/dialog
+import widgets/toasts
 import ./example
 import ./layout { Layout }
 import ./problem { Problem }
 import ./records { Reading, Records }
 import ./source
+import ./text_file
 
 const most_problems_shown = 5
 
@@ -88,9 +91,38 @@ pub view Editor(edit draft: Records, on.close) {
 }
 
 view Field(label: Str, edit text: Text, placeholder: Str, problems: [Problem], children: view()) {
+  action open(files: List<File>) {
+    restart if running
+
+    var parts = List<Text>()
+    for file in files {
+      part = await text_file.read_text(file) else {
+        toasts.show(
+          "{Files.name(file)} isn't text. Save it as CSV, or paste its cells.",
+          kind: :error,
+        )
+        return
+      }
+
+      parts.push(part)
+    }
+
+    if not parts.is_empty() { @text = parts.join("\n") }
+  }
+
   <div class="field">
-    <h3>{label}</h3>
-    <small>children()</small>
+    <div class="title">
+      <h3>{label}</h3>
+      <uploads.FileButton
+        class="ghost small"
+        aria-label="{label} from files"
+        accept=".csv,.tsv,.txt"
+        on.files={open(value)}
+      >
+        "From files…"
+      </uploads.FileButton>
+    </div>
+    <small class="muted">children()</small>
     <CodeField aria-label={label} placeholder={placeholder} value={edit @text}/>
     <ul class="problems">
       for problem in problems[..min(problems.size, most_problems_shown)] key problem.line {

@@ -1,4 +1,4 @@
-import test_tabs { BrowserTab, css, role, wait }
+import test_tabs { BrowserTab, becomes_true, css, role, wait }
 import ./helpers {
   friday_repairs, friday_rows, friday_sessions, open_friday, open_page, wait_until_loaded,
 }
@@ -96,4 +96,21 @@ test "another tab's records arrive without erasing what's being typed" {
   expect first.value(role(:field, "Rows")) == "1-4"
   first.click("Close")
   expect source_line(first) == friday_line
+}
+
+test "sessions can come from a file in EUC-KR, but not from a workbook" {
+  set_time_limit(120s)
+  tab = open_page()
+  tab.click("Paste your own records")
+  tab.type(role(:field, "Rows"), "가1-가5")
+  chooser = css(".field:nth-child(3) input[type=file]")
+  tab.add_file("book.xlsx", "application/zip", [0x50, 0x4b, 3, 4, 0])
+  tab.type(chooser, "book.xlsx")
+  expect becomes_true(2s, () => tab.has_text(css(".toasts"), "book.xlsx isn't text."))
+
+  tab.add_file("old.csv", "text/csv", concat([[0xb0, 0xa1], "2,2026-09-04 12:00,14:00"]))
+  tab.type(chooser, "old.csv")
+  expect becomes_true(2s, () => tab.value(role(:field, "Sessions")) == "가2,2026-09-04 12:00,14:00")
+  tab.click("Show my lounge")
+  expect source_line(tab) == "Your lounge · 4 Sep 2026 · 5 seats, 1 session, 0 repairs"
 }
