@@ -31,11 +31,19 @@ view Page() {
             <SeatBySeat/>
           </div>
           <Ranking/>
-          if selection.seat is some(seat) { <SeatCard seat={seat}/> }
+          <Caveat/>
+          if selection.is_open and selection.seat is some(seat) { <SeatCard seat={seat}/> }
         }
       }
     </main>
     <tooltips.Tooltips/>
     <toasts.ToastList/>
   </div>
+}
+
+view Caveat() {
+  <p class="caveat">
+    "Lost time is when a group would have been turned away, had one come. "
+    "Friends who left aren't in the records, so it isn't a count of lost customers."
+  </p>
 }

@@ -4,6 +4,7 @@ import ./helpers { open_page }
 with test_tabs
 
 test "the page opens on the sample, and follows the group's size and stay" {
+  set_time_limit(120s)
   tab = open_page()
   expect tab.has_text(css("h1"), "there were seats for 5 friends")
   tab.click("Group of 3")

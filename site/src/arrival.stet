@@ -6,6 +6,7 @@ import ./group
 import ./position
 import ./runs { Run }
 import ./scene { Scene, SeatState }
+import ./selection
 import ./source
 import ./wording { verdict_label }
 
@@ -57,10 +58,12 @@ fn story(found: Scene) -> Text {
 }
 
 fn advice(found: Scene) -> Text {
-  miss = found.easiest_fix() else return "Freeing any one seat wouldn't be enough."
-  obstacle = "Only seat {name_of(miss.seat)} keeps the group from {run_label(miss.run)}"
-  spare = miss.spare else return "{obstacle}, and it's out for repair."
-  "{obstacle}, and seat {name_of(spare)} is free for its player."
+  followed = found.near_misses.first_where(it => selection.seat == it.seat)
+  miss = followed else found.easiest_fix() else return "Freeing any one seat wouldn't be enough."
+  (obstacle, run) = (name_of(miss.seat), run_label(miss.run))
+  spare = miss.spare
+    else return "The group could have {run} but for seat {obstacle}, which is down for repair."
+  "If the player at {obstacle} sat at {name_of(spare)} instead, the group could have {run}."
 }
 
 fn name_of(seat: Int) -> Text { source.lounge.seats[seat].name }

@@ -10,10 +10,10 @@ test "the floor shows the player who is in the way, and where they could go" {
   expect told(tab) == [
     "Fri 4 Sep, 13:01",
     "Enough seats, but scattered",
-    "9 seats stay free, but the longest run is 3. Only seat 3 keeps the group from 1 to 5, and seat 6 is free for its player.",
+    "9 seats stay free, but the longest run is 3. If the player at 3 sat at 6 instead, the group could have 1 to 5.",
   ]
   expect tab.texts(css(".in-run")) == ["8", "9", "10"]
-  expect tab.name_of(css(".breaker")) == "3: Goes during the stay, and breaks a run"
+  expect tab.name_of(css(".breaker")) == "3: Not free for long, and breaks a run"
   visit_hour(tab, 15)
   expect told(tab)[2]
     == "8 seats stay free, but the longest run is 3. Freeing any one seat wouldn't be enough."
@@ -39,7 +39,8 @@ test "the buttons step from one loss to the next" {
   tab.click("Next loss")
   tab.click("Next loss")
   expect told(tab)[0] == "Fri 4 Sep, 20:00" and tab.is_disabled("Next loss")
-  expect told(tab)[2].ends_with("Only seat 4 keeps the group from 1 to 5, and it's out for repair.")
+  expect told(tab)[2]
+    .ends_with("The group could have 1 to 5 but for seat 4, which is down for repair.")
   tab.click("Previous loss")
   expect told(tab)[0] == "Fri 4 Sep, 17:01"
 }

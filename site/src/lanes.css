@@ -5,3 +5,7 @@
 
 .lane { display: block; width: 100%; height: 100%; background: var(--background); }
 .lane path { fill: var(--mark); }
+.lane .is-broken { opacity: 0.55; }
+
+.followed .lane { outline: 1px solid var(--foreground); }
+.followed > :first-child { color: var(--foreground); font-weight: 700; }

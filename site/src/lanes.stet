@@ -16,7 +16,7 @@ pub view Lanes() {
         <div>
           for seat in bank {
             name = source.lounge.seats.get(seat)?.name else continue
-            <div class="seat">
+            <div class="seat" class.followed={selection.seat == seat}>
               // The floor has the same buttons, so these needn't slow down the Tab key.
               <button class="plain" tabindex="-1" on.click={selection.open(seat)}>{name}</button>
               <Lane seat={seat} spells={blame.spells_of(@losses, seat)} shown={position.shown}/>

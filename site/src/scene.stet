@@ -5,7 +5,7 @@ import ./verdict { GroupSize, Vacancy, Verdict }
 
 pub table SeatState | label: Str {
   free              | "Free"
-  soon              | "Goes during the stay"
+  soon              | "Not free for long"
   playing           | "In use"
   broken            | "Broken"
 }

@@ -29,3 +29,12 @@ test "a seat closes if another tab removes it from the rows" {
   wait(1s)
   expect tab.count(role(:dialog)) == 0 and arrival(tab) == "Thu 1 Oct, 12:00"
 }
+
+test "the floor's advice and the lanes follow the seat that was last opened" {
+  tab = open_records("1-5 | 6-10", "3, 2026-09-04 12:00, 14:00\n8, 2026-09-04 12:00, 14:00")
+  expect tab.has_text(css(".story"), "If the player at 3 sat at 6 instead")
+  tab.click("Open seat 8")
+  tab.click("Close")
+  expect tab.has_text(css(".story"), "If the player at 8 sat at 1 instead")
+  expect tab.texts(css(".followed")) == ["8"]
+}

@@ -1,6 +1,8 @@
 // The season's answer in a sentence, and how it changes with the size of the group.
 import ./calendar { duration_label }
 import ./group
+import ./selection
+import ./source
 import ./verdict { Verdict }
 import ./wording { percent, percent_label, total_label, verdict_label }
 
@@ -31,6 +33,13 @@ view Headline() {
     <p class="lead">
       "Imagine them walking in at each minute of the season. They need {group.size} working "
       "computers in a row, with no aisle between, that all stay free for {duration_label(group.stay)}."
+      if group.ranking.first() is some(worst) {
+        " None broke a run more often than "
+        <button class="link" on.click={selection.open(worst.seat)}>
+          "seat {source.lounge.seats[worst.seat].name}"
+        </button>
+        "."
+      }
     </p>
   }
 }
