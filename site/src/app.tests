@@ -12,3 +12,11 @@ test "the page opens on the sample, and follows the group's size and stay" {
   tab.type("Staying", "2 h")
   expect tab.has_text(css(".lead"), "stay free for 2 h.")
 }
+
+test "the page fits a phone" {
+  set_time_limit(120s)
+  tab = open_page()
+  tab.resize(360, 740)
+  expect not tab.overflows_horizontally(css("html"))
+  expect not tab.overflows_horizontally(css(".arrival .floor"))
+}

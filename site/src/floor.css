@@ -1,13 +1,13 @@
-.floor { display: grid; gap: 0.45rem; max-height: 34rem; padding: 0.6rem 0.7rem 0.9rem; overflow: auto; border-radius: 10px; background: var(--background); }
+.floor { display: grid; gap: 0.45rem; max-height: max(21rem, 100vh - 22rem); padding: 0.6rem 0.7rem 0.9rem; overflow: auto; border-radius: 10px; background: var(--background); }
 .floor-row small { color: var(--muted-foreground); font-size: 0.68rem; }
 .banks { display: flex; gap: 3px; }
-.aisle { flex: 0 0 0.7rem; }
+.aisle { flex: 0.4 1 0; max-width: 1.2rem; }
 
 /* The thick top edge is the monitor. */
 .desk {
   flex: 1 1 0;
   width: 0;
-  min-width: 1.4rem;
+  min-width: 0;
   max-width: 3rem;
   height: 2rem;
   padding: 0;

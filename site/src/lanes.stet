@@ -1,6 +1,7 @@
 // Each seat's sessions and repairs, along the timeline.
 import ./blame
 import ./group
+import ./layout { short_name }
 import ./paths
 import ./position
 import ./selection
@@ -18,7 +19,9 @@ pub view Lanes() {
             name = source.lounge.seats.get(seat)?.name else continue
             <div class="seat" class.followed={selection.seat == seat}>
               // The floor has the same buttons, so these needn't slow down the Tab key.
-              <button class="plain" tabindex="-1" on.click={selection.open(seat)}>{name}</button>
+              <button class="plain" tabindex="-1" on.click={selection.open(seat)}>
+                {short_name(name)}
+              </button>
               <Lane seat={seat} spells={blame.spells_of(@losses, seat)} shown={position.shown}/>
             </div>
           }

@@ -9,6 +9,9 @@ pub const max_seats = 1000
 // Each bank lists its seats by their positions among all the lounge's seats.
 pub data Row { name: Text, banks: List<List<Size>> }
 
+// In halves of a desk, which is how wide an aisle is drawn.
+pub fn Row.width(self) -> Int { @banks.sum(bank => 2 * bank.size + 1) - 1 }
+
 pub type Layout {
   pub readonly rows: List<Row> = [],
   pub readonly seats: List<Seat> = [],
@@ -106,6 +109,11 @@ fn Numbered.through(self, last: Numbered) -> List<Text> {
   step = if distance < 0 { -1 } else { 1 }
   digits = min(@digits, last.digits)
   List.filled_by(distance.abs() + 1, i => "{@prefix}{(Int(@number) + i * step).zero_pad(digits)}")
+}
+
+// A desk has room for about three characters, so "PC-014" is labeled by its number.
+pub fn short_name(name: Str) -> Text {
+  if name.char_count() > 3 and Numbered.read(name) is some(parts) { "{parts.number}" } else { name }
 }
 
 // Spreadsheets drop leading zeros, so "pc 07" and "PC7" are the same seat.

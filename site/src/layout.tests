@@ -47,3 +47,5 @@ test "each mistake is reported with its line" {
 }
 
 test "any text can be read without a panic" (text: Text) { _ = Layout.read(text) }
+
+expect ["A12", "PC-014", "Sofa"].map(name => short_name(name)) == ["A12", "14", "Sofa"]

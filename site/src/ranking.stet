@@ -58,7 +58,7 @@ view Culprits(most: Int) {
     data_table.column("place", "Place"),
     data_table.column("name", "Seat"),
     data_table.column("minutes", "Broke a run"),
-    data_table.column("bar", "Players and repairs", cell_class: "wide-only", has_data: false),
+    data_table.column("bar", "Players and repairs", has_data: false),
     data_table.column("for_repair", "Due to repairs"),
   ]
   live table = data_table.table(
@@ -71,7 +71,7 @@ view Culprits(most: Int) {
   )
 
   <div class="culprits">
-    <data_table.Table table={@table} label="Seats that broke a run">
+    <data_table.Table table={@table} label="Seats that broke a run" cards={false}>
       view cell(line, field) {
         match field {
           "place" => "{line.place}"

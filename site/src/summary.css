@@ -17,11 +17,17 @@ h1 em { color: var(--scattered); font-style: normal; white-space: nowrap; }
 .bars button { display: grid; grid-template: 1fr auto / 100%; align-items: stretch; gap: 0.25rem; padding-top: 1.9rem; color: var(--muted-foreground); text-align: center; }
 .track { position: relative; }
 .bar { position: absolute; inset: auto 0 0; min-height: 1px; border-radius: 4px 4px 0 0; background: var(--heat-1); transition: height 0.25s; }
-.bar small { position: absolute; inset: auto -0.2rem 100%; padding-bottom: 2px; color: inherit; font-size: 0.68rem; line-height: 1.1; }
+.bar small { position: absolute; inset: auto -0.2rem 100%; padding-bottom: 2px; color: inherit; font-size: min(0.68rem, 2.4vw); line-height: 1.1; white-space: pre; }
 .bars button:hover .bar { background: var(--heat-2); }
 .bars button[aria-pressed="true"] { background: none; color: var(--foreground); font-weight: 700; }
 .bars button[aria-pressed="true"] .bar { background: var(--scattered); }
 
 @media (max-width: 62rem) {
   .summary { grid-template-columns: minmax(0, 1fr); }
+}
+
+@media (max-width: 36rem) {
+  .shares { gap: 0; }
+  .shares div { display: flex; align-items: baseline; justify-content: space-between; width: 100%; }
+  .shares small { display: inline-block; width: 2.4rem; text-align: right; }
 }

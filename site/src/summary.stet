@@ -34,7 +34,7 @@ view Headline() {
       "Imagine them walking in at each minute of the season. They need {group.size} working "
       "computers in a row, with no aisle between, that all stay free for {duration_label(group.stay)}."
       if group.ranking.first() is some(worst) {
-        " None broke a run more often than "
+        " Nothing broke up their run more often than "
         <button class="link" on.click={selection.open(worst.seat)}>
           "seat {source.lounge.seats[worst.seat].name}"
         </button>
@@ -80,7 +80,7 @@ view BySize() {
         >
           <span class="track">
             <span class="bar" style.height="{percent(@totals[i], @most)}%">
-              <small>{total}</small>
+              <small>{total.replace("h ", "h\n")}</small>
             </span>
           </span>
           "{size}"
