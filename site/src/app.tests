@@ -1,5 +1,5 @@
 import test_tabs { css }
-import ./helpers { open_page }
+import ./helpers { open_friday, open_page }
 
 with test_tabs
 
@@ -19,4 +19,9 @@ test "the page fits a phone" {
   tab.resize(360, 740)
   expect not tab.overflows_horizontally(css("html"))
   expect not tab.overflows_horizontally(css(".arrival .floor"))
+}
+
+test "the page survives someone who presses everything" {
+  set_time_limit(300s)
+  open_friday().run_random_steps(60)
 }

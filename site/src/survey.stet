@@ -68,11 +68,24 @@ pub fn Survey.losses(self, size: GroupSize) -> List<Loss> {
     runs.are_the_breakers(loss.breakers, @seats, free_seats(@seats, loss.minute, @stay), size)
   }
 
+  // At every minute of a stay that's called lost, there were seats for the whole group.
+  claim every loss in result {
+    every minute in loss.minute..loss.minute + @stay {
+      @seats.count(seat => seat.is_free_at(minute)) >= size
+    }
+  }
+
   var availability = Availability(@seats, @start, @stay)
   var losses = List<Loss>()
   for i, vacancy in @vacancies {
     if vacancy.verdict(size) != :scattered { continue }
     minute = @start + i
+    prove every later in minute..minute + @stay {
+      @seats.count(seat => seat.is_free_at(later)) >= size
+    } by {
+      verdict.scattered_means_enough_seats(@seats, size, minute, @stay, later)
+    }
+
     losses.push(Loss { minute, breakers: runs.breakers(@seats, availability.at(minute), size) })
   }
 
