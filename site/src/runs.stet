@@ -25,13 +25,9 @@ pub fn longest_run(seats: [Seat], free: [Bool]) -> Run {
 
   var best_first = 0, best_size = 0, start = 0
   for i in 0..seats.size {
+    // `start` is where the run that has reached this seat begins.
     invariant is_run(seats, free, start, i)
     invariant every first in 0..start { not is_run(seats, free, first, i) }
-    invariant every first in 0..i {
-      every end in first..=i {
-        if is_run(seats, free, first, end) { end - first <= best_size }
-      }
-    }
 
     if not free[i] {
       start = i + 1

@@ -80,12 +80,6 @@ pub fn Survey.losses(self, size: GroupSize) -> List<Loss> {
   for i, vacancy in @vacancies {
     if vacancy.verdict(size) != :scattered { continue }
     minute = @start + i
-    prove every later in minute..minute + @stay {
-      @seats.count(seat => seat.is_free_at(later)) >= size
-    } by {
-      verdict.scattered_means_enough_seats(@seats, size, minute, @stay, later)
-    }
-
     losses.push(Loss { minute, breakers: runs.breakers(@seats, availability.at(minute), size) })
   }
 

@@ -59,6 +59,8 @@ pub fn vacancy_at(edit availability: Availability, arrival: Int) -> Vacancy {
 
   free = availability.at(arrival)
   run = longest_run(availability.seats, free)
+
+  // Any group up to the run's size can sit at its start, and no larger one can sit anywhere.
   prove every size in 1..=run.size { can_sit(seats, run.first, size, arrival, stay) }
   prove every size: GroupSize {
     every first in 0..seats.size {
