@@ -1,5 +1,5 @@
 import test_tabs { BrowserTab, css, wait }
-import ./helpers { open_friday, visit_hour }
+import ./helpers { open_friday, open_records, visit_hour }
 
 with test_tabs
 
@@ -18,6 +18,12 @@ test "the floor shows the player who is in the way, and where they could go" {
   expect told(tab)[2]
     == "8 seats stay free, but the longest run is 3. Freeing any one seat wouldn't be enough."
   expect tab.texts(css(".desk.is-playing")) == ["3"] and tab.texts(css(".desk.is-soon")) == ["1"]
+}
+
+test "moving a player is suggested before mending a computer" {
+  tab = open_records("1-5 | 6-10", "8, 2026-09-04 12:00, 14:00", repairs: "3, 2026-09-04")
+  expect told(tab)[2]
+    .ends_with("If the player at 8 sat at 1 instead, the group could have 6 to 10.")
 }
 
 test "no seat is blamed when the group fits, or when too few are free" {

@@ -59,3 +59,9 @@ pub fn arrival(tab: BrowserTab) -> Text {
 pub fn visit_hour(tab: BrowserTab, hour: Int) {
   tab.click(css(".week .day:nth-child(5) .hour:nth-child({hour + 1})"))
 }
+
+// An element's inline style, in alphabetical order and without spaces.
+pub fn style_of(tab: BrowserTab, selector: Str) -> Text {
+  style = (tab.attribute(css(selector), "style") else "").replace(" ", "")
+  style.split(';').list().filter(part => part != "").sorted().join(";")
+}

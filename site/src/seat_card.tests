@@ -38,3 +38,10 @@ test "the floor's advice and the lanes follow the seat that was last opened" {
   expect tab.has_text(css(".story"), "If the player at 8 sat at 1 instead")
   expect tab.texts(css(".followed")) == ["8"]
 }
+
+test "a seat's spells are added up, and the longest is picked out" {
+  tab = open_records("1-5 | 6", "3, 2026-09-04 12:00, 12:10\n3, 2026-09-04 15:00, 17:00")
+  tab.click("Open seat 3")
+  expect tab.texts(css(".seat-card dd"))
+    == ["2 h 10 min", "Place 1 of 6", "0 min", "2 h", "From Fri 4 Sep, 14:01"]
+}

@@ -1,24 +1,28 @@
 import test_tabs { css }
-import ./helpers { open_friday, open_records }
+import ./helpers { open_friday, open_records, style_of }
 
 with test_tabs
 
 test "the totals are those worked out by hand" {
+  set_time_limit(120s)
   tab = open_friday()
   expect tab.texts(css("h1"))
     == ["For 5 h 59 min there were seats for 5 friends, but not side by side."]
   expect tab.texts(css(".shares dd")) == ["3 h 3 min 28%", "5 h 59 min 54%", "1 h 59 min 18%"]
   expect tab.texts(css(".lead button")) == ["seat 4"]
+  expect style_of(tab, ".share-bar .is-scattered") == "width:54.312%"
   tab.type("Staying", "1 min")
   expect tab.texts(css(".shares dd")) == ["6 h 50%", "5 h 42%", "1 h 8%"]
 }
 
 test "each size has its own bar, which chooses it" {
+  set_time_limit(120s)
   tab = open_friday()
   expect tab.texts(css(".bar")) == [
     "0 min", "0 min", "6 h 58 min", "5 h 59 min", "9 h 2 min", "9 h 2 min", "9 h 2 min",
     "7 h 33 min", "1 h 33 min",
   ]
+  expect style_of(tab, "[aria-pressed=true] .bar") == "height:66.236%"
   tab.click("Groups of 3 lost 0 min")
   expect tab.texts(css("h1")) == ["Groups of 3 lost no time to scattered seating."]
 }

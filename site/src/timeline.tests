@@ -1,5 +1,5 @@
 import test_tabs { BrowserTab, css }
-import ./helpers { arrival, open_friday, open_records, scrubber, visit_hour }
+import ./helpers { arrival, open_friday, open_records, scrubber, style_of, visit_hour }
 
 with test_tabs
 
@@ -16,6 +16,17 @@ test "the plots and their shading match the day worked out by hand" {
       + "H1260V-10H1321V-9H1381V0"
   expect tab.attribute(css(".plot-run .lost"), "d")
     == "M781 0H1020V1H781ZM1021 0H1081V1H1021ZM1200 0H1260V1H1200Z"
+}
+
+test "the scales, the group's line and the cursor are where they should be" {
+  set_time_limit(120s)
+  tab = open_friday()
+  visit_hour(tab, 21)
+  expect tab.attribute(css(".plot-free svg[role=img]"), "viewBox") == "0 -10 1440 10"
+  expect style_of(tab, ".plot-free .needed") == "bottom:50%"
+  expect style_of(tab, "#timeline .stay") == "left:87.5%;width:4.167%"
+  expect tab.texts(css("#timeline .axis span"))[6..] == ["18:00", "21:00"]
+  expect tab.count(css(".week .marked:nth-child(5)")) == 1
 }
 
 test "the page zooms from a week's strip down to a few hours" {
@@ -44,6 +55,14 @@ test "the keys move the cursor, but never out of the records" {
   expect arrival(tab) == "Fri 4 Sep, 23:00"
   tab.type("Staying", "4 h")
   expect arrival(tab) == "Fri 4 Sep, 20:00"
+}
+
+test "the keys zoom a level at a time" {
+  tab = open_friday()
+  for (key, level) in [("-", "Week"), ("=", "Day"), ("=", "4 hours"), ("-", "Day")] {
+    tab.press_in(scrubber, key)
+    expect tab.texts(css("#timeline [aria-pressed=true]")) == [level]
+  }
 }
 
 test "a drag moves the cursor until it's let go or interrupted" {
