@@ -30,11 +30,31 @@
 
 h1, h2, h3, p { margin: 0; }
 
-main { display: grid; grid-template-columns: minmax(0, 1fr); gap: 1.25rem; padding: 1rem var(--page-margin) 3rem; }
+main {
+  display: grid;
+  grid-template-columns: minmax(0, 1fr);
+  gap: 1.25rem;
+  padding: 1rem var(--page-margin) 3rem;
+}
 
-.panel { padding: 1rem clamp(0.7rem, 2vw, 1.2rem); border: 1px solid var(--border); border-radius: 14px; background: var(--card); }
+.panel {
+  padding: 1rem clamp(0.7rem, 2vw, 1.2rem);
+  border: 1px solid var(--border);
+  border-radius: 14px;
+  background: var(--card);
+}
+
 .panel h2 { font-size: 1.1rem; }
-.panel > header { display: flex; flex-wrap: wrap; align-items: start; justify-content: space-between; gap: 0.5rem 1.5rem; margin-bottom: 0.8rem; }
+
+.panel > header {
+  display: flex;
+  flex-wrap: wrap;
+  align-items: start;
+  justify-content: space-between;
+  gap: 0.5rem 1.5rem;
+  margin-bottom: 0.8rem;
+}
+
 .panel > header p { color: var(--muted-foreground); font-size: 0.85rem; }
 
 /* Each of these names a color, which a key or a drawing then uses. */
@@ -44,7 +64,11 @@ main { display: grid; grid-template-columns: minmax(0, 1fr); gap: 1.25rem; paddi
 .is-playing { --mark: var(--playing); }
 .is-soon { --mark: repeating-linear-gradient(135deg, var(--playing) 0 3px, var(--calm) 3px 6px); }
 .is-broken { --mark: var(--broken); }
-.is-heat { --mark: linear-gradient(90deg, var(--heat-1) 25%, var(--heat-2) 0 50%, var(--heat-3) 0 75%, var(--heat-4) 0); }
+
+.is-heat {
+  --mark: linear-gradient(90deg, var(--heat-1) 25%, var(--heat-2) 0 50%, var(--heat-3) 0 75%, var(--heat-4) 0);
+}
+
 .shade-unknown { --mark: var(--background); }
 .shade-calm { --mark: var(--calm); }
 .shade-heat1 { --mark: var(--heat-1); }
@@ -54,5 +78,16 @@ main { display: grid; grid-template-columns: minmax(0, 1fr); gap: 1.25rem; paddi
 
 .keys { display: flex; flex-wrap: wrap; gap: 0.2rem 1rem; }
 .key { color: var(--muted-foreground); font-size: 0.8rem; font-weight: 400; white-space: nowrap; }
-.key::before { content: ""; display: inline-block; width: 0.7rem; height: 0.7rem; margin-right: 0.4rem; border-radius: 3px; background: var(--mark); vertical-align: -1px; }
+
+.key::before {
+  content: "";
+  display: inline-block;
+  width: 0.7rem;
+  height: 0.7rem;
+  margin-right: 0.4rem;
+  border-radius: 3px;
+  background: var(--mark);
+  vertical-align: -1px;
+}
+
 .key.is-heat::before { width: 2.4rem; }

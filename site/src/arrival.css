@@ -2,7 +2,14 @@
 .arrival > header { align-items: center; column-gap: 0.5rem; margin: 0; }
 .arrival h2 { font-variant-numeric: tabular-nums; }
 
-.verdict { padding: 0.15rem 0.6rem; border-radius: 1rem; background: var(--mark); color: var(--background); font-size: 0.75rem; }
+.verdict {
+  padding: 0.15rem 0.6rem;
+  border-radius: 1rem;
+  background: var(--mark);
+  color: var(--background);
+  font-size: 0.75rem;
+}
+
 .transport { display: grid; grid-template-columns: 3fr 2fr 3fr; gap: 0.4rem; }
 .breaker.is-broken { box-shadow: 0 0 0 2px var(--scattered); }
 .longest::before { box-shadow: 0 0 0 1.5px var(--foreground); }

@@ -1,4 +1,13 @@
-.floor { display: grid; gap: 0.45rem; max-height: max(21rem, 100vh - 22rem); padding: 0.6rem 0.7rem 0.9rem; overflow: auto; border-radius: 10px; background: var(--background); }
+.floor {
+  display: grid;
+  gap: 0.45rem;
+  max-height: max(21rem, 100vh - 22rem);
+  padding: 0.6rem 0.7rem 0.9rem;
+  overflow: auto;
+  border-radius: 10px;
+  background: var(--background);
+}
+
 .floor-row small { color: var(--muted-foreground); font-size: 0.68rem; }
 .banks { display: flex; gap: 3px; }
 .aisle { flex: 0.4 1 0; max-width: 1.2rem; }
@@ -23,6 +32,9 @@
   white-space: nowrap;
 }
 
-.desk:is(.is-free, .is-broken, .is-scattered, .shade-heat3, .shade-heat4) { color: var(--background); }
+.desk:is(.is-free, .is-broken, .is-scattered, .shade-heat3, .shade-heat4) {
+  color: var(--background);
+}
+
 .desk:hover { filter: brightness(1.2); }
 .desk.in-run { box-shadow: 0 0 0 1.5px var(--foreground), 0 0 12px var(--together); }

@@ -1,6 +1,12 @@
 header strong { color: var(--scattered); }
 
-.halves { display: grid; grid-template-columns: minmax(0, 1fr) calc(var(--side-width) - 2.5rem); align-items: start; gap: 1rem 3.7rem; }
+.halves {
+  display: grid;
+  grid-template-columns: minmax(0, 1fr) calc(var(--side-width) - 2.5rem);
+  align-items: start;
+  gap: 1rem 3.7rem;
+}
+
 .culprits, .map { display: grid; grid-template-columns: minmax(0, 1fr); gap: 0.5rem; }
 
 .culprits { --background: var(--card); }

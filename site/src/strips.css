@@ -15,7 +15,13 @@
 .hour:hover { filter: brightness(1.6); }
 
 .week button { font-size: inherit; line-height: inherit; }
-.week button:is(:hover, [aria-current="true"]) { background: none; color: var(--foreground); font-weight: 700; }
+
+.week button:is(:hover, [aria-current="true"]) {
+  background: none;
+  color: var(--foreground);
+  font-weight: 700;
+}
+
 .week .hour:not(.shade-unknown) { cursor: zoom-in; }
 .marked { z-index: 1; outline: 2px solid var(--foreground); }
 

@@ -20,7 +20,17 @@
 .choice select { width: auto; }
 
 .sizes { display: flex; flex: 1; padding: 3px; border-radius: 9px; background: var(--muted); }
-.sizes button { flex: 1 1 2rem; width: 2rem; min-width: 0; height: 1.9rem; border-radius: 6px; font-weight: 600; text-align: center; }
+
+.sizes button {
+  flex: 1 1 2rem;
+  width: 2rem;
+  min-width: 0;
+  height: 1.9rem;
+  border-radius: 6px;
+  font-weight: 600;
+  text-align: center;
+}
+
 .sizes button:hover { background: var(--accent); }
 .sizes button[aria-pressed="true"] { background: var(--foreground); color: var(--background); }
 
