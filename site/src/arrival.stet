@@ -53,7 +53,7 @@ fn story(found: Scene) -> Text {
     :together =>
       "{free} free, and {found.longest.size} are side by side at {run_label(found.longest)}."
     :scattered => "{free} free, but the longest run is {found.longest.size}. {advice(found)}"
-    :full => "{free} free, so no seating plan would fit {group.size}. This isn't counted as lost."
+    :full => "{free} free, which is too few for {group.size}, even if they split up. This isn't counted as lost."
   }
 }
 
@@ -63,7 +63,7 @@ fn advice(found: Scene) -> Text {
   (obstacle, run) = (name_of(miss.seat), run_label(miss.run))
   spare = miss.spare
     else return "The group could have {run} but for seat {obstacle}, which is down for repair."
-  "If the player at {obstacle} sat at {name_of(spare)} instead, the group could have {run}."
+  "If the player at {obstacle} sat at {name_of(spare)} meanwhile, the group could have {run}."
 }
 
 fn name_of(seat: Int) -> Text { source.lounge.seats[seat].name }

@@ -10,7 +10,7 @@ test "the floor shows the player who is in the way, and where they could go" {
   expect told(tab) == [
     "Fri 4 Sep, 13:01",
     "Enough seats, but scattered",
-    "9 seats stay free, but the longest run is 3. If the player at 3 sat at 6 instead, the group could have 1 to 5.",
+    "9 seats stay free, but the longest run is 3. If the player at 3 sat at 6 meanwhile, the group could have 1 to 5.",
   ]
   expect tab.texts(css(".in-run")) == ["8", "9", "10"]
   expect tab.name_of(css(".breaker")) == "3: Not free for long, and breaks a run"
@@ -23,7 +23,7 @@ test "the floor shows the player who is in the way, and where they could go" {
 test "moving a player is suggested before mending a computer" {
   tab = open_records("1-5 | 6-10", "8, 2026-09-04 12:00, 14:00", repairs: "3, 2026-09-04")
   expect told(tab)[2]
-    .ends_with("If the player at 8 sat at 1 instead, the group could have 6 to 10.")
+    .ends_with("If the player at 8 sat at 1 meanwhile, the group could have 6 to 10.")
 }
 
 test "no seat is blamed when the group fits, or when too few are free" {
@@ -31,7 +31,7 @@ test "no seat is blamed when the group fits, or when too few are free" {
   visit_hour(tab, 19)
   expect told(tab)[1..] == [
     "Too few seats",
-    "4 seats stay free, so no seating plan would fit 5. This isn't counted as lost.",
+    "4 seats stay free, which is too few for 5, even if they split up. This isn't counted as lost.",
   ]
   expect tab.texts(css(".desk.is-broken")) == ["4"] and tab.count(css(".breaker")) == 0
   visit_hour(tab, 21)

@@ -9,7 +9,7 @@ header strong { color: var(--scattered); }
 
 .culprits, .map { display: grid; grid-template-columns: minmax(0, 1fr); gap: 0.5rem; }
 
-.culprits { --background: var(--card); }
+.culprits :global(tr > :last-child) { padding-right: 0.7rem; }
 .culprits :global(td) { height: 2rem; padding-block: 0.2rem; }
 
 .track { display: flex; width: min(22vw, 20rem); height: 0.6rem; }

@@ -32,10 +32,10 @@ test "a seat closes if another tab removes it from the rows" {
 
 test "the floor's advice and the lanes follow the seat that was last opened" {
   tab = open_records("1-5 | 6-10", "3, 2026-09-04 12:00, 14:00\n8, 2026-09-04 12:00, 14:00")
-  expect tab.has_text(css(".story"), "If the player at 3 sat at 6 instead")
+  expect tab.has_text(css(".story"), "If the player at 3 sat at 6 meanwhile")
   tab.click("Open seat 8")
   tab.click("Close")
-  expect tab.has_text(css(".story"), "If the player at 8 sat at 1 instead")
+  expect tab.has_text(css(".story"), "If the player at 8 sat at 1 meanwhile")
   expect tab.texts(css(".followed")) == ["8"]
 }
 

@@ -34,9 +34,9 @@ view Headline() {
       "Imagine them walking in at each minute of the season. They need {group.size} working "
       "computers in a row, with no aisle between, that all stay free for {duration_label(group.stay)}."
       if group.ranking.first() is some(worst) {
-        " Nothing broke up their run more often than "
+        " No seat broke a run more often than "
         <button class="link" on.click={selection.open(worst.seat)}>
-          "seat {source.lounge.seats[worst.seat].name}"
+          "{source.lounge.seats[worst.seat].name}"
         </button>
         "."
       }

@@ -9,7 +9,7 @@ test "the totals are those worked out by hand" {
   expect tab.texts(css("h1"))
     == ["For 5 h 59 min there were seats for 5 friends, but not side by side."]
   expect tab.texts(css(".shares dd")) == ["3 h 3 min 28%", "5 h 59 min 54%", "1 h 59 min 18%"]
-  expect tab.texts(css(".lead button")) == ["seat 4"]
+  expect tab.texts(css(".lead button")) == ["4"]
   expect style_of(tab, ".share-bar .is-scattered") == "width:54.312%"
   tab.type("Staying", "1 min")
   expect tab.texts(css(".shares dd")) == ["6 h 50%", "5 h 42%", "1 h 8%"]
