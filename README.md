@@ -1,12 +1,90 @@
 # Seats Side by Side
 
-A web page, written in Stet. Its tests and `stet run` need Node 22.15 or later.
+Friends come to a gaming lounge in fives, and leave if they can't sit in a row. This page reads
+months of seat use, and shows when a group couldn't have sat together even though enough computers
+were free, and which seats were in the way.
 
-    stet run --watch    # serves it at http://127.0.0.1:8080, and shows each change that you save
-    stet test           # checks the code and runs its tests
+It's written in Stet, whose pages are experimental, and it has only been tried in Chromium. There's
+no server, and your records stay in your browser.
+
+    stet run --watch    # serves the page
     stet release        # writes the site to site/dist
 
-- site/ is the page. There, src/app.stet is its code, src/app.tests has its tests, index.html has its title and style.css has its styles.
-- `stet new src server` adds a server, if you need one. `stet run --watch` then serves the app at http://127.0.0.1:8081, and the release is out/main.
-- package.stet limits what the page can access.
-- AGENTS.md has instructions for coding agents. `stet doc first page` prints the guide to the language and to pages.
+## Using it
+
+The page opens on an invented season. Choose a group's size and stay at the top. Pick a week or an
+hour in the heat strips to zoom in, and drag through the plots, or press Play, to see the floor at
+any minute. With the focus on a plot, the arrows, Home and End move the cursor, and + and - zoom.
+Click any seat for its own season.
+
+"Paste your own records" takes three lists, pasted or opened from files.
+
+| List | A line looks like | |
+|-|-|-|
+| Rows | `Window: 1-6 \| 7-12` | A bar is an aisle. Seats can have names such as `A1` or `PC-01`. |
+| Sessions | `3, 2026-09-04 18:30, 21:10` | Seat, start and end, with commas or tabs. Headers and later columns are ignored. |
+| Repairs | `14, 2026-09-02, 2026-09-05` | A date alone is that whole day, and a blank end means it's still broken. |
+
+A line that can't be read is listed with the reason, and is left out only if you say so.
+
+## What the brief left open
+
+- **Lost time is counted by arrival.** A group is imagined walking in at each minute. That minute is
+  lost to scattering if enough seats stay free for the whole stay, but not side by side. It isn't a
+  count of lost customers, since those who left aren't in the records.
+- **A seat breaks a run** in a lost minute if freeing it alone would have let the group sit
+  together. It may be at the run's end. One minute can blame several seats, or none.
+- **The season** runs from the first session's start to the last one's end. A stay that would
+  outlast it isn't judged. Closed hours and missing days look like an empty lounge.
+- **Times** are on the lounge's wall clock, with the year first and no time zone. Seconds are
+  rounded outward, so a seat never looks free in a minute when it was used.
+- **Likely mistakes are refused:** over 1,000 seats, a season over 400 days, and a session that has
+  no end or lasts over a week.
+
+## The rules, and what's proved
+
+These are proved for any seats, sessions and repairs, in any order and overlapping or not, and for
+any size and stay. They start from the records once they've been read, and cover calls that return.
+`verdict.stet` states the rules, and `survey.stet` holds a season to them.
+
+1. **A run never crosses an aisle or includes a broken computer.** No run is longer than the one
+   that's called longest.
+2. **A group fits only if the same seats stay free for its whole stay,** and it always fits when
+   there's such a run.
+3. **Time lost to scattering never includes time when too few seats were free.** At every minute of
+   such a stay, there were free seats for the whole group. Every lost minute is counted, just once.
+
+It's also proved that the seats blamed in a lost minute are exactly those that broke a run, and that
+the ranking has every such seat, with its true total, worst first.
+
+**Only tested:** reading the pasted text, which includes where the aisles are; the hourly shading;
+the part of a seat's total that's due to repairs; the floor's verdict and advice; saving; and all
+that's drawn. Generated lounges are checked from their text onward against a slow model
+(`scene.tests`). Page tests read back the figures and drawings of a Friday that was worked out by
+hand (`helpers.tests`).
+
+## Speed
+
+The counting is done on the page's own thread. In a test browser, the sample (60 seats, 13 weeks)
+took about 0.4 s to change size. With 200 seats and six months of sessions, a paste took 9 s, showing
+it 8 s, a change of size 1.6 s and a change of stay 3.5 s. The page doesn't respond meanwhile.
+
+## The code
+
+It's all in site/src.
+
+| | |
+|-|-|
+| Rules | `span`, `seat`, `runs`, `availability`, `verdict`, `survey`, `blame`, `scene`, `heat` |
+| Records | `layout`, `timestamp`, `entries`, `records`, `problem`, `lounge`, `text_file`, `sample`, `example` |
+| State | `source`, `group`, `position`, `selection` |
+| Views | `app`, and the rest, which use `calendar`, `wording` and `paths` |
+
+The page uses Stet's look, icons, data_table, code_view, uploads, dialog, toasts and tooltips. It
+leaves out these parts:
+
+- **zoomable and gestures** scale a picture both ways. Here zooming redraws only the time axis, and
+  a drag moves the cursor.
+- **shortcuts** is for keys across a page, and the few keys here belong to the focused plot.
+- **tabs** switches between panels, and the zoom levels all show the same ones.
+- **panes** fill their parent, and this is one page that scrolls.
