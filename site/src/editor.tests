@@ -65,6 +65,19 @@ test "a bad line is never left out without the owner's say" {
     == "Your lounge · 4 Sep 2026 · 3 seats, 2 sessions, 0 repairs · 8 lines left out"
 }
 
+test "a repair that ends as it starts is listed, and waits for the owner's say" {
+  set_time_limit(120s)
+  repair = each("3, 2026-09-04 09:00, 09:00", "3, 2026-09-04 09:00, 2026-09-04 09:00")
+  tab = open_page()
+  paste_records(tab, "1-5 | 6-7", "7, 2026-09-04 12:00, 18:00", repairs: repair)
+  expect tab.texts(css(".field:last-child .problems li"))
+    == ["Line 1: This repair ends as it starts. Give it a later end, with its date."]
+  expect shows_sample(tab)
+  tab.click("Leave out 1 line")
+  expect source_line(tab)
+    == "Your lounge · 4 Sep 2026 · 7 seats, 1 session, 0 repairs · 1 line left out"
+}
+
 test "a form that's half filled gives advice, and survives being closed" {
   set_time_limit(120s)
   tab = open_page()
