@@ -50,6 +50,11 @@ fn join_dates_to_times(take cells: List<Text>) -> List<Text> {
 
 // Returns none for a line that takes up no seat: a blank, a header, or one that ends as it starts.
 fn read_entry(cells: [Text], line: Int, kind: Kind, layout: Layout) -> Entry? {
+  // A repair is counted or refused if there's so much as a digit in its seat, its start or its end.
+  claim if kind == :repair and succeeds and result is none {
+    every i in 0..min(cells.size, 3) { not cells[i].bytes.any(byte => byte.is_digit()) }
+  }
+
   if cells.all(cell => cell.is_empty()) { return none }
   [name, start, ..] = cells else fail Unreadable {
     reason: "This needs a seat, a start and an end, with commas or tabs between them.",

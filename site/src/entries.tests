@@ -1,0 +1,125 @@
+import time
+import ./records { Records }
+
+// These tests write a start and an end in each way that's allowed, and hold what becomes of the
+// line against the times that were meant. They count in ticks from Friday's first moment, and share
+// no arithmetic with the reader.
+const friday = calendar.midnight(time.Date { year: 2026, month: 9, day: 4 })
+const ticks_a_second = 10
+const ticks_a_minute = 60 * ticks_a_second
+const ticks_an_hour = 60 * ticks_a_minute
+const ticks_a_day = 24 * ticks_an_hour
+
+// The last of these is written as 24:00.
+type TimeOfDay = Int where 0 <= it <= ticks_a_day
+type DaysLater = Int where -1 <= it <= 2
+type Start = date | both(TimeOfDay)
+type End = date(DaysLater) | clock(TimeOfDay) | both(DaysLater, TimeOfDay)
+type Spelling = short | with_seconds | twelve_hour | own_columns
+
+fn write_clock(ticks: TimeOfDay, spelling: Spelling) -> Text {
+  hours = ticks / ticks_an_hour
+  var rest = (ticks / ticks_a_minute % 60).zero_pad(2)
+  if spelling == :with_seconds or ticks % ticks_a_minute > 0 {
+    rest.add(":{(ticks / ticks_a_second % 60).zero_pad(2)}")
+  }
+
+  if ticks % ticks_a_second > 0 { rest.add(".{ticks % ticks_a_second}") }
+  if spelling != :twelve_hour or hours == 24 { return "{hours.zero_pad(2)}:{rest}" }
+  "{if hours < 12 { "오전" } else { "오후" }} {(hours + 11) % 12 + 1}:{rest}"
+}
+
+fn write_line(start: Start, end: End, spelling: Spelling) -> Text {
+  gap = if spelling == :own_columns { ", " } else { " " }
+  from = match start {
+    // A date that's followed by a time is a start in two columns, so there its midnight is written.
+    :date => if end is :clock(_) { "2026-09-04{gap}00:00" } else { "2026-09-04" }
+    :both(ticks) => "2026-09-04{gap}{write_clock(ticks, spelling)}"
+  }
+
+  to = match end {
+    :date(days) => "2026-09-0{4 + days}"
+    :clock(ticks) => write_clock(ticks, spelling)
+    :both(days, ticks) => "2026-09-0{4 + days}{gap}{write_clock(ticks, spelling)}"
+  }
+
+  "1, {from}, {to}"
+}
+
+fn meant(start: Start, end: End) -> (Int, Int) {
+  from = if start is :both(ticks) { ticks } else { 0 }
+  to = match end {
+    :date(days) => (days + 1) * ticks_a_day
+    :both(days, ticks) => days * ticks_a_day + ticks
+    :clock(ticks) => [ticks, ticks_a_day + ticks].first_where(it => it >= from)
+      else panic("Saturday isn't before Friday")
+  }
+
+  (from, to)
+}
+
+// A line that's counted takes up its seat between these minutes of Friday.
+type Fate = counted(from: Int, to: Int) | listed(reason: Text) | dropped
+
+fn fate_of(line: Str, kind: Kind) -> Fate {
+  var pasted = Records { rows: "1-2", sessions: "2, 2026-09-04 12:00, 18:00\n" }
+  if kind == :repair {
+    pasted.repairs = "seat, start, end\n{line}"
+  } else {
+    pasted.sessions.add(line)
+  }
+
+  reading = pasted.read()
+  :ready(lounge) = reading.outcome else panic("the records weren't read")
+  seat = lounge.seats[0]
+  spans = if kind == :repair { seat.repairs } else { seat.sessions }
+  problems = if kind == :repair { reading.repair_problems } else { reading.session_problems }
+  expect spans.size + problems.size <= 1 and problems.all(problem => problem.line == 2)
+  if spans is [span] { return :counted(span.from - friday, span.to - friday) }
+  if problems is [problem] { :listed(problem.reason) } else { :dropped }
+}
+
+const no_time = Fate.listed("This repair ends as it starts. Give it a later end, with its date.")
+
+fn expect_read_as_meant(start: Start, end: End, spelling: Spelling, kind: Kind) {
+  (from, to) = meant(start, end)
+  fate = fate_of(write_line(start, end, spelling), kind)
+  touched = Fate.counted(from.floor_div(ticks_a_minute), to.ceil_div(ticks_a_minute))
+  if from < to {
+    expect fate == touched
+  } else if kind == :repair {
+    expect if from == to { fate == no_time } else { fate != :dropped }
+  } else if from == to {
+    expect fate == if from % ticks_a_minute == 0 { Fate.dropped } else { touched }
+  }
+}
+
+test "a line takes up just the minutes that it touches, and no repair goes unmentioned" (
+  start: Start,
+  end: End,
+  spelling: Spelling,
+  kind: Kind,
+) {
+  expect_read_as_meant(start, end, spelling, kind)
+}
+
+test "that holds for every pair of times that are close to each other or to midnight" {
+  set_time_limit(120s)
+  nearby = [-ticks_a_minute, -30 * ticks_a_second, -1, 0, 1, 2, 20 * ticks_a_second, ticks_a_minute]
+  times = [0, 14 * ticks_an_hour, ticks_a_day].flat_map(
+    center => nearby.filter_map(offset => TimeOfDay.of(center + offset))
+  )
+  var ends = times.map(ticks => End.clock(ticks))
+  for days in -1..=1 {
+    ends.push(:date(days))
+    for ticks in times { ends.push(:both(days, ticks)) }
+  }
+
+  for start in times.map(ticks => Start.both(ticks)) + [Start.date] {
+    for end in ends {
+      for spelling in Spelling.all {
+        for kind in Kind.all { expect_read_as_meant(start, end, spelling, kind) }
+      }
+    }
+  }
+}
