@@ -25,7 +25,15 @@ Click any seat for its own season.
 | Sessions | `3, 2026-09-04 18:30, 21:10` | Seat, start and end, with commas or tabs. Headers and later columns are ignored. |
 | Repairs | `14, 2026-09-02, 2026-09-05` | A date alone is that whole day, and a blank end means it's still broken. |
 
-A line that can't be read is listed with the reason, and is left out only if you say so.
+- **An end that's a time alone** is the first such time after the start, as the two are written,
+  seconds included. `24:00` is the midnight that ends the start's day.
+- **The exception is an end that's exactly its start,** such as `09:00, 09:00`, which could mean no
+  time or a whole day. Such a repair is refused, whether or not its end has a date, so give it a
+  later end with its date. Such a session is someone who logged in and straight out. It isn't
+  counted, unless it's partway through a minute, and then it takes up that minute.
+
+A line that can't be read or is refused is listed with the reason, and is left out only if you say
+so. A line is taken for a header if it names no seat and has no digit in its first three columns.
 
 ## What the brief left open
 
@@ -57,9 +65,20 @@ any size and stay. They start from the records once they've been read, and cover
 It's also proved that the seats blamed in a lost minute are exactly those that broke a run, and that
 the ranking has every such seat, with its true total, worst first.
 
-**Only tested:** reading the pasted text, which includes where the aisles are; the hourly shading;
-the part of a seat's total that's due to repairs; the floor's verdict and advice; saving; and all
-that's drawn. Generated lounges are checked from their text onward against a slow model
+Two more rules are about reading the records, and each is proved in part, in `entries.stet`.
+
+4. **A seat never counts as free in a minute that an accepted session or repair covers.** It's proved
+   that a start and an end, once they've been read, take up every minute that they touch. Working
+   out which times the text means, a blank end, and giving those minutes to the seat are only tested.
+5. **Every repair is counted or listed as a problem, and so is every session that lasts any time.**
+   It's proved that a repair's line is read or refused if its first three columns have a digit, and
+   that a session takes up time or is refused if its end, once read, is after its start. Splitting
+   lines into columns, and gathering the results, are only tested.
+
+**Only tested:** the rest of reading the pasted text, which includes where the aisles are; the hourly
+shading; the part of a seat's total that's due to repairs; the floor's verdict and advice; saving;
+and all that's drawn. Starts and ends are written in many ways and checked against the times that were
+meant (`entries.tests`). Generated lounges are checked from their text onward against a slow model
 (`scene.tests`). Page tests read back the figures and drawings of a Friday that was worked out by
 hand (`helpers.tests`).
 

@@ -4,7 +4,7 @@ import ./calendar { week }
 import ./layout { Layout }
 import ./problem { Problem, Unreadable }
 import ./span { Span }
-import ./timestamp
+import ./timestamp { Timestamp }
 
 // A repair with no end lasts until this minute, which is after any date that can be read.
 const never_mended = 1_000_000_000
@@ -48,7 +48,7 @@ fn join_dates_to_times(take cells: List<Text>) -> List<Text> {
   cells
 }
 
-// Returns none for a line that takes up no seat: a blank, a header, or one that ends as it starts.
+// Returns none for a line that takes up no seat: a blank, a header, or a session of no length.
 fn read_entry(cells: [Text], line: Int, kind: Kind, layout: Layout) -> Entry? {
   // A repair is counted or refused if there's so much as a digit in its seat, its start or its end.
   claim if kind == :repair and succeeds and result is none {
@@ -66,8 +66,7 @@ fn read_entry(cells: [Text], line: Int, kind: Kind, layout: Layout) -> Entry? {
     fail Unreadable { reason: "Seat “{name}” isn't in any row." }
   }
 
-  from = timestamp.read_start(start)
-  Entry { line, seat, span: try Span.between(from, read_end(end, from, kind)) }
+  Entry { line, seat, span: try read_span(start, end, kind) }
 }
 
 // Several months may be pasted one after another, so a header can be on any line.
@@ -75,20 +74,40 @@ fn is_header(cells: [Text]) -> Bool {
   not cells.any(cell => cell.bytes.any(byte => byte.is_digit()))
 }
 
-fn read_end(text: Str, start: Int, kind: Kind) -> Int {
-  if text.is_empty() {
-    if kind == :repair { return never_mended }
+fn read_span(start_text: Str, end_text: Str, kind: Kind) -> Span? {
+  start = timestamp.read_start(start_text)
+  if end_text.is_empty() {
+    if kind == :repair { return Span { from: start.rounded_down(), to: never_mended } }
     fail Unreadable { reason: "This session has no end." }
   }
 
-  end = timestamp.read_end(text, start)
-  if end < start {
+  minutes_taken(start, timestamp.read_end(end_text, start), kind)
+}
+
+fn minutes_taken(start: Timestamp, end: Timestamp, kind: Kind) -> Span? {
+  // A seat never looks free in a minute when it was used or broken, even for an instant.
+  claim every moment: (Int, F64) {
+    if succeeds and moment.1 >= 0.0 and start.moment() <= moment < end.moment() {
+      result is some(span) and span.from <= moment.0 < span.to
+    }
+  }
+
+  claim if kind == :repair and start.moment() < end.moment() { succeeds }
+  claim if kind == :repair and start.moment() == end.moment() { fails }
+
+  // This could mean no time or a whole day. People do log in and straight out, so a session may.
+  if kind == :repair and start.is_same_moment(end) {
+    fail Unreadable { reason: "This repair ends as it starts. Give it a later end, with its date." }
+  }
+
+  (from, to) = (start.rounded_down(), end.rounded_up())
+  if to < from or (kind == :repair and to == from) {
     fail Unreadable { reason: "This {kind.name} ends before it starts." }
   }
 
-  if kind == :session and end - start > week {
+  if kind == :session and to - from > week {
     fail Unreadable { reason: "This session lasts over a week, so a date may be mistyped." }
   }
 
-  end
+  Span.between(from, to)
 }

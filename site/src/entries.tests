@@ -80,6 +80,7 @@ fn fate_of(line: Str, kind: Kind) -> Fate {
 }
 
 const no_time = Fate.listed("This repair ends as it starts. Give it a later end, with its date.")
+const backward = Fate.listed("This repair ends before it starts.")
 
 fn expect_read_as_meant(start: Start, end: End, spelling: Spelling, kind: Kind) {
   (from, to) = meant(start, end)
@@ -122,4 +123,20 @@ test "that holds for every pair of times that are close to each other or to midn
       }
     }
   }
+}
+
+// The corners, worked out by hand. Minute 540 is 09:00, and minute 1440 starts Saturday.
+test fate_of {
+  "1, 2026-09-04 09:00:40, 09:00:20", :session           => :counted(540, 1981)
+  "1, 2026-09-04 00:00:20, 24:00", :repair               => :counted(0, 1440)
+  "1, 2026-09-04 24:00, 01:00", :repair                  => :counted(1440, 1500)
+  "1, 2026-09-04 09:00:20, 09:00:20", :session           => :counted(540, 541)
+  "1, 2026-09-04 09:00:20, 09:00:20", :repair            => no_time
+  "1, 2026-09-04 09:00, 9:00:00 AM", :repair             => no_time
+  "1, 2026-09-04 24:00, 24:00", :repair                  => no_time
+  "1, 2026-09-04 24:00, 00:00", :repair                  => no_time
+  "1, 2026-09-04, 2026-09-03", :repair                   => no_time
+  "1, 2026-09-04 09:00:40, 2026-09-04 09:00:20", :repair => :counted(540, 541)
+  "1, 2026-09-04 09:00:40, 2026-09-04 09:00", :session   => :dropped
+  "1, 2026-09-04 09:00:40, 2026-09-04 09:00", :repair    => backward
 }

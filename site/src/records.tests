@@ -1,6 +1,8 @@
 import ./timestamp
 
-const noon = timestamp.read_start("2026-09-04 12:00") catch _ { panic("that's a time") }
+const noon = timestamp.read_start("2026-09-04 12:00").rounded_down() catch _ {
+  panic("that's a time")
+}
 
 fn lounge_of(sessions: Str, repairs: Str = "") -> Lounge {
   reading = Records { rows: "1-3", sessions, repairs }.read()

@@ -3,27 +3,60 @@ import time
 import ./calendar { day, hour }
 import ./problem { Unreadable }
 
-// A time with seconds falls between two minutes. A start is rounded down and an end is rounded up,
-// so a seat never looks free in a minute when it was used.
-type ClockTime { rounded_down: Int, rounded_up: Int }
+type ClockTime { minutes: Int = 0, seconds: F64 = 0.0 }
+  where 0 <= minutes <= day and 0.0 <= seconds < 60.0 and (minutes < day or seconds == 0.0)
 
 type Written = date(midnight: Int) | clock(ClockTime) | both(midnight: Int, clock: ClockTime)
 
-pub fn read_start(text: Str) -> Int {
+// A time as it was written. Compare these before rounding them, since rounding can make two times
+// equal, or swap them.
+pub type Timestamp { midnight: Int, clock: ClockTime = ClockTime {} }
+
+// In claims, a moment is its minute and the seconds into that.
+pub spec fn Timestamp.moment(self) -> (Int, F64) { (@midnight + @clock.minutes, @clock.seconds) }
+
+pub fn Timestamp.rounded_down(self) -> Int { @midnight + @clock.minutes }
+
+pub fn Timestamp.rounded_up(self) -> Int {
+  if @clock.seconds > 0.0 { @rounded_down() + 1 } else { @rounded_down() }
+}
+
+pub fn Timestamp.is_before(self, other: Timestamp) -> Bool {
+  (@rounded_down(), @clock.seconds) < (other.rounded_down(), other.clock.seconds)
+}
+
+// Unlike `==`, this knows that one day's 24:00 is the next day's 00:00.
+pub fn Timestamp.is_same_moment(self, other: Timestamp) -> Bool {
+  not @is_before(other) and not other.is_before(self)
+}
+
+pub fn read_start(text: Str) -> Timestamp {
   match parse(text) {
-    some(:date(midnight)) => midnight
-    some(:both(midnight, clock)) => midnight + clock.rounded_down
+    some(:date(midnight)) => Timestamp { midnight }
+    some(:both(midnight, clock)) => Timestamp { midnight, clock }
     some(:clock(_)) | none => fail not_a_time(text)
   }
 }
 
-// A date alone includes all of that day, and a time alone is the next one after the start.
-pub fn read_end(text: Str, start: Int) -> Int {
+// A date alone includes all of that day. A time alone is the next one after the start, unless it's
+// the start itself.
+pub fn read_end(text: Str, start: Timestamp) -> Timestamp {
   match parse(text) {
-    some(:date(midnight)) => midnight + day
-    some(:both(midnight, clock)) => midnight + clock.rounded_up
-    some(:clock(clock)) => start + (clock.rounded_up - start).floor_mod(day)
+    some(:date(midnight)) => Timestamp { midnight: midnight + day }
+    some(:both(midnight, clock)) => Timestamp { midnight, clock }
+    some(:clock(clock)) => first_at(clock, start)
     none => fail not_a_time(text)
+  }
+}
+
+fn first_at(clock: ClockTime, start: Timestamp) -> Timestamp {
+  claim result.clock == clock and start.moment() <= result.moment()
+
+  same_day = Timestamp { midnight: start.midnight, clock }
+  if same_day.is_before(start) {
+    Timestamp { midnight: start.midnight + day, clock }
+  } else {
+    same_day
   }
 }
 
@@ -88,9 +121,5 @@ fn parse_clock(text: Str, half: Half?) -> ClockTime? {
 
   is_end_of_day = hours == 24 and minutes == 0 and seconds == 0.0
   if not (is_end_of_day or (hours < 24 and minutes < 60 and 0.0 <= seconds < 60.0)) { return none }
-  rounded_down = hours * hour + minutes
-  ClockTime {
-    rounded_down,
-    rounded_up: if seconds > 0.0 { rounded_down + 1 } else { rounded_down },
-  }
+  ClockTime { minutes: hours * hour + minutes, seconds }
 }

@@ -1,6 +1,12 @@
 const friday = calendar.midnight(time.Date { year: 2026, month: 9, day: 4 })
 const half_past_six = friday + 18 * 60 + 30
 
+fn start_minute(text: Str) -> Int { read_start(text).rounded_down() }
+
+fn end_minute(text: Str, start: Str = "2026-09-04") -> Int {
+  read_end(text, read_start(start)).rounded_up()
+}
+
 test "the usual spellings are all read" {
   text = each(
     "2026-09-04 18:30",
@@ -8,29 +14,29 @@ test "the usual spellings are all read" {
     "2026/9/4 6:30 PM",
     "2026. 9. 4. 오후 6:30:00",
   )
-  expect read_start(text) == half_past_six
-  expect read_end(text, friday) == half_past_six
+  expect start_minute(text) == half_past_six
+  expect end_minute(text) == half_past_six
 }
 
 test "twelve o'clock starts its half of the day" {
-  expect read_start("2026-09-04 오전 12:10") == friday + 10
-  expect read_start("2026-09-04 12:10 pm") == friday + 730
+  expect start_minute("2026-09-04 오전 12:10") == friday + 10
+  expect start_minute("2026-09-04 12:10 pm") == friday + 730
 }
 
 test "seconds never make a seat look free" {
-  expect read_start("2026-09-04 18:30:59") == half_past_six
-  expect read_end("2026-09-04 18:30:01", friday) == half_past_six + 1
+  expect start_minute("2026-09-04 18:30:59") == half_past_six
+  expect end_minute("2026-09-04 18:30:01") == half_past_six + 1
 }
 
 test "an end with no date may be after midnight" {
-  expect read_end("20:00", half_past_six) == friday + 20 * 60
-  expect read_end("24:00", half_past_six) == friday + 24 * 60
-  expect read_end("1:15", half_past_six) == friday + 25 * 60 + 15
+  expect end_minute("20:00", start: "2026-09-04 18:30") == friday + 20 * 60
+  expect end_minute("24:00", start: "2026-09-04 18:30") == friday + 24 * 60
+  expect end_minute("1:15", start: "2026-09-04 18:30") == friday + 25 * 60 + 15
 }
 
 test "a date alone is the whole day" {
-  expect read_start("2026-09-04") == friday
-  expect read_end("2026-09-04", friday) == friday + 24 * 60
+  expect start_minute("2026-09-04") == friday
+  expect end_minute("2026-09-04") == friday + 24 * 60
 }
 
 test "what's impossible or ambiguous is refused" {
