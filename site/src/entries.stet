@@ -95,11 +95,13 @@ fn minutes_taken(start: Timestamp, end: Timestamp, kind: Kind) -> Span? {
   claim if kind == :repair and start.moment() < end.moment() { succeeds }
   claim if kind == :repair and start.moment() == end.moment() { fails }
 
-  // This could mean no time or a whole day. People do log in and straight out, so a session may.
+  // This could mean no time or a whole day. It's fine in a session, since people do log in and
+  // straight out.
   if kind == :repair and start.is_same_moment(end) {
     fail Unreadable { reason: "This repair ends as it starts. Give it a later end, with its date." }
   }
 
+  // An end that's seconds before its start can round to the same minute, and no repair may vanish.
   (from, to) = (start.rounded_down(), end.rounded_up())
   if to < from or (kind == :repair and to == from) {
     fail Unreadable { reason: "This {kind.name} ends before it starts." }
