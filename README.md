@@ -33,7 +33,8 @@ Click any seat for its own season.
   counted, unless it's partway through a minute, and then it takes up that minute.
 
 A line that can't be read or is refused is listed with the reason, and is left out only if you say
-so. A line is taken for a header if it names no seat and has no digit in its first three columns.
+so. A line is taken for a header if no column has a seat, a date or a time, and the first three that
+aren't blank have no digit. So a line that's pasted a few columns to the right is listed.
 
 ## What the brief left open
 

@@ -48,12 +48,25 @@ fn join_dates_to_times(take cells: List<Text>) -> List<Text> {
   cells
 }
 
+// No column has a seat, a date or a time, and the first three that aren't blank have no digit.
+spec fn has_no_record(cells: [Text], layout: Layout) -> Bool {
+  every i, cell in cells {
+    cell.is_empty()
+      or (layout.find(cell) is none
+        and not timestamp.is_date_or_time(cell)
+        and (cells[..i].count(it => not it.is_empty()) >= 3
+          or not cell.bytes.any(byte => byte.is_digit())))
+  }
+}
+
 // Returns none for a line that takes up no seat: a blank, a header, or a session of no length.
 fn read_entry(cells: [Text], line: Int, kind: Kind, layout: Layout) -> Entry? {
   // A repair is counted or refused if there's so much as a digit in its seat, its start or its end.
   claim if kind == :repair and succeeds and result is none {
     every i in 0..min(cells.size, 3) { not cells[i].bytes.any(byte => byte.is_digit()) }
   }
+
+  claim if kind == :repair and succeeds and result is none { has_no_record(cells, layout) }
 
   if cells.all(cell => cell.is_empty()) { return none }
   [name, start, ..] = cells else fail Unreadable {
@@ -62,7 +75,11 @@ fn read_entry(cells: [Text], line: Int, kind: Kind, layout: Layout) -> Entry? {
 
   end = cells.get(2) else ""
   seat = layout.find(name) else {
-    if is_header([name, start, end]) { return none }
+    if is_header(cells, layout) { return none }
+    if name.is_empty() {
+      fail Unreadable { reason: "This line's first column should have its seat." }
+    }
+
     fail Unreadable { reason: "Seat “{name}” isn't in any row." }
   }
 
@@ -70,8 +87,17 @@ fn read_entry(cells: [Text], line: Int, kind: Kind, layout: Layout) -> Entry? {
 }
 
 // Several months may be pasted one after another, so a header can be on any line.
-fn is_header(cells: [Text]) -> Bool {
-  not cells.any(cell => cell.bytes.any(byte => byte.is_digit()))
+fn is_header(cells: [Text], layout: Layout) -> Bool {
+  var titles = 0
+  for cell in cells {
+    if layout.find(cell) is not none or timestamp.is_date_or_time(cell) { return false }
+
+    // A later title may have a digit, as in "Fee for 1 hour".
+    if titles < 3 and cell.bytes.any(byte => byte.is_digit()) { return false }
+    if not cell.is_empty() { titles += 1 }
+  }
+
+  true
 }
 
 fn read_span(start_text: Str, end_text: Str, kind: Kind) -> Span? {

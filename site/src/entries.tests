@@ -140,3 +140,25 @@ test fate_of {
   "1, 2026-09-04 09:00:40, 2026-09-04 09:00", :session   => :dropped
   "1, 2026-09-04 09:00:40, 2026-09-04 09:00", :repair    => backward
 }
+
+const no_seat = Fate.listed("This line's first column should have its seat.")
+
+test "a line that's pasted to the right is listed, however far it has moved" {
+  kind = each(Kind.session, Kind.repair)
+  for columns in 1..=8 {
+    for line in ["1,2026-09-04,2026-09-05", "3,2026-09-04,2026-09-05", "3,Friday", "VIP,4 Sep"] {
+      expect fate_of("{",".repeat(columns)}{line}", kind) == no_seat
+    }
+  }
+}
+
+test "words in front of a seat or a time don't make a header" {
+  rest = each("1,2026-09-04,2026-09-05", "1,Friday", "VIP,2026-09-04", "VIP,Friday,18:30")
+  expect fate_of("fan,noisy,Kim,{rest}", each(Kind.session, Kind.repair))
+    == :listed("Seat “fan” isn't in any row.")
+}
+
+test "a header is still skipped if it has moved, or has a digit in a later title" {
+  line = each(",,,seat,start,end", "seat,start,end,note 1", "좌석,시작,종료,1시간 요금", ",,,,")
+  expect fate_of(line, each(Kind.session, Kind.repair)) == :dropped
+}

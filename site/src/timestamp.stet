@@ -60,6 +60,8 @@ fn first_at(clock: ClockTime, start: Timestamp) -> Timestamp {
   }
 }
 
+pub fn is_date_or_time(text: Str) -> Bool { parse(text) is not none }
+
 pub fn is_date_then_time(first: Str, second: Str) -> Bool {
   not first.has(':') and parse(first) is some(:date(_)) and parse(second) is some(:clock(_))
 }
