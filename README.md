@@ -21,7 +21,7 @@ Click any seat for its own season.
 
 | List | A line looks like | |
 |-|-|-|
-| Rows | `Window: 1-6 \| 7-12` | A bar is an aisle. Seats can have names such as `A1` or `PC-01`. |
+| Rows | `Window: 1-6 \| 7-12` | A bar is an aisle, and so is `｜`, `│` or `ㅣ`. Seats can have names such as `A1` or `PC-01`. |
 | Sessions | `3, 2026-09-04 18:30, 21:10` | Seat, start and end, with commas or tabs. Headers and later columns are ignored. |
 | Repairs | `14, 2026-09-02, 2026-09-05` | A date alone is that whole day, and a blank end means it's still broken. |
 

@@ -19,9 +19,19 @@ pub type Layout {
   positions: Map<Text, Size> = Map(),
 }
 
-pub fn Layout.read(text: Str) -> Layout {
+pub fn Layout.read(text: Str) -> Layout { read_rows(with_plain_marks(text).lines()) }
+
+// A Korean keyboard has other bars, and an old Mac's file ends its lines with a return. A run would
+// cross any of these that was missed.
+fn with_plain_marks(text: Str) -> Text {
+  var plain = text.replace("\r\n", "\n").replace("\r", "\n")
+  for bar in ["｜", "│", "ㅣ"] { plain = plain.replace(bar, "|") }
+  plain
+}
+
+fn read_rows(lines: [Str]) -> Layout {
   var layout = Layout {}
-  for index, line in text.lines() {
+  for index, line in lines {
     if unicode.trim(line).is_empty() { continue }
     layout.add_row(line) catch e {
       layout.problems.push(Problem { line: index + 1, reason: e.reason })

@@ -23,6 +23,13 @@ test "seats share a bank just when no aisle or line break is between them" (gaps
   }
 }
 
+test "a bar or a line break parts two banks, however it's typed" {
+  mark = each("|", " ｜ ", "│", " ㅣ ", "\n", "\r\n", "\r")
+  expect Layout.read("1-2{mark}3-4").seats.map(seat => "{seat.name} in {seat.bank}")
+    == ["1 in 0", "2 in 0", "3 in 1", "4 in 1"]
+  expect reasons("1\r\n2\r1") == ["3: Seat 1 is listed twice."]
+}
+
 test "ranges are written in many ways" {
   expect names("A1-A3 B9-11") == "A1 A2 A3 B9 B10 B11"
   expect names("11 - 9, 1~2") == "11 10 9 1 2"
