@@ -1,5 +1,6 @@
 // Reads the list of rows, in which a line such as "A: 1-6 | 7-12" is a row with one aisle.
 import unicode
+import ./banks { adds_a_bank, are_in_bank_order, banks_of }
 import ./problem { Problem, Unreadable }
 import ./seat { Seat }
 
@@ -18,8 +19,57 @@ pub type Layout {
   pub readonly problems: List<Problem> = [],
   positions: Map<Text, Size> = Map(),
 }
+  claim are_in_bank_order(@seats)
+  claim every seat in @seats { seat.sessions.is_empty() and seat.repairs.is_empty() }
+  claim every i, seat in @seats {
+    known_key(seat.name) is some(key) and @positions.get(key) == i
+  }
+  claim every key, i in @positions { i < @seats.size and known_key(@seats[i].name) == key }
 
-pub fn Layout.read(text: Str) -> Layout { read_rows(with_plain_marks(text).lines()) }
+// The seats' names as the owner wrote them, with a new bank at each bar and on each line.
+pub spec fn written_banks(text: Str) -> [List<Text>] {
+  banks_in_rows(with_plain_marks(text).lines())
+}
+
+spec fn banks_in_rows(lines: [Str]) -> [List<Text>] {
+  lines.filter(line => not is_blank(line)).flat_map(line => banks_in_parts(between_bars(line)))
+}
+
+spec fn between_bars(line: [u8]) -> List<List<u8>> {
+  (before, after) = line.cut(':')
+  (after else before).parts('|')
+}
+
+spec fn banks_in_parts(parts: [List<u8>]) -> [List<Text>] {
+  parts.flat_map(part => bank_if_any(part))
+}
+
+spec fn bank_if_any(part: [u8]) -> [List<Text>] {
+  is_text = part.size <= Size.max_items() and is_utf8(part)
+  if is_text and seat_names(part) returns names and names.size > 0 { return [names] }
+  []
+}
+
+pub fn Layout.read(text: Str) -> Layout {
+  // Unless a row is refused, the seats and their banks are just those that were written, in order.
+  claim if result.problems.is_empty() { banks_of(result.seats) == written_banks(text) }
+
+  plain = with_plain_marks(text)
+  lines = plain.lines()
+  var layout = Layout {}
+  for index, line in lines {
+    invariant if layout.problems.is_empty() {
+      banks_of(layout.seats) == banks_in_rows(lines[..index])
+    }
+
+    if is_blank(line) { continue }
+    layout.add_row(line) catch e {
+      layout.problems.push(Problem { line: index + 1, reason: e.reason })
+    }
+  }
+
+  layout
+}
 
 // A Korean keyboard has other bars, and an old Mac's file ends its lines with a return. A run would
 // cross any of these that was missed.
@@ -29,24 +79,30 @@ fn with_plain_marks(text: Str) -> Text {
   plain
 }
 
-fn read_rows(lines: [Str]) -> Layout {
-  var layout = Layout {}
-  for index, line in lines {
-    if unicode.trim(line).is_empty() { continue }
-    layout.add_row(line) catch e {
-      layout.problems.push(Problem { line: index + 1, reason: e.reason })
-    }
-  }
+fn is_blank(line: Str) -> Bool { unicode.trim(line).is_empty() }
 
-  layout
+// Whether a name is this seat's, apart from its case, spaces and leading zeros.
+pub spec fn is_name_of(name: Str, seat: Seat) -> Bool { known_key(seat.name) == known_key(name) }
+
+// A name finds its own seat, and no two seats answer to the same name.
+pub fn Layout.find(self, name: Str) -> Size? {
+  claim if result is some(i) { i < @seats.size }
+  claim every i, seat in @seats { (result == i) == is_name_of(name, seat) }
+
+  @positions.get(name_key(name))
 }
 
-pub fn Layout.find(self, name: Str) -> Size? { @positions.get(name_key(name)) }
-
 fn Layout.add_row(edit self, line: Str) {
+  claim @problems == old @problems
+  claim if succeeds {
+    banks_of(@seats) == banks_of(old @seats) + banks_in_parts(between_bars(line))
+  }
+
   (before, after) = line.cut(':')
   var row = Row { name: if after is none { "" } else { unicode.trim(before) }, banks: [] }
-  for part in (after else before).split('|') {
+  for at, part in (after else before).split('|').list() {
+    invariant banks_of(@seats) == banks_of(old @seats) + banks_in_parts(between_bars(line)[..at])
+
     names = seat_names(part)
     if not names.is_empty() { row.banks.push(@add_bank(names)) }
   }
@@ -57,6 +113,10 @@ fn Layout.add_row(edit self, line: Str) {
 }
 
 fn Layout.add_bank(edit self, names: [Text]) -> List<Size> {
+  claim @problems == old @problems
+  claim if succeeds and names.size > 0 { banks_of(@seats) == banks_of(old @seats) + [names] }
+
+  spec earlier = @seats
   bank = if @seats.last() is some(previous) { previous.bank + 1 } else { 0 }
   var added = List<Size>()
   for name in names {
@@ -67,6 +127,7 @@ fn Layout.add_bank(edit self, names: [Text]) -> List<Size> {
     @seats.push(Seat { name, bank })
   }
 
+  proof if names.size > 0 { adds_a_bank(earlier, names.map(name => Seat { name, bank })) }
   added
 }
 
@@ -131,3 +192,6 @@ fn name_key(name: Str) -> Text {
   lower = unicode.lower(unicode.trim(name)).replace(" ", "")
   if Numbered.read(lower) is some(parts) { "{parts.prefix}{parts.number}" } else { lower }
 }
+
+// To a proof this is none if the call doesn't return, which lets a type's claim use it.
+fn known_key(name: Str) -> Text? { name_key(name) }

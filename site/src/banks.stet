@@ -1,0 +1,35 @@
+// What the seats' bank numbers say about the floor. Only claims use these.
+import ./seat { Seat }
+
+// Banks are numbered upward from 0, so a bank's seats are next to each other in the list.
+pub spec fn are_in_bank_order(seats: [Seat]) -> Bool {
+  every later in 0..seats.size {
+    every earlier in 0..=later { 0 <= seats[earlier].bank <= seats[later].bank }
+  }
+}
+
+spec fn bank_count(seats: [Seat]) -> Int { (seats.last()?.bank else -1) + 1 }
+
+spec fn names_in_bank(seats: [Seat], bank: Int) -> List<Text> {
+  seats.filter(seat => seat.bank == bank).map(seat => seat.name)
+}
+
+// The seats' names, bank by bank.
+pub spec fn banks_of(seats: [Seat]) -> [List<Text>] {
+  opaque
+  range_list(0, bank_count(seats)).map(bank => names_in_bank(seats, bank))
+}
+
+pub proof fn adds_a_bank(seats: [Seat], added: [Seat]) {
+  require are_in_bank_order(seats)
+  require added.size > 0 and every seat in added { seat.bank == bank_count(seats) }
+  claim banks_of(seats + added) == banks_of(seats) + [added.map(seat => seat.name)]
+
+  prove every seat in seats { seat.bank < bank_count(seats) }
+  prove bank_count(seats + added) == bank_count(seats) + 1
+  prove every bank in 0..bank_count(seats) {
+    names_in_bank(seats + added, bank) == names_in_bank(seats, bank)
+  }
+
+  prove names_in_bank(seats + added, bank_count(seats)) == added.map(seat => seat.name)
+}
