@@ -33,3 +33,17 @@ pub proof fn adds_a_bank(seats: [Seat], added: [Seat]) {
 
   prove names_in_bank(seats + added, bank_count(seats)) == added.map(seat => seat.name)
 }
+
+// Whether the seats differ only in their sessions and repairs.
+pub spec fn is_same_floor(a: [Seat], b: [Seat]) -> Bool {
+  a.size == b.size and every i in 0..a.size { a[i].name == b[i].name and a[i].bank == b[i].bank }
+}
+
+pub proof fn keeps_banks(a: [Seat], b: [Seat]) {
+  require is_same_floor(a, b)
+  claim banks_of(a) == banks_of(b)
+
+  prove every bank in 0..bank_count(a) { names_in_bank(a, bank) == names_in_bank(b, bank) } by {
+    prove every n in 0..=a.size { names_in_bank(a[..n], bank) == names_in_bank(b[..n], bank) }
+  }
+}

@@ -1,7 +1,7 @@
 // Reads pasted sessions or repairs. Each line has a seat, a start and an end.
 import csv
 import ./calendar { week }
-import ./layout { Layout }
+import ./layout { Layout, is_same_name }
 import ./problem { Problem, Unreadable }
 import ./span { Span }
 import ./timestamp { Timestamp }
@@ -12,11 +12,81 @@ const never_mended = 1_000_000_000
 pub type Kind = session | repair
 pub data Entry { line: Int, seat: Size, span: Span }
 
+// Whether a minute is touched by the time from this start to this end. A blank end never comes.
+spec fn touches(start_text: Str, end_text: Str, minute: Int) -> Bool {
+  opaque
+  if timestamp.read_start(start_text) returns start and start.moment().0 <= minute {
+    if end_text.is_empty() { return minute < never_mended }
+    if timestamp.read_end(end_text, start) returns end { return (minute, 0.0) < end.moment() }
+  }
+
+  false
+}
+
+spec fn cells_cover(cells: [Text], name: Str, minute: Int) -> Bool {
+  cells.size >= 2
+    and is_same_name(cells[0], name)
+    and touches(cells[1], cells.get(2) else "", minute)
+}
+
+// Whether a line says that the seat with this name was taken in this minute.
+spec fn line_covers(line: Str, separator: csv.Separator, name: Str, minute: Int) -> Bool {
+  opaque
+  if cells_of(line, separator) returns cells { return cells_cover(cells, name, minute) }
+  false
+}
+
+spec fn is_listed(problems: [Problem], line: Int) -> Bool {
+  any problem in problems { problem.line == line }
+}
+
+// Whether some spans have just the minutes that a text's accepted lines give to this seat.
+pub spec fn are_as_written(spans: [Span], name: Str, text: Str, problems: [Problem]) -> Bool {
+  opaque
+  every minute: Int {
+    (any span in spans { span.from <= minute < span.to }) == (any index, line in text.lines() {
+      not is_listed(problems, index + 1)
+        and line_covers(line, csv.guess_separator(text), name, minute)
+    })
+  }
+}
+
+pub spec fn spans_at(entries: [Entry], seat: Int) -> [Span] {
+  claim every minute: Int {
+    (any span in result { span.from <= minute < span.to })
+      == (any entry in entries { entry.takes(seat, minute) })
+  }
+
+  entries.filter(entry => entry.seat == seat).map(entry => entry.span)
+}
+
+spec fn Entry.takes(self, seat: Int, minute: Int) -> Bool {
+  @seat == seat and @span.from <= minute < @span.to
+}
+
 pub fn read_entries(text: Str, kind: Kind, layout: Layout) -> (List<Entry>, List<Problem>) {
+  claim every i, seat in layout.seats {
+    are_as_written(spans_at(result.0, i), seat.name, text, result.1)
+  }
+
   separator = csv.guess_separator(text)
+  lines = text.lines()
   var entries = List<Entry>(), problems = List<Problem>()
-  for index, line in text.lines() {
-    entry = read_entry(cells_of(line, separator), index + 1, kind, layout) catch e {
+  for index, line in lines {
+    invariant every problem in problems { problem.line <= index }
+    invariant every entry in entries {
+      1 <= entry.line <= index
+        and not is_listed(problems, entry.line)
+        and is_read_as(lines[entry.line - 1], separator, layout, entry)
+    }
+
+    invariant every done in 0..index {
+      is_listed(problems, done + 1)
+        or is_read_as(lines[done], separator, layout, none)
+        or any entry in entries { entry.line == done + 1 }
+    }
+
+    entry = read_line(line, separator, index + 1, kind, layout) catch e {
       problems.push(Problem { line: index + 1, reason: e.reason })
       continue
     }
@@ -25,6 +95,30 @@ pub fn read_entries(text: Str, kind: Kind, layout: Layout) -> (List<Entry>, List
   }
 
   (entries, problems)
+}
+
+// Whether an entry, or the lack of one, takes up just the seat and the minutes that a line covers.
+spec fn is_read_as(line: Str, separator: csv.Separator, layout: Layout, found: Entry?) -> Bool {
+  opaque
+  every i, seat in layout.seats {
+    every minute: Int {
+      line_covers(line, separator, seat.name, minute)
+        == (found is some(entry) and entry.takes(i, minute))
+    }
+  }
+}
+
+fn read_line(
+  line: Str,
+  separator: csv.Separator,
+  number: Int,
+  kind: Kind,
+  layout: Layout,
+) -> Entry? {
+  claim if succeeds { is_read_as(line, separator, layout, result) }
+  claim if succeeds and result is some(entry) { entry.line == number }
+
+  read_entry(cells_of(line, separator), number, kind, layout)
 }
 
 // Each line is split by itself, so that a stray quote spoils only that line.
@@ -67,6 +161,14 @@ fn read_entry(cells: [Text], line: Int, kind: Kind, layout: Layout) -> Entry? {
   }
 
   claim if kind == :repair and succeeds and result is none { has_no_record(cells, layout) }
+  claim if succeeds and result is some(entry) { entry.line == line }
+  claim every i, seat in layout.seats {
+    every minute: Int {
+      if succeeds {
+        cells_cover(cells, seat.name, minute) == (result is some(entry) and entry.takes(i, minute))
+      }
+    }
+  }
 
   if cells.all(cell => cell.is_empty()) { return none }
   [name, start, ..] = cells else fail Unreadable {
@@ -101,6 +203,13 @@ fn is_header(cells: [Text], layout: Layout) -> Bool {
 }
 
 fn read_span(start_text: Str, end_text: Str, kind: Kind) -> Span? {
+  claim every minute: Int {
+    if succeeds {
+      touches(start_text, end_text, minute)
+        == (result is some(span) and span.from <= minute < span.to)
+    }
+  }
+
   start = timestamp.read_start(start_text)
   if end_text.is_empty() {
     if kind == :repair { return Span { from: start.rounded_down(), to: never_mended } }

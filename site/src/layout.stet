@@ -81,13 +81,13 @@ fn with_plain_marks(text: Str) -> Text {
 
 fn is_blank(line: Str) -> Bool { unicode.trim(line).is_empty() }
 
-// Whether a name is this seat's, apart from its case, spaces and leading zeros.
-pub spec fn is_name_of(name: Str, seat: Seat) -> Bool { known_key(seat.name) == known_key(name) }
+// Whether two names are one seat's, apart from their case, spaces and leading zeros.
+pub spec fn is_same_name(a: Str, b: Str) -> Bool { known_key(a) == known_key(b) }
 
 // A name finds its own seat, and no two seats answer to the same name.
 pub fn Layout.find(self, name: Str) -> Size? {
   claim if result is some(i) { i < @seats.size }
-  claim every i, seat in @seats { (result == i) == is_name_of(name, seat) }
+  claim every i, seat in @seats { (result == i) == is_same_name(name, seat.name) }
 
   @positions.get(name_key(name))
 }

@@ -1,10 +1,12 @@
 // Turns the three things that an owner pastes into a lounge.
 import json { Json }
+import ./banks { are_in_bank_order, banks_of, is_same_floor, keeps_banks }
 import ./calendar { day }
-import ./entries { Entry, read_entries }
-import ./layout { Layout }
+import ./entries { Entry, are_as_written, read_entries, spans_at }
+import ./layout { Layout, written_banks }
 import ./lounge { Lounge }
 import ./problem { Problem }
+import ./seat { Seat }
 import ./span { Span }
 
 // This allows a year with room to spare, and catches a mistyped year.
@@ -26,6 +28,19 @@ pub data Reading {
 pub fn Reading.bad_lines(self) -> Int { @session_problems.size + @repair_problems.size }
 
 pub fn Records.read(self) -> Reading {
+  // The rules are given the banks that were written.
+  claim if result.outcome is :ready(lounge) {
+    are_in_bank_order(lounge.seats) and banks_of(lounge.seats) == written_banks(@rows)
+  }
+
+  // Each accepted line's minutes reach its own seat, and a seat is given no others.
+  claim if result.outcome is :ready(lounge) {
+    every seat in lounge.seats {
+      are_as_written(seat.sessions, seat.name, @sessions, result.session_problems)
+        and are_as_written(seat.repairs, seat.name, @repairs, result.repair_problems)
+    }
+  }
+
   layout = Layout.read(@rows)
   if not layout.problems.is_empty() {
     return Reading { layout, outcome: :stuck("Mend the rows first.") }
@@ -38,10 +53,27 @@ pub fn Records.read(self) -> Reading {
   (sessions, session_problems) = read_entries(@sessions, :session, layout)
   (repairs, repair_problems) = read_entries(@repairs, :repair, layout)
   outcome = assemble(layout, sessions, repairs)
+  proof if outcome is :ready(lounge) { keeps_banks(lounge.seats, layout.seats) }
   Reading { layout, session_problems, repair_problems, outcome }
 }
 
 fn assemble(layout: Layout, sessions: [Entry], repairs: [Entry]) -> Outcome {
+  claim if result is :ready(lounge) { is_same_floor(lounge.seats, layout.seats) }
+  claim if result is :ready(lounge) {
+    every i, seat in lounge.seats {
+      seat.sessions == spans_at(sessions, i) and seat.repairs == spans_at(repairs, i)
+    }
+  }
+
+  // The season runs from the first session's start to the last one's end.
+  claim if result is :ready(lounge) {
+    (every it in sessions {
+      lounge.season.from <= it.span.from and it.span.to <= lounge.season.to
+    })
+      and (any it in sessions { it.span.from == lounge.season.from })
+      and (any it in sessions { it.span.to == lounge.season.to })
+  }
+
   (some(first), some(last)) = (
     sessions.min_by(it => it.span.from),
     sessions.max_by(it => it.span.to),
@@ -55,8 +87,21 @@ fn assemble(layout: Layout, sessions: [Entry], repairs: [Entry]) -> Outcome {
     )
   }
 
+  :ready(Lounge {
+    rows: layout.rows,
+    seats: Frozen.of(seats_with(layout, sessions, repairs)),
+    season,
+  })
+}
+
+fn seats_with(layout: Layout, sessions: [Entry], repairs: [Entry]) -> List<Seat> {
+  claim is_same_floor(result, layout.seats)
+  claim every i, seat in result {
+    seat.sessions == spans_at(sessions, i) and seat.repairs == spans_at(repairs, i)
+  }
+
   var seats = layout.seats
   for entry in sessions { seats[entry.seat].sessions.push(entry.span) }
   for entry in repairs { seats[entry.seat].repairs.push(entry.span) }
-  :ready(Lounge { rows: layout.rows, seats: Frozen.of(seats), season })
+  seats
 }
