@@ -1,55 +1,17 @@
 // Reads pasted sessions or repairs. Each line has a seat, a start and an end.
 import csv
 import ./calendar { week }
-import ./layout { Layout, is_same_name }
+import ./layout { Layout }
 import ./problem { Problem, Unreadable }
 import ./span { Span }
 import ./timestamp { Timestamp }
+import ./written { are_as_written, cells_cover, has_no_record, is_listed, line_covers, touches }
 
 // A repair with no end lasts until this minute, which is after any date that can be read.
-const never_mended = 1_000_000_000
+pub const never_mended = 1_000_000_000
 
 pub type Kind = session | repair
 pub data Entry { line: Int, seat: Size, span: Span }
-
-// Whether a minute is touched by the time from this start to this end. A blank end never comes.
-spec fn touches(start_text: Str, end_text: Str, minute: Int) -> Bool {
-  opaque
-  if timestamp.read_start(start_text) returns start and start.moment().0 <= minute {
-    if end_text.is_empty() { return minute < never_mended }
-    if timestamp.read_end(end_text, start) returns end { return (minute, 0.0) < end.moment() }
-  }
-
-  false
-}
-
-spec fn cells_cover(cells: [Text], name: Str, minute: Int) -> Bool {
-  cells.size >= 2
-    and is_same_name(cells[0], name)
-    and touches(cells[1], cells.get(2) else "", minute)
-}
-
-// Whether a line says that the seat with this name was taken in this minute.
-spec fn line_covers(line: Str, separator: csv.Separator, name: Str, minute: Int) -> Bool {
-  opaque
-  if cells_of(line, separator) returns cells { return cells_cover(cells, name, minute) }
-  false
-}
-
-spec fn is_listed(problems: [Problem], line: Int) -> Bool {
-  any problem in problems { problem.line == line }
-}
-
-// Whether some spans have just the minutes that a text's accepted lines give to this seat.
-pub spec fn are_as_written(spans: [Span], name: Str, text: Str, problems: [Problem]) -> Bool {
-  opaque
-  every minute: Int {
-    (any span in spans { span.from <= minute < span.to }) == (any index, line in text.lines() {
-      not is_listed(problems, index + 1)
-        and line_covers(line, csv.guess_separator(text), name, minute)
-    })
-  }
-}
 
 pub spec fn spans_at(entries: [Entry], seat: Int) -> [Span] {
   claim every minute: Int {
@@ -122,7 +84,7 @@ fn read_line(
 }
 
 // Each line is split by itself, so that a stray quote spoils only that line.
-fn cells_of(line: Str, separator: csv.Separator) -> List<Text> {
+pub fn cells_of(line: Str, separator: csv.Separator) -> List<Text> {
   rows = csv.rows(line, separator) catch _ {
     fail Unreadable { reason: "This line has a stray quote or line break." }
   }
@@ -140,17 +102,6 @@ fn join_dates_to_times(take cells: List<Text>) -> List<Text> {
   }
 
   cells
-}
-
-// No column has a seat, a date or a time, and the first three that aren't blank have no digit.
-spec fn has_no_record(cells: [Text], layout: Layout) -> Bool {
-  every i, cell in cells {
-    cell.is_empty()
-      or (layout.find(cell) is none
-        and not timestamp.is_date_or_time(cell)
-        and (cells[..i].count(it => not it.is_empty()) >= 3
-          or not cell.bytes.any(byte => byte.is_digit())))
-  }
 }
 
 // Returns none for a line that takes up no seat: a blank, a header, or a session of no length.

@@ -2,12 +2,13 @@
 import json { Json }
 import ./banks { are_in_bank_order, banks_of, is_same_floor, keeps_banks }
 import ./calendar { day }
-import ./entries { Entry, are_as_written, read_entries, spans_at }
+import ./entries { Entry, read_entries, spans_at }
 import ./layout { Layout, written_banks }
 import ./lounge { Lounge }
 import ./problem { Problem }
 import ./seat { Seat }
 import ./span { Span }
+import ./written { are_as_written }
 
 // This allows a year with room to spare, and catches a mistyped year.
 const max_season_days = 400
