@@ -5,7 +5,10 @@ import ./layout { Layout }
 import ./problem { Problem, Unreadable }
 import ./span { Span }
 import ./timestamp { Timestamp }
-import ./written { are_as_written, cells_cover, has_no_record, is_listed, line_covers, touches }
+import ./written {
+  are_as_written, are_sound_times, cells_cover, is_listed, is_skippable, lasts_no_time, line_covers,
+  may_go_unmentioned, no_line_vanishes, takes_a_seat, touches,
+}
 
 // A repair with no end lasts until this minute, which is after any date that can be read.
 pub const never_mended = 1_000_000_000
@@ -31,6 +34,8 @@ pub fn read_entries(text: Str, kind: Kind, layout: Layout) -> (List<Entry>, List
     are_as_written(spans_at(result.0, i), seat.name, text, result.1)
   }
 
+  claim no_line_vanishes(text, kind, layout, result.1)
+
   separator = csv.guess_separator(text)
   lines = text.lines()
   var entries = List<Entry>(), problems = List<Problem>()
@@ -46,6 +51,12 @@ pub fn read_entries(text: Str, kind: Kind, layout: Layout) -> (List<Entry>, List
       is_listed(problems, done + 1)
         or is_read_as(lines[done], separator, layout, none)
         or any entry in entries { entry.line == done + 1 }
+    }
+
+    invariant every done in 0..index {
+      is_listed(problems, done + 1)
+        or takes_a_seat(lines[done], separator, layout)
+        or is_skippable(lines[done], separator, kind, layout)
     }
 
     entry = read_line(line, separator, index + 1, kind, layout) catch e {
@@ -78,9 +89,20 @@ fn read_line(
   layout: Layout,
 ) -> Entry? {
   claim if succeeds { is_read_as(line, separator, layout, result) }
-  claim if succeeds and result is some(entry) { entry.line == number }
+  claim if succeeds and result is some(entry) {
+    entry.line == number and takes_a_seat(line, separator, layout)
+  }
 
-  read_entry(cells_of(line, separator), number, kind, layout)
+  claim if succeeds and result is none { is_skippable(line, separator, kind, layout) }
+
+  found = read_entry(cells_of(line, separator), number, kind, layout)
+
+  // An entry takes up its first minute at least.
+  prove if found is some(entry) {
+    line_covers(line, separator, layout.seats[entry.seat].name, entry.span.from)
+  }
+
+  found
 }
 
 // Each line is split by itself, so that a stray quote spoils only that line.
@@ -111,8 +133,19 @@ fn read_entry(cells: [Text], line: Int, kind: Kind, layout: Layout) -> Entry? {
     every i in 0..min(cells.size, 3) { not cells[i].bytes.any(byte => byte.is_digit()) }
   }
 
-  claim if kind == :repair and succeeds and result is none { has_no_record(cells, layout) }
-  claim if succeeds and result is some(entry) { entry.line == line }
+  claim if succeeds and result is none { may_go_unmentioned(cells, kind, layout) }
+
+  // A line that has a known seat and sound times is never refused.
+  claim if cells.size >= 2
+      and layout.find(cells[0]) is not none
+      and are_sound_times(cells[1], cells.get(2) else "", kind) {
+    succeeds
+  }
+
+  claim if succeeds and result is some(entry) {
+    entry.line == line and entry.seat < layout.seats.size
+  }
+
   claim every i, seat in layout.seats {
     every minute: Int {
       if succeeds {
@@ -160,6 +193,12 @@ fn read_span(start_text: Str, end_text: Str, kind: Kind) -> Span? {
         == (result is some(span) and span.from <= minute < span.to)
     }
   }
+
+  claim if succeeds and result is none {
+    kind == :session and not end_text.is_empty() and lasts_no_time(start_text, end_text)
+  }
+
+  claim if are_sound_times(start_text, end_text, kind) { succeeds }
 
   start = timestamp.read_start(start_text)
   if end_text.is_empty() {

@@ -8,7 +8,7 @@ import ./lounge { Lounge }
 import ./problem { Problem }
 import ./seat { Seat }
 import ./span { Span }
-import ./written { are_as_written }
+import ./written { are_as_written, no_line_vanishes }
 
 // This allows a year with room to spare, and catches a mistyped year.
 const max_season_days = 400
@@ -40,6 +40,13 @@ pub fn Records.read(self) -> Reading {
       are_as_written(seat.sessions, seat.name, @sessions, result.session_problems)
         and are_as_written(seat.repairs, seat.name, @repairs, result.repair_problems)
     }
+  }
+
+  // Every repair is counted or listed, and so is every session that lasts any time.
+  claim if result.outcome is :ready(lounge) {
+    is_same_floor(lounge.seats, result.layout.seats)
+      and no_line_vanishes(@sessions, :session, result.layout, result.session_problems)
+      and no_line_vanishes(@repairs, :repair, result.layout, result.repair_problems)
   }
 
   layout = Layout.read(@rows)

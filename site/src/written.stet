@@ -1,7 +1,7 @@
 // What the pasted sessions and repairs say, line by line. The reader's claims are in these terms.
 // They share its splitting into columns and its reading of a time, which are only tested.
 import csv
-import ./entries { cells_of, never_mended }
+import ./entries { Kind, cells_of, never_mended }
 import ./layout { Layout, is_same_name }
 import ./problem { Problem }
 import ./span { Span }
@@ -55,4 +55,58 @@ pub spec fn has_no_record(cells: [Text], layout: Layout) -> Bool {
         and (cells[..i].count(it => not it.is_empty()) >= 3
           or not cell.bytes.any(byte => byte.is_digit())))
   }
+}
+
+// Whether both times can be read, and the end isn't after the start.
+pub spec fn lasts_no_time(start_text: Str, end_text: Str) -> Bool {
+  opaque
+  if timestamp.read_start(start_text) returns start
+      and timestamp.read_end(end_text, start) returns end {
+    return end.moment() <= start.moment()
+  }
+
+  false
+}
+
+pub spec fn may_go_unmentioned(cells: [Text], kind: Kind, layout: Layout) -> Bool {
+  has_no_record(cells, layout)
+    or (kind == :session and cells.size >= 3 and lasts_no_time(cells[1], cells[2]))
+}
+
+pub spec fn is_skippable(line: Str, separator: csv.Separator, kind: Kind, layout: Layout) -> Bool {
+  opaque
+  if cells_of(line, separator) returns cells { return may_go_unmentioned(cells, kind, layout) }
+  false
+}
+
+pub spec fn takes_a_seat(line: Str, separator: csv.Separator, layout: Layout) -> Bool {
+  opaque
+  any seat in layout.seats {
+    any minute: Int { line_covers(line, separator, seat.name, minute) }
+  }
+}
+
+// Every line is listed, or takes up a seat, or is a blank, a header or a session of no length.
+pub spec fn no_line_vanishes(text: Str, kind: Kind, layout: Layout, problems: [Problem]) -> Bool {
+  opaque
+  every index, line in text.lines() {
+    is_listed(problems, index + 1)
+      or takes_a_seat(line, csv.guess_separator(text), layout)
+      or is_skippable(line, csv.guess_separator(text), kind, layout)
+  }
+}
+
+// Whether these are times that must be accepted: a repair that's open or ends after it starts, or
+// a session that does so within a week.
+pub spec fn are_sound_times(start_text: Str, end_text: Str, kind: Kind) -> Bool {
+  opaque
+  if timestamp.read_start(start_text) returns start {
+    if end_text.is_empty() { return kind == :repair }
+    if timestamp.read_end(end_text, start) returns end {
+      return start.moment() < end.moment()
+        and (kind == :repair or end.moment().0 - start.moment().0 < 7 * 24 * 60)
+    }
+  }
+
+  false
 }
