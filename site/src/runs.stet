@@ -76,7 +76,7 @@ pub fn run_broken_by(seats: [Seat], free: [Bool], seat: Size, size: Size) -> Run
   if end - first == size { Run { first, size } } else { none }
 }
 
-spec fn breaks_a_run(seats: [Seat], free: [Bool], seat: Int, size: Int) -> Bool {
+pub spec fn breaks_a_run(seats: [Seat], free: [Bool], seat: Int, size: Int) -> Bool {
   any first in 0..seats.size { is_only_obstacle(seats, free, seat, first, first + size) }
 }
 

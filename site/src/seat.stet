@@ -23,6 +23,14 @@ pub spec fn Seat.is_free_for(self, arrival: Int, stay: Int) -> Bool {
   every minute in arrival..arrival + stay { @is_free_at(minute) }
 }
 
+pub spec fn Seat.is_broken_at(self, minute: Int) -> Bool {
+  any repair in @repairs { repair.from <= minute < repair.to }
+}
+
+pub spec fn Seat.is_ever_broken(self, arrival: Int, stay: Int) -> Bool {
+  any minute in arrival..arrival + stay { @is_broken_at(minute) }
+}
+
 spec fn is_clear_of(spans: [Span], arrival: Int, stay: Int) -> Bool {
   every busy in spans { arrival + stay <= busy.from or busy.to <= arrival }
 }
@@ -48,6 +56,12 @@ fn interrupts(spans: [Span], arrival: Int, stay: Stay) -> Bool {
 }
 
 pub fn Seat.is_broken_during(self, arrival: Int, stay: Stay) -> Bool {
+  claim result == @is_ever_broken(arrival, stay)
+
+  prove every repair in @repairs {
+    if arrival < repair.to { @is_broken_at(max(arrival, repair.from)) }
+  }
+
   interrupts(@repairs, arrival, stay)
 }
 

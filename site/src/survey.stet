@@ -31,7 +31,12 @@ pub fn Survey.new(seats: Frozen<List<Seat>>, season: Span, stay: Stay) -> Survey
 pub fn Survey.judged(self) -> Span? { Span.between(@start, @start + @vacancies.size) }
 
 // Returns none for a minute that wasn't judged.
-pub fn Survey.at(self, minute: Int) -> Vacancy? { @vacancies.get(minute - @start) }
+pub fn Survey.at(self, minute: Int) -> Vacancy? {
+  claim (result is not none) == (@start <= minute < @start + @vacancies.size)
+  claim if result is some(vacancy) { vacancy.is_true_of(@seats, minute, @stay) }
+
+  @vacancies.get(minute - @start)
+}
 
 // The vacancies of the minutes in a span that were judged.
 pub fn Survey.during(self, span: Span) -> [Vacancy] {

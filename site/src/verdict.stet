@@ -1,6 +1,6 @@
 // What a group finds when it walks in. The brief's three rules are stated here.
-import ./availability { Availability }
-import ./runs { is_run, longest_run }
+import ./availability { Availability, free_seats }
+import ./runs { Run, is_run, longest_run }
 import ./seat { Seat }
 
 pub type GroupSize = Size where it >= 1
@@ -59,6 +59,20 @@ pub fn vacancy_at(edit availability: Availability, arrival: Int) -> Vacancy {
 
   free = availability.at(arrival)
   run = longest_run(availability.seats, free)
+  proof longest_run_decides(seats, free, run, arrival, stay)
+  Vacancy { free: free.count(is_free => is_free), longest: run.size }
+}
+
+pub proof fn longest_run_decides(seats: [Seat], free: [Bool], run: Run, arrival: Int, stay: Int) {
+  require free == free_seats(seats, arrival, stay)
+  require is_run(seats, free, run.first, run.first + run.size)
+  require every first in 0..seats.size {
+    every end in first..=seats.size {
+      if is_run(seats, free, first, end) { end - first <= run.size }
+    }
+  }
+
+  claim every size: GroupSize { fits(seats, size, arrival, stay) == (size <= run.size) }
 
   // Any group up to the run's size can sit at its start, and no larger one can sit anywhere.
   prove every size in 1..=run.size { can_sit(seats, run.first, size, arrival, stay) }
@@ -69,6 +83,13 @@ pub fn vacancy_at(edit availability: Availability, arrival: Int) -> Vacancy {
       }
     }
   }
+}
 
-  Vacancy { free: free.count(is_free => is_free), longest: run.size }
+// The floor and the season work out a minute separately. Each is true of it, so they agree.
+pub proof fn true_vacancies_agree(a: Vacancy, b: Vacancy, seats: [Seat], arrival: Int, stay: Int) {
+  require a.is_true_of(seats, arrival, stay) and b.is_true_of(seats, arrival, stay)
+  claim a == b
+
+  prove if a.longest > 0 { b.verdict(a.longest) == :together }
+  prove if b.longest > 0 { a.verdict(b.longest) == :together }
 }
