@@ -28,6 +28,14 @@ pub fn period_around(minute: Int, length: Int) -> Span {
 
 // All the hours, days or weeks that a span touches.
 pub fn periods_over(span: Span, length: Int) -> List<Span> {
+  require length > 0
+  spec start = span.from.floor_div(length) * length
+  claim every i, period in result {
+    period.from == start + i * length and period.to == period.from + length
+  }
+
+  claim result.last() is some(last) and last.from < span.to <= last.to
+
   first = period_around(span.from, length).from
   List.filled_by((span.to - first).ceil_div(length), i => period_around(first + i * length, length))
 }

@@ -40,13 +40,27 @@ pub fn Survey.at(self, minute: Int) -> Vacancy? {
 
 // The vacancies of the minutes in a span that were judged.
 pub fn Survey.during(self, span: Span) -> [Vacancy] {
+  spec first = max(span.from, @start)
+  claim result.size == max(min(span.to, @start + @vacancies.size) - first, 0)
+  claim every i, vacancy in result { vacancy.is_true_of(@seats, first + i, @stay) }
+
   count = @vacancies.size
   @vacancies[(span.from - @start).clamp(0, count)..(span.to - @start).clamp(0, count)]
 }
 
+// How many of the judged minutes from `from` until `to` truly had this verdict.
+pub spec fn Survey.minutes_between(self, from: Int, to: Int, wanted: Verdict, size: Int) -> Int {
+  opaque
+  range_list(0, @vacancies.size)
+    .count(i => from <= @start + i < to and verdict_at(@seats, size, @start + i, @stay) == wanted)
+}
+
+pub spec fn Survey.season_total(self, wanted: Verdict, size: Int) -> Int {
+  range_list(0, @vacancies.size).count(i => verdict_at(@seats, size, @start + i, @stay) == wanted)
+}
+
 pub fn Survey.minutes_of(self, wanted: Verdict, size: GroupSize) -> Size {
-  claim result == range_list(0, @vacancies.size)
-    .count(i => verdict_at(@seats, size, @start + i, @stay) == wanted)
+  claim result == @season_total(wanted, size)
 
   @vacancies.count(vacancy => vacancy.verdict(size) == wanted)
 }
@@ -56,6 +70,9 @@ pub fn Survey.minutes_of(self, wanted: Verdict, size: GroupSize) -> Size {
 pub data Loss { minute: Int, breakers: List<Size> }
 
 pub fn Survey.losses(self, size: GroupSize) -> List<Loss> {
+  // The headline's figure is the season's.
+  claim result.size == @season_total(:scattered, size)
+
   // These are just the scattered minutes, each listed once.
   claim every i in 1..result.size { result[i - 1].minute < result[i].minute }
   claim every loss in result {
