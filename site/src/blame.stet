@@ -10,6 +10,16 @@ spec fn times_blamed(losses: [Loss], seat: Int) -> Int {
   losses.sum(loss => loss.breakers.count(breaker => breaker == seat))
 }
 
+spec fn times_blamed_for_repair(seats: [Seat], losses: [Loss], seat: Int, stay: Int) -> Int {
+  require 0 <= seat < seats.size
+
+  losses.sum(loss => if seats[seat].is_ever_broken(loss.minute, stay) {
+    loss.breakers.count(breaker => breaker == seat)
+  } else {
+    0
+  })
+}
+
 // The seats that ever broke a run, with the worst first. Ties are in the order of the floor.
 pub fn rank(seats: [Seat], losses: [Loss], stay: Stay) -> List<Culprit> {
   claim every culprit in result {
@@ -24,6 +34,27 @@ pub fn rank(seats: [Seat], losses: [Loss], stay: Stay) -> List<Culprit> {
 
   claim every i in 1..result.size { result[i - 1].minutes >= result[i].minutes }
 
+  // A seat is listed once, and seats that are tied are in the order of the floor.
+  claim every later in 0..result.size {
+    every earlier in 0..later {
+      result[earlier].seat != result[later].seat
+        and (result[earlier].minutes > result[later].minutes
+          or result[earlier].seat < result[later].seat)
+    }
+  }
+
+  // A minute is due to repairs if the computer is broken at any time in that stay.
+  claim every culprit in result {
+    culprit.seat < seats.size
+      and culprit.for_repair == times_blamed_for_repair(seats, losses, culprit.seat, stay)
+  }
+
+  // An owner is never sent to mend a computer that didn't break, or promised more than it cost.
+  claim every culprit in result {
+    0 <= culprit.for_repair <= culprit.minutes
+      and if seats[culprit.seat].repairs.is_empty() { culprit.for_repair == 0 }
+  }
+
   by_seat(seats, losses, stay)
     .filter(culprit => culprit.minutes > 0)
     .sorted_by(culprit => -culprit.minutes)
@@ -33,6 +64,10 @@ fn by_seat(seats: [Seat], losses: [Loss], stay: Stay) -> List<Culprit> {
   claim result.size == seats.size
   claim every seat in 0..seats.size {
     result[seat].seat == seat and result[seat].minutes == times_blamed(losses, seat)
+  }
+
+  claim every seat in 0..seats.size {
+    result[seat].for_repair == times_blamed_for_repair(seats, losses, seat, stay)
   }
 
   var totals = List.filled_by(seats.size, seat => Culprit { seat })
@@ -48,11 +83,25 @@ fn by_seat(seats: [Seat], losses: [Loss], stay: Stay) -> List<Culprit> {
 
 // Seats that are tied share a place.
 pub fn place(ranking: [Culprit], culprit: Culprit) -> Int {
+  // In a ranking that's worst first, it's the position of the first seat with the same total.
+  claim every first, tied in ranking {
+    if tied.minutes == culprit.minutes
+        and (every other in ranking[..first] { other.minutes > tied.minutes })
+        and (every other in ranking[first..] { other.minutes <= tied.minutes }) {
+      result == first + 1
+    }
+  }
+
   1 + ranking.count(other => other.minutes > culprit.minutes)
 }
 
 // The stretches of time in which a seat broke a run.
 pub fn spells_of(losses: [Loss], seat: Size) -> List<Span> {
+  claim every minute: Int {
+    result.any(spell => spell.has(minute))
+      == (any loss in losses { loss.minute == minute and loss.breakers.has(seat) })
+  }
+
   join_minutes(losses.filter_map(loss => if loss.breakers.has(seat) {
     some(loss.minute)
   } else {

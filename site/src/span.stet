@@ -18,6 +18,11 @@ pub fn Span.overlaps(self, other: Span) -> Bool { @from < other.to and other.fro
 pub fn join_minutes(minutes: [Int]) -> List<Span> {
   claim every minute: Int { result.any(span => span.has(minute)) == minutes.has(minute) }
 
+  // Minutes that are in order give spans that are, and no stretch is cut in two.
+  claim if (every i in 1..minutes.size { minutes[i - 1] < minutes[i] }) {
+    every i in 1..result.size { result[i - 1].to < result[i].from }
+  }
+
   var spans = List<Span>()
   for minute in minutes {
     if spans.last() is some(previous) and previous.to == minute {
