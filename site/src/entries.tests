@@ -153,7 +153,13 @@ test "a line that's pasted to the right is listed, however far it has moved" {
 }
 
 test "words in front of a seat or a time don't make a header" {
-  rest = each("1,2026-09-04,2026-09-05", "1,Friday", "VIP,2026-09-04", "VIP,Friday,18:30")
+  rest = each(
+    "1,2026-09-04,2026-09-05",
+    "1,Friday",
+    "VIP,2026-09-04",
+    "VIP,2026-09-04 18:30",
+    "VIP,Friday,18:30",
+  )
   expect fate_of("fan,noisy,Kim,{rest}", each(Kind.session, Kind.repair))
     == :listed("Seat “fan” isn't in any row.")
 }

@@ -169,6 +169,7 @@ fn expect_same_floor(lounge: Lounge, gaps: [Gap]) {
   rows =
     lounge.rows.map(row => row.banks.map(bank => bank.map(seat => "{seat}").join("")).join("|"))
   expect rows.join("/") == plan
+  expect lounge.longest_bank() == look(gaps, List.filled(gaps.size + 1, true), 2).vacancy.longest
 }
 
 fn expect_same_minutes(survey: Survey, size: Friends, model: Model) {

@@ -75,3 +75,25 @@ test "a mistyped year is pointed out" {
   expect advice("1", "1, 2062-09-04 12:00, 13:00\n1, 2026-09-04 12:00, 13:00")
     == "The sessions run from 4 Sep 2026 to 4 Sep 2062, which is over 400 days. Check lines 2 and 1, or paste fewer months."
 }
+
+test "a season may last 400 days, and not a minute more" {
+  first = "1, 2026-01-01 00:00, 01:00"
+  expect advice("1", "{first}\n1, 2027-02-04 23:00, 24:00") is none
+  expect advice("1", "{first}\n1, 2027-02-04 23:00, 00:01") is not none
+}
+
+test "a session may last a week, and not a minute more" {
+  expect lounge_of("1, 2026-09-04 12:00, 2026-09-11 12:00").season.minutes() == 10_080
+  expect advice("1", "1, 2026-09-04 12:00, 2026-09-11 12:01") == "Add at least one session."
+}
+
+test "a repair with no end outlasts the latest session that can be read" {
+  lounge = lounge_of("1, 2999-12-31 24:00, 23:59", repairs: "2, 1900-01-01\n3, 2999-12-31 24:00")
+  last = lounge.season.to - 1
+  expect lounge.seats.map(seat => seat.is_broken_during(last, 1)) == [false, true, true]
+}
+
+test "bad sessions and bad repairs both count as lines left out" {
+  bad = "9, 2026-09-04 12:00, 13:00\n"
+  expect Records { rows: "1-3", sessions: bad, repairs: bad.repeat(2) }.read().bad_lines() == 3
+}

@@ -46,6 +46,9 @@ test "what's impossible or ambiguous is refused" {
     "04/09/2026 18:30",
     "26-09-04",
     "2026-02-30",
+    "1899-12-31",
+    "3000-01-01",
+    "2026-09-04 0:30 pm",
     "2026-09-04 24:01",
     "2026-09-04 18:60",
     "2026-09-04 18:30 am",
