@@ -24,14 +24,6 @@ pub proof fn adds_a_bank(seats: [Seat], added: [Seat]) {
   require are_in_bank_order(seats)
   require added.size > 0 and every seat in added { seat.bank == bank_count(seats) }
   claim banks_of(seats + added) == banks_of(seats) + [added.map(seat => seat.name)]
-
-  prove every seat in seats { seat.bank < bank_count(seats) }
-  prove bank_count(seats + added) == bank_count(seats) + 1
-  prove every bank in 0..bank_count(seats) {
-    names_in_bank(seats + added, bank) == names_in_bank(seats, bank)
-  }
-
-  prove names_in_bank(seats + added, bank_count(seats)) == added.map(seat => seat.name)
 }
 
 // Whether the seats differ only in their sessions and repairs.

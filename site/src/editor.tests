@@ -81,7 +81,12 @@ test "a repair that ends as it starts is listed, and waits for the owner's say" 
 test "a repair that's pasted three columns to the right is listed, and isn't taken for a header" {
   set_time_limit(120s)
   tab = open_page()
-  paste_records(tab, "1-5 | 6-7", "7, 2026-09-04 12:00, 18:00", repairs: ",,,3,2026-09-04,2026-09-05")
+  paste_records(
+    tab,
+    "1-5 | 6-7",
+    "7, 2026-09-04 12:00, 18:00",
+    repairs: ",,,3,2026-09-04,2026-09-05",
+  )
   expect tab.texts(css(".field:last-child .problems li"))
     == ["Line 1: This line's first column should have its seat."]
   expect shows_sample(tab) and tab.is_visible("Leave out 1 line")

@@ -60,29 +60,7 @@ proof fn periods_add_up(
 
   if counts.size > 0 {
     periods_add_up(survey, counts[..counts.size - 1], from, length, wanted, size)
-    halves_add_up(
-      survey,
-      from,
-      from + (counts.size - 1) * length,
-      from + counts.size * length,
-      wanted,
-      size,
-    )
   }
-}
-
-proof fn halves_add_up(
-  survey: Survey,
-  from: Int,
-  middle: Int,
-  to: Int,
-  wanted: Verdict,
-  size: Int,
-) {
-  require from <= middle <= to
-  claim survey.minutes_between(from, to, wanted, size)
-    == survey.minutes_between(from, middle, wanted, size)
-      + survey.minutes_between(middle, to, wanted, size)
 }
 
 proof fn has_whole_season(survey: Survey, from: Int, to: Int, wanted: Verdict, size: Int) {

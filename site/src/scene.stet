@@ -134,7 +134,6 @@ proof fn a_seat_is_spare(is_free: [Bool], taken: Int, first: Int, end: Int) {
 
   // The run holds too few of the free seats, so one is before it or after it.
   prove is_free[first..end].count(it => it) < end - first
-  prove is_free[..first].count(it => it) + is_free[end..].count(it => it) > 0
 }
 
 fn spare_seat(is_free: [Bool], run: Run) -> Size {

@@ -89,7 +89,4 @@ pub proof fn longest_run_decides(seats: [Seat], free: [Bool], run: Run, arrival:
 pub proof fn true_vacancies_agree(a: Vacancy, b: Vacancy, seats: [Seat], arrival: Int, stay: Int) {
   require a.is_true_of(seats, arrival, stay) and b.is_true_of(seats, arrival, stay)
   claim a == b
-
-  prove if a.longest > 0 { b.verdict(a.longest) == :together }
-  prove if b.longest > 0 { a.verdict(b.longest) == :together }
 }
