@@ -6,8 +6,9 @@ import ./problem { Problem, Unreadable }
 import ./span { Span }
 import ./timestamp { Timestamp }
 import ./written {
-  are_as_written, are_sound_times, cells_cover, is_listed, is_skippable, lasts_no_time, line_covers,
-  may_go_unmentioned, no_line_vanishes, takes_a_seat, touches,
+  are_as_written, are_sound_cells, are_sound_times, cells_cover, is_listed, is_skippable,
+  is_sound_line, lasts_no_time, line_covers, may_go_unmentioned, no_line_vanishes, takes_a_seat,
+  touches,
 }
 
 // A repair with no end lasts until this minute, which is after any date that can be read.
@@ -36,11 +37,22 @@ pub fn read_entries(text: Str, kind: Kind, layout: Layout) -> (List<Entry>, List
 
   claim no_line_vanishes(text, kind, layout, result.1)
 
+  // A line that has a known seat and sound times is never refused.
+  claim every index, line in text.lines() {
+    if is_listed(result.1, index + 1) {
+      not is_sound_line(line, csv.guess_separator(text), kind, layout)
+    }
+  }
+
   separator = csv.guess_separator(text)
   lines = text.lines()
   var entries = List<Entry>(), problems = List<Problem>()
   for index, line in lines {
-    invariant every problem in problems { problem.line <= index }
+    invariant every problem in problems {
+      1 <= problem.line <= index
+        and not is_sound_line(lines[problem.line - 1], separator, kind, layout)
+    }
+
     invariant every entry in entries {
       1 <= entry.line <= index
         and not is_listed(problems, entry.line)
@@ -94,6 +106,7 @@ fn read_line(
   }
 
   claim if succeeds and result is none { is_skippable(line, separator, kind, layout) }
+  claim if is_sound_line(line, separator, kind, layout) { succeeds }
 
   found = read_entry(cells_of(line, separator), number, kind, layout)
 
@@ -134,14 +147,7 @@ fn read_entry(cells: [Text], line: Int, kind: Kind, layout: Layout) -> Entry? {
   }
 
   claim if succeeds and result is none { may_go_unmentioned(cells, kind, layout) }
-
-  // A line that has a known seat and sound times is never refused.
-  claim if cells.size >= 2
-      and layout.find(cells[0]) is not none
-      and are_sound_times(cells[1], cells.get(2) else "", kind) {
-    succeeds
-  }
-
+  claim if are_sound_cells(cells, kind, layout) { succeeds }
   claim if succeeds and result is some(entry) {
     entry.line == line and entry.seat < layout.seats.size
   }

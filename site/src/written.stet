@@ -110,3 +110,15 @@ pub spec fn are_sound_times(start_text: Str, end_text: Str, kind: Kind) -> Bool 
 
   false
 }
+
+pub spec fn are_sound_cells(cells: [Text], kind: Kind, layout: Layout) -> Bool {
+  cells.size >= 2
+    and layout.find(cells[0]) is not none
+    and are_sound_times(cells[1], cells.get(2) else "", kind)
+}
+
+pub spec fn is_sound_line(line: Str, separator: csv.Separator, kind: Kind, layout: Layout) -> Bool {
+  opaque
+  if cells_of(line, separator) returns cells { return are_sound_cells(cells, kind, layout) }
+  false
+}
