@@ -49,12 +49,19 @@ aren't blank have no digit. So a line that's pasted a few columns to the right i
   rounded outward, so a seat never looks free in a minute when it was used.
 - **Likely mistakes are refused:** over 1,000 seats, a season over 400 days, and a session that has
   no end or lasts over a week.
+- **Three mistakes can't be told from good lines.** `VIP, Friday` passes for a header, unless there's
+  a seat called VIP. The repair `3, 2026-09-04, 24:00` is a start in two columns, so it means broken
+  from that midnight on. In a row any word is a seat's name, even `/`, as the editor's preview shows.
 
 ## The rules, and what's proved
 
+The proofs cover calls that return. They don't rule out a panic.
+
+### Counting
+
 These are proved for any seats, sessions and repairs, in any order and overlapping or not, and for
-any size and stay. They start from the records once they've been read, and cover calls that return.
-`verdict.stet` states the rules, and `survey.stet` holds a season to them.
+any size and stay. `verdict.stet` states the rules, `survey.stet` holds a season to them, and
+`scene.stet` holds the floor to them.
 
 1. **A run never crosses an aisle or includes a broken computer.** No run is longer than the one
    that's called longest.
@@ -63,25 +70,45 @@ any size and stay. They start from the records once they've been read, and cover
 3. **Time lost to scattering never includes time when too few seats were free.** At every minute of
    such a stay, there were free seats for the whole group. Every lost minute is counted, just once.
 
-It's also proved that the seats blamed in a lost minute are exactly those that broke a run, and that
-the ranking has every such seat, with its true total, worst first.
+| | Also proved | Only tested |
+|-|-|-|
+| The floor (`scene.stet`) | Its verdict, free count, longest run's length and blamed seats are the season's for that minute, and each seat's state is right. A player is only sent from a working computer, to a seat outside the run that's free for the group's stay. | Putting the advice into words, and following an opened seat. |
+| The strips (`heat.stet`) | Each hour has its own minutes of each verdict. The hours add up to their week, and the weeks and "All weeks" to the season's totals. An hour never looks lost unless some of it was, nor calm if any was. One that's mostly short of seats is shaded as that instead. | Which of the four heats an hour gets, and rounding. Totals of ten hours or more show as whole hours, so those on the page may not add up. |
+| The ranking (`blame.stet`) | The seats blamed in a lost minute are exactly those that broke a run. Each is listed once with its true total, worst first. Ties are in the floor's order, and share a place. The part that's due to repairs is the minutes in which a repair overlaps the stay, even if a player does too. A seat's spells cover just the minutes when it's blamed. | The table's pages, and picking out the longest spell. |
 
-Two more rules are about reading the records, and each is proved in part, in `entries.stet`.
+### Reading the records
 
-4. **A seat never counts as free in a minute that an accepted session or repair covers.** It's proved
-   that a start and an end, once they've been read, take up every minute that they touch. Working
-   out which times the text means, a blank end, and giving those minutes to the seat are only tested.
-5. **Every repair is counted or listed as a problem, and so is every session that lasts any time.**
-   It's proved that a repair's line is read or refused if its first three columns have a digit, and
-   that a session takes up time or is refused if its end, once read, is after its start. Splitting
-   lines into columns, and gathering the results, are only tested.
+These are proved for any three texts that give a lounge. The claims are on `Records.read` and
+`read_entries`, in the words of `written.stet` and `banks.stet`.
 
-**Only tested:** the rest of reading the pasted text, which includes where the aisles are; the hourly
-shading; the part of a seat's total that's due to repairs; the floor's verdict and advice; saving;
-and all that's drawn. Starts and ends are written in many ways and checked against the times that were
-meant (`entries.tests`). Generated lounges are checked from their text onward against a slow model
-(`scene.tests`). Page tests read back the figures and drawings of a Friday that was worked out by
-hand (`helpers.tests`).
+4. **A seat never counts as free in a minute that an accepted session or repair covers.** Each line
+   gives every minute that it touches to the seat that it names, and a seat is taken in no others.
+   That a blank end outlasts every date that can be read is only tested.
+5. **Every repair is counted or listed as a problem, and so is every session that lasts any time,**
+   unless its line passes for a header, as described above. A line isn't refused if it has a known
+   seat and a start, and then a later end or a repair's blank one. A session has to be under a week.
+6. **The seats are those that were written, in order, with an aisle just where there's a bar or a new
+   line.** No two seats answer to the same name.
+
+These proofs stop at the reading of single words, which the claims share with the code. So these
+are only tested: splitting a line into columns; which time a text means; which names a range such as
+`A1-A6` stands for; which spellings are the same name; which rows are blank; and the other bars and
+line endings. So is the fact that good records give a lounge at all.
+
+### The rest
+
+**Also only tested:** that the rows are drawn with the same aisles; the counts of sessions, repairs
+and lines left out; the limits on seats and seasons; the sample; saving; that the views pass the
+chosen size, stay and minute to the rules; and all that's drawn.
+
+**Checked at run time,** wherever the compiler hasn't proved them: indexes, sums, that a span ends
+after it starts, and each function's plain `require` lines. None of the six rules is left to these.
+
+Starts and ends are written in many ways and checked against the times that were meant
+(`entries.tests`). Generated lounges are checked from their text onward against two slow models. One
+has a crowded 40 minutes (`scene.tests`). The other has up to ten seats in any rows and aisles, and
+seasons that pass midnights, weeks' ends and New Year (`lounge.tests`). Page tests read back the
+figures and drawings of a Friday (`helpers.tests`) and a Sunday night that were worked out by hand.
 
 ## Speed
 
@@ -95,8 +122,8 @@ It's all in site/src.
 
 | | |
 |-|-|
-| Rules | `span`, `seat`, `runs`, `availability`, `verdict`, `survey`, `blame`, `scene`, `heat` |
-| Records | `layout`, `timestamp`, `entries`, `records`, `problem`, `lounge`, `text_file`, `sample`, `example` |
+| Rules | `span`, `seat`, `runs`, `availability`, `verdict`, `survey`, `blame`, `scene`, `heat`, `heat_lemmas` |
+| Records | `layout`, `timestamp`, `entries`, `records`, `banks`, `written`, `problem`, `lounge`, `text_file`, `sample`, `example` |
 | State | `source`, `group`, `position`, `selection` |
 | Views | `app`, and the rest, which use `calendar`, `wording` and `paths` |
 
