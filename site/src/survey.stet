@@ -100,6 +100,11 @@ pub fn Survey.losses(self, size: GroupSize) -> List<Loss> {
   var availability = Availability(@seats, @start, @stay)
   var losses = List<Loss>()
   for i, vacancy in @vacancies {
+    // The prover can find this by itself, but only by a long search.
+    invariant every loss in losses {
+      runs.are_the_breakers(loss.breakers, @seats, free_seats(@seats, loss.minute, @stay), size)
+    }
+
     if vacancy.verdict(size) != :scattered { continue }
     minute = @start + i
     losses.push(Loss { minute, breakers: runs.breakers(@seats, availability.at(minute), size) })
