@@ -168,3 +168,18 @@ test "a header is still skipped if it has moved, or has a digit in a later title
   line = each(",,,seat,start,end", "seat,start,end,note 1", "좌석,시작,종료,1시간 요금", ",,,,")
   expect fate_of(line, each(Kind.session, Kind.repair)) == :dropped
 }
+
+const unclear = Fate.listed(
+  "These columns could be read in two ways. Give the start one column, and the end the next."
+)
+
+test "a line whose columns could be read in two ways is listed" {
+  line = each(
+    "1, 2026-09-04, 24:00",
+    "1, 2026-09-04, 18:00,",
+    "1, 2026-09-04, 12:00, , 13:00",
+    "1, 2026-09-04, , 2026-09-05,",
+    "1, 2026-09-04, 2026-09-04, 09:00, 18:00",
+  )
+  expect fate_of(line, each(Kind.repair, Kind.session)) == unclear
+}
