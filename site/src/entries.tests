@@ -183,3 +183,48 @@ test "a line whose columns could be read in two ways is listed" {
   )
   expect fate_of(line, each(Kind.repair, Kind.session)) == unclear
 }
+
+// The dates and times of a start and an end, as a sheet might have them. Any but the first may be
+// blank.
+data Columns { start_date: Text, start_time: Text, end_date: Text, end_time: Text }
+
+fn Columns.new(start: Start, end: End?) -> Columns {
+  Columns {
+    start_date: "2026-09-04",
+    start_time: if start is :both(ticks) { write_clock(ticks, :short) } else { "" },
+    end_date: if end is some(:date(days) | :both(days, _)) { "2026-09-0{4 + days}" } else { "" },
+    end_time: if end is some(:clock(ticks) | :both(_, ticks)) {
+      write_clock(ticks, :short)
+    } else {
+      ""
+    },
+  }
+}
+
+test "however a repair is spread over columns, it's counted as it was meant or else listed" (
+  start: Start,
+  end: End?,
+) {
+  (from, to) = meant(start, end else End.date(2))
+  if to <= from { return }
+  as_meant = Fate.counted(
+    from / ticks_a_minute,
+    if end is none { never_mended - friday } else { to.ceil_div(ticks_a_minute) },
+  )
+
+  Columns { start_date, start_time, end_date, end_time } = Columns(start, end)
+  in_order: List<Text> = [start_date, start_time, end_date, end_time]
+  var spreads: List<List<Text>> = [in_order, in_order.filter(cell => cell != "")]
+  if not in_order.has("") { spreads.push([start_date, end_date, start_time, end_time]) }
+  for rest in ["", ",", ",,,fan"] {
+    for cells in spreads {
+      fate = fate_of("1,{cells.join(",")}{rest}", :repair)
+      expect fate == as_meant or fate == unclear
+    }
+
+    // What the refusal asks for is always accepted.
+    whole_start =
+      "{start_date} {write_clock(if start is :both(ticks) { ticks } else { 0 }, :short)}"
+    expect fate_of("1,{whole_start},{end_date} {end_time}{rest}", :repair) == as_meant
+  }
+}
