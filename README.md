@@ -31,6 +31,9 @@ Click any seat for its own season.
   time or a whole day. Such a repair is refused, whether or not its end has a date, so give it a
   later end with its date. Such a session is someone who logged in and straight out. It isn't
   counted, unless it's partway through a minute, and then it takes up that minute.
+- **A date and its time may have a column each,** as in `3, 2026-09-04, 18:30, 21:10`. A line that
+  could then be read in two ways is refused: `3, 2026-09-04, 24:00`, which may or may not have an end,
+  `3, 2026-09-04, , 2026-09-05`, and both dates followed by both times.
 
 A line that can't be read or is refused is listed with the reason, and is left out only if you say
 so. A line is taken for a header if no column has a seat, a date or a time, and the first three that
@@ -49,9 +52,8 @@ aren't blank have no digit. So a line that's pasted a few columns to the right i
   rounded outward, so a seat never looks free in a minute when it was used.
 - **Likely mistakes are refused:** over 1,000 seats, a season over 400 days, and a session that has
   no end or lasts over a week.
-- **Three mistakes can't be told from good lines.** `VIP, Friday` passes for a header, unless there's
-  a seat called VIP. The repair `3, 2026-09-04, 24:00` is a start in two columns, so it means broken
-  from that midnight on. In a row any word is a seat's name, even `/`, as the editor's preview shows.
+- **Two mistakes can't be told from good lines.** `VIP, Friday` passes for a header, unless there's
+  a seat called VIP. In a row any word is a seat's name, even `/`, as the editor's preview shows.
 
 ## The rules, and what's proved
 

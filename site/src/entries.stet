@@ -4,7 +4,7 @@ import ./calendar { week }
 import ./layout { Layout }
 import ./problem { Problem, Unreadable }
 import ./span { Span }
-import ./timestamp { Timestamp }
+import ./timestamp { Column, Timestamp }
 import ./written {
   are_as_written, are_sound_cells, are_sound_times, cells_cover, is_listed, is_skippable,
   is_sound_line, lasts_no_time, line_covers, may_go_unmentioned, no_line_vanishes, takes_a_seat,
@@ -129,14 +129,36 @@ pub fn cells_of(line: Str, separator: csv.Separator) -> List<Text> {
 
 // Some programs give a date and its time a column each, which would read as a start and an end.
 fn join_dates_to_times(take cells: List<Text>) -> List<Text> {
+  // Most lines have no date by itself, and reading their times twice would be slow.
+  if cells.all(cell => cell.has(':') or Column.of(cell) != :date) { return cells }
+
+  columns = cells.map(cell => Column.of(cell)) + List.filled(4, Column.blank)
+  if has_two_readings(columns[1], columns[2], columns[3], columns[4]) {
+    fail Unreadable {
+      reason: "These columns could be read in two ways. Put the start's date and time in one, and the end in the next.",
+    }
+  }
+
   for i in reverse 2..cells.size {
-    if timestamp.is_date_then_time(cells[i - 1], cells[i]) {
+    if columns[i - 1] == :date and columns[i] == :clock {
       clock = cells.remove(i)
       cells[i - 1].add(" {clock}")
     }
   }
 
   cells
+}
+
+// These are the four columns after the seat.
+table has_two_readings(first: Column, second: Column, third: Column, fourth: Column) -> Bool {
+  // The time may be the start's, or the end.
+  :date | :clock | :blank | _      => true
+  // The blank may be the start's time, or the end.
+  :date | :blank | :date  | _      => true
+  :date | :blank | :blank | :clock => true
+  // The first time may be the start's, or the end's.
+  :date | :date  | :clock | :clock => true
+  _     | _      | _      | _      => false
 }
 
 // Returns none for a line that takes up no seat: a blank, a header, or a session of no length.

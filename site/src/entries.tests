@@ -170,7 +170,7 @@ test "a header is still skipped if it has moved, or has a digit in a later title
 }
 
 const unclear = Fate.listed(
-  "These columns could be read in two ways. Give the start one column, and the end the next."
+  "These columns could be read in two ways. Put the start's date and time in one, and the end in the next."
 )
 
 test "a line whose columns could be read in two ways is listed" {

@@ -62,8 +62,16 @@ fn first_at(clock: ClockTime, start: Timestamp) -> Timestamp {
 
 pub fn is_date_or_time(text: Str) -> Bool { parse(text) is not none }
 
-pub fn is_date_then_time(first: Str, second: Str) -> Bool {
-  not first.has(':') and parse(first) is some(:date(_)) and parse(second) is some(:clock(_))
+// What a column holds. A date with its time counts as `other`.
+pub type Column = blank | date | clock | other
+
+pub fn Column.of(text: Str) -> Column {
+  if text.is_empty() { return :blank }
+  match parse(text) {
+    some(:date(_)) => :date
+    some(:clock(_)) => :clock
+    some(:both(_, _)) | none => :other
+  }
 }
 
 fn not_a_time(text: Str) -> Unreadable {
