@@ -1,3 +1,4 @@
+import json
 import test_tabs { BrowserTab, becomes_true, css, role, wait }
 import ./helpers {
   friday_repairs, friday_rows, friday_sessions, open_friday, open_page, wait_until_loaded,
@@ -140,4 +141,22 @@ test "sessions can come from a file in EUC-KR, but not from a workbook" {
   expect becomes_true(2s, () => tab.value(role(:field, "Sessions")) == "가2,2026-09-04 12:00,14:00")
   tab.click("Show my lounge")
   expect source_line(tab) == "Your lounge · 4 Sep 2026 · 5 seats, 1 session, 0 repairs"
+}
+
+test "saved records that give no lounge say why, and can be mended" {
+  set_time_limit(120s)
+  tab = open_page()
+  tab.store_file(
+    "records/own",
+    json.encode(Records { rows: "1-10 10", sessions: friday_sessions }).bytes,
+  )
+  expect becomes_true(5s, () => tab.is_visible("Edit my records"))
+  expect shows_sample(tab) and not tab.is_visible("Back to my lounge")
+  expect tab.is_visible("Your own records can't be shown. Mend the rows first.")
+
+  tab.click("Edit my records")
+  tab.type(role(:field, "Rows"), friday_rows)
+  tab.click("Show my lounge")
+  expect not shows_sample(tab)
+  expect not tab.is_visible("Your own records can't be shown. Mend the rows first.")
 }
