@@ -16,6 +16,9 @@ pub live saved: Records? = @store.all.get(own_key)
 live reading = @saved?.read()
 live own: Lounge? = if @reading?.outcome is some(:ready(found)) { found } else { none }
 
+// Records that an earlier version of the page saved may be refused by this one.
+pub live why_stuck: Text? = if @reading?.outcome is some(:stuck(advice)) { advice } else { none }
+
 pub live is_sample = @prefers_sample or @own is none
 pub live lines_left_out = if @is_sample { 0 } else { @reading?.bad_lines() else 0 }
 pub live lounge = if not @prefers_sample and @own is some(found) { found } else { sample_season() }

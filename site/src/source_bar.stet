@@ -44,6 +44,8 @@ pub view SourceBar() {
     </p>
     if source.saved is not none {
       <button class="ghost small" on.click={forget()}>"Forget my records"</button>
+    }
+    if source.saved is not none and source.why_stuck is none {
       <button class="ghost small" on.click={source.show_sample(not source.is_sample)}>
         if source.is_sample { "Back to my lounge" } else { "Open the sample" }
       </button>
@@ -53,6 +55,9 @@ pub view SourceBar() {
       if source.saved is none { "Paste your own records" } else { "Edit my records" }
     </button>
   </div>
+  if source.why_stuck is some(advice) {
+    <p role="alert" class="danger">"Your own records can't be shown. {advice}"</p>
+  }
   if @is_editing {
     <Editor draft={edit @draft} on.close={@is_editing = false}/>
   }
