@@ -97,3 +97,39 @@ test "bad sessions and bad repairs both count as lines left out" {
   bad = "9, 2026-09-04 12:00, 13:00\n"
   expect Records { rows: "1-3", sessions: bad, repairs: bad.repeat(2) }.read().bad_lines() == 3
 }
+
+const one_session = "1, 2026-09-04 12:00, 13:00"
+
+test "a word in a row doesn't become a seat that's always free" {
+  (rows, word) = each(
+    ("1-3 / 4-6", "/"),
+    ("1-3 통로 4-6", "통로"),
+    ("Window 1-4", "Window"),
+    ("1열 1-4", "1열"),
+    ("창가： 1-4", "창가："),
+    ("A: 1-3 B: 4-6", "B:"),
+  )
+  expect advice(rows, one_session)
+    == "“{word}” is in the rows, but has no session or repair. Write | for an aisle, or start a line "
+      + "with its name and a colon. If it's a seat, end its name with a number."
+}
+
+test "a seat needs no number if it has a session or a repair" {
+  records = Records {
+    rows: "1-2 VIP Sofa",
+    sessions: "vip, 2026-09-04 12:00, 13:00",
+    repairs: "Sofa, 2026-09-04",
+  }
+
+  expect records.read().outcome is :ready(lounge) and lounge.seats.size == 4
+}
+
+fn seats_of(rows: Str) -> List<Text>? {
+  :ready(lounge) = Records { rows, sessions: one_session }.read().outcome else return none
+  lounge.seats.map(seat => seat.name)
+}
+
+test "a wide or a no-break space is just a space" {
+  space = each("\u{3000}", "\u{a0}")
+  expect seats_of("1{space}2 {space}| 3 {space}") == ["1", "2", "3"]
+}
