@@ -34,6 +34,13 @@ pub fn Records.read(self) -> Reading {
     are_in_bank_order(lounge.seats) and banks_of(lounge.seats) == written_banks(@rows)
   }
 
+  // No group is seated at a stray word: a seat is numbered, or some line says that it was taken.
+  claim if result.outcome is :ready(lounge) {
+    every seat in lounge.seats {
+      seat.name.bytes.last() is some('0'..='9') or seat.sessions.size + seat.repairs.size > 0
+    }
+  }
+
   // Each accepted line's minutes reach its own seat, and a seat is given no others.
   claim if result.outcome is :ready(lounge) {
     every seat in lounge.seats {

@@ -133,3 +133,10 @@ test "a wide or a no-break space is just a space" {
   space = each("\u{3000}", "\u{a0}")
   expect seats_of("1{space}2 {space}| 3 {space}") == ["1", "2", "3"]
 }
+
+test "whatever is typed between two ranges, it adds no seat unless it has a number" (
+  between: Text,
+) {
+  if between.bytes.any(byte => byte.is_digit()) { return }
+  if seats_of("Front: 1-2 {between} 3-4") is some(names) { expect names.size == 4 }
+}
