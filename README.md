@@ -51,9 +51,12 @@ aren't blank have no digit. So a line that's pasted a few columns to the right i
 - **Times** are on the lounge's wall clock, with the year first and no time zone. Seconds are
   rounded outward, so a seat never looks free in a minute when it was used.
 - **Likely mistakes are refused:** over 1,000 seats, a season over 400 days, and a session that has
-  no end or lasts over a week.
-- **Two mistakes can't be told from good lines.** `VIP, Friday` passes for a header, unless there's
-  a seat called VIP. In a row any word is a seat's name, even `/`, as the editor's preview shows.
+  no end or lasts over a week. So is a word in a row that doesn't end in a number and has no session
+  or repair, as in `Window 1-6` or `1-6 / 7-12`, since it would be a seat that's always free.
+- **Some mistakes can't be told from good lines.** `VIP, Friday` passes for a header, unless there's
+  a seat called VIP. `Row1 1-6` has a seat called Row1, and an empty cell in a row isn't an aisle, as
+  the editor's preview shows. A time in the column after an end's date is that end's time. A repair
+  in the wrong year is counted, but blocks nothing.
 
 ## The rules, and what's proved
 
@@ -90,7 +93,8 @@ These are proved for any three texts that give a lounge. The claims are on `Reco
    unless its line passes for a header, as described above. A line isn't refused if it has a known
    seat and a start, and then a later end or a repair's blank one. A session has to be under a week.
 6. **The seats are those that were written, in order, with an aisle just where there's a bar or a new
-   line.** No two seats answer to the same name.
+   line.** No two seats answer to the same name, and each one ends in a number or has a session or a
+   repair.
 
 These proofs stop at the reading of single words, which the claims share with the code. So these
 are only tested: splitting a line into columns; which time a text means; which names a range such as

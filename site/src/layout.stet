@@ -71,10 +71,14 @@ pub fn Layout.read(text: Str) -> Layout {
   layout
 }
 
-// A Korean keyboard has other bars, and an old Mac's file ends its lines with a return. A run would
-// cross any of these that was missed.
+// A Korean keyboard has other bars, and old Macs and word processors have other line breaks. A run
+// would cross any of these that was missed.
 fn with_plain_marks(text: Str) -> Text {
-  var plain = text.replace("\r\n", "\n").replace("\r", "\n")
+  var plain = text.replace("\r\n", "\n")
+  for ending in ["\r", "\u{b}", "\u{c}", "\u{85}", "\u{2028}", "\u{2029}"] {
+    plain = plain.replace(ending, "\n")
+  }
+
   for bar in ["｜", "│", "ㅣ"] { plain = plain.replace(bar, "|") }
   plain
 }
@@ -137,7 +141,7 @@ fn too_many_seats() -> Unreadable {
 
 fn seat_names(bank: Str) -> List<Text> {
   // Korean writes a range with a tilde, and a word processor turns a hyphen into a dash.
-  spaced = bank.replace("~", "-").replace("–", "-").replace(",", " ").words().list().join(" ")
+  spaced = unicode.words(bank.replace("~", "-").replace("–", "-").replace(",", " ")).join(" ")
   joined = spaced.replace(" -", "-").replace("- ", "-")
   var names = List<Text>()
   for word in joined.words() { names.append(expand(word)) }

@@ -24,7 +24,20 @@ test "seats share a bank just when no aisle or line break is between them" (gaps
 }
 
 test "a bar or a line break parts two banks, however it's typed" {
-  mark = each("|", " ｜ ", "│", " ㅣ ", "\n", "\r\n", "\r")
+  mark = each(
+    "|",
+    " ｜ ",
+    "│",
+    " ㅣ ",
+    "\n",
+    "\r\n",
+    "\r",
+    "\u{b}",
+    "\u{c}",
+    "\u{85}",
+    "\u{2028}",
+    "\u{2029}",
+  )
   expect Layout.read("1-2{mark}3-4").seats.map(seat => "{seat.name} in {seat.bank}")
     == ["1 in 0", "2 in 0", "3 in 1", "4 in 1"]
   expect reasons("1\r\n2\r1") == ["3: Seat 1 is listed twice."]

@@ -80,6 +80,8 @@ fn assemble(layout: Layout, sessions: [Entry], repairs: [Entry]) -> Outcome {
     }
   }
 
+  claim if result is :ready(lounge) { not lounge.seats.any(seat => may_be_a_stray_word(seat)) }
+
   // The season runs from the first session's start to the last one's end.
   claim if result is :ready(lounge) {
     (every it in sessions {
@@ -102,11 +104,21 @@ fn assemble(layout: Layout, sessions: [Entry], repairs: [Entry]) -> Outcome {
     )
   }
 
-  :ready(Lounge {
-    rows: layout.rows,
-    seats: Frozen.of(seats_with(layout, sessions, repairs)),
-    season,
-  })
+  seats = seats_with(layout, sessions, repairs)
+  if seats.first_where(seat => may_be_a_stray_word(seat)) is some(stray) {
+    return :stuck(
+      "“{stray.name}” is in the rows, but has no session or repair. Write | for an aisle, or start a "
+        + "line with its name and a colon. If it's a seat, end its name with a number."
+    )
+  }
+
+  :ready(Lounge { rows: layout.rows, seats: Frozen.of(seats), season })
+}
+
+// A row's name with no colon, or a word for an aisle, would count as a seat that's always free.
+fn may_be_a_stray_word(seat: Seat) -> Bool {
+  is_numbered = seat.name.bytes.last()?.is_digit() else false
+  not is_numbered and seat.sessions.is_empty() and seat.repairs.is_empty()
 }
 
 fn seats_with(layout: Layout, sessions: [Entry], repairs: [Entry]) -> List<Seat> {
