@@ -160,3 +160,23 @@ test "saved records that give no lounge say why, and can be mended" {
   expect not shows_sample(tab)
   expect not tab.is_visible("Your own records can't be shown. Mend the rows first.")
 }
+
+test "the keyboard alone reaches every control of the form" {
+  set_time_limit(120s)
+  tab = open_friday()
+  tab.click("Edit my records")
+  for list in ["Rows", "Sessions", "Repairs"] {
+    expect tab.is_focused("{list} from files")
+    tab.press("tab")
+    expect tab.is_focused(role(:field, list))
+    tab.press("escape")
+    expect tab.count(css("dialog.editor")) == 1
+    tab.press("tab")
+  }
+
+  expect tab.is_focused("Close")
+  tab.press("tab")
+  expect tab.is_focused("Show my lounge")
+  tab.press("escape")
+  expect tab.count(css("dialog.editor")) == 0
+}
