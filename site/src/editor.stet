@@ -35,7 +35,10 @@ pub view Editor(edit draft: Records, on.close) {
     <form on.submit={check()}>
       <hgroup>
         <h2>"Your records"</h2>
-        <p>"They're kept in this browser, and are never sent anywhere."</p>
+        <p>
+          "They're kept in this browser, and are never sent anywhere. "
+          "To move on from a list, press Esc and then Tab."
+        </p>
       </hgroup>
       <div class="fields">
         <Field
@@ -123,7 +126,13 @@ view Field(label: Str, edit text: Text, placeholder: Str, problems: [Problem], c
       </uploads.FileButton>
     </div>
     <small class="muted">children()</small>
-    <CodeField aria-label={label} placeholder={placeholder} value={edit @text}/>
+    // Escape frees the Tab key in this field, so here it mustn't close the dialog.
+    <CodeField
+      aria-label={label}
+      placeholder={placeholder}
+      value={edit @text}
+      on.keydown.escape={event.prevent_default()}
+    />
     <ul class="problems">
       for problem in problems[..min(problems.size, most_problems_shown)] key problem.line {
         <li>"Line {problem.line}: {problem.reason}"</li>
