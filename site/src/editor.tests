@@ -1,7 +1,8 @@
 import json
 import test_tabs { BrowserTab, becomes_true, css, role, wait }
 import ./helpers {
-  friday_repairs, friday_rows, friday_sessions, open_friday, open_page, wait_until_loaded,
+  friday_repairs, friday_rows, friday_sessions, open_friday, open_page, open_records,
+  wait_until_loaded,
 }
 
 with test_tabs
@@ -179,4 +180,36 @@ test "the keyboard alone reaches every control of the form" {
   expect tab.is_focused("Show my lounge")
   tab.press("escape")
   expect tab.count(css("dialog.editor")) == 0
+}
+
+test "what was typed outlasts another tab's save while the form is closed" {
+  set_time_limit(120s)
+  tab = open_page()
+  tab.click("Paste your own records")
+  tab.type(role(:field, "Rows"), "1-4")
+  tab.click("Close")
+  _ = open_friday()
+  wait(1s)
+  tab.click("Edit my records")
+  expect tab.value(role(:field, "Rows")) == "1-4"
+}
+
+test "a form that was left open doesn't undo another tab's save" {
+  set_time_limit(120s)
+  tab = open_records(friday_rows, "1, 2026-10-01 12:00, 14:00")
+  tab.click("Edit my records")
+  _ = open_friday()
+  wait(1s)
+  tab.type(role(:field, "Rows"), "1-12")
+  tab.click("Show my lounge")
+  expect source_line(tab) == "Your lounge · 4 Sep 2026 · 12 seats, 9 sessions, 1 repair"
+}
+
+test "a reload asks before it loses what was typed" {
+  set_time_limit(120s)
+  tab = open_friday()
+  tab.click("Edit my records")
+  tab.type(role(:field, "Repairs"), "3, 2026-09-04")
+  tab.reload()
+  expect tab.browser_messages() == ["Leave site?"]
 }
