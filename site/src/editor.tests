@@ -1,4 +1,5 @@
 import json
+import random
 import test_tabs { BrowserTab, becomes_true, css, role, wait }
 import ./helpers {
   friday_repairs, friday_rows, friday_sessions, open_friday, open_page, open_records,
@@ -212,4 +213,57 @@ test "a reload asks before it loses what was typed" {
   tab.type(role(:field, "Repairs"), "3, 2026-09-04")
   tab.reload()
   expect tab.browser_messages() == ["Leave site?"]
+}
+
+type Step = type_a_list | save | save_elsewhere | close_and_save_elsewhere | reload
+
+const labels: List<Text> = ["Rows", "Sessions", "Repairs"]
+
+// Sound lists that differ from those of every other version.
+fn lists_of(version: Int) -> List<Text> {
+  ["v{version}: 1-5", "1, 2026-09-04 12:00, 14:00, v{version}", "2, 2026-09-04, , v{version}"]
+}
+
+test "in any order of steps, each list has what was typed, or else what was last saved" {
+  set_time_limit(300s)
+  var saved = lists_of(0), typed: List<Text?> = [none, none, none], questions = 0
+  var rng = random.new(each(1, 2))
+  tab = open_records(saved[0], saved[1], repairs: saved[2])
+  tab.click("Edit my records")
+  for version in 1..=25 {
+    step = Step.all[rng.below(Step.all.size)]
+    match step {
+      :type_a_list => {
+        i = rng.below(3)
+        typed[i] = lists_of(version)[i]
+        tab.type(role(:field, labels[i]), lists_of(version)[i])
+      }
+      :save => {
+        for i in 0..3 {
+          if typed[i].take() is some(text) { saved[i] = text }
+        }
+
+        tab.click("Show my lounge")
+      }
+      :save_elsewhere | :close_and_save_elsewhere => {
+        if step == :close_and_save_elsewhere { tab.click("Close") }
+        saved = lists_of(version)
+        theirs = Records { rows: saved[0], sessions: saved[1], repairs: saved[2] }
+        tab.store_file("records/own", json.encode(theirs).bytes)
+      }
+      :reload => {
+        if typed.any(text => text is not none) { questions += 1 }
+        typed.fill(none)
+        tab.reload()
+      }
+    }
+
+    wait(1s)
+    if tab.count(css("dialog.editor")) == 0 { tab.click("Edit my records") }
+    for i, label in labels {
+      expect tab.value(role(:field, label)) == (typed[i] else saved[i])
+    }
+
+    expect tab.browser_messages().size == questions
+  }
 }
