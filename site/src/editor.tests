@@ -41,6 +41,9 @@ test "pasted records outlast a reload, and a look at the sample" {
 test "records are forgotten only once that's confirmed" {
   set_time_limit(120s)
   tab = open_friday()
+  tab.click("Edit my records")
+  tab.type(role(:field, "Rows"), "1-12")
+  tab.click("Close")
   tab.click("Forget my records")
   tab.press("escape")
   expect source_line(tab) == friday_line
@@ -48,7 +51,7 @@ test "records are forgotten only once that's confirmed" {
   tab.click("Forget")
   expect shows_sample(tab)
   tab.click("Paste your own records")
-  expect tab.value(role(:field, "Sessions")) == ""
+  expect tab.value(role(:field, "Sessions")) == "" and tab.value(role(:field, "Rows")) == ""
 }
 
 test "a bad line is never left out without the owner's say" {

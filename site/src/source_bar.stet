@@ -1,5 +1,6 @@
 // Says whose records are showing, and opens the editor.
 import icons { Icon }
+import router
 import widgets/dialog
 import ./calendar { dates_label }
 import ./editor { Editor }
@@ -11,11 +12,23 @@ pub view SourceBar() {
 
   // The draft outlasts the dialog, so a stray Escape doesn't lose what was typed.
   var draft = Records {}
+  var last_saved = Records {}
 
+  // Another tab may save at any time. A list follows that unless it has been changed here.
   task follow_saved_records {
     restart on source.saved
 
-    if not @is_editing { @draft = source.saved else Records {} }
+    saved = source.saved else Records {}
+    if @draft.rows == @last_saved.rows { @draft.rows = saved.rows }
+    if @draft.sessions == @last_saved.sessions { @draft.sessions = saved.sessions }
+    if @draft.repairs == @last_saved.repairs { @draft.repairs = saved.repairs }
+    @last_saved = saved
+  }
+
+  task guard_the_draft {
+    run while @draft != @last_saved
+
+    await router.ask_before_leaving("Leave without saving your records?")
   }
 
   action forget() {
@@ -29,6 +42,7 @@ pub view SourceBar() {
       is_destructive: true,
     ) {
       source.forget()
+      @draft = Records {}
     }
   }
 
