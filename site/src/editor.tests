@@ -270,3 +270,18 @@ test "in any order of steps, each list has what was typed, or else what was last
     expect tab.browser_messages().size == questions
   }
 }
+
+test "a file replaces what's in a list only once that's confirmed" {
+  set_time_limit(120s)
+  tab = open_friday()
+  tab.click("Edit my records")
+  tab.add_file("october.csv", "text/csv", "1,2026-10-01,2026-10-02".bytes)
+  for (answer, repairs) in [("Cancel", friday_repairs), ("Replace", "1,2026-10-01,2026-10-02")] {
+    tab.type(css(".field:last-child input[type=file]"), "october.csv")
+    wait(1s)
+    expect tab.value(css(".field:last-child textarea")) == friday_repairs
+    tab.click(answer)
+    wait(1s)
+    expect tab.value(role(:field, "Repairs")) == repairs
+  }
+}
