@@ -110,7 +110,18 @@ view Field(label: Str, edit text: Text, placeholder: Str, problems: [Problem], c
       parts.push(part)
     }
 
-    if not parts.is_empty() { @text = parts.join("\n") }
+    if parts.is_empty() { return }
+    if not @text.is_blank() {
+      is_sure = await dialog.confirm(
+        "Replace what's in {label}?",
+        detail: "To keep it as well, paste the new lines at its end.",
+        accept: "Replace",
+        is_destructive: true,
+      )
+      if not is_sure { return }
+    }
+
+    @text = parts.join("\n")
   }
 
   <div class="field">
