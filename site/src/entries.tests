@@ -228,3 +228,8 @@ test "however a repair is spread over columns, it's counted as it was meant or e
     expect fate_of("1,{whole_start},{end_date} {end_time}{rest}", :repair) == as_meant
   }
 }
+
+test "a line in wide digits is listed, and isn't taken for a header" {
+  expect fate_of("１,２０２６-０９-０４,２０２６-０９-０５", each(Kind.repair, Kind.session))
+    == :listed("Seat “１” isn't in any row.")
+}
