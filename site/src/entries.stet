@@ -1,5 +1,6 @@
 // Reads pasted sessions or repairs. Each line has a seat, a start and an end.
 import csv
+import unicode
 import ./calendar { week }
 import ./layout { Layout }
 import ./problem { Problem, Unreadable }
@@ -165,7 +166,7 @@ table has_two_readings(first: Column, second: Column, third: Column, fourth: Col
 fn read_entry(cells: [Text], line: Int, kind: Kind, layout: Layout) -> Entry? {
   // A repair is counted or refused if there's so much as a digit in its seat, its start or its end.
   claim if kind == :repair and succeeds and result is none {
-    every i in 0..min(cells.size, 3) { not cells[i].bytes.any(byte => byte.is_digit()) }
+    every i in 0..min(cells.size, 3) { not cells[i].chars.any(char => unicode.is_digit(char)) }
   }
 
   claim if succeeds and result is none { may_go_unmentioned(cells, kind, layout) }
@@ -207,7 +208,7 @@ fn is_header(cells: [Text], layout: Layout) -> Bool {
     if layout.find(cell) is not none or timestamp.is_date_or_time(cell) { return false }
 
     // A later title may have a digit, as in "Fee for 1 hour".
-    if titles < 3 and cell.bytes.any(byte => byte.is_digit()) { return false }
+    if titles < 3 and cell.chars.any(char => unicode.is_digit(char)) { return false }
     if not cell.is_empty() { titles += 1 }
   }
 

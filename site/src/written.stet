@@ -1,6 +1,7 @@
 // What the pasted sessions and repairs say, line by line. The reader's claims are in these terms.
 // They share its splitting into columns and its reading of a time, which are only tested.
 import csv
+import unicode
 import ./entries { Kind, cells_of, never_mended }
 import ./layout { Layout, is_same_name }
 import ./problem { Problem }
@@ -53,7 +54,7 @@ pub spec fn has_no_record(cells: [Text], layout: Layout) -> Bool {
       or (layout.find(cell) is none
         and not timestamp.is_date_or_time(cell)
         and (cells[..i].count(it => not it.is_empty()) >= 3
-          or not cell.bytes.any(byte => byte.is_digit())))
+          or not cell.chars.any(char => unicode.is_digit(char))))
   }
 }
 
