@@ -29,3 +29,9 @@ test "the top strip lays the weeks over each other" {
   expect shade_of(tab, friday_hour(".typical", 14)) == "heat2"
   expect tab.attribute(css(friday_hour(".typical", 14)), "data-tip") == "Fridays, 14:00: 50% lost"
 }
+
+test "an hour that no week covers isn't said to have lost nothing" {
+  tab = open_records("1-5 | 6", "3, 2026-09-06 22:00, 03:00")
+  expect tab.attribute(css(friday_hour(".typical", 14)), "data-tip")
+    == "Fridays, 14:00: outside the records"
+}
