@@ -40,10 +40,9 @@ view TypicalWeek(hours: [Tally]) {
     <span>"All weeks"</span>
     <Strip>
       view cell(i) {
-        lost = percent_label(hours[i].scattered, hours[i].judged())
         <Cell
           shade={hours[i].shade()}
-          data-tip="{weekday(i * hour)}s, {time_label(i * hour)}: {lost} lost"
+          data-tip="{weekday(i * hour)}s, {time_label(i * hour)}: {describe_share(hours[i])}"
         />
       }
     </Strip>
@@ -95,6 +94,11 @@ fn describe(tally: Tally) -> Text {
   } else {
     "{lost}, and {duration_label(tally.full)} with too few seats"
   }
+}
+
+fn describe_share(tally: Tally) -> Text {
+  if tally.judged() == 0 { return "outside the records" }
+  "{percent_label(tally.scattered, tally.judged())} lost"
 }
 
 // `cell` draws one of the week's hours, which are counted from midnight on Monday.
