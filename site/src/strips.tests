@@ -1,5 +1,5 @@
-import test_tabs { BrowserTab, css }
-import ./helpers { open_friday, open_records }
+import test_tabs { BrowserTab, css, role, wait }
+import ./helpers { arrival, open_friday, open_records }
 
 with test_tabs
 
@@ -34,4 +34,24 @@ test "an hour that no week covers isn't said to have lost nothing" {
   tab = open_records("1-5 | 6", "3, 2026-09-06 22:00, 03:00")
   expect tab.attribute(css(friday_hour(".typical", 14)), "data-tip")
     == "Fridays, 14:00: outside the records"
+}
+
+// Presses some keys, and returns the tips that then show.
+fn tips_after(tab: BrowserTab, keys: Str) -> List<Text> {
+  for key in keys.words() { tab.press(key) }
+  wait(1s)
+  tab.texts(role(:tooltip))
+}
+
+test "the keyboard reads any hour's figures, and zooms in on one" {
+  set_time_limit(120s)
+  tab = open_records("1-5 | 6", "3, 2026-09-06 22:00, 23:30\n3, 2026-09-07 02:20, 04:00")
+  tab.focus("Week of 31 Aug")
+  expect tips_after(tab, "shift+tab end") == ["Sundays, 23:00: 50% lost"]
+  expect tips_after(tab, "tab tab end right left") == ["Sun 6 Sep, 22:00: 1 h lost"]
+  expect tips_after(tab, "pageup") == ["Sat 5 Sep, 22:00: outside the records"]
+  expect tips_after(tab, "home left pagedown") == ["Tue 1 Sep, 00:00: outside the records"]
+  expect tips_after(tab, "tab tab right") == ["Mon 7 Sep, 01:00: 39 min lost"]
+  tab.press("enter")
+  expect arrival(tab) == "Mon 7 Sep, 01:21"
 }
