@@ -15,9 +15,12 @@ no server, and your records stay in your browser.
 The page opens on an invented season. Choose a group's size and stay at the top. Pick a week or an
 hour in the heat strips to zoom in, and drag through the plots, or press Play, to see the floor at
 any minute. With the focus on a plot, the arrows, Home and End move the cursor, and + and - zoom.
+In a strip, the arrows, Page Up, Page Down, Home and End show an hour's figures, and Enter zooms in.
 Click any seat for its own season.
 
-"Paste your own records" takes three lists, pasted or opened from files.
+"Paste your own records" takes three lists, pasted or opened from files. The page asks before a file
+replaces a list, or a reload loses what you typed. If another tab saves, the lists that you haven't
+changed follow it. If two tabs change the same list, the later save wins.
 
 | List | A line looks like | |
 |-|-|-|
@@ -138,6 +141,7 @@ leaves out these parts:
 
 - **zoomable and gestures** scale a picture both ways. Here zooming redraws only the time axis, and
   a drag moves the cursor.
-- **shortcuts** is for keys across a page, and the few keys here belong to the focused plot.
+- **shortcuts** is for keys across a page, and the few keys here belong to the focused plot or strip.
+- **list_keys** has no Page Up or Page Down along a row, which a strip uses to move by a day.
 - **tabs** switches between panels, and the zoom levels all show the same ones.
 - **panes** fill their parent, and this is one page that scrolls.

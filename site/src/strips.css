@@ -13,6 +13,7 @@
 .day { display: flex; gap: 1px; height: 1.1rem; overflow: hidden; border-radius: 3px; }
 .hour { flex: 1; background: var(--mark); }
 .hour:hover { filter: brightness(1.6); }
+.hour:focus-visible { outline: 2px solid var(--foreground); outline-offset: -2px; }
 
 .week button { font-size: inherit; line-height: inherit; }
 

@@ -1,7 +1,7 @@
 // The season as a strip of hours for each week.
 import ./calendar { date_label, duration_label, hour, moment_label, time_label, weekday, weekdays }
 import ./group
-import ./heat { Shade, Tally, Week }
+import ./heat { Tally, Week, hours_in_week }
 import ./position { Zoom }
 import ./span { Span }
 import ./wording { percent_label, total_label }
@@ -35,22 +35,23 @@ pub view Strips() {
 
 view TypicalWeek(hours: [Tally]) {
   live all = heat.total(hours)
+  live tips = List.filled_by(
+    hours.size,
+    i => "{weekday(i * hour)}s, {time_label(i * hour)}: {describe_share(hours[i])}",
+  )
 
   <div class="line typical">
     <span>"All weeks"</span>
-    <Strip>
-      view cell(i) {
-        <Cell
-          shade={hours[i].shade()}
-          data-tip="{weekday(i * hour)}s, {time_label(i * hour)}: {describe_share(hours[i])}"
-        />
-      }
-    </Strip>
+    <Strip label="All weeks" hours={hours} tips={@tips}/>
     <span class="total">{percent_label(@all.scattered, @all.judged())}</span>
   </div>
 }
 
 view OneWeek(week: Week) {
+  live tips = List.filled_by(
+    week.hours.size,
+    i => "{moment_label(week.span.from + i * hour)}: {describe(week.hours[i])}",
+  )
   live marked_day: Int? = if week.span.has(position.cursor) {
     (position.cursor - week.span.from) / calendar.day
   } else {
@@ -66,16 +67,17 @@ view OneWeek(week: Week) {
     >
       {date_label(week.span.from)}
     </button>
-    <Strip marked_day={@marked_day}>
-      view cell(i) {
-        span = calendar.period_around(week.span.from + i * hour, hour)
-        <Cell
-          shade={week.hours[i].shade()}
-          data-tip="{moment_label(span.from)}: {describe(week.hours[i])}"
-          on.click={if week.hours[i].judged() > 0 { zoom_to(span, :day) }}
-        />
+    <Strip
+      label="Hours from {date_label(week.span.from)}"
+      hours={week.hours}
+      tips={@tips}
+      marked_day={@marked_day}
+      on.pick={
+        if week.hours[value].judged() > 0 {
+          zoom_to(calendar.period_around(week.span.from + value * hour, hour), :day)
+        }
       }
-    </Strip>
+    />
     <span class="total">{total_label(heat.total(week.hours).scattered)}</span>
   </div>
 }
@@ -101,17 +103,55 @@ fn describe_share(tally: Tally) -> Text {
   "{percent_label(tally.scattered, tally.judged())} lost"
 }
 
-// `cell` draws one of the week's hours, which are counted from midnight on Monday.
-view Strip(cell: view(Int), marked_day: Int? = none) {
-  <div class="strip" aria-hidden="true">
+// Hours are counted from midnight on Monday. Tab stops at just one, and the arrows go on from
+// there.
+view Strip(label: Str, hours: [Tally], tips: [Text], marked_day: Int? = none, on.pick: Int) {
+  var current = 0
+
+  // The focus follows `current`, but mustn't jump here as the page opens.
+  var has_moved = false
+
+  fn press(event: KeyEvent) {
+    if event.ctrl or event.meta or event.alt { return }
+    wanted = match event.key {
+      "ArrowLeft" => @current - 1
+      "ArrowRight" => @current + 1
+      "PageUp" => @current - 24
+      "PageDown" => @current + 24
+      "Home" => 0
+      "End" => hours_in_week - 1
+      else => return
+    }
+
+    @current = wanted.clamp(0, hours_in_week - 1)
+    @has_moved = true
+    event.prevent_default()
+  }
+
+  <div
+    class="strip"
+    role="listbox"
+    aria-label={label}
+    aria-orientation="horizontal"
+    on.keydown={press(event)}
+  >
     for day in 0..7 {
-      <div class="day" class.marked={marked_day == day}>
-        for i in 0..24 { cell(day * 24 + i) }
+      <div class="day" role="presentation" class.marked={marked_day == day}>
+        for i in day * 24..(day + 1) * 24 {
+          <span
+            class="hour shade-{hours[i].shade().name}"
+            role="option"
+            aria-selected={i == @current}
+            aria-label={tips[i]}
+            data-tip={tips[i]}
+            tabindex={if i == @current { 0 } else { -1 }}
+            autofocus={@has_moved and i == @current}
+            on.focus={@current = i}
+            on.click={on.pick(i)}
+            on.keydown.enter={on.pick(i)}
+          ></span>
+        }
       </div>
     }
   </div>
-}
-
-view Cell(shade: Shade, ...span) {
-  <span class="hour shade-{shade.name}" role="presentation" ...></span>
 }

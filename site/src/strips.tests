@@ -1,4 +1,5 @@
 import test_tabs { BrowserTab, css, role, wait }
+import ./heat { Shade }
 import ./helpers { arrival, open_friday, open_records }
 
 with test_tabs
