@@ -58,12 +58,13 @@ pub spec fn has_no_record(cells: [Text], layout: Layout) -> Bool {
   }
 }
 
-// Whether both times can be read, and the end isn't after the start.
+// Whether both times can be read, and the end is the start, or so little before it that rounding
+// brings them together. An end that's further back is a mistake, which has to be listed.
 pub spec fn lasts_no_time(start_text: Str, end_text: Str) -> Bool {
   opaque
   if timestamp.read_start(start_text) returns start
       and timestamp.read_end(end_text, start) returns end {
-    return end.moment() <= start.moment()
+    return (start.moment().0 - 1, 0.0) < end.moment() and end.moment() <= start.moment()
   }
 
   false
