@@ -10,6 +10,27 @@ no server, and your records stay in your browser.
     stet run --watch    # serves the page
     stet release        # writes the site to site/dist
 
+## Questions for the owner
+
+Each of these can mislead without a complaint, and no claim rules it out.
+
+1. **Should closed hours and missing days be left out?** They count as an empty lounge. Two
+   afternoons a month apart, with a broken computer in the only row of five, show 725 h lost. The page
+   could take opening hours, or skip days with no session.
+2. **Should you have to confirm a seat that has no records?** `Row1 1-6`, with no colon, has a seat
+   called Row1 that's always free, and so does a range that runs too far.
+3. **Is an empty cell in a pasted row an aisle?** Only a bar is, so a run crosses the cell.
+4. **Should the lines that were skipped as headers be shown?** The repair `VIP, Friday` passes for
+   one, unless there's a seat called VIP.
+5. **Should a repair outside the season be pointed out?** One in the wrong year is counted, but blocks
+   nothing.
+6. **Do your sheets have a duration after the end's date?** `3, 2026-09-04, 2026-09-05, 1:30` ends at
+   01:30. It could be refused instead.
+7. **Should every hour with lost time be shaded as lost?** One with 29 minutes lost and 31 short of
+   seats is shaded as short of seats. The totals include the 29.
+8. **Should long seat names keep their letters?** `A-01` and `B-01` are both labeled 1, and "Seat by
+   seat" doesn't name the rows.
+
 ## Using it
 
 The page opens on an invented season. Choose a group's size and stay at the top. Pick a week or an
@@ -56,10 +77,6 @@ aren't blank have no digit. So a line that's pasted a few columns to the right i
 - **Likely mistakes are refused:** over 1,000 seats, a season over 400 days, and a session that has
   no end or lasts over a week. So is a word in a row that doesn't end in a number and has no session
   or repair, as in `Window 1-6` or `1-6 / 7-12`, since it would be a seat that's always free.
-- **Some mistakes can't be told from good lines.** `VIP, Friday` passes for a header, unless there's
-  a seat called VIP. `Row1 1-6` has a seat called Row1, and an empty cell in a row isn't an aisle, as
-  the editor's preview shows. A time in the column after an end's date is that end's time. A repair
-  in the wrong year is counted, but blocks nothing.
 
 ## The rules, and what's proved
 
@@ -93,22 +110,24 @@ These are proved for any three texts that give a lounge. The claims are on `Reco
    gives every minute that it touches to the seat that it names, and a seat is taken in no others.
    That a blank end outlasts every date that can be read is only tested.
 5. **Every repair is counted or listed as a problem, and so is every session that lasts any time,**
-   unless its line passes for a header, as described above. A line isn't refused if it has a known
-   seat and a start, and then a later end or a repair's blank one. A session has to be under a week.
+   unless its line passes for a header, as described above. Once a line has been split into columns,
+   it isn't refused if it has a known seat and a start, and then a later end or a repair's blank one.
+   A session has to be under a week.
 6. **The seats are those that were written, in order, with an aisle just where there's a bar or a new
    line.** No two seats answer to the same name, and each one ends in a number or has a session or a
    repair.
 
 These proofs stop at the reading of single words, which the claims share with the code. So these
-are only tested: splitting a line into columns; which time a text means; which names a range such as
-`A1-A6` stands for; which spellings are the same name; which rows are blank; and the other bars and
-line endings. So is the fact that good records give a lounge at all.
+are only tested: splitting a line into columns, which includes pairing dates with times or refusing
+to; which time a text means; which words of a row are seats, and which names a range such as `A1-A6`
+stands for; which spellings are the same name; which rows are blank; and the other bars and line
+endings. So is the fact that good records give a lounge at all.
 
 ### The rest
 
 **Also only tested:** that the rows are drawn with the same aisles; the counts of sessions, repairs
-and lines left out; the limits on seats and seasons; the sample; saving; that the views pass the
-chosen size, stay and minute to the rules; and all that's drawn.
+and lines left out; the limits on seats and seasons; the sample; saving, and keeping what's typed;
+that the views pass the chosen size, stay and minute to the rules; and all that's drawn.
 
 **Checked at run time,** wherever the compiler hasn't proved them: indexes, sums, that a span ends
 after it starts, and each function's plain `require` lines. None of the six rules is left to these.
