@@ -123,11 +123,25 @@ fn look(gaps: [Gap], free: [Bool], size: Friends) -> Finding {
   Finding { verdict: :scattered, vacancy, breakers }
 }
 
-// There's a finding for each minute that's judged, and a tally for each hour of the three weeks.
+// Whether each minute of the three weeks is in five hours or more between two sessions.
+fn closed_minutes(sessions: [Use]) -> List<Bool> {
+  var is_closed = List.filled(minutes_modeled, false)
+  for use in sessions {
+    if sessions.any(other => other.start() <= use.end() < other.end()) { continue }
+    next =
+      sessions.map(other => other.start()).filter(start => start > use.end()).min() else continue
+    if next - use.end() >= 300 { is_closed[use.end()..next].fill(true) }
+  }
+
+  is_closed
+}
+
+// There's a finding for each arrival from `start` on, which is none if it isn't judged, and a tally
+// for each hour of the three weeks.
 data Model {
   start: Int,
   end: Int,
-  findings: List<Finding>,
+  findings: List<Finding?>,
   hours: List<Tally>,
   seats: List<Culprit>,
 }
@@ -138,10 +152,16 @@ fn History.model(self, size: Friends, stay: Length) -> Model {
   end = sessions.map(((_, use)) => use.end()).max() else panic("there's a first session")
   until_taken = List.filled_by(@seat_count(), seat => @time_left(seat, Purpose.all))
   until_broken = List.filled_by(@seat_count(), seat => @time_left(seat, [:repair, :open_repair]))
-  var findings = List<Finding>(), hours = List.filled(21 * 24, Tally {})
+  var findings = List<Finding?>(), hours = List.filled(21 * 24, Tally {})
   var seats = List.filled_by(@seat_count(), seat => Culprit { seat })
   var seen = Map<List<Bool>, Finding>()
+  is_closed = closed_minutes(sessions.map(((_, use)) => use))
   for arrival in start..end - stay + 1 {
+    if is_closed[arrival..arrival + stay].has(true) {
+      findings.push(none)
+      continue
+    }
+
     free = until_taken.map(left => left[arrival] >= stay)
     if not seen.has(free) { seen[free] = look(@gaps, free, size) }
     finding = seen[free]
@@ -173,14 +193,19 @@ fn expect_same_floor(lounge: Lounge, gaps: [Gap]) {
 }
 
 fn expect_same_minutes(survey: Survey, size: Friends, model: Model) {
-  expect survey.vacancies == model.findings.map(finding => finding.vacancy)
+  expect survey.vacancies.size == model.findings.size
   var lost = List<(Int, List<Size>)>()
-  for i, finding in model.findings {
+  for i, modeled in model.findings {
     minute = monday + model.start + i
+    expect survey.at(minute) == modeled?.vacancy
+    finding = modeled else continue
     if finding.verdict == :scattered { lost.push((minute, finding.breakers)) }
 
     // The floor is looked at on both sides of every change.
-    if model.findings.get(i - 1) == finding and model.findings.get(i + 1) == finding { continue }
+    if model.findings.get(i - 1) == some(modeled) and model.findings.get(i + 1) == some(modeled) {
+      continue
+    }
+
     scene = Scene(survey.seats, size, minute, survey.stay)
     expect scene.verdict == finding.verdict
     expect Vacancy { free: scene.free, longest: scene.longest.size } == finding.vacancy
@@ -197,7 +222,9 @@ fn expect_same_strips(survey: Survey, size: Friends, model: Model) {
   var strips = List<(Int, List<Tally>)>(), typical = List.filled(168, Tally {})
   for week in 0..3 {
     hours = model.hours[week * 168..(week + 1) * 168]
-    if hours.any(it => it != Tally {}) { strips.push((monday + week * 10_080, hours.list())) }
+    has_arrivals =
+      max(model.start, week * 10_080) < min(model.start + model.findings.size, (week + 1) * 10_080)
+    if has_arrivals { strips.push((monday + week * 10_080, hours.list())) }
     for i, tally in hours {
       typical[i].together += tally.together
       typical[i].scattered += tally.scattered
@@ -228,12 +255,13 @@ test "any floor agrees with the model, across midnights and weeks" (
   expect_as_modeled(history, size, stay)
 }
 
-test "so does a season with every verdict, a loss in each week, and a seat that's played and broken" {
+test "so does a season with every verdict, breaks, a loss in each week, and a seat that's played and broken" {
   set_time_limit(120s)
   history = History {
     gaps: [:space, :comma, :aisle, :row],
     first_session: Use { seat: 1, near: :sunday, offset: -30, length: 90 },
     others: [
+      (:session, Use { seat: 3, near: :monday, offset: -90, length: 240 }),
       (:repair, Use { seat: 1, near: :monday, offset: -1, length: 2 }),
       (:open_repair, Use { seat: 4, near: :new_year, offset: 0, length: 1 }),
       (:session, Use { seat: 0, near: :next_sunday, offset: -30, length: 240, days: 1 }),
@@ -243,7 +271,8 @@ test "so does a season with every verdict, a loss in each week, and a seat that'
 
   stay = each(1, 60)
   model = history.model(3, stay)
-  expect Verdict.all.all(wanted => model.findings.any(finding => finding.verdict == wanted))
+  expect Verdict.all.all(wanted => model.findings.any(finding => finding?.verdict == wanted))
+  expect model.findings.has(none)
   expect model.hours.chunks(168).all(week => week.any(tally => tally.scattered > 0))
   expect 0 < model.seats[1].for_repair < model.seats[1].minutes
   expect_as_modeled(history, 3, stay)

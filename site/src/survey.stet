@@ -1,5 +1,6 @@
 // A whole season, judged as if a group had walked in at every minute of it.
 import ./availability { Availability, free_seats }
+import ./breaks { is_judged }
 import ./runs
 import ./seat { Seat, Stay }
 import ./span { Span }
@@ -18,6 +19,9 @@ pub type Survey {
 pub fn Survey.new(seats: Frozen<List<Seat>>, season: Span, stay: Stay) -> Survey {
   claim identical(result.seats, seats) and result.stay == stay and result.start == season.from
   claim result.vacancies.size == max(season.to - season.from - stay + 1, 0)
+  claim every arrival: Int {
+    (result.at(arrival) is not none) == is_judged(seats, season, arrival, stay)
+  }
 
   var availability = Availability(seats, season.from, stay)
   var vacancies = List<Vacancy>()
