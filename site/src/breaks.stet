@@ -1,6 +1,9 @@
-// Records can't say when the lounge was closed, so a long stretch with no session is taken for that.
-import ./seat { Seat }
+// Records can't say when the lounge was closed, so a long time with no session stands for that.
+import ./calendar { hour }
+import ./seat { Seat, rule_out }
 import ./span { Span }
+
+pub const shortest_break = 5 * hour
 
 // Repairs make no difference, since a computer stays broken overnight.
 spec fn is_quiet(seats: [Seat], minute: Int) -> Bool {
@@ -27,4 +30,55 @@ pub spec fn is_judged(seats: [Seat], season: Span, arrival: Int, stay: Int) -> B
   season.from <= arrival
     and arrival + stay <= season.to
     and every minute in arrival..arrival + stay { not is_in_a_break(seats, season, minute) }
+}
+
+// Whether these have just the minutes that are in breaks, in order, and no break is cut in two.
+pub spec fn are_the_breaks(spans: [Span], seats: [Seat], season: Span) -> Bool {
+  (every i in 1..spans.size { spans[i - 1].to < spans[i].from }) and every minute: Int {
+    (any span in spans { span.from <= minute < span.to }) == is_in_a_break(seats, season, minute)
+  }
+}
+
+pub fn find_breaks(seats: [Seat], season: Span) -> List<Span> {
+  claim are_the_breaks(result, seats, season)
+
+  // No minute in which someone played is ever left out as closed.
+  claim every found in result {
+    every seat in seats {
+      every session in seat.sessions { not session.overlaps(found) }
+    }
+  }
+
+  var quiet = List.filled(season.minutes(), true)
+  for seat in seats { rule_out(edit quiet, season.from, seat.sessions, 1) }
+  prove every i in 0..quiet.size { quiet[i] == is_quiet(seats, season.from + i) }
+
+  var found = List<Span>(), from = season.from
+  for to in season.from..=season.to {
+    // `from` is where the quiet stretch that has reached this minute begins.
+    invariant season.from <= from <= to and every minute in from..to { is_quiet(seats, minute) }
+    invariant every it in found { is_break(seats, season, it.from, it.to) and it.to < from }
+    invariant every i in 1..found.size { found[i - 1].to < found[i].from }
+    invariant every start in season.from..from {
+      every end in start..=season.to {
+        if is_break(seats, season, start, end) {
+          any it in found { it.from <= start and end <= it.to }
+        }
+      }
+    }
+
+    if to < season.to and quiet[to - season.from] { continue }
+    if to - from >= shortest_break { found.push(Span { from, to }) }
+    from = to + 1
+  }
+
+  prove every it in found {
+    every seat in seats {
+      every session in seat.sessions {
+        if session.overlaps(it) { is_quiet(seats, max(session.from, it.from)) }
+      }
+    }
+  }
+
+  found
 }

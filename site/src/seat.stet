@@ -88,7 +88,8 @@ pub fn Seat.openings(self, period: Span, stay: Stay) -> List<Bool> {
   is_open
 }
 
-fn rule_out(edit is_open: List<Bool>, start: Int, spans: [Span], stay: Stay) {
+// Marks each arrival, counting from `start`, whose stay would meet one of the spans.
+pub fn rule_out(edit is_open: List<Bool>, start: Int, spans: [Span], stay: Stay) {
   claim is_open.size == (old is_open).size
   claim every i in 0..is_open.size {
     is_open[i] == ((old is_open)[i] and is_clear_of(spans, start + i, stay))
