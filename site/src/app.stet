@@ -21,7 +21,7 @@ view Page() {
       } else {
         <SourceBar/>
         <Summary/>
-        if group.survey.judged() is not none {
+        if group.survey.minutes_judged() > 0 {
           <Strips/>
           <div class="close-up">
             <Timeline/>

@@ -1,6 +1,6 @@
 // Records can't say when the lounge was closed, so a long time with no session stands for that.
 import ./calendar { hour }
-import ./seat { Seat, rule_out }
+import ./seat { Seat, Stay, rule_out }
 import ./span { Span }
 
 pub const shortest_break = 5 * hour
@@ -81,4 +81,23 @@ pub fn find_breaks(seats: [Seat], season: Span) -> List<Span> {
   }
 
   found
+}
+
+// Answers `is_judged` for each arrival whose stay is inside the season.
+pub fn judged_arrivals(seats: [Seat], season: Span, breaks: [Span], stay: Stay) -> List<Bool> {
+  proved require are_the_breaks(breaks, seats, season)
+  claim result.size == max(season.to - season.from - stay + 1, 0)
+  claim every i in 0..result.size { result[i] == is_judged(seats, season, season.from + i, stay) }
+
+  var judged = List.filled(max(season.minutes() - stay + 1, 0), true)
+  rule_out(edit judged, season.from, breaks, stay)
+
+  // A stay that meets a break is in it at the first minute that the two share.
+  prove every it in breaks {
+    every arrival in it.from - stay + 1..it.to {
+      is_in_a_break(seats, season, max(arrival, it.from))
+    }
+  }
+
+  judged
 }

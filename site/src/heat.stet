@@ -32,16 +32,16 @@ pub fn tally(survey: Survey, span: Span, size: GroupSize) -> Tally {
 
   vacancies = survey.during(span)
   prove every wanted: Verdict {
-    vacancies.count(vacancy => vacancy.verdict(size) == wanted)
+    vacancies.count(vacancy => vacancy?.verdict(size) == wanted)
       == survey.minutes_between(span.from, span.to, wanted, size)
   } by {
     counts_its_minutes(survey, vacancies, span.from, span.to, wanted, size)
   }
 
   Tally {
-    together: vacancies.count(vacancy => vacancy.verdict(size) == :together),
-    scattered: vacancies.count(vacancy => vacancy.verdict(size) == :scattered),
-    full: vacancies.count(vacancy => vacancy.verdict(size) == :full),
+    together: vacancies.count(vacancy => vacancy?.verdict(size) == :together),
+    scattered: vacancies.count(vacancy => vacancy?.verdict(size) == :scattered),
+    full: vacancies.count(vacancy => vacancy?.verdict(size) == :full),
   }
 }
 
@@ -84,8 +84,8 @@ pub fn weeks(survey: Survey, size: GroupSize) -> List<Week> {
     result.sum(one => sum_of(one.hours, wanted)) == survey.season_total(wanted, size)
   }
 
-  judged = survey.judged() else return []
-  all = periods_over(judged, week).map(span => one_week(survey, span, size))
+  arrivals = survey.arrivals() else return []
+  all = periods_over(arrivals, week).map(span => one_week(survey, span, size))
   prove every wanted: Verdict {
     all.sum(one => sum_of(one.hours, wanted)) == survey.season_total(wanted, size)
   } by {

@@ -3,25 +3,25 @@ part of heat
 
 proof fn counts_its_minutes(
   survey: Survey,
-  vacancies: [Vacancy],
+  vacancies: [Vacancy?],
   from: Int,
   to: Int,
   wanted: Verdict,
   size: GroupSize,
 ) {
-  spec judged = survey.vacancies.size
-  spec first = min(max(from - survey.start, 0), judged)
-  spec end = min(max(to - survey.start, 0), judged)
+  spec count = survey.vacancies.size
+  spec first = min(max(from - survey.season.from, 0), count)
+  spec end = min(max(to - survey.season.from, 0), count)
 
   require from <= to and vacancies == survey.vacancies[first..end]
 
-  claim vacancies.count(vacancy => vacancy.verdict(size) == wanted)
+  claim vacancies.count(vacancy => vacancy?.verdict(size) == wanted)
     == survey.minutes_between(from, to, wanted, size)
 
-  prove every n in 0..=judged {
-    survey.vacancies[min(first, n)..min(end, n)].count(vacancy => vacancy.verdict(size) == wanted)
+  prove every n in 0..=count {
+    survey.vacancies[min(first, n)..min(end, n)].count(vacancy => vacancy?.verdict(size) == wanted)
       == range_list(0, n)
-        .count(i => first <= i < end and survey.vacancies[i].verdict(size) == wanted)
+        .count(i => first <= i < end and survey.vacancies[i]?.verdict(size) == wanted)
   }
 }
 
@@ -64,6 +64,6 @@ proof fn periods_add_up(
 }
 
 proof fn has_whole_season(survey: Survey, from: Int, to: Int, wanted: Verdict, size: Int) {
-  require from <= survey.start and survey.start + survey.vacancies.size <= to
+  require from <= survey.season.from and survey.season.from + survey.vacancies.size <= to
   claim survey.minutes_between(from, to, wanted, size) == survey.season_total(wanted, size)
 }

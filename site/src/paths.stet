@@ -14,15 +14,19 @@ pub fn bars(spans: [Span], shown: Span) -> Text {
   path
 }
 
-// A line that holds each value for a minute. SVG's y runs downward, so the values are negated.
-pub fn steps(values: [Int], left: Int) -> Text {
-  var path = "M{left} 0", height = 0
-  for i, value in values {
-    if value != height { path.add("H{left + i}V{-value}") }
+// A line that holds each value for a minute, and is lifted where there's none. SVG's y runs
+// downward, so the values are negated.
+pub fn steps(values: [Size?], left: Int) -> Text {
+  var path = "", height: Size? = none
+  for i in 0..=values.size {
+    value = values.get(i) else none
+    if value == height { continue }
+    if height is none { path.add("M{left + i} 0") }
+    path.add("H{left + i}V{-Int(value else 0)}")
     height = value
   }
 
-  path + "H{left + values.size}V0"
+  path
 }
 
 test "bars are cut off at the edges" {
@@ -31,3 +35,5 @@ test "bars are cut off at the edges" {
 }
 
 expect steps([3, 3, 0, 5], 10) == "M10 0H10V-3H12V0H13V-5H14V0"
+expect steps([none, 3, none, none, 0, 0, none], 10) == "M11 0H11V-3H12V0M14 0H14V0H16V0"
+expect steps([none, none], 10) == ""

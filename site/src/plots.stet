@@ -11,21 +11,27 @@ pub view Plots() {
   <Plot
     kind="free"
     title="Free seats"
-    values={@vacancies.map(it => Int(it.free))}
+    values={@vacancies.map(it => it?.free)}
     most={source.lounge.seats.size}
   />
   <Plot
     kind="run"
     title="Longest free run"
-    values={@vacancies.map(it => Int(it.longest))}
+    values={@vacancies.map(it => it?.longest)}
     most={source.lounge.longest_bank()}
   />
 }
 
-view Plot(kind: Literal, title: Str, values: [Int], most: Int) {
+view Plot(kind: Literal, title: Str, values: [Size?], most: Int) {
   live top = max(most, group.size)
   live lost = paths.bars(group.spells, position.shown)
-  live left = max(group.survey.start - position.shown.from, 0)
+  live left = max(group.survey.season.from - position.shown.from, 0)
+  live known = values.filter_map(it => it)
+  live range = if (@known.min(), @known.max()) is (some(low), some(high)) {
+    "from {low} to {high}"
+  } else {
+    "with no arrival judged"
+  }
 
   <figure class="plot plot-{kind}">
     <figcaption>{title}</figcaption>
@@ -38,7 +44,7 @@ view Plot(kind: Literal, title: Str, values: [Int], most: Int) {
         viewBox="0 {-@top} {position.shown.minutes()} {@top}"
         preserveAspectRatio="none"
         role="img"
-        aria-label="{title}, from {values.min() else 0} to {values.max() else 0}"
+        aria-label="{title}, {@range}"
       >
         <path class="curve" d={paths.steps(values, @left)}/>
       </svg>

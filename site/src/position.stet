@@ -13,8 +13,8 @@ pub table Zoom | label: Str | minutes: Int      | tick: Int         | step: Int 
 var chosen = 0
 pub var zoom = Zoom.day
 
-// A longer stay leaves fewer minutes to judge, so the cursor is kept among them as that changes.
-pub live limits = group.survey.judged() else source.lounge.season
+// A longer stay leaves fewer arrivals, so the cursor is kept among them as that changes.
+pub live limits = group.survey.arrivals() else source.lounge.season
 pub live cursor = @chosen.clamp(@limits.from, @limits.to - 1)
 pub live shown = period_around(@cursor, @zoom.minutes)
 

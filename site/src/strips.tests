@@ -25,7 +25,13 @@ test "each hour is shaded by the share of it that was lost" {
 }
 
 test "the top strip lays the weeks over each other" {
-  tab = open_records("1-5 | 6", "3, 2026-09-04 14:00, 15:00\n6, 2026-09-11 20:00, 21:00")
+  // Seat 7's player keeps the days between the two Fridays from being a break.
+  sessions = """
+    3, 2026-09-04 14:00, 15:00
+    7, 2026-09-04 15:00, 2026-09-11 15:00
+    6, 2026-09-11 19:00, 21:00
+    """
+  tab = open_records("1-5 | 6-7", sessions)
   expect tab.texts(css(".week .total")) == ["1 h", "0 min"]
   expect shade_of(tab, friday_hour(".typical", 14)) == "heat2"
   expect tab.attribute(css(friday_hour(".typical", 14)), "data-tip") == "Fridays, 14:00: 50% lost"

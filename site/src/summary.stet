@@ -45,7 +45,7 @@ view Headline() {
 }
 
 view Shares() {
-  live judged = group.survey.vacancies.size
+  live judged = group.survey.minutes_judged()
   live shares = Verdict.all.map(verdict => (verdict, group.survey.minutes_of(verdict, group.size)))
 
   <div class="share-bar" aria-hidden="true">

@@ -1,6 +1,6 @@
 // A whole season, judged as if a group had walked in at every minute of it.
 import ./availability { Availability, free_seats }
-import ./breaks { is_judged }
+import ./breaks { are_the_breaks, find_breaks, is_in_a_break, is_judged, judged_arrivals }
 import ./runs
 import ./seat { Seat, Stay }
 import ./span { Span }
@@ -8,65 +8,96 @@ import ./verdict { GroupSize, Vacancy, Verdict, vacancy_at, verdict_at }
 
 pub type Survey {
   pub readonly seats: Frozen<List<Seat>>,
+  pub readonly season: Span,
   pub readonly stay: Stay,
-  pub readonly start: Int,
-  // There's one for each minute from `start` on.
-  pub readonly vacancies: List<Vacancy>,
+  pub readonly breaks: List<Span>,
+  // There's one for each arrival whose stay is inside the season. It's none if that meets a break.
+  pub readonly vacancies: List<Vacancy?>,
 }
-  claim every i in 0..@vacancies.size { @vacancies[i].is_true_of(@seats, @start + i, @stay) }
+  claim are_the_breaks(@breaks, @seats, @season)
+  claim @vacancies.size == max(@season.to - @season.from - @stay + 1, 0)
+  claim every i in 0..@vacancies.size {
+    is_right(@vacancies[i], @seats, @season, @season.from + i, @stay)
+  }
 
-// A stay that would outlast the season isn't judged, since the records can't say how it ends.
+spec fn is_right(found: Vacancy?, seats: [Seat], season: Span, arrival: Int, stay: Int) -> Bool {
+  (found is not none) == is_judged(seats, season, arrival, stay)
+    and if found is some(vacancy) { vacancy.is_true_of(seats, arrival, stay) }
+}
+
+// A stay that would outlast the season isn't judged, since the records can't say how it ends. Nor
+// is one that meets a break, when the lounge may have been closed.
 pub fn Survey.new(seats: Frozen<List<Seat>>, season: Span, stay: Stay) -> Survey {
-  claim identical(result.seats, seats) and result.stay == stay and result.start == season.from
-  claim result.vacancies.size == max(season.to - season.from - stay + 1, 0)
-  claim every arrival: Int {
-    (result.at(arrival) is not none) == is_judged(seats, season, arrival, stay)
-  }
+  claim identical(result.seats, seats) and result.stay == stay and result.season == season
 
+  found = find_breaks(seats, season)
   var availability = Availability(seats, season.from, stay)
-  var vacancies = List<Vacancy>()
-  for i in 0..season.minutes() - stay + 1 {
-    vacancies.push(vacancy_at(edit availability, season.from + i))
+  var vacancies = List<Vacancy?>()
+  for i, is_wanted in judged_arrivals(seats, season, found, stay) {
+    vacancies.push(
+      if is_wanted { some(vacancy_at(edit availability, season.from + i)) } else { none }
+    )
   }
 
-  Survey { seats, stay, start: season.from, vacancies }
+  Survey { seats, season, stay, breaks: found, vacancies }
 }
 
-pub fn Survey.judged(self) -> Span? { Span.between(@start, @start + @vacancies.size) }
+// The arrivals whose stays are inside the season, whether or not they're judged.
+pub fn Survey.arrivals(self) -> Span? { Span.between(@season.from, @season.from + @vacancies.size) }
 
 // Returns none for a minute that wasn't judged.
 pub fn Survey.at(self, minute: Int) -> Vacancy? {
-  claim (result is not none) == (@start <= minute < @start + @vacancies.size)
+  claim (result is not none) == is_judged(@seats, @season, minute, @stay)
   claim if result is some(vacancy) { vacancy.is_true_of(@seats, minute, @stay) }
 
-  @vacancies.get(minute - @start)
+  try @vacancies.get(minute - @season.from)
 }
 
-// The vacancies of the minutes in a span that were judged.
-pub fn Survey.during(self, span: Span) -> [Vacancy] {
-  spec first = max(span.from, @start)
-  claim result.size == max(min(span.to, @start + @vacancies.size) - first, 0)
-  claim every i, vacancy in result { vacancy.is_true_of(@seats, first + i, @stay) }
+// The vacancies of the minutes in a span that are among the arrivals.
+pub fn Survey.during(self, span: Span) -> [Vacancy?] {
+  spec first = max(span.from, @season.from)
+  claim result.size == max(min(span.to, @season.from + @vacancies.size) - first, 0)
+  claim every i, found in result { is_right(found, @seats, @season, first + i, @stay) }
 
   count = @vacancies.size
-  @vacancies[(span.from - @start).clamp(0, count)..(span.to - @start).clamp(0, count)]
+  @vacancies[(span.from - @season.from).clamp(0, count)..(span.to - @season.from).clamp(0, count)]
+}
+
+// Whether an arrival is judged, and truly had this verdict.
+pub spec fn Survey.had(self, arrival: Int, wanted: Verdict, size: Int) -> Bool {
+  is_judged(@seats, @season, arrival, @stay) and verdict_at(@seats, size, arrival, @stay) == wanted
 }
 
 // How many of the judged minutes from `from` until `to` truly had this verdict.
 pub spec fn Survey.minutes_between(self, from: Int, to: Int, wanted: Verdict, size: Int) -> Int {
   opaque
   range_list(0, @vacancies.size)
-    .count(i => from <= @start + i < to and verdict_at(@seats, size, @start + i, @stay) == wanted)
+    .count(i => from <= @season.from + i < to and @had(@season.from + i, wanted, size))
 }
 
 pub spec fn Survey.season_total(self, wanted: Verdict, size: Int) -> Int {
-  range_list(0, @vacancies.size).count(i => verdict_at(@seats, size, @start + i, @stay) == wanted)
+  range_list(0, @vacancies.size).count(i => @had(@season.from + i, wanted, size))
 }
 
 pub fn Survey.minutes_of(self, wanted: Verdict, size: GroupSize) -> Size {
   claim result == @season_total(wanted, size)
 
-  @vacancies.count(vacancy => vacancy.verdict(size) == wanted)
+  @vacancies.count(vacancy => vacancy?.verdict(size) == wanted)
+}
+
+pub fn Survey.minutes_judged(self) -> Size {
+  // Each arrival that's judged is in just one of the three totals.
+  claim every size: GroupSize {
+    result
+      == @season_total(:together, size)
+        + @season_total(:scattered, size)
+        + @season_total(:full, size)
+  }
+
+  claim result == range_list(0, @vacancies.size)
+    .count(i => is_judged(@seats, @season, @season.from + i, @stay))
+
+  @vacancies.count(vacancy => vacancy is not none)
 }
 
 // A minute that was lost to scattering, and the seats that broke a run then. There are none if
@@ -79,14 +110,10 @@ pub fn Survey.losses(self, size: GroupSize) -> List<Loss> {
 
   // These are just the scattered minutes, each listed once.
   claim every i in 1..result.size { result[i - 1].minute < result[i].minute }
-  claim every loss in result {
-    @start <= loss.minute < @start + @vacancies.size
-      and verdict_at(@seats, size, loss.minute, @stay) == :scattered
-  }
-
+  claim every loss in result { @had(loss.minute, :scattered, size) }
   claim every i in 0..@vacancies.size {
-    if verdict_at(@seats, size, @start + i, @stay) == :scattered {
-      any loss in result { loss.minute == @start + i }
+    if @had(@season.from + i, :scattered, size) {
+      any loss in result { loss.minute == @season.from + i }
     }
   }
 
@@ -101,7 +128,12 @@ pub fn Survey.losses(self, size: GroupSize) -> List<Loss> {
     }
   }
 
-  var availability = Availability(@seats, @start, @stay)
+  // No seat is blamed for a stay during which the lounge may have been closed.
+  claim every loss in result {
+    every minute in loss.minute..loss.minute + @stay { not is_in_a_break(@seats, @season, minute) }
+  }
+
+  var availability = Availability(@seats, @season.from, @stay)
   var losses = List<Loss>()
   for i, vacancy in @vacancies {
     // The prover can find this by itself, but only by a long search.
@@ -109,8 +141,8 @@ pub fn Survey.losses(self, size: GroupSize) -> List<Loss> {
       runs.are_the_breakers(loss.breakers, @seats, free_seats(@seats, loss.minute, @stay), size)
     }
 
-    if vacancy.verdict(size) != :scattered { continue }
-    minute = @start + i
+    if vacancy?.verdict(size) != :scattered { continue }
+    minute = @season.from + i
     losses.push(Loss { minute, breakers: runs.breakers(@seats, availability.at(minute), size) })
   }
 

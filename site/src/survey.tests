@@ -21,8 +21,17 @@ test "a stay that would outlast the records isn't judged" {
   expect Survey(three_desks([]), Span { from: 100, to: 200 }, 240).vacancies.is_empty()
 }
 
+test "a stay may end as a break starts, or start as one ends" {
+  seats = three_desks([Span { from: 0, to: 100 }, Span { from: 400, to: 500 }])
+  survey = Survey(seats, Span { from: 0, to: 500 }, 60)
+  expect [40, 41, 399, 400].map(minute => survey.at(minute) is none) == [false, true, true, false]
+  expect survey.minutes_judged() == 82 and survey.losses(2).size == 82
+}
+
 test "a session is seen from across the end of a cached week" {
-  seats = three_desks([Span { from: 10_081, to: 10_082 }])
-  survey = Survey(seats, Span { from: 0, to: 10_200 }, 3)
+  season = Span { from: 0, to: 10_200 }
+  open_all_week = Seat { name: "4", bank: 1, sessions: [season] }
+  seats = Frozen.of(three_desks([Span { from: 10_081, to: 10_082 }]).list() + [open_all_week])
+  survey = Survey(seats, season, 3)
   expect survey.losses(2).map(loss => loss.minute) == [10_079, 10_080, 10_081]
 }
