@@ -5,24 +5,27 @@ import ./floor { Desk, Floor }
 import ./group
 import ./position
 import ./runs { Run }
-import ./scene { Scene, SeatState }
+import ./scene { Scene, SeatState, scene_at, state_of }
 import ./selection
 import ./source
 import ./wording { verdict_label }
 
 pub view Arrival() {
-  live found = Scene(source.lounge.seats, group.size, position.cursor, group.stay)
+  live found = scene_at(group.survey, group.size, position.cursor)
+  live states = source.lounge.seats.map(seat => state_of(seat, position.cursor, group.stay))
 
   <section class="panel arrival">
     <header>
       <h2>{moment_label(position.cursor)}</h2>
-      <strong class="verdict is-{@found.verdict.name}">{verdict_label(@found.verdict)}</strong>
+      if @found is some(found) {
+        <strong class="verdict is-{found.verdict.name}">{verdict_label(found.verdict)}</strong>
+      }
     </header>
     <Transport/>
     <Floor>
       view desk(seat) {
-        state = @found.states.get(seat) else return
-        if @found.near_misses.any(miss => miss.seat == seat) {
+        state = @states.get(seat) else return
+        if @found is some(found) and found.near_misses.any(miss => miss.seat == seat) {
           <Desk
             seat={seat}
             note="{state.label}, and breaks a run"
@@ -33,7 +36,7 @@ pub view Arrival() {
             seat={seat}
             note={state.label}
             class="is-{state.name}"
-            class.in-run={@found.longest.has(seat)}
+            class.in-run={@found?.longest.has(seat) else false}
           />
         }
       }
@@ -47,7 +50,9 @@ pub view Arrival() {
   </section>
 }
 
-fn story(found: Scene) -> Text {
+fn story(judged: Scene?) -> Text {
+  found = judged
+    else return "This stay has time in a break, when you may have been closed, so it isn't judged."
   free = found.free.with_noun("seat stays", "seats stay")
   match found.verdict {
     :together =>

@@ -3,7 +3,7 @@ import ./blame { Culprit }
 import ./calendar
 import ./heat { Tally }
 import ./records { Records }
-import ./scene { Scene }
+import ./scene { scene_at }
 import ./survey { Survey }
 import ./verdict { Vacancy, Verdict }
 
@@ -198,15 +198,18 @@ fn expect_same_minutes(survey: Survey, size: Friends, model: Model) {
   for i, modeled in model.findings {
     minute = monday + model.start + i
     expect survey.at(minute) == modeled?.vacancy
-    finding = modeled else continue
-    if finding.verdict == :scattered { lost.push((minute, finding.breakers)) }
+    if modeled is some(finding) and finding.verdict == :scattered {
+      lost.push((minute, finding.breakers))
+    }
 
     // The floor is looked at on both sides of every change.
     if model.findings.get(i - 1) == some(modeled) and model.findings.get(i + 1) == some(modeled) {
       continue
     }
 
-    scene = Scene(survey.seats, size, minute, survey.stay)
+    shown = scene_at(survey, size, minute)
+    expect (shown is none) == (modeled is none)
+    (some(scene), some(finding)) = (shown, modeled) else continue
     expect scene.verdict == finding.verdict
     expect Vacancy { free: scene.free, longest: scene.longest.size } == finding.vacancy
     expect scene.near_misses.map(miss => miss.seat) == finding.breakers

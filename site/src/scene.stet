@@ -1,7 +1,9 @@
 // The floor as a group finds it at one minute.
 import ./availability { free_seats }
+import ./breaks { is_judged }
 import ./runs { Run }
 import ./seat { Seat, Stay }
+import ./survey { Survey }
 import ./verdict { GroupSize, Vacancy, Verdict, longest_run_decides, verdict_at }
 
 pub table SeatState | label: Str {
@@ -28,7 +30,6 @@ spec fn NearMiss.is_sound(self, seats: [Seat], size: Int, arrival: Int, stay: In
 }
 
 pub data Scene {
-  states: List<SeatState>,
   free: Size,
   longest: Run,
   verdict: Verdict,
@@ -36,7 +37,16 @@ pub data Scene {
   near_misses: List<NearMiss>,
 }
 
-pub fn Scene.new(seats: [Seat], size: GroupSize, arrival: Int, stay: Stay) -> Scene {
+// Returns none for an arrival that isn't judged, so the floor has no verdict, blame or advice for
+// it.
+pub fn scene_at(survey: Survey, size: GroupSize, arrival: Int) -> Scene? {
+  claim (result is not none) == is_judged(survey.seats, survey.season, arrival, survey.stay)
+  claim if result is some(found) { found == Scene(survey.seats, size, arrival, survey.stay) }
+
+  if survey.at(arrival) is none { none } else { Scene(survey.seats, size, arrival, survey.stay) }
+}
+
+fn Scene.new(seats: [Seat], size: GroupSize, arrival: Int, stay: Stay) -> Scene {
   claim every i in result.longest.first..result.longest.first + result.longest.size {
     seats[i].bank == seats[result.longest.first].bank and seats[i].is_free_for(arrival, stay)
   }
@@ -56,7 +66,6 @@ pub fn Scene.new(seats: [Seat], size: GroupSize, arrival: Int, stay: Stay) -> Sc
   }
 
   claim every miss in result.near_misses { miss.is_sound(seats, size, arrival, stay) }
-  claim result.states == seats.map(seat => state_at(seat, arrival, stay))
 
   is_free = seats.map(seat => seat.stays_free(arrival, stay))
   free = is_free.count(it => it)
@@ -64,7 +73,6 @@ pub fn Scene.new(seats: [Seat], size: GroupSize, arrival: Int, stay: Stay) -> Sc
   proof longest_run_decides(seats, is_free, longest, arrival, stay)
   outcome = Vacancy { free, longest: longest.size }.verdict(size)
   Scene {
-    states: seats.map(seat => state_of(seat, arrival, stay)),
     free,
     longest,
     verdict: outcome,
@@ -82,7 +90,7 @@ spec fn state_at(seat: Seat, arrival: Int, stay: Int) -> SeatState {
   if seat.is_broken_at(arrival) { :broken } else { :playing }
 }
 
-fn state_of(seat: Seat, arrival: Int, stay: Stay) -> SeatState {
+pub fn state_of(seat: Seat, arrival: Int, stay: Stay) -> SeatState {
   claim result == state_at(seat, arrival, stay)
 
   if seat.is_broken_during(arrival, 1) { return :broken }

@@ -2,7 +2,6 @@ import ./blame
 import ./calendar { time_label }
 import ./lounge { Lounge }
 import ./records { Records }
-import ./survey { Survey }
 
 // These tests compare everything from the pasted text onward with a slow model, which draws the
 // floor as a string and searches that. It shares no code with the page.
@@ -73,7 +72,7 @@ test "the floor, the survey and the ranking agree with the model" (
   var blamed = List<Size>()
   for arrival in 0..=season_minutes - stay {
     drawn = picture(history, arrival, stay)
-    scene = Scene(found.seats, size, found.season.from + arrival, stay)
+    scene = scene_at(survey, size, found.season.from + arrival) else panic("there's no break")
     expect scene.verdict == model_verdict(drawn, size)
     expect survey.vacancies[arrival] == Vacancy { free: scene.free, longest: scene.longest.size }
     expect scene.near_misses.map(miss => miss.seat) == model_breakers(drawn, size)
