@@ -71,7 +71,12 @@ aren't blank have no digit. So a line that's pasted a few columns to the right i
 - **A seat breaks a run** in a lost minute if freeing it alone would have let the group sit
   together. It may be at the run's end. One minute can blame several seats, or none.
 - **The season** runs from the first session's start to the last one's end. A stay that would
-  outlast it isn't judged. Closed hours and missing days look like an empty lounge.
+  outlast it isn't judged.
+- **A break** is five hours or more, inside the season, in which no seat has a session. Repairs make
+  no difference. A stay with any minute in a break isn't judged either. It adds to no figure, the
+  plots are blank there, and the floor has no verdict. The breaks' number and length are given beside
+  the totals. Records can't say when you were closed, so this has a limit: a shorter closing counts
+  as an empty lounge, and a longer lull counts as a break.
 - **Times** are on the lounge's wall clock, with the year first and no time zone. Seconds are
   rounded outward, so a seat never looks free in a minute when it was used.
 - **Likely mistakes are refused:** over 1,000 seats, a season over 400 days, and a session that has

@@ -27,7 +27,8 @@ task open_at_worst_minute {
   restart on source.lounge.season
 
   worst = group.losses.max_by(loss => group.survey.at(loss.minute)?.free else 0)?.minute
-  @chosen = worst else source.lounge.season.from
+  season = source.lounge.season
+  @chosen = worst else group.survey.first_judged(season) else season.from
 }
 
 pub fn move_to(minute: Int) { @chosen = minute.clamp(@limits.from, @limits.to - 1) }

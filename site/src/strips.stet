@@ -52,6 +52,7 @@ view OneWeek(week: Week) {
     week.hours.size,
     i => "{moment_label(week.span.from + i * hour)}: {describe(week.hours[i])}",
   )
+  live all = heat.total(week.hours)
   live marked_day: Int? = if week.span.has(position.cursor) {
     (position.cursor - week.span.from) / calendar.day
   } else {
@@ -78,14 +79,16 @@ view OneWeek(week: Week) {
         }
       }
     />
-    <span class="total">{total_label(heat.total(week.hours).scattered)}</span>
+    <span class="total">
+      if @all.judged() == 0 { "–" } else { "{total_label(@all.scattered)}" }
+    </span>
   </div>
 }
 
 // The cursor goes to the first lost minute, since that's what the owner has come to see.
 fn zoom_to(span: Span, level: Zoom) {
   first_loss = group.losses.first_where(loss => span.has(loss.minute))?.minute
-  position.visit(first_loss else span.from, level)
+  position.visit(first_loss else group.survey.first_judged(span) else span.from, level)
 }
 
 fn describe(tally: Tally) -> Text {

@@ -34,6 +34,8 @@ h1 em { color: var(--scattered); font-style: normal; white-space: nowrap; }
 .shares dd { margin: 0; font-size: 1.2rem; font-weight: 700; }
 .shares small { color: var(--muted-foreground); font-weight: 400; }
 
+.breaks { margin-top: 0.7rem; color: var(--muted-foreground); font-size: 0.85rem; }
+
 .by-size { display: flex; flex-direction: column; }
 .by-size h2 { font-size: 0.9rem; }
 

@@ -1,4 +1,5 @@
 // The season's answer in a sentence, and how it changes with the size of the group.
+import ./breaks { shortest_break }
 import ./calendar { duration_label }
 import ./group
 import ./selection
@@ -7,18 +8,27 @@ import ./verdict { Verdict }
 import ./wording { percent, percent_label, total_label, verdict_label }
 
 pub view Summary() {
+  live judged = group.survey.minutes_judged()
+
   <section class="summary">
     <div>
-      <Headline/>
-      <Shares/>
+      <Headline judged={@judged}/>
+      if @judged > 0 { <Shares judged={@judged}/> }
+      if not group.survey.breaks.is_empty() { <Breaks/> }
     </div>
-    <BySize/>
+    if @judged > 0 { <BySize/> }
   </section>
 }
 
-view Headline() {
-  if group.survey.vacancies.is_empty() {
-    <h1>"These records are shorter than a stay of {duration_label(group.stay)}."</h1>
+view Headline(judged: Int) {
+  if judged == 0 {
+    <h1>
+      if group.survey.breaks.is_empty() {
+        "These records are shorter than a stay of {duration_label(group.stay)}."
+      } else {
+        "No stretch of these records is long enough for a stay of {duration_label(group.stay)}."
+      }
+    </h1>
     <p class="lead">"Choose a shorter stay, or add more sessions."</p>
   } else {
     <h1>
@@ -44,23 +54,36 @@ view Headline() {
   }
 }
 
-view Shares() {
-  live judged = group.survey.minutes_judged()
+view Shares(judged: Int) {
   live shares = Verdict.all.map(verdict => (verdict, group.survey.minutes_of(verdict, group.size)))
 
   <div class="share-bar" aria-hidden="true">
     for (verdict, minutes) in @shares key verdict.name {
-      <span class="is-{verdict.name}" style.width="{percent(minutes, @judged)}%"></span>
+      <span class="is-{verdict.name}" style.width="{percent(minutes, judged)}%"></span>
     }
   </div>
   <dl class="shares">
     for (verdict, minutes) in @shares key verdict.name {
       <div>
         <dt class="key is-{verdict.name}">{verdict_label(verdict)}</dt>
-        <dd>{total_label(minutes)} " " <small>{percent_label(minutes, @judged)}</small></dd>
+        <dd>{total_label(minutes)} " " <small>{percent_label(minutes, judged)}</small></dd>
       </div>
     }
   </dl>
+}
+
+view Breaks() {
+  live count = group.survey.breaks.size
+  live length = duration_label(group.survey.breaks.sum(it => it.minutes()))
+
+  <p class="breaks">
+    if @count == 1 {
+      "1 break of {@length} is left out. "
+    } else {
+      "{@count.with_commas()} breaks, of {@length} in all, are left out. "
+    }
+    "A break is {duration_label(shortest_break)} or more with no session at any seat."
+  </p>
 }
 
 view BySize() {

@@ -63,6 +63,10 @@ pub fn Survey.during(self, span: Span) -> [Vacancy?] {
   @vacancies[(span.from - @season.from).clamp(0, count)..(span.to - @season.from).clamp(0, count)]
 }
 
+pub fn Survey.first_judged(self, span: Span) -> Int? {
+  max(span.from, @season.from) + try @during(span).find_where(vacancy => vacancy is not none)
+}
+
 // Whether an arrival is judged, and truly had this verdict.
 pub spec fn Survey.had(self, arrival: Int, wanted: Verdict, size: Int) -> Bool {
   is_judged(@seats, @season, arrival, @stay) and verdict_at(@seats, size, arrival, @stay) == wanted

@@ -9,7 +9,7 @@ import ./position { Zoom }
 import ./wording { percent, total_label }
 
 pub view Timeline() {
-  live lost = heat.tally(group.survey, position.shown, group.size).scattered
+  live tally = heat.tally(group.survey, position.shown, group.size)
 
   <section class="panel" id="timeline">
     <header>
@@ -21,7 +21,11 @@ pub view Timeline() {
             :hours => "{moment_label(position.shown.from)} to {time_label(position.shown.to)}"
           }
         </h2>
-        <p class="key is-scattered">"{total_label(@lost)} lost to scattering"</p>
+        if @tally.judged() == 0 {
+          <p>"No arrival here is judged"</p>
+        } else {
+          <p class="key is-scattered">"{total_label(@tally.scattered)} lost to scattering"</p>
+        }
       </div>
       <Controls/>
     </header>

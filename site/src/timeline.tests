@@ -83,3 +83,17 @@ test "a drag moves the cursor until it's let go or interrupted" {
   tab.point_at(scrubber, 20.0, 40.0)
   expect arrival(tab) == "Fri 4 Sep, 23:59"
 }
+
+test "a day in a break is blank, and the cursor lands on arrivals that are judged" {
+  set_time_limit(120s)
+  tab = open_records("1-6", "6, 2026-09-02 12:00, 12:30\n6, 2026-09-04 12:20, 18:00")
+  expect arrival(tab) == "Fri 4 Sep, 12:20"
+  tab.click("Earlier")
+  expect heading(tab) == "Thu 3 Sep: No arrival here is judged"
+  expect tab.attribute(css(".plot-free .curve"), "d") == ""
+  expect tab.name_of(css(".plot-free svg[role=img]")) == "Free seats, with no arrival judged"
+  visit_hour(tab, 12)
+  expect arrival(tab) == "Fri 4 Sep, 12:20"
+  expect heading(tab) == "Fri 4 Sep: 0 min lost to scattering"
+  expect tab.name_of(css(".plot-free svg[role=img]")) == "Free seats, from 5 to 5"
+}
