@@ -192,3 +192,16 @@ test "the sample has no break, so all of it is counted" {
   expect shares(tab) == ["1,550 h 71%", "552 h 25%", "81 h 4%"]
   expect breaks(tab) == ""
 }
+
+test "an empty cell in a pasted row is an aisle" {
+  set_time_limit(120s)
+  tab = open_records(each("1\t2\t3\t\t4\t5\t6", "1,2,3,,4,5,6"), "1, 2026-09-04 12:00, 18:00")
+  expect tab.texts(css(".arrival .aisle + .desk")) == ["4"]
+  expect shares(tab) == ["0 min 0%", "5 h 1 min 100%", "0 min 0%"]
+}
+
+test "empty cells at a row's ends are no aisle" {
+  tab = open_records(",,1, 2, 3, 4, 5, 6,,", "1, 2026-09-04 12:00, 18:00")
+  expect tab.count(css(".arrival .aisle")) == 0 and tab.count(css(".arrival .desk")) == 6
+  expect shares(tab) == ["5 h 1 min 100%", "0 min 0%", "0 min 0%"]
+}
