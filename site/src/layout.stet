@@ -26,7 +26,7 @@ pub type Layout {
   }
   claim every key, i in @positions { i < @seats.size and known_key(@seats[i].name) == key }
 
-// The seats' names as the owner wrote them, with a new bank at each bar and on each line.
+// The seats' names as the owner wrote them, with a new bank at each aisle and on each line.
 pub spec fn written_banks(text: Str) -> [List<Text>] {
   banks_in_rows(with_plain_marks(text).lines())
 }
@@ -37,7 +37,19 @@ spec fn banks_in_rows(lines: [Str]) -> [List<Text>] {
 
 spec fn between_bars(line: [u8]) -> List<List<u8>> {
   (before, after) = line.cut(':')
-  (after else before).parts('|')
+  with_aisles(after else before).parts('|')
+}
+
+// The row as it would be with a bar for each empty cell.
+spec fn with_aisles(row: [u8]) -> [u8] {
+  range_list(0, row.size).map(at => if ends_an_empty_cell(row, at) { u8('|') } else { row[at] })
+}
+
+// An empty cell is two tabs, or two commas, with at most spaces between them.
+spec fn ends_an_empty_cell(row: [u8], at: Int) -> Bool {
+  0 <= at < row.size and row[at] is '\t' | ',' and any start in 0..at {
+    row[start] == row[at] and every i in start + 1..at { row[i] == ' ' }
+  }
 }
 
 spec fn banks_in_parts(parts: [List<u8>]) -> [List<Text>] {

@@ -43,6 +43,39 @@ test "a bar or a line break parts two banks, however it's typed" {
   expect reasons("1\r\n2\r1") == ["3: Seat 1 is listed twice."]
 }
 
+type Mark = tab | comma | space | wide_space | bar
+
+table written(mark: Mark) -> Str {
+  :tab        => "\t"
+  :comma      => ","
+  :space      => " "
+  :wide_space => "\u{3000}"
+  :bar        => "|"
+}
+
+fn has_an_aisle(gap: [Mark]) -> Bool {
+  marks = gap.filter(mark => mark is not :space | :wide_space)
+  var found = marks.has(:bar)
+  for i in 1..marks.size {
+    if marks[i - 1] == marks[i] { found = true }
+  }
+
+  found
+}
+
+test "any marks between two seats are an aisle just if they hold a bar or an empty cell" (
+  before: List<Mark>,
+  gap: List<Mark>,
+  after: List<Mark>,
+) {
+  [start, middle, end] = [before, gap, after].map(
+    marks => marks.map(mark => Text(written(mark))).join("")
+  ) else panic("there are three")
+  layout = Layout.read("{start}1-2 {middle}3-4{end}")
+  banks: List<List<Size>> = if has_an_aisle(gap) { [[0, 1], [2, 3]] } else { [[0, 1, 2, 3]] }
+  expect layout.problems == [] and layout.rows == [Row { name: "Row 1", banks }]
+}
+
 test "ranges are written in many ways" {
   expect names("A1-A3 B9-11") == "A1 A2 A3 B9 B10 B11"
   expect names("11 - 9, 1~2") == "11 10 9 1 2"

@@ -24,12 +24,14 @@ table Midnight | day: Int {
 }
 
 // What's between a seat and the next, in the list of rows and in the model's picture.
-table Gap | written: Str | drawn: Str {
-  space   | " "          | ""
-  comma   | ", "         | ""
-  tab     | "\t"         | ""
-  aisle   | " | "        | "|"
-  row     | "\nBack: "   | "/"
+table Gap  | written: Str | drawn: Str {
+  space    | " "          | ""
+  comma    | ", "         | ""
+  tab      | "\t"         | ""
+  aisle    | " | "        | "|"
+  no_cell  | "\t\t"       | "|"
+  no_cells | ", ,,"       | "|"
+  row      | "\nBack: "   | "/"
 }
 
 type Gaps = List<Gap> where 2 <= it.size <= 9
