@@ -49,6 +49,8 @@ changed follow it. If two tabs change the same list, the later save wins.
 | Sessions | `3, 2026-09-04 18:30, 21:10` | Seat, start and end, with commas or tabs. Headers and later columns are ignored. |
 | Repairs | `14, 2026-09-02, 2026-09-05` | A date alone is that whole day, and a blank end means it's still broken. |
 
+- **One or more empty cells between two seats** are an aisle too. An empty cell is two tabs, or two
+  commas, with at most spaces between them. Those at a row's ends or beside a bar add nothing.
 - **An end that's a time alone** is the first such time after the start, as the two are written,
   seconds included. `24:00` is the midnight that ends the start's day.
 - **The exception is an end that's exactly its start,** such as `09:00, 09:00`, which could mean no

@@ -47,7 +47,7 @@ pub view Editor(edit draft: Records, on.close) {
           placeholder={"Window: 1-6 | 7-12\nBack: 13-20"}
           problems={@floor.problems}
         >
-          "One row to a line, with its seats in order. Put | at each aisle."
+          "One row to a line, with its seats in order. Put | or an empty cell at each aisle."
         </Field>
         <Preview floor={@floor}/>
         <Field

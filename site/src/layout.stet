@@ -92,7 +92,35 @@ fn with_plain_marks(text: Str) -> Text {
   }
 
   for bar in ["｜", "│", "ㅣ"] { plain = plain.replace(bar, "|") }
+  with_plain_spaces(plain)
+}
+
+// A cell that holds only a wide or a no-break space is still empty.
+fn with_plain_spaces(text: Str) -> Text {
+  var plain = ""
+  for char in text.chars {
+    plain.push_char(if char.is_space() and char is not '\t' | '\n' { ' ' } else { char })
+  }
+
   plain
+}
+
+fn with_bars_for_empty_cells(row: Str) -> Text {
+  claim result.bytes == with_aisles(row)
+
+  // `last` is where the latest byte that isn't a space was.
+  var marked = List<u8>(), last = -1
+  for at, byte in row.bytes {
+    invariant marked == with_aisles(row)[..at]
+    invariant -1 <= last < at and (last < 0 or row[last] != ' ')
+    invariant every i in last + 1..at { row[i] == ' ' }
+
+    is_empty_cell = byte is '\t' | ',' and last >= 0 and row[last] == byte
+    marked.push(if is_empty_cell { '|' } else { byte })
+    if byte != ' ' { last = at }
+  }
+
+  marked.utf8() else panic("one ASCII character replaced another")
 }
 
 fn is_blank(line: Str) -> Bool { unicode.trim(line).is_empty() }
@@ -115,8 +143,9 @@ fn Layout.add_row(edit self, line: Str) {
   }
 
   (before, after) = line.cut(':')
-  var row = Row { name: if after is none { "" } else { unicode.trim(before) }, banks: [] }
-  for at, part in (after else before).split('|').list() {
+  var row = Row { name: if after is none { "" } else { row_name(before) }, banks: [] }
+  barred = with_bars_for_empty_cells(after else before)
+  for at, part in barred.split('|').list() {
     invariant banks_of(@seats) == banks_of(old @seats) + banks_in_parts(between_bars(line)[..at])
 
     names = seat_names(part)
@@ -127,6 +156,11 @@ fn Layout.add_row(edit self, line: Str) {
   if row.name.is_empty() { row.name = "Row {@rows.size + 1}" }
   @rows.push(row)
 }
+
+const cell_marks = ascii_set(" \t,")
+
+// The empty cells at a row's start aren't part of its name.
+fn row_name(label: Str) -> Str { unicode.trim(label[label.bytes.skip(0, cell_marks)..]) }
 
 fn Layout.add_bank(edit self, names: [Text]) -> List<Size> {
   claim @problems == old @problems

@@ -76,6 +76,13 @@ test "any marks between two seats are an aisle just if they hold a bar or an emp
   expect layout.problems == [] and layout.rows == [Row { name: "Row 1", banks }]
 }
 
+test "empty cells add nothing around a row's name, or on a line of their own" {
+  layout = Layout.read(",,Window:,,1,,2\n\t\t\t\n\t\tBack:\t\t3\t4\t\t")
+  expect layout.problems == []
+  expect layout.rows
+    == [Row { name: "Window", banks: [[0], [1]] }, Row { name: "Back", banks: [[2, 3]] }]
+}
+
 test "ranges are written in many ways" {
   expect names("A1-A3 B9-11") == "A1 A2 A3 B9 B10 B11"
   expect names("11 - 9, 1~2") == "11 10 9 1 2"
