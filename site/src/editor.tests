@@ -98,6 +98,16 @@ test "a repair that's pasted three columns to the right is listed, and isn't tak
   expect shows_sample(tab) and tab.is_visible("Leave out 1 line")
 }
 
+test "a row with a bar before its colon is refused, with the reason" {
+  set_time_limit(120s)
+  tab = open_page()
+  paste_records(tab, "1-3 | Back: 4-6", "4, 2026-09-04 12:00, 18:00")
+  expect tab.texts(css(".problems li")) == [
+    "Line 1: This row has a bar before its colon, and all before a colon is the row's name. Put the name first, or start a new line.",
+  ]
+  expect shows_sample(tab) and tab.is_visible("Mend the rows first.")
+}
+
 test "a form that's half filled gives advice, and survives being closed" {
   set_time_limit(120s)
   tab = open_page()
