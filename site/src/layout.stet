@@ -35,9 +35,10 @@ spec fn banks_in_rows(lines: [Str]) -> [List<Text>] {
   lines.filter(line => not is_blank(line)).flat_map(line => banks_in_parts(between_bars(line)))
 }
 
+// A row may start with its name and a colon, but a name never reaches across a bar.
 spec fn between_bars(line: [u8]) -> List<List<u8>> {
   (before, after) = line.cut(':')
-  with_aisles(after else before).parts('|')
+  with_aisles(if before.has('|') { line } else { after else before }).parts('|')
 }
 
 // The row as it would be with a bar for each empty cell.

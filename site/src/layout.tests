@@ -83,6 +83,20 @@ test "empty cells add nothing around a row's name, or on a line of their own" {
     == [Row { name: "Window", banks: [[0], [1]] }, Row { name: "Back", banks: [[2, 3]] }]
 }
 
+type BankCount = Int where 1 <= it <= 5
+
+test "wherever a row's name is put, the row is refused or keeps all of its seats" (
+  count: BankCount,
+  named: u8,
+  bar: u8,
+) {
+  at = Int(named) % count
+  banks = List.filled_by(count, i => "{if i == at { "Back: " } else { "" }}{i + 1}")
+  layout = Layout.read(banks.join(["|", " | ", "｜", "│", " ㅣ "][bar % 5]))
+  expect layout.problems.is_empty() == (at == 0)
+  expect not layout.problems.is_empty() or layout.seats.size == count
+}
+
 test "ranges are written in many ways" {
   expect names("A1-A3 B9-11") == "A1 A2 A3 B9 B10 B11"
   expect names("11 - 9, 1~2") == "11 10 9 1 2"
