@@ -144,6 +144,12 @@ fn Layout.add_row(edit self, line: Str) {
   }
 
   (before, after) = line.cut(':')
+  if after is not none and before.has('|') {
+    fail Unreadable {
+      reason: "This row has a bar before its colon, and all before a colon is the row's name. Put the name first, or start a new line.",
+    }
+  }
+
   var row = Row { name: if after is none { "" } else { row_name(before) }, banks: [] }
   barred = with_bars_for_empty_cells(after else before)
   for at, part in barred.split('|').list() {
