@@ -205,3 +205,16 @@ test "empty cells at a row's ends are no aisle" {
   expect tab.count(css(".arrival .aisle")) == 0 and tab.count(css(".arrival .desk")) == 6
   expect shares(tab) == ["5 h 1 min 100%", "0 min 0%", "0 min 0%"]
 }
+
+test "sessions are counted whatever ends their lines" {
+  set_time_limit(120s)
+  ending = each("\u{2028}", "\r")
+  sessions = "1, 2026-09-04 12:00, 18:00, cash{ending}3, 2026-09-04 12:00, 18:00, card"
+  tab = open_records("1-6", "{sessions}{ending}9, 2026-09-04 12:00, 18:00")
+  expect tab.texts(css(".source-bar p"))
+    == ["Your lounge · 4 Sep 2026 · 6 seats, 2 sessions, 0 repairs · 1 line left out"]
+  expect shares(tab) == ["0 min 0%", "0 min 0%", "5 h 1 min 100%"]
+  tab.click("Edit my records")
+  tab.click("Show my lounge")
+  expect tab.texts(css(".problems li")) == ["Line 3: Seat “9” isn't in any row."]
+}
