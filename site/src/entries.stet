@@ -3,6 +3,7 @@ import csv
 import unicode
 import ./calendar { week }
 import ./layout { Layout }
+import ./line_endings { with_plain_endings }
 import ./problem { Problem, Unreadable }
 import ./span { Span }
 import ./timestamp { Column, Timestamp }
@@ -39,9 +40,9 @@ pub fn read_entries(text: Str, kind: Kind, layout: Layout) -> (List<Entry>, List
   claim no_line_vanishes(text, kind, layout, result.1)
 
   // A line that has a known seat and sound times is never refused.
-  claim every index, line in text.lines() {
+  claim every index, line in with_plain_endings(text).lines() {
     if is_listed(result.1, index + 1) {
-      not is_sound_line(line, csv.guess_separator(text), kind, layout)
+      not is_sound_line(line, csv.guess_separator(with_plain_endings(text)), kind, layout)
     }
   }
 

@@ -1,6 +1,7 @@
 // Reads the list of rows, in which a line such as "A: 1-6 | 7-12" is a row with one aisle.
 import unicode
 import ./banks { adds_a_bank, are_in_bank_order, banks_of }
+import ./line_endings { with_plain_endings }
 import ./problem { Problem, Unreadable }
 import ./seat { Seat }
 
@@ -84,14 +85,9 @@ pub fn Layout.read(text: Str) -> Layout {
   layout
 }
 
-// A Korean keyboard has other bars, and old Macs and word processors have other line breaks. A run
-// would cross any of these that was missed.
+// A Korean keyboard has other bars. A run would cross any of these that was missed.
 fn with_plain_marks(text: Str) -> Text {
-  var plain = text.replace("\r\n", "\n")
-  for ending in ["\r", "\u{b}", "\u{c}", "\u{85}", "\u{2028}", "\u{2029}"] {
-    plain = plain.replace(ending, "\n")
-  }
-
+  var plain = with_plain_endings(text)
   for bar in ["｜", "│", "ㅣ"] { plain = plain.replace(bar, "|") }
   with_plain_spaces(plain)
 }

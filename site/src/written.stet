@@ -1,9 +1,10 @@
 // What the pasted sessions and repairs say, line by line. The reader's claims are in these terms.
-// They share its splitting into columns and its reading of a time, which are only tested.
+// They share its line endings, its splitting into columns and its reading of a time, which are only tested.
 import csv
 import unicode
 import ./entries { Kind, cells_of, never_mended }
 import ./layout { Layout, is_same_name }
+import ./line_endings { with_plain_endings }
 import ./problem { Problem }
 import ./span { Span }
 import ./timestamp
@@ -39,10 +40,11 @@ pub spec fn is_listed(problems: [Problem], line: Int) -> Bool {
 // Whether some spans have just the minutes that a text's accepted lines give to this seat.
 pub spec fn are_as_written(spans: [Span], name: Str, text: Str, problems: [Problem]) -> Bool {
   opaque
+  plain = with_plain_endings(text)
   every minute: Int {
-    (any span in spans { span.from <= minute < span.to }) == (any index, line in text.lines() {
+    (any span in spans { span.from <= minute < span.to }) == (any index, line in plain.lines() {
       not is_listed(problems, index + 1)
-        and line_covers(line, csv.guess_separator(text), name, minute)
+        and line_covers(line, csv.guess_separator(plain), name, minute)
     })
   }
 }
@@ -91,10 +93,11 @@ pub spec fn takes_a_seat(line: Str, separator: csv.Separator, layout: Layout) ->
 // Every line is listed, or takes up a seat, or is a blank, a header or a session of no length.
 pub spec fn no_line_vanishes(text: Str, kind: Kind, layout: Layout, problems: [Problem]) -> Bool {
   opaque
-  every index, line in text.lines() {
+  plain = with_plain_endings(text)
+  every index, line in plain.lines() {
     is_listed(problems, index + 1)
-      or takes_a_seat(line, csv.guess_separator(text), layout)
-      or is_skippable(line, csv.guess_separator(text), kind, layout)
+      or takes_a_seat(line, csv.guess_separator(plain), layout)
+      or is_skippable(line, csv.guess_separator(plain), kind, layout)
   }
 }
 
