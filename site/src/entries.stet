@@ -46,8 +46,9 @@ pub fn read_entries(text: Str, kind: Kind, layout: Layout) -> (List<Entry>, List
     }
   }
 
-  separator = csv.guess_separator(text)
-  lines = text.lines()
+  plain = with_plain_endings(text)
+  separator = csv.guess_separator(plain)
+  lines = plain.lines()
   var entries = List<Entry>(), problems = List<Problem>()
   for index, line in lines {
     invariant every problem in problems {
