@@ -1,5 +1,9 @@
-import test_tabs { BrowserTab, css, role }
+import json
+import random
+import test_tabs { BrowserTab, becomes_true, css, role }
+import ./calendar { time_label }
 import ./helpers { open_page }
+import ./records { Records }
 
 with test_tabs
 
@@ -33,4 +37,69 @@ test "a seat with no record and a repair in the wrong year are pointed out, and 
   expect in_form(tab) == both_slips
   tab.type(role(:field, "Repairs"), "3, 2026-09-04, 2026-09-05")
   expect in_form(tab) == both_slips[..1]
+}
+
+// The season is always from 12:00 to 18:00. Repairs start and end on either side of those.
+const edges = [600, 719, 720, 721, 1079, 1080, 1081, 1200]
+
+// Records, with the seats that they never name and the lines of the repairs that miss the season.
+data Drawn { records: Records, unused: List<Text>, outside: List<Text> }
+
+fn draw(seed: Int) -> Drawn {
+  var rng = random.new(seed)
+  var names = List.filled_by(1 + rng.below(12), i => "PC{i + 1}")
+  rng.shuffle(edit names)
+  player = names[rng.below(names.size)]
+  var drawn = Drawn {
+    records: Records {
+      rows: names.join(" | "),
+      sessions: "{player}, 2026-09-04 12:00, 18:00",
+      repairs: "seat, start, end\n",
+    },
+    unused: names.filter(name => name != player),
+    outside: [],
+  }
+
+  for line in 2..2 + rng.below(20) {
+    seat = names[rng.below(names.size)]
+    from = edges[rng.below(edges.size)]
+    to = [from + 1, from + 120, 1440][rng.below(3)]
+    drawn.records.repairs.add(
+      "{seat}, 2026-09-04 {time_label(from)}, {if to == 1440 { "" } else { time_label(to) }}\n"
+    )
+    drawn.unused.retain(name => name != seat)
+    if not List.filled_by(to - from, i => from + i).any(minute => 720 <= minute < 1080) {
+      drawn.outside.push("{line}")
+    }
+  }
+
+  drawn
+}
+
+// Each note's count, and then what it names.
+fn figures(note: Str) -> List<Text> {
+  named = (note.cut(':').1 else "").replace(",", "").replace(".", "").words().list()
+  [Text(note.cut(' ').0)].list()
+    + named.filter(word => word.bytes.any(byte => byte.is_digit())).map(word => Text(word))
+}
+
+fn figures_for(all: [Text]) -> List<Text> {
+  var wanted: List<Text> = ["{all.size}"]
+  wanted.extend(all[..min(all.size, 5)])
+  if all.size > 5 { wanted.push("{all.size - 5}") }
+  wanted
+}
+
+test "whatever the records, just the unused seats and the repairs that miss the season are noted" {
+  set_time_limit(300s)
+  tab = open_page()
+  tab.click("Paste your own records")
+  for seed in 1..=30 {
+    drawn = draw(seed)
+    tab.store_file("records/own", json.encode(drawn.records).bytes)
+    expect becomes_true(5s, () => tab.value(role(:field, "Rows")) == drawn.records.rows)
+    wanted = [drawn.unused, drawn.outside].filter(all => all.size > 0).map(all => figures_for(all))
+    expect beside_results(tab).map(note => figures(note)) == wanted
+    expect in_form(tab) == beside_results(tab)
+  }
 }
