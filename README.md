@@ -69,6 +69,12 @@ A line that can't be read or is refused is listed with the reason, and is left o
 so. A line is taken for a header if no column has a seat, a date or a time, and the first three that
 aren't blank have no digit. So a line that's pasted a few columns to the right is listed.
 
+Two things may be slips or may be meant, so they're counted as written, and pointed out in the form
+and above the results: seats with neither a session nor a repair, such as Row1 in `Row1 1-4`, and
+repairs with no minute in the season. Each note gives how many there are, and the first five. They
+don't stop a save, and aren't lines left out. In the form they follow what's typed, up to some 500
+lines. Longer lists are only read when they're sent, and the notes say when they're out of date.
+
 ## What the brief left open
 
 - **Lost time is counted by arrival.** A group is imagined walking in at each minute. That minute is

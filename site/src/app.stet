@@ -2,6 +2,7 @@ import widgets/toasts
 import widgets/tooltips
 import ./arrival { Arrival }
 import ./group
+import ./notes { Notes }
 import ./ranking { Ranking }
 import ./seat_card { SeatCard }
 import ./selection
@@ -20,6 +21,7 @@ view Page() {
         <p class="muted" role="status">"Counting the seats…"</p>
       } else {
         <SourceBar/>
+        <Notes lounge={source.lounge}/>
         <Summary/>
         if group.survey.minutes_judged() > 0 {
           <Strips/>

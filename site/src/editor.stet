@@ -5,12 +5,16 @@ import widgets/dialog
 import widgets/toasts
 import ./example
 import ./layout { Layout }
+import ./notes { Notes }
 import ./problem { Problem }
 import ./records { Reading, Records }
 import ./source
 import ./text_file
 
 const most_problems_shown = 5
+
+// In bytes. That's some 500 lines, which can be read between one key and the next.
+const longest_quick_read = 20_000
 
 pub view Editor(edit draft: Records, on.close) {
   // Months of sessions are too slow to read at each key, so they're read when the form is sent.
@@ -67,6 +71,7 @@ pub view Editor(edit draft: Records, on.close) {
           "The same, if you had any. Leave the end blank if it's still broken."
         </Field>
       </div>
+      <DraftNotes draft={@draft} checked={@checked} reading={@reading}/>
       <footer>
         if @draft == Records {} {
           <button type="button" class="ghost aside" on.click={@draft = example.friday_night}>
@@ -91,6 +96,15 @@ pub view Editor(edit draft: Records, on.close) {
       </footer>
     </form>
   </dialog.AlertDialog>
+}
+
+// The notes follow short lists as they're typed. Long ones keep those of their last reading.
+view DraftNotes(draft: Records, checked: Records?, reading: Reading?) {
+  live is_short = draft.sessions.size + draft.repairs.size <= longest_quick_read
+  live is_current = @is_short or (if checked is none { source.saved } else { checked }) == draft
+  live noted = if @is_short { draft.read().lounge() } else if checked is none { source.own } else { reading?.lounge() }
+
+  if @noted is some(lounge) { <Notes lounge={lounge} is_stale={not @is_current}/> }
 }
 
 view Field(label: Str, edit text: Text, placeholder: Str, problems: [Problem], children: view()) {

@@ -3,7 +3,13 @@ import ./seat { Seat }
 import ./span { Span }
 
 // A lounge's floor, and what happened at each seat over a season.
-pub data Lounge { rows: List<Row>, seats: Frozen<List<Seat>>, season: Span }
+pub data Lounge {
+  rows: List<Row>,
+  seats: Frozen<List<Seat>>,
+  season: Span,
+  // The line of each repair that has no minute in the season.
+  repairs_outside: List<Int> = [],
+}
 
 pub fn Lounge.longest_bank(self) -> Int {
   @rows.flat_map(row => row.banks.map(bank => bank.size)).max() else 0

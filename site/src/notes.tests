@@ -2,7 +2,7 @@ import json
 import random
 import test_tabs { BrowserTab, becomes_true, css, role }
 import ./calendar { time_label }
-import ./helpers { open_page }
+import ./helpers { open_page, open_records }
 import ./records { Records }
 
 with test_tabs
@@ -102,4 +102,20 @@ test "whatever the records, just the unused seats and the repairs that miss the 
     expect beside_results(tab).map(note => figures(note)) == wanted
     expect in_form(tab) == beside_results(tab)
   }
+}
+
+test "a long list isn't read at each key, so its notes say when they're out of date" {
+  set_time_limit(120s)
+  sessions = "1, 2026-09-04 12:00, 18:00\n".repeat(1000)
+  tab = open_records("1-3", sessions, repairs: "2, 2025-09-04, 2025-09-05\n\n2, 2026-09-05")
+  notes: List<Text> = [
+    "1 seat has no session or repair, and counts as always free: 3.",
+    "2 repairs are outside the season, and block nothing: lines 1, 3.",
+  ]
+  tab.click("Edit my records")
+  expect in_form(tab) == notes
+  tab.type(role(:field, "Repairs"), "2, 2026-09-04\n9, 2026-09-04")
+  expect in_form(tab) == ["Before your latest changes:", notes[0], notes[1]]
+  tab.click("Show my lounge")
+  expect in_form(tab) == notes[..1] and tab.is_visible("Leave out 1 line")
 }

@@ -28,6 +28,8 @@ pub data Reading {
 
 pub fn Reading.bad_lines(self) -> Int { @session_problems.size + @repair_problems.size }
 
+pub fn Reading.lounge(self) -> Lounge? { if @outcome is :ready(found) { found } else { none } }
+
 pub fn Records.read(self) -> Reading {
   // The rules are given the banks that were written.
   claim if result.outcome is :ready(lounge) {
@@ -112,13 +114,14 @@ fn assemble(layout: Layout, sessions: [Entry], repairs: [Entry]) -> Outcome {
     )
   }
 
-  :ready(Lounge { rows: layout.rows, seats: Frozen.of(seats), season })
+  repairs_outside = repairs.filter(it => not it.span.overlaps(season)).map(it => it.line)
+  :ready(Lounge { rows: layout.rows, seats: Frozen.of(seats), season, repairs_outside })
 }
 
 // A row's name with no colon, or a word for an aisle, would count as a seat that's always free.
 fn may_be_a_stray_word(seat: Seat) -> Bool {
   is_numbered = seat.name.bytes.last()?.is_digit() else false
-  not is_numbered and seat.sessions.is_empty() and seat.repairs.is_empty()
+  not is_numbered and seat.has_no_record()
 }
 
 fn seats_with(layout: Layout, sessions: [Entry], repairs: [Entry]) -> List<Seat> {

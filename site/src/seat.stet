@@ -13,6 +13,8 @@ pub data Seat {
   repairs: List<Span> = [],
 }
 
+pub fn Seat.has_no_record(self) -> Bool { @sessions.is_empty() and @repairs.is_empty() }
+
 // This is what "free" means in every claim: nobody is playing, and the computer works.
 pub spec fn Seat.is_free_at(self, minute: Int) -> Bool {
   (every session in @sessions { not (session.from <= minute < session.to) })

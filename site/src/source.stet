@@ -14,7 +14,7 @@ pub live is_loading = @store.is_loading
 pub live saved: Records? = @store.all.get(own_key)
 
 live reading = @saved?.read()
-live own: Lounge? = if @reading?.outcome is some(:ready(found)) { found } else { none }
+pub live own: Lounge? = @reading?.lounge()
 
 // Records that an earlier version of the page saved may be refused by this one.
 pub live why_stuck: Text? = if @reading?.outcome is some(:stuck(advice)) { advice } else { none }
