@@ -1,12 +1,14 @@
 // Each seat's sessions and repairs, along the timeline.
 import ./blame
 import ./group
-import ./layout { short_name }
+import ./layout { labels_for }
 import ./paths
 import ./position
 import ./selection
 import ./source
 import ./span { Span }
+
+live labels = labels_for(source.lounge.seats)
 
 pub view Lanes() {
   live losses = group.losses.filter(loss => position.shown.has(loss.minute))
@@ -16,12 +18,10 @@ pub view Lanes() {
       for j, bank in row.banks key j {
         <div>
           for seat in bank {
-            name = source.lounge.seats.get(seat)?.name else continue
+            label = @labels.get(seat) else continue
             <div class="seat" class.followed={selection.seat == seat}>
               // The floor has the same buttons, so these needn't slow down the Tab key.
-              <button class="plain" tabindex="-1" on.click={selection.open(seat)}>
-                {short_name(name)}
-              </button>
+              <button class="plain" tabindex="-1" on.click={selection.open(seat)}>{label}</button>
               <Lane seat={seat} spells={blame.spells_of(@losses, seat)} shown={position.shown}/>
             </div>
           }

@@ -18,7 +18,7 @@ test "a lane shows its seat's sessions and repairs, and when it broke a run" {
   expect drawn(tab, 1) == ["M210 0H240V1H210Z", "", ""]
 }
 
-fn labels(tab: BrowserTab) -> List<Text> { tab.texts(css(".seat button")) }
+fn shown_labels(tab: BrowserTab) -> List<Text> { tab.texts(css(".seat button")) }
 
 // No label spills out of its button, or reaches the chart or the label below.
 fn expect_nothing_cut_off(tab: BrowserTab) {
@@ -37,7 +37,20 @@ fn expect_nothing_cut_off(tab: BrowserTab) {
 test "seats that share a number keep their letters, on a phone too" {
   set_time_limit(120s)
   tab = open_records("A: A-01-A-06\nB: B-01-B-06", "A-01, 2026-09-04 12:00, 18:00")
-  expect labels(tab).join(" ") == "A-01 A-02 A-03 A-04 A-05 A-06 B-01 B-02 B-03 B-04 B-05 B-06"
+  expect shown_labels(tab).join(" ")
+    == "A-01 A-02 A-03 A-04 A-05 A-06 B-01 B-02 B-03 B-04 B-05 B-06"
+  expect_nothing_cut_off(tab)
+  tab.resize(360, 740)
+  expect_nothing_cut_off(tab)
+}
+
+// A label that was cut off could look just like its neighbor.
+test "names of any length are labeled apart, and in full view" {
+  set_time_limit(120s)
+  name = each("PC", "커플석", "WWWWWW", "WindowSideCoupleSofaOnTheSecondFloorByTheStairs")
+  names = ["{name}A1", "{name}B1", "{name}A", "{name}B"].map(it => Text(it))
+  tab = open_records(names.join(" "), names.map(it => "{it}, 2026-09-04 12:00, 18:00").join("\n"))
+  expect shown_labels(tab) == names
   expect_nothing_cut_off(tab)
   tab.resize(360, 740)
   expect_nothing_cut_off(tab)

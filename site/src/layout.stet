@@ -240,6 +240,20 @@ pub fn short_name(name: Str) -> Text {
   if name.char_count() > 3 and Numbered.read(name) is some(parts) { "{parts.number}" } else { name }
 }
 
+spec fn are_all_different(names: [Text]) -> Bool {
+  every later in 0..names.size {
+    every earlier in 0..later { names[earlier] != names[later] }
+  }
+}
+
+// What to call each seat in a list that doesn't show their rows.
+pub fn labels_for(seats: [Seat]) -> List<Text> {
+  claim result.size == seats.size
+  claim if are_all_different(seats.map(seat => seat.name)) { are_all_different(result) }
+
+  seats.map(seat => short_name(seat.name))
+}
+
 // Spreadsheets drop leading zeros, so "pc 07" and "PC7" are the same seat.
 fn name_key(name: Str) -> Text {
   lower = unicode.lower(unicode.trim(name)).replace(" ", "")
