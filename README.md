@@ -37,7 +37,8 @@ The page opens on an invented season. Choose a group's size and stay at the top.
 hour in the heat strips to zoom in, and drag through the plots, or press Play, to see the floor at
 any minute. With the focus on a plot, the arrows, Home and End move the cursor, and + and - zoom.
 In a strip, the arrows, Page Up, Page Down, Home and End show an hour's figures, and Enter zooms in.
-Click any seat for its own season.
+Click any seat for its own season. "Seat by seat" labels a long name such as `PC-014` by its number,
+unless two labels would then be the same, and then every seat there has its whole name.
 
 "Paste your own records" takes three lists, pasted or opened from files. The page asks before a file
 replaces a list, or a reload loses what you typed. If another tab saves, the lists that you haven't

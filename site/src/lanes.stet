@@ -10,6 +10,13 @@ import ./span { Span }
 
 live labels = labels_for(source.lounge.seats)
 
+// In pixels, and roughly. A label that needs more takes another line.
+pub live label_width = 8 + (@labels.map(label => width_of(label)).max() else 0)
+
+fn width_of(label: Str) -> Int {
+  label.chars.list().sum(char => if char.utf8_size() == 1 { 7 } else { 11 })
+}
+
 pub view Lanes() {
   live losses = group.losses.filter(loss => position.shown.has(loss.minute))
 

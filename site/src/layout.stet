@@ -246,12 +246,20 @@ spec fn are_all_different(names: [Text]) -> Bool {
   }
 }
 
-// What to call each seat in a list that doesn't show their rows.
+// What to call each seat in a list that doesn't show their rows. If two short names would be the
+// same, all the seats keep their whole names.
 pub fn labels_for(seats: [Seat]) -> List<Text> {
   claim result.size == seats.size
   claim if are_all_different(seats.map(seat => seat.name)) { are_all_different(result) }
 
-  seats.map(seat => short_name(seat.name))
+  var labels = List<Text>()
+  for seat in seats {
+    label = short_name(seat.name)
+    if labels.has(label) { return seats.map(it => it.name) }
+    labels.push(label)
+  }
+
+  labels
 }
 
 // Spreadsheets drop leading zeros, so "pc 07" and "PC7" are the same seat.

@@ -123,3 +123,8 @@ test "each mistake is reported with its line" {
 test "any text can be read without a panic" (text: Text) { _ = Layout.read(text) }
 
 expect ["A12", "PC-014", "Sofa"].map(name => short_name(name)) == ["A12", "14", "Sofa"]
+
+test "seats are labeled by their numbers for as long as those tell them apart" {
+  expect labels_for(Layout.read("PC-01-PC-03 VIP").seats) == ["1", "2", "3", "VIP"]
+  expect labels_for(Layout.read("PC-01-PC-02 2").seats) == ["PC-01", "PC-02", "2"]
+}

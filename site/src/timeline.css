@@ -1,6 +1,7 @@
 .controls { display: flex; align-items: center; gap: 0.25rem; }
 
-.charts { --gutter: 2.4rem; position: relative; user-select: none; }
+/* The plots share the labels' gutter, so that their times line up with the lanes'. */
+.charts { --gutter: clamp(2.4rem, var(--label-width), 30%); position: relative; user-select: none; }
 
 .hint { margin: 0.6rem 0 0 2.4rem; color: var(--muted-foreground); font-size: 0.8rem; }
 

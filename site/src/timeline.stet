@@ -50,7 +50,7 @@ pub view SeatBySeat() {
 }
 
 view Charts(label: Str, children: view()) {
-  <div class="charts">
+  <div class="charts" style.--label-width="{lanes.label_width}px">
     <Axis/>
     children()
     <Scrubber label={label}/>
