@@ -102,7 +102,13 @@ pub view Editor(edit draft: Records, on.close) {
 view DraftNotes(draft: Records, checked: Records?, reading: Reading?) {
   live is_short = draft.sessions.size + draft.repairs.size <= longest_quick_read
   live is_current = @is_short or (if checked is none { source.saved } else { checked }) == draft
-  live noted = if @is_short { draft.read().lounge() } else if checked is none { source.own } else { reading?.lounge() }
+  live noted = if @is_short {
+    draft.read().lounge()
+  } else if checked is none {
+    source.own
+  } else {
+    reading?.lounge()
+  }
 
   if @noted is some(lounge) { <Notes lounge={lounge} is_stale={not @is_current}/> }
 }
