@@ -55,7 +55,8 @@ changed follow it. If two tabs change the same list, the later save wins.
 - **All that's before a row's first colon is its name,** so a row with a bar there is refused, as in
   `1-3 | Back: 4-6`. With no bar, as in `1-3 Back: 4-6` or `1,2,3,,Back: 4-6`, it's still a name.
 - **A line ends,** in all three lists, at a line feed, a return or the two together, a vertical tab, a
-  form feed, U+0085, U+2028 or U+2029. Lines are numbered by all of these.
+  form feed, U+0085, U+2028 or U+2029. Lines are numbered by all of these, and the form turns each
+  into a line feed, so that its margin agrees.
 - **An end that's a time alone** is the first such time after the start, as the two are written,
   seconds included. `24:00` is the midnight that ends the start's day.
 - **The exception is an end that's exactly its start,** such as `09:00, 09:00`, which could mean no

@@ -5,6 +5,7 @@ import widgets/dialog
 import widgets/toasts
 import ./example
 import ./layout { Layout }
+import ./line_endings { with_plain_endings }
 import ./notes { Notes }
 import ./problem { Problem }
 import ./records { Reading, Records }
@@ -114,6 +115,13 @@ view DraftNotes(draft: Records, checked: Records?, reading: Reading?) {
 }
 
 view Field(label: Str, edit text: Text, placeholder: Str, problems: [Problem], children: view()) {
+  // The margin only counts line feeds, and its numbers have to be the reader's.
+  task end_lines_plainly {
+    restart on @text
+
+    @text = with_plain_endings(@text)
+  }
+
   action open(files: List<File>) {
     restart if running
 

@@ -4,6 +4,7 @@ import ./banks { are_in_bank_order, banks_of, is_same_floor, keeps_banks }
 import ./calendar { day }
 import ./entries { Entry, read_entries, spans_at }
 import ./layout { Layout, written_banks }
+import ./line_endings { with_plain_endings }
 import ./lounge { Lounge }
 import ./problem { Problem }
 import ./seat { Seat }
@@ -15,6 +16,10 @@ const max_season_days = 400
 
 pub data Records { rows: Text = "", sessions: Text = "", repairs: Text = "" }
 pub Records is Json
+
+pub fn Records.as_in_the_form(self) -> Records {
+  Records { rows: with_plain_endings(@rows), sessions: with_plain_endings(@sessions), repairs: with_plain_endings(@repairs) }
+}
 
 // A lounge that's ready leaves out the sessions and repairs that have problems.
 pub type Outcome = ready(Lounge) | stuck(advice: Text)

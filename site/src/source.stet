@@ -11,7 +11,7 @@ live store = storage.records<Records>("records")
 var prefers_sample = false
 
 pub live is_loading = @store.is_loading
-pub live saved: Records? = @store.all.get(own_key)
+pub live saved: Records? = @store.all.get(own_key)?.as_in_the_form()
 
 live reading = @saved?.read()
 pub live own: Lounge? = @reading?.lounge()
