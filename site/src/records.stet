@@ -18,7 +18,11 @@ pub data Records { rows: Text = "", sessions: Text = "", repairs: Text = "" }
 pub Records is Json
 
 pub fn Records.as_in_the_form(self) -> Records {
-  Records { rows: with_plain_endings(@rows), sessions: with_plain_endings(@sessions), repairs: with_plain_endings(@repairs) }
+  Records {
+    rows: with_plain_endings(@rows),
+    sessions: with_plain_endings(@sessions),
+    repairs: with_plain_endings(@repairs),
+  }
 }
 
 // A lounge that's ready leaves out the sessions and repairs that have problems.
@@ -33,7 +37,9 @@ pub data Reading {
 
 pub fn Reading.bad_lines(self) -> Int { @session_problems.size + @repair_problems.size }
 
-pub fn Reading.lounge(self) -> Lounge? { if @outcome is :ready(found) { found } else { none } }
+pub fn Reading.lounge(self) -> Lounge? {
+  if @outcome is :ready(found) { found } else { none }
+}
 
 pub fn Records.read(self) -> Reading {
   // The rules are given the banks that were written.

@@ -1,5 +1,6 @@
 // What the pasted sessions and repairs say, line by line. The reader's claims are in these terms.
-// They share its line endings, its splitting into columns and its reading of a time, which are only tested.
+// They share its line endings, its splitting into columns and its reading of a time, which are only
+// tested.
 import csv
 import unicode
 import ./entries { Kind, cells_of, never_mended }
