@@ -10,27 +10,6 @@ no server, and your records stay in your browser.
     stet run --watch    # serves the page
     stet release        # writes the site to site/dist
 
-## Questions for the owner
-
-Each of these can mislead without a complaint, and no claim rules it out.
-
-1. **Should closed hours and missing days be left out?** They count as an empty lounge. Two
-   afternoons a month apart, with a broken computer in the only row of five, show 725 h lost. The page
-   could take opening hours, or skip days with no session.
-2. **Should you have to confirm a seat that has no records?** `Row1 1-6`, with no colon, has a seat
-   called Row1 that's always free, and so does a range that runs too far.
-3. **Is an empty cell in a pasted row an aisle?** Only a bar is, so a run crosses the cell.
-4. **Should the lines that were skipped as headers be shown?** The repair `VIP, Friday` passes for
-   one, unless there's a seat called VIP.
-5. **Should a repair outside the season be pointed out?** One in the wrong year is counted, but blocks
-   nothing.
-6. **Do your sheets have a duration after the end's date?** `3, 2026-09-04, 2026-09-05, 1:30` ends at
-   01:30. It could be refused instead.
-7. **Should every hour with lost time be shaded as lost?** One with 29 minutes lost and 31 short of
-   seats is shaded as short of seats. The totals include the 29.
-8. **Should long seat names keep their letters?** `A-01` and `B-01` are both labeled 1, and "Seat by
-   seat" doesn't name the rows.
-
 ## Using it
 
 The page opens on an invented season. Choose a group's size and stay at the top. Pick a week or an
@@ -62,14 +41,21 @@ changed follow it. If two tabs change the same list, the later save wins.
 - **The exception is an end that's exactly its start,** such as `09:00, 09:00`, which could mean no
   time or a whole day. Such a repair is refused, whether or not its end has a date, so give it a
   later end with its date. Such a session is someone who logged in and straight out. It isn't
-  counted, unless it's partway through a minute, and then it takes up that minute.
+  counted, unless it's partway through a minute, and then it takes up that minute. From a start of
+  `24:00`, an end of `24:00` or `00:00` is exactly that start.
+- **A repair that ends before it starts** is listed. If both are partway through the same minute, it
+  takes up that minute instead.
 - **A date and its time may have a column each,** as in `3, 2026-09-04, 18:30, 21:10`. A line that
   could then be read in two ways is refused: `3, 2026-09-04, 24:00`, which may or may not have an end,
-  `3, 2026-09-04, , 2026-09-05`, and both dates followed by both times.
+  `3, 2026-09-04, , 2026-09-05`, and both dates followed by both times. An open repair such as
+  `3, 2026-09-04, 18:00` is one of these, so put its date and time in one column.
+- **A time after an end's date is that end's time,** even if your sheet means it as a duration.
+  `3, 2026-09-04, 2026-09-05, 1:30` ends at 01:30.
 
 A line that can't be read or is refused is listed with the reason, and is left out only if you say
 so. A line is taken for a header if no column has a seat, a date or a time, and the first three that
-aren't blank have no digit. So a line that's pasted a few columns to the right is listed.
+aren't blank have no digit. So a line that's pasted a few columns to the right is listed, but
+`VIP, Friday` passes for a header unless there's a seat called VIP.
 
 Two things may be slips or may be meant, so they're counted as written, and pointed out in the form
 and above the results: seats with neither a session nor a repair, such as Row1 in `Row1 1-4`, and
@@ -91,6 +77,8 @@ lines. Longer lists are only read when they're sent, and the notes say when they
   plots are blank there, and the floor has no verdict. The breaks' number and length are given beside
   the totals. Records can't say when you were closed, so this has a limit: a shorter closing counts
   as an empty lounge, and a longer lull counts as a break.
+- **An hour that's mostly short of seats is shaded as that,** even if the rest of it was lost. The
+  totals still include those lost minutes.
 - **Times** are on the lounge's wall clock, with the year first and no time zone. Seconds are
   rounded outward, so a seat never looks free in a minute when it was used.
 - **Likely mistakes are refused:** over 1,000 seats, a season over 400 days, and a session that has
@@ -104,8 +92,8 @@ The proofs cover calls that return. They don't rule out a panic.
 ### Counting
 
 These are proved for any seats, sessions and repairs, in any order and overlapping or not, and for
-any size and stay. `verdict.stet` states the rules, `survey.stet` holds a season to them, and
-`scene.stet` holds the floor to them.
+any size and stay. `verdict.stet` and `breaks.stet` state the rules, `survey.stet` holds a season to
+them, and `scene.stet` holds the floor to them.
 
 1. **A run never crosses an aisle or includes a broken computer.** No run is longer than the one
    that's called longest.
@@ -113,49 +101,54 @@ any size and stay. `verdict.stet` states the rules, `survey.stet` holds a season
    there's such a run.
 3. **Time lost to scattering never includes time when too few seats were free.** At every minute of
    such a stay, there were free seats for the whole group. Every lost minute is counted, just once.
+4. **No stay that touches a break is counted or blamed on a seat, and every other stay inside the
+   season is counted just once.** The breaks that are found are all of them, and each is whole.
 
 | | Also proved | Only tested |
 |-|-|-|
-| The floor (`scene.stet`) | Its verdict, free count, longest run's length and blamed seats are the season's for that minute, and each seat's state is right. A player is only sent from a working computer, to a seat outside the run that's free for the group's stay. | Putting the advice into words, and following an opened seat. |
-| The strips (`heat.stet`) | Each hour has its own minutes of each verdict. The hours add up to their week, and the weeks and "All weeks" to the season's totals. An hour never looks lost unless some of it was, nor calm if any was. One that's mostly short of seats is shaded as that instead. | Which of the four heats an hour gets, and rounding. Totals of ten hours or more show as whole hours, so those on the page may not add up. |
+| The floor (`scene.stet`) | It has a verdict just when the arrival is judged. Its verdict, free count, longest run's length and blamed seats are the season's for that minute, and each seat's state is right. A player is only sent from a working computer, to a seat outside the run that's free for the group's stay. | Putting the advice into words, and following an opened seat. |
+| The strips (`heat.stet`) | Each hour has its own judged minutes of each verdict. The hours add up to their week, and the weeks and "All weeks" to the season's totals. An hour never looks lost unless some of it was, nor calm if any was. One that's mostly short of seats is shaded as that instead. | Which of the four heats an hour gets, and rounding. Totals of ten hours or more show as whole hours, so those on the page may not add up. |
 | The ranking (`blame.stet`) | The seats blamed in a lost minute are exactly those that broke a run. Each is listed once with its true total, worst first. Ties are in the floor's order, and share a place. The part that's due to repairs is the minutes in which a repair overlaps the stay, even if a player does too. A seat's spells cover just the minutes when it's blamed. | The table's pages, and picking out the longest spell. |
+| "Seat by seat" (`layout.stet`) | Seats with different names get different labels. | Which label each gets, and that none is cut off. |
 
 ### Reading the records
 
 These are proved for any three texts that give a lounge. The claims are on `Records.read` and
 `read_entries`, in the words of `written.stet` and `banks.stet`.
 
-4. **A seat never counts as free in a minute that an accepted session or repair covers.** Each line
+5. **A seat never counts as free in a minute that an accepted session or repair covers.** Each line
    gives every minute that it touches to the seat that it names, and a seat is taken in no others.
    That a blank end outlasts every date that can be read is only tested.
-5. **Every repair is counted or listed as a problem, and so is every session that lasts any time,**
+6. **Every repair is counted or listed as a problem, and so is every session that lasts any time,**
    unless its line passes for a header, as described above. Once a line has been split into columns,
    it isn't refused if it has a known seat and a start, and then a later end or a repair's blank one.
    A session has to be under a week.
-6. **The seats are those that were written, in order, with an aisle just where there's a bar or a new
-   line.** No two seats answer to the same name, and each one ends in a number or has a session or a
-   repair.
+7. **The seats are those that were written, in order, with an aisle just where there's a bar, an empty
+   cell or a new line.** A row's name never reaches across a bar. No two seats answer to the same
+   name, and each one ends in a number or has a session or a repair.
 
 These proofs stop at the reading of single words, which the claims share with the code. So these
 are only tested: splitting a line into columns, which includes pairing dates with times or refusing
 to; which time a text means; which words of a row are seats, and which names a range such as `A1-A6`
-stands for; which spellings are the same name; which rows are blank; and the other bars and line
-endings. So is the fact that good records give a lounge at all.
+stands for; which spellings are the same name; which rows are blank; and the other bars, spaces
+and line endings. So rule 6 is proved of the lines that are found, and finding them at each kind of
+ending is only tested. So is the fact that good records give a lounge at all.
 
 ### The rest
 
 **Also only tested:** that the rows are drawn with the same aisles; the counts of sessions, repairs
-and lines left out; the limits on seats and seasons; the sample; saving, and keeping what's typed;
-that the views pass the chosen size, stay and minute to the rules; and all that's drawn.
+and lines left out; the two notes; adding up the breaks; the limits on seats and seasons; the sample;
+saving, and keeping what's typed; that the views pass the season and the chosen size, stay and minute
+to the rules; and all that's drawn.
 
 **Checked at run time,** wherever the compiler hasn't proved them: indexes, sums, that a span ends
-after it starts, and each function's plain `require` lines. None of the six rules is left to these.
+after it starts, and each function's plain `require` lines. None of the seven rules is left to these.
 
 Starts and ends are written in many ways and checked against the times that were meant
 (`entries.tests`). Generated lounges are checked from their text onward against two slow models. One
 has a crowded 40 minutes (`scene.tests`). The other has up to ten seats in any rows and aisles, and
-seasons that pass midnights, weeks' ends and New Year (`lounge.tests`). Page tests read back the
-figures and drawings of a Friday (`helpers.tests`) and a Sunday night that were worked out by hand.
+seasons that pass midnights, breaks, weeks' ends and New Year (`lounge.tests`). Page tests read back
+the figures and drawings of a Friday (`helpers.tests`) and a Sunday night that were worked out by hand.
 
 ## Speed
 
@@ -169,8 +162,8 @@ It's all in site/src.
 
 | | |
 |-|-|
-| Rules | `span`, `seat`, `runs`, `availability`, `verdict`, `survey`, `blame`, `scene`, `heat`, `heat_lemmas` |
-| Records | `layout`, `timestamp`, `entries`, `records`, `banks`, `written`, `problem`, `lounge`, `text_file`, `sample`, `example` |
+| Rules | `span`, `seat`, `runs`, `availability`, `verdict`, `breaks`, `survey`, `blame`, `scene`, `heat`, `heat_lemmas` |
+| Records | `layout`, `line_endings`, `timestamp`, `entries`, `records`, `banks`, `written`, `problem`, `lounge`, `text_file`, `sample`, `example` |
 | State | `source`, `group`, `position`, `selection` |
 | Views | `app`, and the rest, which use `calendar`, `wording` and `paths` |
 

@@ -127,6 +127,8 @@ test "that holds for every pair of times that are close to each other or to midn
 
 // The corners, worked out by hand. Minute 540 is 09:00, and minute 1440 starts Saturday.
 test fate_of {
+  "1, 2026-09-04, 2026-09-05, 1:30", :repair             => :counted(0, 1530)
+  "VIP, Friday", :repair                                 => :dropped
   "1, 2026-09-04 09:00:40, 09:00:20", :session           => :counted(540, 1981)
   "1, 2026-09-04 00:00:20, 24:00", :repair               => :counted(0, 1440)
   "1, 2026-09-04 24:00, 01:00", :repair                  => :counted(1440, 1500)

@@ -165,3 +165,5 @@ pub fn Tally.shade(self) -> Shade {
 
 expect [0, 1, 15, 16, 45, 46, 60].map(lost => heat_shade(lost, 60))
   == [:calm, :heat1, :heat1, :heat2, :heat3, :heat4, :heat4]
+
+expect Tally { scattered: 29, full: 31 }.shade() == :crowded
