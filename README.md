@@ -63,6 +63,36 @@ repairs with no minute in the season. Each note gives how many there are, and th
 don't stop a save, and aren't lines left out. In the form they follow what's typed, up to some 500
 lines. Longer lists are only read when they're sent, and the notes say when they're out of date.
 
+## Keeping seats for groups
+
+"Try keeping seats for groups" replays the season with a "groups only" sign on some seats. A plan is
+its kept seats, the smallest party allowed there (2 to 10), and its weekdays and hours. With no kept
+seat there's no plan. An end at or before the start is on the next day, and those hours belong to the
+weekday on which they start.
+
+- **A visit** is one seat's unbroken stretch of sessions, touching or overlapping.
+- **A party** is the recorded visits at neighboring seats in a bank that start at most five minutes
+  apart, however long the chain, or else a lone visit. Its size is its number of seats.
+- **A party is asked to move** if it's too small, and any of its visits has a minute on a kept seat in
+  the plan's hours. Parties are asked in order of their first start, and then of their first seat.
+- **It moves whole,** with its times and order unchanged, to the first place in the floor's order
+  that's side by side in one bank, has no kept seat, and has each seat free for the visit that it
+  gets. Earlier moves count, and its own visits aren't in its way. With no such place it stays.
+  Nobody else is moved.
+- **Time won** is the arrivals that can sit together only with the plan, and **time given up** is
+  those that can only without it. The plan gains or loses the difference.
+- **The switch** shows the whole page "As recorded" or "With the plan". The counts of sessions and
+  repairs, and the notes, always describe what was pasted.
+- **"Compare banks"** tries each bank that's long enough for the group as the only kept seats. The
+  greatest net gain comes first, with ties in the floor's order. Changing the records, the group, the
+  stay or the plan's other settings stops it and clears its list.
+- **The plan is saved** with your records, by seat name, and forgotten with them. A seat that leaves
+  the rows leaves the plan. The sample has a plan of its own, which isn't saved.
+
+**The replay has limits.** It knows which seats stayed free for a whole visit, which nobody at the
+counter does. It guesses at parties, so strangers who sit down together are one, and a friend who's
+six minutes late isn't. And it assumes that players agree to move.
+
 ## What the brief left open
 
 - **Lost time is counted by arrival.** A group is imagined walking in at each minute. That minute is
