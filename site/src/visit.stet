@@ -1,0 +1,40 @@
+// A visit is one seat's unbroken stretch of sessions, touching or overlapping.
+import ./seat { Seat }
+import ./span { Span }
+
+pub data Visit { seat: Size, span: Span }
+
+pub spec fn covers(spans: [Span], minute: Int) -> Bool {
+  any span in spans { span.from <= minute < span.to }
+}
+
+// Whether each ends before the next starts, with time between them.
+pub spec fn are_spaced_out(spans: [Span]) -> Bool {
+  every later in 0..spans.size {
+    every earlier in 0..later { spans[earlier].to < spans[later].from }
+  }
+}
+
+// The times of a seat's visits, in order.
+pub fn visits_to(seat: Seat) -> List<Span> {
+  claim are_spaced_out(result)
+  claim every minute: Int { covers(result, minute) == covers(seat.sessions, minute) }
+
+  var joined = List<Span>()
+  for session in seat.sessions.sorted_by(it => it.from) {
+    if joined.last() is some(last) and session.from <= last.to {
+      joined[joined.size - 1] = Span { from: last.from, to: max(last.to, session.to) }
+    } else {
+      joined.push(session)
+    }
+  }
+
+  joined
+}
+
+test "sessions that touch or overlap are one visit, in any order" {
+  sessions =
+    [(30, 40), (0, 10), (10, 20), (12, 15), (21, 31)].map(((from, to)) => Span { from, to })
+  expect visits_to(Seat { name: "1", bank: 0, sessions })
+    == [Span { from: 0, to: 20 }, Span { from: 21, to: 40 }]
+}
