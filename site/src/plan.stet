@@ -1,0 +1,51 @@
+// Which seats are kept for groups, from whom, and when.
+import json { Json }
+import ./calendar { day, hour }
+import ./span { Span }
+
+pub type PartySize = Int where 2 <= it <= 10
+pub type StartHour = Int where 0 <= it <= 23
+pub type EndHour = Int where 0 <= it <= 24
+
+// Monday is 0.
+pub type Weekday = Int where 0 <= it <= 6
+
+// What the sign says. Hours that pass midnight belong to the day on which they start.
+pub data Terms {
+  smallest: PartySize = 5,
+  days: List<Weekday> = [0, 1, 2, 3, 4, 5, 6],
+  from: StartHour = 0,
+  to: EndHour = 24,
+}
+
+pub Terms is Json
+
+// Seats are kept by name, since the rows may change.
+pub data Plan { kept: List<Text> = [], terms: Terms = Terms {} }
+pub Plan is Json
+
+pub fn Terms.ends_next_day(self) -> Bool { @to <= @from }
+
+spec fn Terms.has_day(self, number: Int) -> Bool {
+  any weekday in @days { weekday == number.floor_mod(7) }
+}
+
+// Whether a minute is in the plan's hours, as a clock and a calendar would tell.
+pub spec fn Terms.applies_at(self, minute: Int) -> Bool {
+  today = minute.floor_div(24 * 60)
+  clock = minute.floor_mod(24 * 60)
+  if @from < @to { return @has_day(today) and @from * 60 <= clock < @to * 60 }
+  (@has_day(today) and @from * 60 <= clock) or (@has_day(today - 1) and clock < @to * 60)
+}
+
+pub fn Terms.applies_during(self, span: Span) -> Bool {
+  claim result == any minute in span.from..span.to { @applies_at(minute) }
+
+  (opens, closes) = (@from * hour, @to * hour + if @ends_next_day() { day } else { 0 })
+  for number in span.from.floor_div(day) - 1..=span.to.floor_div(day) {
+    hours = Span { from: number * day + opens, to: number * day + closes }
+    if @days.has(number.floor_mod(7)) and hours.overlaps(span) { return true }
+  }
+
+  false
+}
