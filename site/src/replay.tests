@@ -1,0 +1,207 @@
+import random
+import time
+import ./calendar { day, hour, time_label }
+import ./party { parties_of }
+import ./records { Records }
+
+const friday = calendar.midnight(time.Date { year: 2026, month: 9, day: 4 })
+
+// Where each visit that moved now is, and then how many parties moved and had to stay.
+fn moves(rows: Str, sessions: [Str], repairs: Str = "", terms: Terms = Terms {}) -> List<Text> {
+  pasted = Records {
+    rows,
+    sessions: sessions.join("\n").replace(": ", ", 2026-09-04 "),
+    repairs: repairs.replace(": ", ", 2026-09-04 "),
+  }
+
+  seats = (pasted.read().lounge() else panic("the records weren't read")).seats
+  parties = parties_of(seats)
+  replay = Replay(seats, parties, List.filled_by(seats.size, i => i < 5), terms)
+  var found = List<Text>()
+  for seat, spans in replay.newcomers(parties) {
+    for span in spans {
+      found.push("{seats[seat].name}: {time_label(span.from)}, {time_label(span.to)}")
+    }
+  }
+
+  found + ["{replay.moved} moved, {replay.stayed} stayed"]
+}
+
+test "a visit moves whole, to the first seat that's neither taken nor broken for a minute of it" {
+  (rows, repair) = ("1-5 | 6-8", "7: 12:00, 12:01")
+  others = ["3: 12:00, 14:00", "6: 17:59, 18:00"]
+  expect moves(rows, others + ["3: 14:00, 18:00"], repairs: repair)
+    == ["8: 12:00, 18:00", "1 moved, 0 stayed"]
+  expect moves(rows, others + ["3: 14:00, 18:00", "8: 15:00, 15:01"], repairs: repair)
+    == ["0 moved, 1 stayed"]
+  expect moves(rows, others + ["3: 14:01, 18:00", "8: 15:00, 15:01"], repairs: repair)
+    == ["6: 12:00, 14:00", "7: 14:01, 18:00", "2 moved, 0 stayed"]
+}
+
+test "a party moves side by side in one bank, unless it's large enough to stay" {
+  (rows, pair) = ("1-5 | 6 | 7-9", ["2: 12:00, 18:00", "3: 12:05, 17:00"])
+  expect moves(rows, pair) == ["7: 12:00, 18:00", "8: 12:05, 17:00", "1 moved, 0 stayed"]
+  expect moves(rows, pair, terms: Terms { smallest: 2 }) == ["0 moved, 0 stayed"]
+  expect moves(rows, ["2: 12:00, 18:00", "3: 12:06, 17:00"])
+    == ["6: 12:00, 18:00", "7: 12:06, 17:00", "2 moved, 0 stayed"]
+}
+
+test "a party's own visits aren't in its way" {
+  expect moves("1-7", ["5: 12:00, 18:00", "6: 12:00, 18:00"])
+    == ["6: 12:00, 18:00", "7: 12:00, 18:00", "1 moved, 0 stayed"]
+}
+
+test "a seat that an earlier party left can be given to a later one" {
+  sessions = ["5: 12:00, 18:00", "6: 12:00, 18:00", "1: 13:00, 14:00"]
+  expect moves("1-6 | 7-8", sessions)
+    == ["6: 13:00, 14:00", "7: 12:00, 18:00", "8: 12:00, 18:00", "2 moved, 0 stayed"]
+}
+
+test "of two parties that start together, the first on the floor gets the last seat" {
+  expect moves("1-5 | 6", ["4: 12:00, 13:00", "2: 12:00, 14:00"])
+    == ["6: 12:00, 14:00", "1 moved, 1 stayed"]
+}
+
+// The model follows the ticket's words minute by minute, and shares no code with the page. Its
+// minutes are the last half hour of a Friday and the first of a Saturday.
+const first_minute = friday + day - 30
+const minutes_modeled = 60
+
+data Guest { seat: Int, from: Int, to: Int, party: Int }
+data Modeled { guests: List<Guest>, was_at: List<Int>, moved: Int = 0, stayed: Int = 0 }
+
+fn is_during(spans: [Span], minute: Int) -> Bool {
+  spans.any(it => it.from <= first_minute + minute < it.to)
+}
+
+fn guests_of(seats: [Seat]) -> List<Guest> {
+  var guests = List<Guest>()
+  for seat, it in seats {
+    for minute in 0..minutes_modeled {
+      if not is_during(it.sessions, minute) { continue }
+      if is_during(it.sessions, minute - 1) {
+        guests[guests.size - 1].to += 1
+      } else {
+        guests.push(Guest { seat, from: minute, to: minute + 1, party: guests.size })
+      }
+    }
+  }
+
+  for a in 0..guests.size {
+    for b in 0..guests.size {
+      (one, other) = (copy guests[a], copy guests[b])
+      if other.seat != one.seat + 1 or seats[one.seat].bank != seats[other.seat].bank { continue }
+      if (one.from - other.from).abs() > 5 { continue }
+      for edit guest in guests {
+        if guest.party == other.party { guest.party = one.party }
+      }
+    }
+  }
+
+  guests
+}
+
+fn is_in_hours(terms: Terms, minute: Int) -> Bool {
+  var (weekday, clock) = if minute < 30 { (4, 23) } else { (5, 0) }
+  if terms.to <= terms.from and clock < terms.to { return terms.days.has(weekday - 1) }
+  terms.days.has(weekday) and terms.from <= clock and (terms.to <= terms.from or clock < terms.to)
+}
+
+fn model(seats: [Seat], kept: [Bool], terms: Terms) -> Modeled {
+  recorded = guests_of(seats)
+  var modeled = Modeled { guests: recorded, was_at: recorded.map(it => it.seat) }
+  var turns = List<(Int, Int, Int)>()
+  for party in Set.of(recorded.map(it => it.party)) {
+    members = recorded.filter(it => it.party == party)
+    turns.push((members.map(it => it.from).sorted()[0], members[0].seat, party))
+  }
+
+  for (_, first, party) in turns.sorted() {
+    members = recorded.filter(it => it.party == party)
+    size = Set.of(members.map(it => it.seat)).size
+    minutes = members.flat_map(it => List.filled_by(it.to - it.from, i => (it.seat, it.from + i)))
+    if size >= terms.smallest { continue }
+    if not minutes.any(((seat, minute)) => kept[seat] and is_in_hours(terms, minute)) { continue }
+    others = modeled.guests.filter(it => it.party != party)
+    shifts = List.filled_by(seats.size - size + 1, place => place - first)
+    found = shifts.first_where(shift => minutes.all(((was_at, minute)) => {
+      seat = was_at + shift
+      seats[seat].bank == seats[first + shift].bank
+        and not kept[seat]
+        and not is_during(seats[seat].repairs, minute)
+        and not others.any(it => it.seat == seat and it.from <= minute < it.to)
+    }))
+
+    if found is none { modeled.stayed += 1 } else { modeled.moved += 1 }
+    for edit guest in modeled.guests {
+      if guest.party == party { guest.seat += found else 0 }
+    }
+  }
+
+  modeled
+}
+
+fn draw_spans(edit rng: random.Rng, most: Int, longest: Int) -> List<Span> {
+  var spans = List<Span>()
+  for _ in 0..rng.below(most + 1) {
+    from = rng.below(minutes_modeled)
+    to = min(from + 1 + rng.below(longest), minutes_modeled)
+    spans.push(Span { from: first_minute + from, to: first_minute + to })
+  }
+
+  spans
+}
+
+fn spans_at(guests: [Guest], seat: Int) -> List<Span> {
+  guests
+    .filter(it => it.seat == seat)
+    .map(it => Span { from: first_minute + it.from, to: first_minute + it.to })
+    .sorted_by(it => it.from)
+}
+
+// Returns how many parties moved, and had to stay.
+fn expect_as_modeled(seed: Int) -> (Int, Int) {
+  var rng = random.new(seed), seats = List<Seat>(), kept = List<Bool>(), bank = 0
+  (most, longest) = (1 + rng.below(6), [3, 10, 30][rng.below(3)])
+  for i in 0..1 + rng.below(12) {
+    sessions = draw_spans(edit rng, most, longest)
+    seats.push(Seat { name: "{i}", bank, sessions, repairs: draw_spans(edit rng, 1, longest) })
+    kept.push(rng.below(3) == 0)
+    if rng.below(5) == 0 { bank += 1 }
+  }
+
+  var terms = Terms {
+    smallest: 2 + rng.below(5),
+    from: [0, 1, 23][rng.below(3)],
+    to: [0, 1, 23, 24][rng.below(4)],
+  }
+
+  left_out = 3 + rng.below(4)
+  terms.days.retain(weekday => weekday != left_out)
+
+  parties = parties_of(seats)
+  (replay, modeled) = (Replay(seats, parties, kept, terms), model(seats, kept, terms))
+  expect (replay.moved, replay.stayed) == (modeled.moved, modeled.stayed)
+  var newcomers = List<Guest>()
+  for i, guest in modeled.guests {
+    if guest.seat != modeled.was_at[i] { newcomers.push(guest) }
+  }
+
+  for i, spans in replay.newcomers(parties) {
+    expect replay.seats[i] == Seat { ..seats[i], sessions: spans_at(modeled.guests, i) }
+    expect spans.sorted_by(it => it.from) == spans_at(newcomers, i)
+  }
+
+  for minute in 0..minutes_modeled {
+    expect replay.seats.count(it => is_during(it.sessions, minute))
+      == seats.count(it => is_during(it.sessions, minute))
+  }
+
+  (replay.moved, replay.stayed)
+}
+
+test "a crowded hour agrees with the model, under any plan" {
+  set_time_limit(120s)
+  counts = List.filled_by(2000, seed => expect_as_modeled(seed))
+  expect counts.count(((moved, stayed)) => moved > 1 and stayed > 0) > 50
+}
