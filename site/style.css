@@ -17,6 +17,7 @@
   --full: light-dark(#7560e8, #9a86fd);
   --playing: light-dark(#aab4d1, #46557f);
   --broken: light-dark(#d92d52, #ff5f7e);
+  --kept: light-dark(#1470c8, #6cc4ff);
   --calm: light-dark(#d5ece6, #173a40);
   --heat-1: light-dark(#f7dfb5, #5b4d33);
   --heat-2: light-dark(#f0be70, #8f6b33);

@@ -3,6 +3,7 @@ import widgets/tooltips
 import ./arrival { Arrival }
 import ./group
 import ./notes { Notes }
+import ./planner { Planner }
 import ./ranking { Ranking }
 import ./seat_card { SeatCard }
 import ./selection
@@ -33,6 +34,7 @@ view Page() {
             <SeatBySeat/>
           </div>
           <Ranking/>
+          <Planner/>
           <Caveat/>
           if selection.is_open and selection.seat is some(seat) { <SeatCard seat={seat}/> }
         }

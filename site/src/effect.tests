@@ -1,4 +1,3 @@
-import ./party { parties_of }
 import ./plan { Terms }
 import ./replay { Replay }
 import ./sample { sample_season }
@@ -25,7 +24,7 @@ test "keeping A1 to A6 in the sample" {
   set_time_limit(120s)
   lounge = sample_season()
   kept = List.filled_by(lounge.seats.size, i => i < 6)
-  replay = Replay(lounge.seats, parties_of(lounge.seats), kept, Terms {})
+  replay = Replay(lounge.seats, kept, Terms {})
   expect (replay.moved, replay.stayed) == (679, 215)
   planned = Survey(replay.seats, lounge.season, 60)
   expect Verdict.all.map(it => total_label(planned.minutes_of(it, 5)))

@@ -38,3 +38,25 @@
 
 .desk:hover { filter: brightness(1.2); }
 .desk.in-run { box-shadow: 0 0 0 1.5px var(--foreground), 0 0 12px var(--together); }
+
+.pickable { --mark: var(--accent); }
+.desk.kept { border-top-color: var(--kept); }
+.pickable.kept { --mark: var(--kept); border-top-color: rgb(255 255 255 / 0.5); color: var(--background); }
+
+/* This is as wide as its bank's desks, with the gaps between them. */
+.whole-bank {
+  flex: var(--desks) 1 calc((var(--desks) - 1) * 3px);
+  min-width: 0;
+  max-width: calc(var(--desks) * (3rem + 3px) - 3px);
+  height: 1.5rem;
+  margin-top: 3px;
+  padding: 0;
+  border-radius: 0 0 8px 8px;
+  box-shadow: inset 0 0 0 1px var(--accent);
+  color: var(--muted-foreground);
+  font-size: 0.68rem;
+  text-align: center;
+}
+
+.whole-bank:hover { background: var(--accent); }
+.whole-bank[aria-pressed="true"] { background: none; box-shadow: inset 0 0 0 1px var(--kept); color: var(--kept); }

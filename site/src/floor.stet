@@ -1,14 +1,15 @@
 // The lounge from above.
-import ./layout { short_name }
+import ./layout { Row, short_name }
 import ./selection
 import ./source
+import ./trial
 import ./wording { percent }
 
 // In pixels. A floor that would need narrower desks scrolls sideways.
 const narrowest_desk = 22
 
-// `desk` draws the seat at a position.
-pub view Floor(desk: view(Size)) {
+// `desk` draws the seat at a position, and `below` draws what goes under a row's desks.
+pub view Floor(desk: view(Size), below: view(Row) = view(row) {}) {
   live widest = source.lounge.rows.map(row => row.width()).max() else 0
 
   <div class="floor">
@@ -20,11 +21,14 @@ pub view Floor(desk: view(Size)) {
         style.min-width="{@widest * narrowest_desk / 2}px"
       >
         <small aria-hidden="true">{row.name}</small>
-        <div class="banks" style.width="{percent(row.width(), @widest)}%">
-          for j, bank in row.banks key j {
-            if j > 0 { <span class="aisle"></span> }
-            for seat in bank { desk(seat) }
-          }
+        <div style.width="{percent(row.width(), @widest)}%">
+          <div class="banks">
+            for j, bank in row.banks key j {
+              if j > 0 { <span class="aisle"></span> }
+              for seat in bank { desk(seat) }
+            }
+          </div>
+          below(row)
         </div>
       </div>
     }
@@ -44,4 +48,39 @@ pub view Desk(seat: Size, note: Str, ...button) {
   >
     {short_name(@name)}
   </button>
+}
+
+// The floor on which the plan's seats are picked.
+pub view SeatPicker() {
+  <Floor>
+    view desk(seat) {
+      found = source.lounge.seats.get(seat) else return
+      <button
+        class="plain desk pickable"
+        class.kept={trial.is_kept(seat)}
+        aria-label="Keep seat {found.name}"
+        aria-pressed={trial.is_kept(seat)}
+        data-tip={found.name}
+        on.click={trial.toggle([seat])}
+      >
+        {short_name(found.name)}
+      </button>
+    }
+    view below(row) {
+      <div class="banks">
+        for j, bank in row.banks key j {
+          if j > 0 { <span class="aisle"></span> }
+          <button
+            class="plain whole-bank"
+            style.--desks="{bank.size}"
+            aria-label="Keep all of bank {source.lounge.bank_label(bank)}"
+            aria-pressed={bank.all(seat => trial.is_kept(seat))}
+            on.click={trial.toggle(bank)}
+          >
+            "All"
+          </button>
+        }
+      </div>
+    }
+  </Floor>
 }

@@ -65,3 +65,9 @@ pub fn style_of(tab: BrowserTab, selector: Str) -> Text {
   style = (tab.attribute(css(selector), "style") else "").replace(" ", "")
   style.split(';').list().filter(part => part != "").sorted().join(";")
 }
+
+// Most tests of plans have these rows, and keep the first bank.
+pub const two_banks = "1-5 | 6-8"
+pub const first_bank = "Keep all of bank 1 to 5"
+
+pub fn kept_seats(tab: BrowserTab) -> Text { tab.texts(css(".planner .desk.kept")).join(" ") }

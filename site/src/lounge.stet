@@ -15,6 +15,11 @@ pub fn Lounge.longest_bank(self) -> Int {
   @rows.flat_map(row => row.banks.map(bank => bank.size)).max() else 0
 }
 
+pub fn Lounge.bank_label(self, bank: [Size]) -> Text {
+  (first, last) = (@seats[bank[0]].name, @seats[bank[bank.size - 1]].name)
+  if bank.size == 1 { first } else { "{first} to {last}" }
+}
+
 pub fn Lounge.contents(self) -> Text {
   sessions = @seats.sum(seat => seat.sessions.size).with_noun("session", "sessions")
   repairs = @seats.sum(seat => seat.repairs.size).with_noun("repair", "repairs")

@@ -1,5 +1,5 @@
 // A season as it would have been with some seats kept for groups.
-import ./party { Party }
+import ./party { Party, parties_of }
 import ./plan { Terms }
 import ./seat { Seat }
 import ./seating { Seating }
@@ -9,6 +9,8 @@ import ./visit { visits_to }
 pub data Replay {
   // Each of their sessions is a whole visit.
   seats: Frozen<List<Seat>>,
+  // These are as recorded.
+  parties: List<Party>,
   // Each party's first seat, whether or not it moved.
   places: List<Size>,
   moved: Int,
@@ -17,9 +19,10 @@ pub data Replay {
 }
 
 // `kept` has an answer for each seat.
-pub fn Replay.new(seats: [Seat], parties: [Party], kept: [Bool], terms: Terms) -> Replay {
+pub fn Replay.new(seats: [Seat], kept: [Bool], terms: Terms) -> Replay {
   require kept.size == seats.size
 
+  parties = parties_of(seats)
   var seating = Seating(seats.map(seat => visits_to(seat)))
   var places = List<Size>(), moved = 0, stayed = 0
   for party in parties {
@@ -36,7 +39,7 @@ pub fn Replay.new(seats: [Seat], parties: [Party], kept: [Bool], terms: Terms) -
   }
 
   reseated = List.filled_by(seats.size, i => Seat { ..seats[i], sessions: seating.taken[i] })
-  Replay { seats: Frozen.of(reseated), places, moved, stayed }
+  Replay { seats: Frozen.of(reseated), parties, places, moved, stayed }
 }
 
 fn is_asked(party: Party, kept: [Bool], terms: Terms) -> Bool {
@@ -73,9 +76,9 @@ fn will_do(seats: [Seat], kept: [Bool], seating: Seating, party: Party, place: S
 }
 
 // For each seat, the visits that were moved to it.
-pub fn Replay.newcomers(self, parties: [Party]) -> List<List<Span>> {
+pub fn Replay.newcomers(self) -> List<List<Span>> {
   var found = List.filled(@seats.size, List<Span>())
-  for i, party in parties {
+  for i, party in @parties {
     place = @places[i]
     if place == party.first { continue }
     for visit in party.visits { found[place + visit.seat - party.first].push(visit.span) }

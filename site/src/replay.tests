@@ -1,7 +1,6 @@
 import random
 import time
 import ./calendar { day, hour, time_label }
-import ./party { parties_of }
 import ./records { Records }
 
 const friday = calendar.midnight(time.Date { year: 2026, month: 9, day: 4 })
@@ -15,10 +14,9 @@ fn moves(rows: Str, sessions: [Str], repairs: Str = "", terms: Terms = Terms {})
   }
 
   seats = (pasted.read().lounge() else panic("the records weren't read")).seats
-  parties = parties_of(seats)
-  replay = Replay(seats, parties, List.filled_by(seats.size, i => i < 5), terms)
+  replay = Replay(seats, List.filled_by(seats.size, i => i < 5), terms)
   var found = List<Text>()
-  for seat, spans in replay.newcomers(parties) {
+  for seat, spans in replay.newcomers() {
     for span in spans {
       found.push("{seats[seat].name}: {time_label(span.from)}, {time_label(span.to)}")
     }
@@ -179,15 +177,14 @@ fn expect_as_modeled(seed: Int) -> (Int, Int) {
   left_out = 3 + rng.below(4)
   terms.days.retain(weekday => weekday != left_out)
 
-  parties = parties_of(seats)
-  (replay, modeled) = (Replay(seats, parties, kept, terms), model(seats, kept, terms))
+  (replay, modeled) = (Replay(seats, kept, terms), model(seats, kept, terms))
   expect (replay.moved, replay.stayed) == (modeled.moved, modeled.stayed)
   var newcomers = List<Guest>()
   for i, guest in modeled.guests {
     if guest.seat != modeled.was_at[i] { newcomers.push(guest) }
   }
 
-  for i, spans in replay.newcomers(parties) {
+  for i, spans in replay.newcomers() {
     expect replay.seats[i] == Seat { ..seats[i], sessions: spans_at(modeled.guests, i) }
     expect spans.sorted_by(it => it.from) == spans_at(newcomers, i)
   }

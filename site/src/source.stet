@@ -1,6 +1,7 @@
 // The lounge that the page shows: the owner's, which is kept in this browser, or else the sample.
 import storage
 import ./lounge { Lounge }
+import ./plan { Plan }
 import ./records { Records }
 import ./sample { sample_season }
 
@@ -9,6 +10,7 @@ const own_key = "own"
 // A year of sessions is too large for a `storage.slot`.
 live store = storage.records<Records>("records")
 var prefers_sample = false
+pub var plan = Plan {}
 
 pub live is_loading = @store.is_loading
 pub live saved: Records? = @store.all.get(own_key)?.as_in_the_form()
@@ -31,3 +33,5 @@ pub fn save(take pasted: Records) {
 pub fn forget() { @store.remove(own_key) }
 
 pub fn show_sample(is_wanted: Bool) { @prefers_sample = is_wanted }
+
+pub fn set_plan(take changed: Plan) { @plan = changed }

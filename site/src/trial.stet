@@ -1,0 +1,27 @@
+// The plan that the owner is trying, and the season as it would have been with it.
+import ./layout { are_named }
+import ./plan { Plan, Terms }
+import ./replay { Replay }
+import ./source
+
+pub live terms = source.plan.terms
+pub live kept = are_named(source.lounge.seats, source.plan.kept)
+
+// With no kept seat there's no plan.
+pub live has_plan = @kept.has(true)
+pub live replay: Replay? = if @has_plan { Replay(source.lounge.seats, @kept, @terms) } else { none }
+
+pub fn is_kept(seat: Size) -> Bool { @kept.get(seat) == true }
+
+// Keeps all these seats, or lets them go if they're all kept already.
+pub fn toggle(seats: [Size]) {
+  is_wanted = not seats.all(seat => is_kept(seat))
+  all = List.filled_by(@kept.size, seat => Size(seat))
+  keep_only(all.filter(seat => if seats.has(seat) { is_wanted } else { is_kept(seat) }))
+}
+
+pub fn keep_only(seats: [Size]) {
+  source.set_plan(Plan { ..source.plan, kept: seats.map(seat => source.lounge.seats[seat].name) })
+}
+
+pub fn set_terms(take changed: Terms) { source.set_plan(Plan { ..source.plan, terms: changed }) }
