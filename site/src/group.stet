@@ -1,9 +1,11 @@
 // The group that the owner is asking about, and what the season holds for it.
 import ./blame
+import ./effect { Effect }
 import ./seat { Stay }
 import ./source
 import ./span { join_minutes }
 import ./survey { Survey }
+import ./trial
 import ./verdict { GroupSize }
 
 pub const sizes: List<GroupSize> = [2, 3, 4, 5, 6, 7, 8, 9, 10]
@@ -14,6 +16,9 @@ pub var stay: Stay = 60
 
 // A survey serves every size, so only a change of stay or of records repeats it.
 pub live survey = Survey(source.lounge.seats, source.lounge.season, @stay)
+pub live planned = trial.replay.map(it => Survey(it.seats, source.lounge.season, @stay))
+pub live effect = @planned.map(it => Effect(@survey, it, @size))
+
 pub live losses = @survey.losses(@size)
 pub live ranking = blame.rank(source.lounge.seats, @losses, @stay)
 

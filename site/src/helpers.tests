@@ -71,3 +71,6 @@ pub const two_banks = "1-5 | 6-8"
 pub const first_bank = "Keep all of bank 1 to 5"
 
 pub fn kept_seats(tab: BrowserTab) -> Text { tab.texts(css(".planner .desk.kept")).join(" ") }
+
+// The time won and given up, and the parties that moved and had to stay.
+pub fn plan_figures(tab: BrowserTab) -> List<Text> { tab.texts(css(".figures dd")) }

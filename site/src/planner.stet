@@ -1,6 +1,7 @@
 // Where the owner picks seats to keep for groups, and the terms on which they're kept.
 import ./calendar { weekdays }
 import ./floor { SeatPicker }
+import ./outcome { PlanOutcome }
 import ./plan { EndHour, PartySize, StartHour, Terms, Weekday }
 import ./trial
 
@@ -34,6 +35,7 @@ pub view Planner() {
       </div>
       <div class="side">
         <Settings terms={trial.terms}/>
+        <PlanOutcome/>
       </div>
     </div>
   </section>
