@@ -18,6 +18,8 @@
   --playing: light-dark(#aab4d1, #46557f);
   --broken: light-dark(#d92d52, #ff5f7e);
   --kept: light-dark(#1470c8, #6cc4ff);
+  --kept-sign: repeating-linear-gradient(135deg, light-dark(#0d1020, #fff) 0 3px, #1470c8 3px 6px);
+  --moved: #2b86e0;
   --calm: light-dark(#d5ece6, #173a40);
   --heat-1: light-dark(#f7dfb5, #5b4d33);
   --heat-2: light-dark(#f0be70, #8f6b33);
@@ -26,7 +28,7 @@
 
   --side-width: 27rem;
   --page-margin: max(clamp(0.75rem, 2.5vw, 2rem), (100% - 84rem) / 2);
-  scroll-padding-top: 6.5rem;
+  scroll-padding-block: 6.5rem 3.5rem;
 }
 
 h1, h2, h3, p { margin: 0; }
@@ -35,7 +37,7 @@ main {
   display: grid;
   grid-template-columns: minmax(0, 1fr);
   gap: 1.25rem;
-  padding: 1rem var(--page-margin) 3rem;
+  padding: 1rem var(--page-margin) 4rem;
 }
 
 .panel {
@@ -65,6 +67,8 @@ main {
 .is-playing { --mark: var(--playing); }
 .is-soon { --mark: repeating-linear-gradient(135deg, var(--playing) 0 3px, var(--calm) 3px 6px); }
 .is-broken { --mark: var(--broken); }
+.is-moved { --mark: var(--moved); }
+.key.kept { --mark: var(--kept-sign); }
 
 .is-heat {
   --mark: linear-gradient(90deg, var(--heat-1) 25%, var(--heat-2) 0 50%, var(--heat-3) 0 75%, var(--heat-4) 0);

@@ -8,11 +8,12 @@ import ./runs { Run }
 import ./scene { Scene, SeatState, scene_at, state_of }
 import ./selection
 import ./source
+import ./trial
 import ./wording { verdict_label }
 
 pub view Arrival() {
   live found = scene_at(group.survey, group.size, position.cursor)
-  live states = source.lounge.seats.map(seat => state_of(seat, position.cursor, group.stay))
+  live states = group.survey.seats.map(seat => state_of(seat, position.cursor, group.stay))
 
   <section class="panel arrival">
     <header>
@@ -45,6 +46,7 @@ pub view Arrival() {
       for state in SeatState.all { <span class="key is-{state.name}">{state.label}</span> }
       <span class="key is-scattered">"Breaks a run"</span>
       <span class="key is-free longest">"Longest run"</span>
+      if trial.is_shown { <span class="key kept">"Kept for groups"</span> }
     </div>
     <p class="story">{story(@found)}</p>
   </section>

@@ -39,9 +39,11 @@
 .desk:hover { filter: brightness(1.2); }
 .desk.in-run { box-shadow: 0 0 0 1.5px var(--foreground), 0 0 12px var(--together); }
 
+/* A kept desk has a sign for its monitor, whatever its own color. */
+.desk.kept { border-top: 0; padding-top: 4px; background: var(--kept-sign) top / 100% 7px no-repeat, var(--mark); }
+
 .pickable { --mark: var(--accent); }
-.desk.kept { border-top-color: var(--kept); }
-.pickable.kept { --mark: var(--kept); border-top-color: rgb(255 255 255 / 0.5); color: var(--background); }
+.pickable.kept { --mark: var(--kept); color: var(--background); }
 
 /* This is as wide as its bank's desks, with the gaps between them. */
 .whole-bank {

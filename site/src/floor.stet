@@ -38,11 +38,14 @@ pub view Floor(desk: view(Size), below: view(Row) = view(row) {}) {
 // A class on the desk gives its color, and `note` says what that means.
 pub view Desk(seat: Size, note: Str, ...button) {
   live name = source.lounge.seats.get(seat)?.name else ""
+  live is_marked = trial.is_shown and trial.is_kept(seat)
+  live label = if @is_marked { "{@name}: {note} (kept for groups)" } else { "{@name}: {note}" }
 
   <button
     class="plain desk"
-    aria-label="{@name}: {note}"
-    data-tip="{@name}: {note}"
+    class.kept={@is_marked}
+    aria-label={@label}
+    data-tip={@label}
     on.click={selection.open(seat)}
     ...
   >

@@ -15,12 +15,14 @@ pub var size: GroupSize = 5
 pub var stay: Stay = 60
 
 // A survey serves every size, so only a change of stay or of records repeats it.
-pub live survey = Survey(source.lounge.seats, source.lounge.season, @stay)
+pub live recorded = Survey(source.lounge.seats, source.lounge.season, @stay)
 pub live planned = trial.replay.map(it => Survey(it.seats, source.lounge.season, @stay))
-pub live effect = @planned.map(it => Effect(@survey, it, @size))
+pub live effect = @planned.map(it => Effect(@recorded, it, @size))
 
+// The season that the page is showing.
+pub live survey = if trial.is_shown and @planned is some(found) { found } else { @recorded }
 pub live losses = @survey.losses(@size)
-pub live ranking = blame.rank(source.lounge.seats, @losses, @stay)
+pub live ranking = blame.rank(@survey.seats, @losses, @stay)
 
 // A spell is an unbroken stretch of lost time.
 pub live spells = join_minutes(@losses.map(loss => loss.minute))

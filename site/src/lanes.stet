@@ -7,6 +7,7 @@ import ./position
 import ./selection
 import ./source
 import ./span { Span }
+import ./trial
 
 live labels = labels_for(source.lounge.seats)
 
@@ -41,9 +42,12 @@ pub view Lanes() {
 // `spells` are the times when this seat broke a run.
 pub view Lane(seat: Size, spells: [Span], shown: Span) {
   <svg class="lane" viewBox="0 0 {shown.minutes()} 1" preserveAspectRatio="none" aria-hidden="true">
-    if source.lounge.seats.get(seat) is some(found) {
+    if group.survey.seats.get(seat) is some(found) {
       <path class="is-playing" d={paths.bars(found.sessions, shown)}/>
       <path class="is-broken" d={paths.bars(found.repairs, shown)}/>
+    }
+    if trial.newcomers.get(seat) is some(moved) {
+      <path class="is-moved" d={paths.bars(moved, shown)}/>
     }
     <path
       class="is-scattered"
@@ -56,6 +60,7 @@ pub view Lane(seat: Size, spells: [Span], shown: Span) {
 pub view LaneKeys() {
   <div class="keys">
     <span class="key is-playing">"In use"</span>
+    if trial.is_shown { <span class="key is-moved">"Moved here"</span> }
     <span class="key is-broken">"Broken"</span>
     <span class="key is-scattered">"Breaks a run"</span>
   </div>

@@ -56,7 +56,7 @@ view Gain(minutes: Int) {
 view Totals(planned: Survey) {
   live lines = Verdict.all.map(verdict => Line {
     name: verdict_label(verdict),
-    recorded: total_label(group.survey.minutes_of(verdict, group.size)),
+    recorded: total_label(group.recorded.minutes_of(verdict, group.size)),
     planned: total_label(planned.minutes_of(verdict, group.size)),
   })
 

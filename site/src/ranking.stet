@@ -7,6 +7,7 @@ import ./group
 import ./heat { heat_shade }
 import ./selection
 import ./source
+import ./trial
 import ./wording { percent, percent_label, total_label }
 
 data Line { place: Int, seat: Size, name: Text, minutes: Int, for_repair: Int }
@@ -117,6 +118,7 @@ view BlameMap(most: Int) {
     <div class="keys">
       <span class="key shade-calm">"Never"</span>
       <span class="key is-heat">"Up to {total_label(most)}"</span>
+      if trial.is_shown { <span class="key kept">"Kept for groups"</span> }
     </div>
     <small class="muted">
       "Several seats can each break a run in the same minute, so their times don't add up to the total."

@@ -14,3 +14,6 @@
 .days span { padding-left: 0.3em; border-left: 1px solid var(--accent); }
 
 footer { display: flex; flex-wrap: wrap; align-items: center; gap: 0.5rem; }
+
+/* The card covers the page's switch, and a long season scrolls. */
+.card-switch { position: sticky; top: 0; z-index: 1; width: fit-content; margin-bottom: 0.6rem; }

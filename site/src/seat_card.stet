@@ -8,6 +8,8 @@ import ./position
 import ./selection
 import ./source
 import ./span { Span }
+import ./trial
+import ./view_switch { ViewSwitch }
 import ./wording { total_label }
 
 pub view SeatCard(seat: Size) {
@@ -18,10 +20,16 @@ pub view SeatCard(seat: Size) {
   found = source.lounge.seats.get(seat) else return
 
   <dialog.Dialog class="seat-card" aria-label="Seat {found.name}" on.close={selection.close()}>
+    if trial.has_plan {
+      <div class="card-switch"><ViewSwitch/></div>
+    }
     <hgroup>
       <h2>"Seat {found.name}"</h2>
       <p>
         "{found.sessions.size.with_noun("session", "sessions")} and {found.repairs.size.with_noun("repair", "repairs")}"
+        if trial.newcomers.get(seat) is some(moved) {
+          " as recorded. The plan moves {moved.size.with_noun("visit", "visits")} here."
+        }
       </p>
     </hgroup>
     if @culprit is some(culprit) and @longest is some(longest) {

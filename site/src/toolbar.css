@@ -34,6 +34,11 @@
 .sizes button:hover { background: var(--accent); }
 .sizes button[aria-pressed="true"] { background: var(--foreground); color: var(--background); }
 
+/* Where the bar has no room, the switch floats at the window's foot, so it moves nothing as it appears. */
+@media (max-width: 68rem) {
+  .page-switch { position: fixed; bottom: 0.6rem; left: 50%; translate: -50%; }
+}
+
 @media (max-width: 50rem) {
   .toolbar { column-gap: 0.5rem; }
   .name svg { width: 2rem; }

@@ -1,6 +1,8 @@
 // The bar that stays at the top, so the group can be changed from anywhere on the page.
 import ./calendar { duration_label }
 import ./group
+import ./trial
+import ./view_switch { ViewSwitch }
 
 pub view Toolbar() {
   <header class="toolbar">
@@ -12,6 +14,9 @@ pub view Toolbar() {
       </svg>
       "Seats Side by Side"
     </span>
+    if trial.has_plan {
+      <div class="page-switch"><ViewSwitch/></div>
+    }
     <div class="choice" role="group" aria-label="Group size">
       <span>"Group of"</span>
       <div class="sizes">

@@ -11,6 +11,22 @@ pub live kept = are_named(source.lounge.seats, source.plan.kept)
 pub live has_plan = @kept.has(true)
 pub live replay: Replay? = if @has_plan { Replay(source.lounge.seats, @kept, @terms) } else { none }
 
+// The page shows the season either as recorded or with the plan.
+var wants_plan = false
+pub live is_shown = @wants_plan and @has_plan
+
+// For each seat, the visits that are shown as moved to it.
+pub live newcomers = if @is_shown and @replay is some(found) { found.newcomers() } else { [] }
+
+// The next plan starts from what's showing by then, which is the records.
+task return_to_records {
+  run while not @has_plan
+
+  @wants_plan = false
+}
+
+pub fn show(is_wanted: Bool) { @wants_plan = is_wanted }
+
 pub fn is_kept(seat: Size) -> Bool { @kept.get(seat) == true }
 
 // Keeps all these seats, or lets them go if they're all kept already.
