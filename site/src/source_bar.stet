@@ -34,7 +34,7 @@ pub view SourceBar() {
   action forget() {
     skip if running
 
-    detail = "This removes your rows, sessions and repairs from this browser."
+    detail = "This removes your rows, sessions, repairs and plan from this browser."
     if await dialog.confirm(
       "Forget your records?",
       detail: detail,
