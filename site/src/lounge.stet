@@ -15,6 +15,8 @@ pub fn Lounge.longest_bank(self) -> Int {
   @rows.flat_map(row => row.banks.map(bank => bank.size)).max() else 0
 }
 
+pub fn Lounge.banks(self) -> List<List<Size>> { @rows.flat_map(row => row.banks) }
+
 pub fn Lounge.bank_label(self, bank: [Size]) -> Text {
   (first, last) = (@seats[bank[0]].name, @seats[bank[bank.size - 1]].name)
   if bank.size == 1 { first } else { "{first} to {last}" }

@@ -1,5 +1,6 @@
 // Where the owner picks seats to keep for groups, and the terms on which they're kept.
 import ./calendar { weekdays }
+import ./comparison { Comparison }
 import ./floor { SeatPicker }
 import ./outcome { PlanOutcome }
 import ./plan { EndHour, PartySize, StartHour, Terms, Weekday }
@@ -38,6 +39,7 @@ pub view Planner() {
         <PlanOutcome/>
       </div>
     </div>
+    <Comparison/>
   </section>
 }
 

@@ -36,6 +36,10 @@ pub fn toggle(seats: [Size]) {
   keep_only(all.filter(seat => if seats.has(seat) { is_wanted } else { is_kept(seat) }))
 }
 
+pub fn keeps_only(seats: [Size]) -> Bool {
+  @kept.count(it => it) == seats.size and seats.all(seat => is_kept(seat))
+}
+
 pub fn keep_only(seats: [Size]) {
   source.set_plan(Plan { ..source.plan, kept: seats.map(seat => source.lounge.seats[seat].name) })
 }

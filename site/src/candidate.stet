@@ -1,0 +1,37 @@
+// A bank that's tried as the only kept seats.
+import ./effect { Effect }
+import ./plan { Terms }
+import ./replay { Replay }
+import ./survey { Survey }
+import ./verdict { GroupSize }
+
+pub data Candidate { bank: List<Size>, effect: Effect, moved: Int }
+
+pub fn Candidate.new(recorded: Survey, bank: [Size], size: GroupSize, terms: Terms) -> Candidate {
+  kept = List.filled_by(recorded.seats.size, seat => bank.has(seat))
+  replay = Replay(recorded.seats, kept, terms)
+  planned = Survey(replay.seats, recorded.season, recorded.stay)
+  Candidate { bank, effect: Effect(recorded, planned, size), moved: replay.moved }
+}
+
+// The greatest net gain comes first, and ties are in the floor's order.
+pub fn best_first(tried: [Candidate]) -> List<Candidate> {
+  claim is_permutation(result, tried)
+  claim every i in 1..result.size {
+    (one, next) = (result[i - 1], result[i])
+    ahead = (one.effect.won - one.effect.given_up) - (next.effect.won - next.effect.given_up)
+    ahead > 0 or (ahead == 0 and (one.bank.first() else 0) <= (next.bank.first() else 0))
+  }
+
+  tried.sorted_by(it => (-it.effect.gain(), it.bank.first() else 0))
+}
+
+test "banks are ranked by net gain, and not by time won" {
+  tried = [(0, 9, 8), (1, 0, 1), (2, 4, 0), (3, 1, 0)].map(((seat, won, given_up)) => Candidate {
+    bank: [Size(seat)],
+    effect: Effect { won, given_up },
+    moved: 0,
+  })
+
+  expect best_first(tried).map(it => it.bank[0]) == [2, 0, 3, 1]
+}
