@@ -13,3 +13,4 @@
 
 .comparison :global(:is(th, td)) { padding-inline: 0.45rem; }
 .comparison :global(th), .row-link { white-space: normal; overflow-wrap: anywhere; }
+.row-link { color: var(--primary-text); text-decoration: underline; }

@@ -9,7 +9,7 @@ import ./wording { percent }
 const narrowest_desk = 22
 
 // `desk` draws the seat at a position, and `below` draws what goes under a row's desks.
-pub view Floor(desk: view(Size), below: view(Row) = view(row) {}) {
+pub view Floor(desk: view(Size), below: view(Row) = view(_) {}) {
   live widest = source.lounge.rows.map(row => row.width()).max() else 0
 
   <div class="floor">
