@@ -2,6 +2,7 @@
 import ./calendar { hour }
 import ./seat { Seat, Stay, rule_out }
 import ./span { Span }
+import ./visit { seats_in_use }
 
 pub const shortest_break = 5 * hour
 
@@ -100,4 +101,15 @@ pub fn judged_arrivals(seats: [Seat], season: Span, breaks: [Span], stay: Stay) 
   }
 
   judged
+}
+
+// Breaks depend on when someone played, and not on where.
+pub proof fn breaks_ignore_seating(a: [Seat], b: [Seat], season: Span) {
+  require every minute: Int { seats_in_use(a, minute) == seats_in_use(b, minute) }
+  claim every minute: Int {
+    is_in_a_break(a, season, minute) == is_in_a_break(b, season, minute)
+  }
+
+  prove every minute: Int { is_quiet(a, minute) == (seats_in_use(a, minute) == 0) }
+  prove every minute: Int { is_quiet(b, minute) == (seats_in_use(b, minute) == 0) }
 }

@@ -41,11 +41,25 @@ pub spec fn Terms.applies_at(self, minute: Int) -> Bool {
 pub fn Terms.applies_during(self, span: Span) -> Bool {
   claim result == any minute in span.from..span.to { @applies_at(minute) }
 
-  (opens, closes) = (@from * hour, @to * hour + if @ends_next_day() { day } else { 0 })
-  for number in span.from.floor_div(day) - 1..=span.to.floor_div(day) {
-    hours = Span { from: number * day + opens, to: number * day + closes }
-    if @days.has(number.floor_mod(7)) and hours.overlaps(span) { return true }
+  for number in span.from.floor_div(day) - 1..span.to.floor_div(day) + 1 {
+    invariant every minute in span.from..span.to {
+      if @applies_at(minute) { @opening_day(minute) >= number }
+    }
+
+    from = number * day + @from * hour
+    to = number * day + @to * hour + if @ends_next_day() { day } else { 0 }
+    prove every minute: Int {
+      (@applies_at(minute) and @opening_day(minute) == number)
+        == (@has_day(number) and from <= minute < to)
+    }
+
+    if @days.has(number.floor_mod(7)) and span.overlaps(Span { from, to }) {
+      prove @applies_at(max(from, span.from))
+      return true
+    }
   }
 
   false
 }
+
+spec fn Terms.opening_day(self, minute: Int) -> Int { (minute - @from * 60).floor_div(24 * 60) }

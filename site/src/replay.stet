@@ -1,62 +1,223 @@
 // A season as it would have been with some seats kept for groups.
-import ./party { Party, parties_of }
+import ./banks { is_same_floor }
+import ./breaks { breaks_ignore_seating, is_in_a_break }
+import ./party { Party, are_separate, is_in_any, parties_of }
 import ./plan { Terms }
 import ./seat { Seat }
-import ./seating { Seating }
+import ./seating { Seating, are_in_order }
 import ./span { Span }
-import ./visit { visits_to }
+import ./visit { Visit, are_all_apart, seats_in_use, visits_to }
 
 pub data Replay {
   // Each of their sessions is a whole visit.
   seats: Frozen<List<Seat>>,
-  // These are as recorded.
-  parties: List<Party>,
-  // Each party's first seat, whether or not it moved.
-  places: List<Size>,
+  // The same parties in the same order, as they sat and as they would have.
+  recorded: List<Party>,
+  seated: List<Party>,
   moved: Int,
   // The parties that were asked to move, and had nowhere to go.
   stayed: Int,
+}
+
+spec fn must_be_asked(party: Party, kept: [Bool], terms: Terms) -> Bool {
+  party.size < terms.smallest and any it in party.visits {
+    it.seat < kept.size
+      and kept[it.seat]
+      and any minute in it.span.from..it.span.to { terms.applies_at(minute) }
+  }
+}
+
+// Whether the party could be put at `place`, if nobody else were there: side by side in one bank,
+// with no kept seat, and no computer that's broken during the visit that it gets.
+spec fn is_allowed(seats: [Seat], kept: [Bool], party: Party, place: Int) -> Bool {
+  0 <= place < seats.size and place + party.size <= seats.size and every it in party.visits {
+    seat = place + it.seat - party.first
+    0 <= seat < min(seats.size, kept.size)
+      and seats[seat].bank == seats[place].bank
+      and not kept[seat]
+      and not seats[seat].is_ever_broken(it.span.from, it.span.to - it.span.from)
+  }
+}
+
+// Nobody is parted from their party. It only moves if it's asked, and to a place that's allowed.
+spec fn is_fair(seats: [Seat], kept: [Bool], terms: Terms, was: Party, now: Party) -> Bool {
+  now.is_same_as(was)
+    and if now.first != was.first {
+      must_be_asked(was, kept, terms) and is_allowed(seats, kept, was, now.first)
+    }
 }
 
 // `kept` has an answer for each seat.
 pub fn Replay.new(seats: [Seat], kept: [Bool], terms: Terms) -> Replay {
   require kept.size == seats.size
 
-  parties = parties_of(seats)
+  // A plan only changes where people sit.
+  claim is_same_floor(result.seats, seats)
+  claim every i, seat in result.seats { seat.repairs == seats[i].repairs }
+  claim every minute: Int {
+    seats_in_use(result.seats, minute) == seats_in_use(seats, minute)
+  }
+
+  // So both seasons leave out the same breaks.
+  claim every season: Span {
+    every minute: Int {
+      is_in_a_break(result.seats, season, minute) == is_in_a_break(seats, season, minute)
+    }
+  } by {
+    breaks_ignore_seating(result.seats, seats, season)
+  }
+
+  claim result.recorded == parties_of(seats) and result.seated.size == result.recorded.size
+  claim every i, was in result.recorded { is_fair(seats, kept, terms, was, result.seated[i]) }
+
+  // The seats have just those parties' visits, and nobody is on a seat that someone else has.
+  claim every visit: Visit {
+    is_in_any(result.seated, visit)
+      == (visit.seat < seats.size and result.seats[visit.seat].sessions.has(visit.span))
+  }
+
+  claim are_separate(result.seated) and every seat in result.seats { are_in_order(seat.sessions) }
+
+  claim result.moved == range_list(0, result.recorded.size)
+    .count(i => result.seated[i].first != result.recorded[i].first)
+  claim result.moved + result.stayed
+    == result.recorded.count(party => must_be_asked(party, kept, terms))
+
+  recorded = parties_of(seats)
   var seating = Seating(seats.map(seat => visits_to(seat)))
-  var places = List<Size>(), moved = 0, stayed = 0
-  for party in parties {
-    if not is_asked(party, kept, terms) {
-      places.push(party.first)
-      continue
+  var seated = recorded, moved = 0, stayed = 0
+  spec at_first = seating
+  prove every minute: Int { seating.in_use_at(minute) == seats_in_use(seats, minute) }
+  for i, party in recorded {
+    invariant seating.taken.size == seats.size and seated.size == recorded.size
+    invariant every minute: Int { seating.in_use_at(minute) == at_first.in_use_at(minute) }
+    invariant are_separate(seated) and every it: Visit { seating.has(it) == is_in_any(seated, it) }
+    invariant every later in i..recorded.size { seated[later] == recorded[later] }
+    invariant every earlier in 0..i {
+      is_fair(seats, kept, terms, recorded[earlier], seated[earlier])
     }
 
-    stand_up(edit seating, party)
-    place = first_place(seats, kept, seating, party) else party.first
-    sit_down(edit seating, party, place)
-    places.push(place)
-    if place == party.first { stayed += 1 } else { moved += 1 }
+    invariant moved == range_list(0, i).count(it => seated[it].first != recorded[it].first)
+    invariant moved + stayed == recorded[..i].count(it => must_be_asked(it, kept, terms))
+
+    if not is_asked(party, kept, terms) { continue }
+    spec (parties_before, seating_before) = (seated, seating)
+    seated[i] = reseat(seats, kept, edit seating, party)
+    proof others_sit_still(parties_before, seating_before, seated, seating, i)
+    if seated[i].first == party.first { stayed += 1 } else { moved += 1 }
   }
 
   reseated = List.filled_by(seats.size, i => Seat { ..seats[i], sessions: seating.taken[i] })
-  Replay { seats: Frozen.of(reseated), parties, places, moved, stayed }
+  Replay { seats: Frozen.of(reseated), recorded, seated, moved, stayed }
+}
+
+proof fn others_sit_still(were: [Party], before: Seating, are: [Party], after: Seating, i: Int) {
+  require 0 <= i < were.size and are.size == were.size
+  require every other in 0..were.size { other == i or are[other] == were[other] }
+  require are_separate(were) and every it: Visit { before.has(it) == is_in_any(were, it) }
+  require is_reseated(before, were[i], after, are[i])
+  claim are_separate(are) and every it: Visit { after.has(it) == is_in_any(are, it) }
 }
 
 fn is_asked(party: Party, kept: [Bool], terms: Terms) -> Bool {
+  claim result == must_be_asked(party, kept, terms)
+
   party.size < terms.smallest
     and party.visits.any(visit => kept[visit.seat] and terms.applies_during(visit.span))
 }
 
-fn stand_up(edit seating: Seating, party: Party) {
-  for visit in party.visits { seating.remove(visit.seat, visit.span) }
+// Whether the place is allowed, and no visit is in the way but the party's own.
+spec fn would_do(seats: [Seat], kept: [Bool], seating: Seating, party: Party, place: Int) -> Bool {
+  is_allowed(seats, kept, party, place) and every it in party.visits {
+    every other: Visit {
+      if seating.has(other) and other.seat == place + it.seat - party.first {
+        party.visits.has(other) or not other.span.overlaps(it.span)
+      }
+    }
+  }
 }
 
-fn sit_down(edit seating: Seating, party: Party, place: Size) {
-  for visit in party.visits { seating.add(place + visit.seat - party.first, visit.span) }
+// Whether the seatings differ just in where this party sits, and it has taken over nobody's visit.
+spec fn is_reseated(before: Seating, was: Party, after: Seating, now: Party) -> Bool {
+  (every it in now.visits { was.visits.has(it) or not before.has(it) }) and every it: Visit {
+    after.has(it) == (now.visits.has(it) or (before.has(it) and not was.visits.has(it)))
+  }
+}
+
+// Returns the party as it then sits.
+fn reseat(seats: [Seat], kept: [Bool], edit seating: Seating, party: Party) -> Party {
+  proved require kept.size == seats.size and seating.taken.size == seats.size
+  proved require party.is_sound(seats) and every it in party.visits { seating.has(it) }
+
+  // It goes to the first place that will do, and stays if there's none.
+  claim result.is_same_as(party)
+  claim if would_do(seats, kept, old seating, party, result.first) {
+    every place in 0..result.first { not would_do(seats, kept, old seating, party, place) }
+  } else {
+    result.first == party.first
+      and every place in 0..seats.size { not would_do(seats, kept, old seating, party, place) }
+  }
+
+  claim seating.taken.size == seats.size
+  claim every minute: Int { seating.in_use_at(minute) == (old seating).in_use_at(minute) }
+  claim is_reseated(old seating, party, seating, result)
+
+  spec before = seating
+  seating.stand_up(party.visits)
+  prove every place in 0..seats.size {
+    would_do(seats, kept, before, party, place) == is_open_to(seats, kept, seating, party, place)
+  } by {
+    own_visits_make_way(seats, kept, before, seating, party, place)
+  }
+
+  proof room_is_left(before, seating, party.visits)
+  now = party.moved_to(first_place(seats, kept, seating, party) else party.first)
+  prove are_all_apart(now.visits)
+  prove every it in party.visits { seating.has_room(now.first + it.seat - party.first, it.span) }
+  prove every it in now.visits { seating.has_room(it.seat, it.span) }
+  seating.sit_down(now.visits)
+  now
+}
+
+proof fn own_visits_make_way(
+  seats: [Seat],
+  kept: [Bool],
+  before: Seating,
+  after: Seating,
+  party: Party,
+  place: Int,
+) {
+  require after.taken.size == seats.size
+  require every it: Visit {
+    after.has(it) == (before.has(it) and not party.visits.has(it))
+  }
+
+  claim would_do(seats, kept, before, party, place) == is_open_to(seats, kept, after, party, place)
+
+  prove every seat in 0..after.taken.size {
+    every span in after.taken[seat] { after.has(Visit { seat, span }) }
+  }
+}
+
+// A party can always sit down again where it was.
+proof fn room_is_left(before: Seating, after: Seating, visits: [Visit]) {
+  require after.taken.size == before.taken.size and every it in visits { before.has(it) }
+  require every it: Visit { after.has(it) == (before.has(it) and not visits.has(it)) }
+  claim every it in visits { after.has_room(it.seat, it.span) }
+
+  prove every seat in 0..after.taken.size {
+    every span in after.taken[seat] { after.has(Visit { seat, span }) }
+  }
 }
 
 // The party has stood up, so its own visits aren't in its way.
 fn first_place(seats: [Seat], kept: [Bool], seating: Seating, party: Party) -> Size? {
+  proved require kept.size == seats.size and party.is_sound(seats)
+  claim if result is some(place) { is_open_to(seats, kept, seating, party, place) }
+  claim every place in 0..(result else seats.size) {
+    not is_open_to(seats, kept, seating, party, place)
+  }
+
   for place in 0..=seats.size - party.size {
     if will_do(seats, kept, seating, party, place) { return place }
   }
@@ -64,7 +225,22 @@ fn first_place(seats: [Seat], kept: [Bool], seating: Seating, party: Party) -> S
   none
 }
 
+spec fn is_open_to(
+  seats: [Seat],
+  kept: [Bool],
+  seating: Seating,
+  party: Party,
+  place: Int,
+) -> Bool {
+  is_allowed(seats, kept, party, place)
+    and every it in party.visits { seating.has_room(place + it.seat - party.first, it.span) }
+}
+
 fn will_do(seats: [Seat], kept: [Bool], seating: Seating, party: Party, place: Size) -> Bool {
+  proved require kept.size == seats.size and place + party.size <= seats.size
+  proved require party.is_sound(seats)
+  claim result == is_open_to(seats, kept, seating, party, place)
+
   for visit in party.visits {
     seat = place + visit.seat - party.first
     if kept[seat] or seats[seat].bank != seats[place].bank { return false }
@@ -77,11 +253,17 @@ fn will_do(seats: [Seat], kept: [Bool], seating: Seating, party: Party, place: S
 
 // For each seat, the visits that were moved to it.
 pub fn Replay.newcomers(self) -> List<List<Span>> {
+  claim result.size == @seats.size
+  claim every visit: Visit {
+    (visit.seat < result.size and result[visit.seat].has(visit.span)) == any i in 0..@seated.size {
+      i < @recorded.size and @seated[i].first != @recorded[i].first and @seated[i].visits.has(visit)
+    }
+  }
+
   var found = List.filled(@seats.size, List<Span>())
-  for i, party in @parties {
-    place = @places[i]
-    if place == party.first { continue }
-    for visit in party.visits { found[place + visit.seat - party.first].push(visit.span) }
+  for i, party in @seated {
+    if party.first == @recorded[i].first { continue }
+    for visit in party.visits { found[visit.seat].push(visit.span) }
   }
 
   found

@@ -4,8 +4,22 @@ import ./span { Span }
 
 pub data Visit { seat: Size, span: Span }
 
+// Whether no two of these have the same seat at the same time.
+pub spec fn are_all_apart(visits: [Visit]) -> Bool {
+  every later in 0..visits.size {
+    every earlier in 0..later {
+      visits[earlier].seat != visits[later].seat
+        or not visits[earlier].span.overlaps(visits[later].span)
+    }
+  }
+}
+
 pub spec fn covers(spans: [Span], minute: Int) -> Bool {
   any span in spans { span.from <= minute < span.to }
+}
+
+pub spec fn seats_in_use(seats: [Seat], minute: Int) -> Int {
+  seats.count(seat => covers(seat.sessions, minute))
 }
 
 // Whether each ends before the next starts, with time between them.
@@ -21,7 +35,12 @@ pub fn visits_to(seat: Seat) -> List<Span> {
   claim every minute: Int { covers(result, minute) == covers(seat.sessions, minute) }
 
   var joined = List<Span>()
-  for session in seat.sessions.sorted_by(it => it.from) {
+  sessions = seat.sessions.sorted_by(it => it.from)
+  for at, session in sessions {
+    invariant are_spaced_out(joined)
+    invariant every it in joined { at > 0 and it.from <= sessions[at - 1].from }
+    invariant every minute: Int { covers(joined, minute) == covers(sessions[..at], minute) }
+
     if joined.last() is some(last) and session.from <= last.to {
       joined[joined.size - 1] = Span { from: last.from, to: max(last.to, session.to) }
     } else {
