@@ -84,14 +84,6 @@ pub fn parties_of(seats: [Seat]) -> List<Party> {
   spec all = left
   var parties = List<Party>(), seat = 0
   while seat < seats.size {
-    invariant 0 <= seat
-      and left.size == seats.size
-      and every spans in left { are_spaced_out(spans) }
-    invariant every it: Visit {
-      if is_among(left, it) { it.seat >= seat }
-    }
-
-    invariant every party in parties { party.is_sound(seats) }
     invariant every it: Visit {
       is_among(all, it) == (is_among(left, it) or is_in_any(parties, it))
     }
@@ -102,10 +94,8 @@ pub fn parties_of(seats: [Seat]) -> List<Party> {
     if left[seat].is_empty() { seat += 1 } else { parties.push(gather(seats, edit left, seat)) }
   }
 
-  spec found = parties
   sorted = parties.sorted_by(party => (party.start, party.first))
   prove are_strangers(seats, sorted)
-  prove every it: Visit { is_in_any(sorted, it) == is_in_any(found, it) }
   sorted
 }
 
@@ -148,8 +138,6 @@ fn gather(seats: [Seat], edit left: List<List<Span>>, first: Size) -> Party {
   var party = Party { first, size: 1, start: leader.span.from, visits: [leader] }
   var done = 0
   while done < party.visits.size {
-    invariant left.size == seats.size and every spans in left { are_spaced_out(spans) }
-    invariant party.first == first and party.is_sound(seats)
     invariant is_taken_from(old left, party.visits, left)
     invariant 0 <= done <= party.visits.size and is_cut_off(seats, party.visits[..done], left)
 

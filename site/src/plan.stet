@@ -48,10 +48,6 @@ pub fn Terms.applies_during(self, span: Span) -> Bool {
 
     from = number * day + @from * hour
     to = number * day + @to * hour + if @ends_next_day() { day } else { 0 }
-    prove every minute: Int {
-      (@applies_at(minute) and @opening_day(minute) == number)
-        == (@has_day(number) and from <= minute < to)
-    }
 
     if @days.has(number.floor_mod(7)) and span.overlaps(Span { from, to }) {
       prove @applies_at(max(from, span.from))

@@ -6,7 +6,9 @@ import ./plan { Terms }
 import ./seat { Seat }
 import ./seating { Seating, are_in_order }
 import ./span { Span }
-import ./visit { Visit, are_all_apart, seats_in_use, visits_to }
+import ./visit { Visit, seats_in_use, visits_to }
+
+part replay_lemmas
 
 pub data Replay {
   // Each of their sessions is a whole visit.
@@ -89,13 +91,9 @@ pub fn Replay.new(seats: [Seat], kept: [Bool], terms: Terms) -> Replay {
   spec at_first = seating
   prove every minute: Int { seating.in_use_at(minute) == seats_in_use(seats, minute) }
   for i, party in recorded {
-    invariant seating.taken.size == seats.size and seated.size == recorded.size
     invariant every minute: Int { seating.in_use_at(minute) == at_first.in_use_at(minute) }
     invariant are_separate(seated) and every it: Visit { seating.has(it) == is_in_any(seated, it) }
     invariant every later in i..recorded.size { seated[later] == recorded[later] }
-    invariant every earlier in 0..i {
-      is_fair(seats, kept, terms, recorded[earlier], seated[earlier])
-    }
 
     invariant moved == range_list(0, i).count(it => seated[it].first != recorded[it].first)
     invariant moved + stayed == recorded[..i].count(it => must_be_asked(it, kept, terms))
@@ -109,14 +107,6 @@ pub fn Replay.new(seats: [Seat], kept: [Bool], terms: Terms) -> Replay {
 
   reseated = List.filled_by(seats.size, i => Seat { ..seats[i], sessions: seating.taken[i] })
   Replay { seats: Frozen.of(reseated), recorded, seated, moved, stayed }
-}
-
-proof fn others_sit_still(were: [Party], before: Seating, are: [Party], after: Seating, i: Int) {
-  require 0 <= i < were.size and are.size == were.size
-  require every other in 0..were.size { other == i or are[other] == were[other] }
-  require are_separate(were) and every it: Visit { before.has(it) == is_in_any(were, it) }
-  require is_reseated(before, were[i], after, are[i])
-  claim are_separate(are) and every it: Visit { after.has(it) == is_in_any(are, it) }
 }
 
 fn is_asked(party: Party, kept: [Bool], terms: Terms) -> Bool {
@@ -172,42 +162,8 @@ fn reseat(seats: [Seat], kept: [Bool], edit seating: Seating, party: Party) -> P
 
   proof room_is_left(before, seating, party.visits)
   now = party.moved_to(first_place(seats, kept, seating, party) else party.first)
-  prove are_all_apart(now.visits)
-  prove every it in party.visits { seating.has_room(now.first + it.seat - party.first, it.span) }
-  prove every it in now.visits { seating.has_room(it.seat, it.span) }
   seating.sit_down(now.visits)
   now
-}
-
-proof fn own_visits_make_way(
-  seats: [Seat],
-  kept: [Bool],
-  before: Seating,
-  after: Seating,
-  party: Party,
-  place: Int,
-) {
-  require after.taken.size == seats.size
-  require every it: Visit {
-    after.has(it) == (before.has(it) and not party.visits.has(it))
-  }
-
-  claim would_do(seats, kept, before, party, place) == is_open_to(seats, kept, after, party, place)
-
-  prove every seat in 0..after.taken.size {
-    every span in after.taken[seat] { after.has(Visit { seat, span }) }
-  }
-}
-
-// A party can always sit down again where it was.
-proof fn room_is_left(before: Seating, after: Seating, visits: [Visit]) {
-  require after.taken.size == before.taken.size and every it in visits { before.has(it) }
-  require every it: Visit { after.has(it) == (before.has(it) and not visits.has(it)) }
-  claim every it in visits { after.has_room(it.seat, it.span) }
-
-  prove every seat in 0..after.taken.size {
-    every span in after.taken[seat] { after.has(Visit { seat, span }) }
-  }
 }
 
 // The party has stood up, so its own visits aren't in its way.

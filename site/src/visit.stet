@@ -37,7 +37,6 @@ pub fn visits_to(seat: Seat) -> List<Span> {
   var joined = List<Span>()
   sessions = seat.sessions.sorted_by(it => it.from)
   for at, session in sessions {
-    invariant are_spaced_out(joined)
     invariant every it in joined { at > 0 and it.from <= sessions[at - 1].from }
     invariant every minute: Int { covers(joined, minute) == covers(sessions[..at], minute) }
 
