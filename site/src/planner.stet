@@ -9,7 +9,7 @@ import ./trial
 pub view Planner() {
   live count = trial.kept.count(is_kept => is_kept)
 
-  <section class="panel planner" id="planner">
+  <section class="panel planner" id="planner" tabindex="-1">
     <header>
       <div>
         <h2>"Try keeping seats for groups"</h2>

@@ -1,4 +1,4 @@
-import test_tabs { BrowserTab, css }
+import test_tabs { BrowserTab, css, wait }
 import ./helpers { first_bank, kept_seats, open_records, two_banks }
 
 with test_tabs
@@ -43,4 +43,22 @@ test "a plan starts with parties of 5 at all hours, whatever the group's size" {
   expect tab.has_text(css(".settings small"), "end on the next")
   for name in weekdays { tab.click(name) }
   expect tab.has_text(css(".settings small"), "No weekday is picked")
+}
+
+test "the summary leads to the plan, which is far down the page" {
+  set_time_limit(120s)
+  tab = open_afternoon()
+  tab.resize(360, 740)
+  tab.click(css(".to-planner"))
+  wait(1s)
+  expect 0.0 < tab.bounding_box(css(".planner h2")).y < 370.0
+  tab.press("tab")
+  expect tab.is_focused("Keep seat 1")
+}
+
+test "the page survives someone who presses everything, with a plan showing" {
+  set_time_limit(300s)
+  tab = open_afternoon()
+  for control in [first_bank, "With the plan", "Compare banks"] { tab.click(control) }
+  tab.run_random_steps(40)
 }

@@ -36,6 +36,8 @@ h1 em { color: var(--scattered); font-style: normal; white-space: nowrap; }
 
 .breaks { margin-top: 0.7rem; color: var(--muted-foreground); font-size: 0.85rem; }
 
+.to-planner { margin-top: 0.7rem; }
+
 .by-size { display: flex; flex-direction: column; }
 .by-size h2 { font-size: 0.9rem; }
 

@@ -15,9 +15,17 @@ pub view Summary() {
       <Headline judged={@judged}/>
       if @judged > 0 { <Shares judged={@judged}/> }
       if not group.survey.breaks.is_empty() { <Breaks/> }
+      if @judged > 0 {
+        <button class="link to-planner" on.click={go_to_planner()}>"Try keeping seats for groups"</button>
+      }
     </div>
     if @judged > 0 { <BySize/> }
   </section>
+}
+
+fn go_to_planner() {
+  Window.focus("planner")
+  Window.scroll_to("planner")
 }
 
 view Headline(judged: Int) {
