@@ -78,11 +78,14 @@ weekday on which they start.
 - **It moves whole,** with its times and order unchanged, to the first place in the floor's order
   that's side by side in one bank, has no kept seat, and has each seat free for the visit that it
   gets. Earlier moves count, and its own visits aren't in its way. With no such place it stays.
-  Nobody else is moved.
+  Nobody else is moved, and nobody is moved to a kept seat even outside the plan's hours.
 - **Time won** is the arrivals that can sit together only with the plan, and **time given up** is
   those that can only without it. The plan gains or loses the difference.
-- **The switch** shows the whole page "As recorded" or "With the plan". The counts of sessions and
-  repairs, and the notes, always describe what was pasted.
+- **The switch** shows the whole page "As recorded" or "With the plan", and is only there while
+  there's a plan. It's in the top bar, or at the foot of a narrow window, and in a seat's card. A
+  reload starts as recorded. The counts of sessions and repairs, even a seat's own, and the notes
+  always describe what was pasted. The floor's advice on one minute isn't part of the replay, and may
+  name a kept seat.
 - **"Compare banks"** tries each bank that's long enough for the group as the only kept seats. The
   greatest net gain comes first, with ties in the floor's order. Changing the records, the group, the
   stay or the plan's other settings stops it and clears its list.
@@ -164,6 +167,27 @@ stands for; which spellings are the same name; which rows are blank; and the oth
 and line endings. So rule 6 is proved of the lines that are found, and finding them at each kind of
 ending is only tested. So is the fact that good records give a lounge at all.
 
+### The plan
+
+These are proved for any seats, sessions and repairs, and any kept seats, smallest party and hours.
+The claims are on `Replay.new`, `reseat` and `parties_of`.
+
+8. **A plan only changes where people sit.** At every minute, as many seats are in use as before. The
+   floor, the repairs and the breaks are the same.
+9. **Nobody is moved onto a kept, taken or broken seat, or parted from their party.** The replayed
+   seats have every recorded visit just once, and no others. A party that moves keeps its times and
+   its order, in one bank.
+
+| | Also proved | Only tested |
+|-|-|-|
+| Parties (`visit.stet`, `party.stet`) | A seat's visits have just its sessions' minutes, and none is cut in two. Each is in just one party, which is a whole chain of neighbors. Parties are listed by first start, and then by first seat. | |
+| Moves (`plan.stet`, `replay.stet`) | Only a party that's too small, and on a kept seat in the plan's hours, is moved. Every such party is counted as moved or as staying. Given who sits where at its turn, a party gets the first place that will do, and stays only if there's none. The visits that are listed as moved are just those that were. | That each party that's asked gets its turn, in the listed order. |
+| The result (`effect.stet`, `candidate.stet`) | Time won and time given up are just the arrivals described above, and their difference is the change in time together. The banks that were tried are each listed once, by net gain and then in the floor's order. | Which banks are tried and with what, the progress, stopping, and clearing the list. |
+
+**That no plan changes your records, or any figure "As recorded", is only tested.** A replay makes
+new seats and leaves the recorded ones alone, and the plan is stored under a key of its own. Saving and
+forgetting the plan, and the switch, are only tested too.
+
 ### The rest
 
 **Also only tested:** that the rows are drawn with the same aisles; the counts of sessions, repairs
@@ -172,19 +196,24 @@ saving, and keeping what's typed; that the views pass the season and the chosen 
 to the rules; and all that's drawn.
 
 **Checked at run time,** wherever the compiler hasn't proved them: indexes, sums, that a span ends
-after it starts, and each function's plain `require` lines. None of the seven rules is left to these.
+after it starts, and each function's plain `require` lines. None of the nine rules is left to these.
 
 Starts and ends are written in many ways and checked against the times that were meant
 (`entries.tests`). Generated lounges are checked from their text onward against two slow models. One
 has a crowded 40 minutes (`scene.tests`). The other has up to ten seats in any rows and aisles, and
 seasons that pass midnights, breaks, weeks' ends and New Year (`lounge.tests`). Page tests read back
 the figures and drawings of a Friday (`helpers.tests`) and a Sunday night that were worked out by hand.
+A third model replays 2,000 crowded hours minute by minute, under drawn plans (`replay.tests`).
 
 ## Speed
 
 The counting is done on the page's own thread. In a test browser, the sample (60 seats, 13 weeks)
 took about 0.4 s to change size. With 200 seats and six months of sessions, a paste took 9 s, showing
 it 8 s, a change of size 1.6 s and a change of stay 3.5 s. The page doesn't respond meanwhile.
+
+Each change to a plan counts the season again on that thread. On the built page, that
+took 0.3 s for the sample, under 2 s for 200 seats and six months, and 15 s for 1,000 seats over 399
+days. "Compare banks" takes about as long for each bank, but in a worker, so the page goes on responding.
 
 ## The code
 
@@ -194,7 +223,8 @@ It's all in site/src.
 |-|-|
 | Rules | `span`, `seat`, `runs`, `availability`, `verdict`, `breaks`, `survey`, `blame`, `scene`, `heat`, `heat_lemmas` |
 | Records | `layout`, `line_endings`, `timestamp`, `entries`, `records`, `banks`, `written`, `problem`, `lounge`, `text_file`, `sample`, `example` |
-| State | `source`, `group`, `position`, `selection` |
+| The plan's rules | `plan`, `visit`, `party`, `seating`, `replay`, `replay_lemmas`, `effect`, `candidate` |
+| State | `source`, `trial`, `group`, `position`, `selection` |
 | Views | `app`, and the rest, which use `calendar`, `wording` and `paths` |
 
 The page uses Stet's look, icons, data_table, code_view, uploads, dialog, toasts and tooltips. It
@@ -204,5 +234,5 @@ leaves out these parts:
   a drag moves the cursor.
 - **shortcuts** is for keys across a page, and the few keys here belong to the focused plot or strip.
 - **list_keys** has no Page Up or Page Down along a row, which a strip uses to move by a day.
-- **tabs** switches between panels, and the zoom levels all show the same ones.
+- **tabs** switches between panels, and the zoom levels and the two seasons all show the same ones.
 - **panes** fill their parent, and this is one page that scrolls.
