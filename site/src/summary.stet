@@ -16,7 +16,9 @@ pub view Summary() {
       if @judged > 0 { <Shares judged={@judged}/> }
       if not group.survey.breaks.is_empty() { <Breaks/> }
       if @judged > 0 {
-        <button class="link to-planner" on.click={go_to_planner()}>"Try keeping seats for groups"</button>
+        <button class="link to-planner" on.click={go_to_planner()}>
+          "Try keeping seats for groups"
+        </button>
       }
     </div>
     if @judged > 0 { <BySize/> }
