@@ -63,6 +63,24 @@ repairs with no minute in the season. Each note gives how many there are, and th
 don't stop a save, and aren't lines left out. In the form they follow what's typed, up to some 500
 lines. Longer lists are only read when they're sent, and the notes say when they're out of date.
 
+## Looking at some dates only
+
+"First date" and "Last date" are both included, and start as the season's own. Only the season's dates
+can be picked. If one is set past the other, the other follows it, and "Whole season" puts both back.
+A date that's typed takes effect at Enter, or on leaving its field.
+
+- **The page tells of the groups that arrive on those dates,** in the headline, the totals, the chart
+  of sizes, the ranking, a seat's figures, a plan's result and "Compare banks". A stay may run on past
+  the last date. The summary names the dates, and says so if they have nothing to count.
+- **A plan is still replayed over the whole season.** A party is counted as moved or as staying if its
+  first start is on those dates, and a seat's card counts the visits of those parties.
+- **The strips and a seat's card** have only the weeks with one of the dates. The other days are blank
+  in the strips and the plots, but a seat's lane still draws their sessions and repairs.
+- **The cursor stays on the dates.** If they leave it out, it goes to their most striking minute.
+- **The records' counts, the notes and the breaks** still describe all that was pasted.
+- **The dates aren't saved,** and never change the records or the plan. A reload, or other records,
+  brings back the whole season. The switch leaves them alone.
+
 ## Keeping seats for groups
 
 "Try keeping seats for groups" replays the season with a "groups only" sign on some seats. A plan is
@@ -84,11 +102,13 @@ weekday on which they start.
 - **The switch** shows the whole page "As recorded" or "With the plan", and is only there while
   there's a plan. It's in the top bar, or at the foot of a narrow window, and in a seat's card. A
   reload starts as recorded. The counts of sessions and repairs, even a seat's own, and the notes
-  always describe what was pasted. The floor's advice on one minute isn't part of the replay, and may
-  name a kept seat.
+  always describe what was pasted.
+- **With the plan showing, the floor's advice never sends a player to a kept seat,** at any hour. If
+  every seat that would do is kept, it says which seat is in the way, and suggests no move. A player
+  who can be moved is named before one who can't, and either before a repair.
 - **"Compare banks"** tries each bank that's long enough for the group as the only kept seats. The
-  greatest net gain comes first, with ties in the floor's order. Changing the records, the group, the
-  stay or the plan's other settings stops it and clears its list.
+  greatest net gain comes first, with ties in the floor's order. Changing the records, the dates, the
+  group, the stay or the plan's other settings stops it and clears its list.
 - **The plan is saved** with your records, by seat name, and forgotten with them. A seat that leaves
   the rows leaves the plan. The sample has a plan of its own, which isn't saved.
 
