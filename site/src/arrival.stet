@@ -12,7 +12,8 @@ import ./trial
 import ./wording { verdict_label }
 
 pub view Arrival() {
-  live found = scene_at(group.survey, group.size, position.cursor)
+  live kept = if trial.is_shown { trial.kept_seats } else { [] }
+  live found = scene_at(group.survey, group.size, position.cursor, kept: @kept)
   live states = group.survey.seats.map(seat => state_of(seat, position.cursor, group.stay))
 
   <section class="panel arrival">
@@ -68,9 +69,13 @@ fn advice(found: Scene) -> Text {
   followed = found.near_misses.first_where(it => selection.seat == it.seat)
   miss = followed else found.easiest_fix() else return "Freeing any one seat wouldn't be enough."
   (obstacle, run) = (name_of(miss.seat), run_label(miss.run))
-  spare = miss.spare
-    else return "The group could have {run} but for seat {obstacle}, which is down for repair."
-  "If the player at {obstacle} sat at {name_of(spare)} meanwhile, the group could have {run}."
+  match miss.remedy {
+    :move_to(spare) =>
+      "If the player at {obstacle} sat at {name_of(spare)} meanwhile, the group could have {run}."
+    :all_kept =>
+      "Seat {obstacle} is in the way of {run}, but the free seats elsewhere are kept for groups."
+    :mend => "The group could have {run} but for seat {obstacle}, which is down for repair."
+  }
 }
 
 fn name_of(seat: Int) -> Text { source.lounge.seats[seat].name }

@@ -62,3 +62,47 @@ test "the day plays until it's paused, or the records end" {
   wait(30s)
   expect told(tab)[0] == "Fri 4 Sep, 23:00" and tab.is_disabled("Play")
 }
+
+// What the story says after its first sentence.
+fn advice_in(tab: BrowserTab) -> Text {
+  told(tab)[2].cut_text(". ").1 else panic("there's no advice")
+}
+
+test "with the plan showing, the advice sends nobody to a kept seat" {
+  set_time_limit(120s)
+  tab = open_records("1-2 | 3-7 | 8", "5, 2026-09-04 12:00, 18:00")
+  as_recorded = "If the player at 5 sat at 1 meanwhile, the group could have 3 to 7."
+  tab.click("Keep all of bank 1 to 2")
+  expect told(tab)[0] == "Fri 4 Sep, 12:00" and advice_in(tab) == as_recorded
+  tab.click("With the plan")
+  expect advice_in(tab) == "If the player at 5 sat at 8 meanwhile, the group could have 3 to 7."
+  tab.click("Keep seat 8")
+  no_move = "Seat 5 is in the way of 3 to 7, but the free seats elsewhere are kept for groups."
+  expect advice_in(tab) == no_move
+  expect tab.name_of(css(".breaker.is-scattered")) == "5: In use, and breaks a run"
+
+  // The seats are avoided outside the plan's hours too.
+  tab.click("Friday")
+  expect advice_in(tab) == no_move
+  tab.click("As recorded")
+  expect advice_in(tab) == as_recorded
+}
+
+test "the group is given other seats, if that leaves the player one that isn't kept" {
+  set_time_limit(120s)
+  tab = open_records("1-6", "3, 2026-09-04 12:00, 18:00")
+  tab.click("Keep seat 6")
+  expect advice_in(tab) == "If the player at 3 sat at 6 meanwhile, the group could have 1 to 5."
+  tab.click("With the plan")
+  expect advice_in(tab) == "If the player at 3 sat at 1 meanwhile, the group could have 2 to 6."
+}
+
+test "a player who can be moved is named before one who can't" {
+  set_time_limit(120s)
+  tab = open_records("1-5 | 6-10", "3, 2026-09-04 12:00, 14:00\n8, 2026-09-04 12:00, 14:00")
+  for control in ["Keep all of bank 6 to 10", "Friday", "With the plan"] { tab.click(control) }
+  expect advice_in(tab) == "If the player at 8 sat at 1 meanwhile, the group could have 6 to 10."
+  tab.click("Open seat 3")
+  tab.click("Close")
+  expect advice_in(tab).starts_with("Seat 3 is in the way of 1 to 5,")
+}

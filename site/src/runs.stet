@@ -51,6 +51,17 @@ pub spec fn is_only_obstacle(seats: [Seat], free: [Bool], seat: Int, first: Int,
     and every i in first..end { free[i] == (i != seat) and seats[i].bank == seats[seat].bank }
 }
 
+pub fn is_broken_only_by(seats: [Seat], free: [Bool], run: Run, seat: Size) -> Bool {
+  require free.size == seats.size and run.has(seat) and run.first + run.size <= seats.size
+  claim result == is_only_obstacle(seats, free, seat, run.first, run.first + run.size)
+
+  for i in run.first..run.first + run.size {
+    if free[i] == (i == seat) or seats[i].bank != seats[seat].bank { return false }
+  }
+
+  true
+}
+
 // The run of `size` seats that this seat alone breaks, if there is one.
 pub fn run_broken_by(seats: [Seat], free: [Bool], seat: Size, size: Size) -> Run? {
   require free.size == seats.size and seat < seats.size and size >= 1

@@ -13,19 +13,44 @@ pub table SeatState | label: Str {
   broken            | "Broken"
 }
 
-// One seat is all that keeps the group from a run. If a player has it, `spare` is a seat outside
-// the run that they could have had. It's none if the computer is broken.
-pub data NearMiss { seat: Size, run: Run, spare: Size? }
+// A player moves to a spare seat, or has none that isn't kept, or else the computer is broken.
+pub type Remedy = move_to(Size) | all_kept | mend
+
+// One seat is all that keeps the group from a run.
+pub data NearMiss { seat: Size, run: Run, remedy: Remedy }
+
+// Whether a player could have this seat, and leave the group those from `first` up to `end`.
+spec fn is_spare(free: [Bool], kept: [Size], seat: Int, first: Int, end: Int) -> Bool {
+  0 <= seat < free.size and free[seat] and not (first <= seat < end) and not kept.has(seat)
+}
+
+spec fn has_spare(free: [Bool], kept: [Size], first: Int, end: Int) -> Bool {
+  any seat in 0..free.size { is_spare(free, kept, seat, first, end) }
+}
 
 // Whether the advice would work: the seat is all that's in the run's way, and a player is only sent
-// from a working computer, to a seat outside the run that's free for the group's whole stay.
-spec fn NearMiss.is_sound(self, seats: [Seat], size: Int, arrival: Int, stay: Int) -> Bool {
+// from a working computer, to a seat outside the run that's free for the group's whole stay and
+// isn't kept. They're only left where they are if no run that they break leaves them such a seat.
+spec fn NearMiss.is_sound(
+  self,
+  seats: [Seat],
+  kept: [Size],
+  size: Int,
+  arrival: Int,
+  stay: Int,
+) -> Bool {
   free = free_seats(seats, arrival, stay)
   @run.size == size
     and runs.is_only_obstacle(seats, free, @seat, @run.first, @run.first + size)
-    and (@spare is none) == seats[@seat].is_ever_broken(arrival, stay)
-    and if @spare is some(spare) {
-      spare < seats.size and free[spare] and not (@run.first <= spare < @run.first + size)
+    and (@remedy is :mend) == seats[@seat].is_ever_broken(arrival, stay)
+    and match @remedy {
+      :move_to(spare) => is_spare(free, kept, spare, @run.first, @run.first + size)
+      :all_kept => every first in 0..seats.size {
+        if runs.is_only_obstacle(seats, free, @seat, first, first + size) {
+          not has_spare(free, kept, first, first + size)
+        }
+      }
+      :mend => true
     }
 }
 
@@ -38,15 +63,21 @@ pub data Scene {
 }
 
 // Returns none for an arrival that isn't judged, so the floor has no verdict, blame or advice for
-// it.
-pub fn scene_at(survey: Survey, size: GroupSize, arrival: Int) -> Scene? {
+// it. The advice sends nobody to the seats in `kept`.
+pub fn scene_at(survey: Survey, size: GroupSize, arrival: Int, kept: [Size] = []) -> Scene? {
   claim (result is not none) == is_judged(survey.seats, survey.season, arrival, survey.stay)
-  claim if result is some(found) { found == Scene(survey.seats, size, arrival, survey.stay) }
+  claim if result is some(found) {
+    found == Scene(survey.seats, kept, size, arrival, survey.stay)
+  }
 
-  if survey.at(arrival) is none { none } else { Scene(survey.seats, size, arrival, survey.stay) }
+  if survey.at(arrival) is none {
+    none
+  } else {
+    Scene(survey.seats, kept, size, arrival, survey.stay)
+  }
 }
 
-fn Scene.new(seats: [Seat], size: GroupSize, arrival: Int, stay: Stay) -> Scene {
+fn Scene.new(seats: [Seat], kept: [Size], size: GroupSize, arrival: Int, stay: Stay) -> Scene {
   claim every i in result.longest.first..result.longest.first + result.longest.size {
     seats[i].bank == seats[result.longest.first].bank and seats[i].is_free_for(arrival, stay)
   }
@@ -65,7 +96,13 @@ fn Scene.new(seats: [Seat], size: GroupSize, arrival: Int, stay: Stay) -> Scene 
     result.near_misses.is_empty()
   }
 
-  claim every miss in result.near_misses { miss.is_sound(seats, size, arrival, stay) }
+  claim every miss in result.near_misses { miss.is_sound(seats, kept, size, arrival, stay) }
+
+  // The advice never goes against the sign, and with no sign every player has somewhere to go.
+  claim every miss in result.near_misses {
+    (every seat in kept { miss.remedy != :move_to(seat) })
+      and if kept.is_empty() { miss.remedy != :all_kept }
+  }
 
   is_free = seats.map(seat => seat.stays_free(arrival, stay))
   free = is_free.count(it => it)
@@ -77,7 +114,7 @@ fn Scene.new(seats: [Seat], size: GroupSize, arrival: Int, stay: Stay) -> Scene 
     longest,
     verdict: outcome,
     near_misses: if outcome == :scattered {
-      near_misses(seats, is_free, size, arrival, stay)
+      near_misses(seats, kept, is_free, size, arrival, stay)
     } else {
       []
     },
@@ -100,6 +137,7 @@ pub fn state_of(seat: Seat, arrival: Int, stay: Stay) -> SeatState {
 
 fn near_misses(
   seats: [Seat],
+  kept: [Size],
   is_free: [Bool],
   size: GroupSize,
   arrival: Int,
@@ -108,7 +146,10 @@ fn near_misses(
   proved require is_free == free_seats(seats, arrival, stay)
   proved require is_free.count(it => it) >= size
   claim runs.are_the_breakers(result.map(miss => miss.seat), seats, is_free, size)
-  claim every miss in result { miss.is_sound(seats, size, arrival, stay) }
+  claim every miss in result { miss.is_sound(seats, kept, size, arrival, stay) }
+  claim if kept.is_empty() {
+    every miss in result { miss.remedy != :all_kept }
+  }
 
   var found = List<NearMiss>()
   for seat in 0..seats.size {
@@ -118,52 +159,82 @@ fn near_misses(
     }
 
     run = runs.run_broken_by(seats, is_free, seat, size) else continue
-    spare = if seats[seat].is_broken_during(arrival, stay) {
-      none
+    if seats[seat].is_broken_during(arrival, stay) {
+      found.push(NearMiss { seat, run, remedy: :mend })
     } else {
       proof a_seat_is_spare(is_free, seat, run.first, run.first + size)
-      some(spare_seat(is_free, run))
+      found.push(find_move(seats, kept, is_free, seat, size)
+        else NearMiss { seat, run, remedy: :all_kept })
     }
-
-    found.push(NearMiss { seat, run, spare })
   }
 
   found
 }
 
-spec fn has_spare(is_free: [Bool], first: Int, end: Int) -> Bool {
-  any seat in 0..is_free.size { is_free[seat] and not (first <= seat < end) }
-}
-
 proof fn a_seat_is_spare(is_free: [Bool], taken: Int, first: Int, end: Int) {
   require 0 <= first <= taken < end <= is_free.size and not is_free[taken]
   require is_free.count(it => it) >= end - first
-  claim has_spare(is_free, first, end)
+  claim has_spare(is_free, [], first, end)
 
   // The run holds too few of the free seats, so one is before it or after it.
   prove is_free[first..end].count(it => it) < end - first
 }
 
-fn spare_seat(is_free: [Bool], run: Run) -> Size {
-  proved require has_spare(is_free, run.first, run.first + run.size)
-  claim result < is_free.size
-    and is_free[result]
-    and not (run.first <= result < run.first + run.size)
-
-  for seat in 0..is_free.size {
-    if is_free[seat] and not run.has(seat) { return seat }
+// Each run that the player breaks is tried, since the only seat that they may have could be in the
+// first of them.
+fn find_move(
+  seats: [Seat],
+  kept: [Size],
+  is_free: [Bool],
+  seat: Size,
+  size: GroupSize,
+) -> NearMiss? {
+  proved require is_free.size == seats.size and seat < seats.size
+  claim match result {
+    some(miss) => miss.seat == seat
+      and miss.run.size == size
+      and runs.is_only_obstacle(seats, is_free, seat, miss.run.first, miss.run.first + size)
+      and miss.remedy is :move_to(spare)
+      and is_spare(is_free, kept, spare, miss.run.first, miss.run.first + size)
+    none => every first in 0..seats.size {
+      if runs.is_only_obstacle(seats, is_free, seat, first, first + size) {
+        not has_spare(is_free, kept, first, first + size)
+      }
+    }
   }
 
-  panic("there are free seats for the whole group, and the run holds one fewer")
+  for first in max(seat + 1 - size, 0)..=min(seat, seats.size - size) {
+    run = Run { first, size }
+    if runs.is_broken_only_by(seats, is_free, run, seat)
+        and spare_seat(is_free, kept, run) is some(spare) {
+      return NearMiss { seat, run, remedy: :move_to(spare) }
+    }
+  }
+
+  none
+}
+
+fn spare_seat(is_free: [Bool], kept: [Size], run: Run) -> Size? {
+  claim match result {
+    some(seat) => is_spare(is_free, kept, seat, run.first, run.first + run.size)
+    none => not has_spare(is_free, kept, run.first, run.first + run.size)
+  }
+
+  for seat in 0..is_free.size {
+    if is_free[seat] and not run.has(seat) and not kept.has(seat) { return seat }
+  }
+
+  none
 }
 
 // Moving a player is easier than mending a computer, so that's suggested first.
 pub fn Scene.easiest_fix(self) -> NearMiss? {
   claim match result {
-    some(fix) =>
-      @near_misses.has(fix) and (fix.spare is none) == @near_misses.all(miss => miss.spare is none)
+    some(fix) => @near_misses.has(fix)
+      and (fix.remedy is :mend) == @near_misses.all(miss => miss.remedy is :mend)
+      and (fix.remedy is :move_to(_)) == @near_misses.any(miss => miss.remedy is :move_to(_))
     none => @near_misses.is_empty()
   }
 
-  @near_misses.min_by(miss => miss.spare is none)
+  @near_misses.min_by(miss => (miss.remedy is :mend, miss.remedy is :all_kept))
 }

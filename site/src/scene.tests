@@ -77,7 +77,7 @@ test "the floor, the survey and the ranking agree with the model" (
     expect survey.vacancies[arrival] == Vacancy { free: scene.free, longest: scene.longest.size }
     expect scene.near_misses.map(miss => miss.seat) == model_breakers(drawn, size)
     for miss in scene.near_misses {
-      if miss.spare is some(spare) {
+      if miss.remedy is :move_to(spare) {
         expect not drawn.contains("{spare}") and not miss.run.has(spare)
       }
     }
@@ -90,4 +90,50 @@ test "the floor, the survey and the ranking agree with the model" (
   for culprit in ranking {
     expect culprit.minutes == blamed.count(seat => seat == culprit.seat)
   }
+}
+
+// Each move of this player that would let the group sit together, as the run and the new seat.
+fn model_moves(drawn: Str, size: Friends, player: Size, kept: [Size]) -> List<(Int, Int)> {
+  var moves = List<(Int, Int)>()
+  for start in 0..=plan.size - size {
+    for spare in 0..=8 {
+      if drawn.contains("{spare}") or kept.has(spare) { continue }
+      var after: List<u8> = drawn.replace("{player}", ".").into_bytes()
+      after[plan.find_bytes("{spare}") else panic("it's on the plan")] = 'x'
+      if after[start..start + size].all(mark => mark == '.') {
+        moves.push((Int(plan[start] - '0'), spare))
+      }
+    }
+  }
+
+  moves
+}
+
+test "the advice is the first move that works and avoids the kept seats, on every floor" {
+  set_time_limit(120s)
+  size: Friends = each(2, 3, 4)
+  var without_a_move = 0
+  for taken in 0..256 {
+    history = List
+      .filled_by(8, seat => Use { seat, start: 1, length: 1, is_repair: false })
+      .filter(use => (taken >> use.seat) & 1 == 1)
+    (found, drawn) = (paste(history), picture(history, 1, 1))
+    survey = Survey(found.seats, found.season, 1)
+    for signs in 0..512 by 23 {
+      kept = List.filled_by(9, seat => Size(seat)).filter(seat => (signs >> seat) & 1 == 1)
+      scene =
+        scene_at(survey, size, found.season.from + 1, kept: kept) else panic("there's no break")
+      expect scene.near_misses.map(miss => miss.seat) == model_breakers(drawn, size)
+      for miss in scene.near_misses {
+        if model_moves(drawn, size, miss.seat, kept).first() is some((first, spare)) {
+          expect miss.run.first == first and miss.remedy == :move_to(spare)
+        } else {
+          expect miss.remedy == :all_kept
+          without_a_move += 1
+        }
+      }
+    }
+  }
+
+  expect without_a_move > 50
 }

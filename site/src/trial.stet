@@ -6,6 +6,7 @@ import ./source
 
 pub live terms = source.plan.terms
 pub live kept = are_named(source.lounge.seats, source.plan.kept)
+pub live kept_seats = List.filled_by(@kept.size, seat => Size(seat)).filter(seat => @kept[seat])
 
 // With no kept seat there's no plan.
 pub live has_plan = @kept.has(true)
