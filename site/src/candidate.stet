@@ -10,7 +10,7 @@ pub data Candidate { bank: List<Size>, effect: Effect, moved: Int }
 pub fn Candidate.new(recorded: Survey, bank: [Size], size: GroupSize, terms: Terms) -> Candidate {
   kept = List.filled_by(recorded.seats.size, seat => bank.has(seat))
   replay = Replay(recorded.seats, kept, terms)
-  planned = Survey(replay.seats, recorded.season, recorded.stay)
+  planned = Survey(replay.seats, recorded.season, recorded.stay).on(recorded.dates)
   Candidate { bank, effect: Effect(recorded, planned, size), moved: replay.moved }
 }
 

@@ -27,7 +27,7 @@ pub fn Effect.new(recorded: Survey, planned: Survey, size: GroupSize) -> Effect 
 pub fn Effect.gain(self) -> Int { Int(@won) - Int(@given_up) }
 
 fn only_in(one: Survey, other: Survey, size: GroupSize) -> Size {
-  require one.season == other.season and one.stay == other.stay
+  require one.season == other.season and one.dates == other.dates and one.stay == other.stay
   claim result == together_only_in(one, other, size)
 
   var count = 0

@@ -20,6 +20,12 @@ test "time won and time given up are counted apart, and time that neither has is
   expect Effect(survey_of([(0, 30)]), survey_of([(20, 37)]), 1) == Effect { won: 0, given_up: 0 }
 }
 
+test "only the groups that arrive on the dates win time or give it up" {
+  dates = Span { from: 15, to: 33 }
+  expect Effect(survey_of([(0, 30)]).on(dates), survey_of([(20, 37)]).on(dates), 2)
+    == Effect { won: 5, given_up: 3 }
+}
+
 test "keeping A1 to A6 in the sample" {
   set_time_limit(120s)
   lounge = sample_season()

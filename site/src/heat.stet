@@ -79,7 +79,10 @@ pub fn weeks(survey: Survey, size: GroupSize) -> List<Week> {
 
   claim every i in 1..result.size { result[i].span.from == result[i - 1].span.to }
 
-  // The strips add up to the season's totals.
+  // No week is shown that has none of the dates.
+  claim every one in result { one.span.overlaps(survey.dates) }
+
+  // The strips add up to the totals.
   claim every wanted: Verdict {
     result.sum(one => sum_of(one.hours, wanted)) == survey.season_total(wanted, size)
   }
@@ -97,7 +100,7 @@ pub fn weeks(survey: Survey, size: GroupSize) -> List<Week> {
       wanted,
       size,
     )
-    has_whole_season(survey, all[0].span.from, all[0].span.from + all.size * week, wanted, size)
+    has_every_arrival(survey, all[0].span.from, all[0].span.from + all.size * week, wanted, size)
   }
 
   all

@@ -63,7 +63,8 @@ proof fn periods_add_up(
   }
 }
 
-proof fn has_whole_season(survey: Survey, from: Int, to: Int, wanted: Verdict, size: Int) {
-  require from <= survey.season.from and survey.season.from + survey.vacancies.size <= to
+proof fn has_every_arrival(survey: Survey, from: Int, to: Int, wanted: Verdict, size: Int) {
+  require from <= max(survey.season.from, survey.dates.from)
+  require min(survey.season.from + survey.vacancies.size, survey.dates.to) <= to
   claim survey.minutes_between(from, to, wanted, size) == survey.season_total(wanted, size)
 }

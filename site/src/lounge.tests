@@ -39,10 +39,22 @@ type Offset = Int where -90 <= it <= 90
 type Length = Int where 1 <= it <= 240
 type Days = Int where 0 <= it <= 2
 type Friends = Int where 2 <= it <= 5
+type Day = Int where 4 <= it <= 17
 type Purpose = session | repair | open_repair
 
 data Use { seat: u8, near: Midnight, offset: Offset, length: Length, days: Days = 0 }
 data History { gaps: Gaps, first_session: Use, others: List<(Purpose, Use)> }
+
+// The days from one to the other, with both included.
+data Picked { one: Day, other: Day }
+
+const every_day = Picked { one: 4, other: 17 }
+
+fn Picked.has(self, minute: Int) -> Bool { min(@one, @other) <= minute / 1440 <= max(@one, @other) }
+
+fn Picked.span(self) -> Span {
+  Span { from: monday + min(@one, @other) * 1440, to: monday + (max(@one, @other) + 1) * 1440 }
+}
 
 fn Use.start(self) -> Int { @near.day * 1440 + @offset }
 
@@ -141,6 +153,7 @@ fn closed_minutes(sessions: [Use]) -> List<Bool> {
 // There's a finding for each arrival from `start` on, which is none if it isn't judged, and a tally
 // for each hour of the three weeks.
 data Model {
+  picked: Picked,
   start: Int,
   end: Int,
   findings: List<Finding?>,
@@ -148,7 +161,7 @@ data Model {
   seats: List<Culprit>,
 }
 
-fn History.model(self, size: Friends, stay: Length) -> Model {
+fn History.model(self, size: Friends, stay: Length, picked: Picked = every_day) -> Model {
   sessions = @uses().filter(((purpose, _)) => purpose == :session)
   start = sessions.map(((_, use)) => use.start()).min() else panic("there's a first session")
   end = sessions.map(((_, use)) => use.end()).max() else panic("there's a first session")
@@ -159,7 +172,7 @@ fn History.model(self, size: Friends, stay: Length) -> Model {
   var seen = Map<List<Bool>, Finding>()
   is_closed = closed_minutes(sessions.map(((_, use)) => use))
   for arrival in start..end - stay + 1 {
-    if is_closed[arrival..arrival + stay].has(true) {
+    if not picked.has(arrival) or is_closed[arrival..arrival + stay].has(true) {
       findings.push(none)
       continue
     }
@@ -181,7 +194,7 @@ fn History.model(self, size: Friends, stay: Length) -> Model {
     findings.push(finding)
   }
 
-  Model { start, end, findings, hours, seats }
+  Model { picked, start, end, findings, hours, seats }
 }
 
 // The rows that are drawn have the aisles that the seats are judged by.
@@ -227,8 +240,9 @@ fn expect_same_strips(survey: Survey, size: Friends, model: Model) {
   var strips = List<(Int, List<Tally>)>(), typical = List.filled(168, Tally {})
   for week in 0..3 {
     hours = model.hours[week * 168..(week + 1) * 168]
-    has_arrivals =
-      max(model.start, week * 10_080) < min(model.start + model.findings.size, (week + 1) * 10_080)
+    has_arrivals = List
+      .filled_by(model.findings.size, i => model.start + i)
+      .any(minute => minute / 10_080 == week and model.picked.has(minute))
     if has_arrivals { strips.push((monday + week * 10_080, hours.list())) }
     for i, tally in hours {
       typical[i].together += tally.together
@@ -249,6 +263,23 @@ fn expect_as_modeled(history: History, size: Friends, stay: Length) {
   survey = Survey(lounge.seats, lounge.season, stay)
   expect_same_minutes(survey, size, model)
   expect_same_strips(survey, size, model)
+}
+
+fn expect_dates_as_modeled(history: History, size: Friends, stay: Length, picked: Picked) {
+  (lounge, model) = (history.paste(), history.model(size, stay, picked: picked))
+  survey = Survey(lounge.seats, lounge.season, stay).on(picked.span())
+  expect_same_minutes(survey, size, model)
+  expect_same_strips(survey, size, model)
+}
+
+test "any dates agree with the model" (
+  history: History,
+  size: Friends,
+  stay: Length,
+  picked: Picked,
+) {
+  set_time_limit(120s)
+  expect_dates_as_modeled(history, size, stay, picked)
 }
 
 test "any floor agrees with the model, across midnights and weeks" (
@@ -281,4 +312,7 @@ test "so does a season with every verdict, breaks, a loss in each week, and a se
   expect model.hours.chunks(168).all(week => week.any(tally => tally.scattered > 0))
   expect 0 < model.seats[1].for_repair < model.seats[1].minutes
   expect_as_modeled(history, 3, stay)
+  for (one, other) in [(4, 17), (6, 6), (7, 13), (8, 9), (14, 17)] {
+    expect_dates_as_modeled(history, 3, stay, Picked { one, other })
+  }
 }

@@ -1,6 +1,5 @@
 // The floor as a group finds it at one minute.
 import ./availability { free_seats }
-import ./breaks { is_judged }
 import ./runs { Run }
 import ./seat { Seat, Stay }
 import ./survey { Survey }
@@ -62,10 +61,10 @@ pub data Scene {
   near_misses: List<NearMiss>,
 }
 
-// Returns none for an arrival that isn't judged, so the floor has no verdict, blame or advice for
+// Returns none for an arrival that isn't counted, so the floor has no verdict, blame or advice for
 // it. The advice sends nobody to the seats in `kept`.
 pub fn scene_at(survey: Survey, size: GroupSize, arrival: Int, kept: [Size] = []) -> Scene? {
-  claim (result is not none) == is_judged(survey.seats, survey.season, arrival, survey.stay)
+  claim (result is not none) == survey.counts(arrival)
   claim if result is some(found) {
     found == Scene(survey.seats, kept, size, arrival, survey.stay)
   }

@@ -35,3 +35,18 @@ test "a session is seen from across the end of a cached week" {
   survey = Survey(seats, season, 3)
   expect survey.losses(2).map(loss => loss.minute) == [10_079, 10_080, 10_081]
 }
+
+test "a group counts by when it arrives, though its stay runs past the dates" {
+  whole = Survey(three_desks([Span { from: 120, to: 160 }]), Span { from: 100, to: 200 }, 10)
+  survey = whole.on(Span { from: 105, to: 115 })
+  expect Verdict.all.map(wanted => survey.minutes_of(wanted, 2)) == [6, 4, 0]
+  expect survey.losses(2).map(loss => loss.minute) == [111, 112, 113, 114]
+  expect whole.on(Span { from: 0, to: 500 }).arrivals() == Span { from: 100, to: 191 }
+  expect whole.on(Span { from: 191, to: 500 }).arrivals() is none
+}
+
+test "a break is still one when the dates have only a little of it" {
+  seats = three_desks([Span { from: 0, to: 100 }, Span { from: 400, to: 500 }])
+  whole = Survey(seats, Span { from: 0, to: 500 }, 60)
+  expect whole.on(Span { from: 390, to: 410 }).minutes_judged() == 10
+}
