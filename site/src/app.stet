@@ -1,6 +1,7 @@
 import widgets/toasts
 import widgets/tooltips
 import ./arrival { Arrival }
+import ./date_bar { DateBar }
 import ./group
 import ./notes { Notes }
 import ./planner { Planner }
@@ -23,6 +24,7 @@ view Page() {
       } else {
         <SourceBar/>
         <Notes lounge={source.lounge}/>
+        <DateBar/>
         <Summary/>
         if group.survey.minutes_judged() > 0 {
           <Strips/>

@@ -16,7 +16,7 @@ const first_monday = 4
 
 pub fn midnight(date: time.Date) -> Int { (date.day_number() - first_monday) * day }
 
-fn date_of(minute: Int) -> time.Date {
+pub fn date_of(minute: Int) -> time.Date {
   time.Date.from_day_number(minute.floor_div(day) + first_monday)
 }
 

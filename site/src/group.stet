@@ -1,6 +1,7 @@
 // The group that the owner is asking about, and what the season holds for it.
 import ./blame
 import ./effect { Effect }
+import ./picked
 import ./seat { Stay }
 import ./source
 import ./span { join_minutes }
@@ -14,9 +15,12 @@ pub const stays: List<Stay> = [1, 30, 60, 90, 120, 180, 240]
 pub var size: GroupSize = 5
 pub var stay: Stay = 60
 
-// A survey serves every size, so only a change of stay or of records repeats it.
-pub live recorded = Survey(source.lounge.seats, source.lounge.season, @stay)
-pub live planned = trial.replay.map(it => Survey(it.seats, source.lounge.season, @stay))
+// A survey serves every size and any dates, so only a change of stay or of records repeats it.
+live all_recorded = Survey(source.lounge.seats, source.lounge.season, @stay)
+live all_planned = trial.replay.map(it => Survey(it.seats, source.lounge.season, @stay))
+
+pub live recorded = @all_recorded.on(picked.span)
+pub live planned = @all_planned.map(it => it.on(picked.span))
 pub live effect = @planned.map(it => Effect(@recorded, it, @size))
 
 // The season that the page is showing.

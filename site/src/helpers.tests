@@ -74,3 +74,29 @@ pub fn kept_seats(tab: BrowserTab) -> Text { tab.texts(css(".planner .desk.kept"
 
 // The time won and given up, and the parties that moved and had to stay.
 pub fn plan_figures(tab: BrowserTab) -> List<Text> { tab.texts(css(".figures dd")) }
+
+// Most tests of dates have these three afternoons. For five friends who stay an hour, Friday the 4th
+// loses 5 h 1 min, Saturday has 3 h 1 min together, Sunday is in a break, and Monday loses 2 h 1 min.
+pub const long_weekend = """
+  3, 2026-09-04 12:00, 18:00
+  7, 2026-09-05 12:00, 16:00
+  2, 2026-09-07 12:00, 15:00
+  """
+
+pub fn open_long_weekend() -> BrowserTab { open_records(two_banks, long_weekend) }
+
+// The date is a day of September 2026.
+pub fn set_date(tab: BrowserTab, field: Str, day: Int) {
+  tab.type(field, "2026-09-{day.zero_pad(2)}")
+  tab.press("enter")
+}
+
+pub fn pick_dates(tab: BrowserTab, first: Int, last: Int) {
+  set_date(tab, "First date", first)
+  set_date(tab, "Last date", last)
+}
+
+// Days of September 2026 are given by their numbers alone.
+pub fn picked_dates(tab: BrowserTab) -> Text {
+  "{tab.value("First date")} to {tab.value("Last date")}".replace("2026-09-", "")
+}

@@ -1,6 +1,7 @@
 // The minute that's being looked at, and how much time is shown around it.
 import ./calendar { period_around }
 import ./group
+import ./picked
 import ./source
 
 // `tick` is the time between labels on the axis, and `step` is how far an arrow key moves.
@@ -13,8 +14,8 @@ pub table Zoom | label: Str | minutes: Int      | tick: Int         | step: Int 
 var chosen = 0
 pub var zoom = Zoom.day
 
-// A longer stay leaves fewer arrivals, so the cursor is kept among them as that changes.
-pub live limits = group.survey.arrivals() else source.lounge.season
+// Fewer dates or a longer stay leave fewer arrivals, so the cursor is kept among them.
+pub live limits = group.survey.arrivals() else picked.span
 pub live cursor = @chosen.clamp(@limits.from, @limits.to - 1)
 pub live shown = period_around(@cursor, @zoom.minutes)
 
@@ -26,6 +27,18 @@ task open_at_worst_minute {
   run while not source.is_loading
   restart on source.lounge.season
 
+  go_to_worst_minute()
+}
+
+// So do other dates, unless they count the minute that's being looked at.
+task follow_the_dates {
+  run while not source.is_loading
+  restart on picked.span
+
+  if group.survey.at(@chosen) is none { go_to_worst_minute() }
+}
+
+fn go_to_worst_minute() {
   worst = group.losses.max_by(loss => group.survey.at(loss.minute)?.free else 0)?.minute
   season = source.lounge.season
   @chosen = worst else group.survey.first_judged(season) else season.from

@@ -1,7 +1,8 @@
 // The season's answer in a sentence, and how it changes with the size of the group.
 import ./breaks { shortest_break }
-import ./calendar { duration_label }
+import ./calendar { dates_label, duration_label }
 import ./group
+import ./picked
 import ./selection
 import ./source
 import ./verdict { Verdict }
@@ -12,6 +13,7 @@ pub view Summary() {
 
   <section class="summary">
     <div>
+      if not picked.is_whole_season { <p class="only">"{dates_label(picked.span)} only"</p> }
       <Headline judged={@judged}/>
       if @judged > 0 { <Shares judged={@judged}/> }
       if not group.survey.breaks.is_empty() { <Breaks/> }
@@ -31,7 +33,13 @@ fn go_to_planner() {
 }
 
 view Headline(judged: Int) {
-  if judged == 0 {
+  if judged == 0 and not picked.is_whole_season {
+    <h1>"These dates have nothing to count."</h1>
+    <p class="lead">
+      "A stay of {duration_label(group.stay)} that starts on them would meet a break, or run outside the records. "
+      "Pick other dates, or the whole season."
+    </p>
+  } else if judged == 0 {
     <h1>
       if group.survey.breaks.is_empty() {
         "These records are shorter than a stay of {duration_label(group.stay)}."
@@ -51,7 +59,7 @@ view Headline(judged: Int) {
       }
     </h1>
     <p class="lead">
-      "Imagine them walking in at each minute of the season. They need {group.size} working "
+      "Imagine them walking in at each minute of {if picked.is_whole_season { "the season" } else { "these dates" }}. They need {group.size} working "
       "computers in a row, with no aisle between, that all stay free for {duration_label(group.stay)}."
       if group.ranking.first() is some(worst) {
         " No seat broke a run more often than "
@@ -87,6 +95,7 @@ view Breaks() {
   live length = duration_label(group.survey.breaks.sum(it => it.minutes()))
 
   <p class="breaks">
+    if not picked.is_whole_season { "In the whole season, " }
     if @count == 1 {
       "1 break of {@length} is left out. "
     } else {
