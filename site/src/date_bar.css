@@ -7,6 +7,8 @@
 .date-field { position: relative; }
 .date-field small { position: absolute; top: 100%; right: 0; }
 
+.only { margin-bottom: 0.4rem; color: var(--together); font-weight: 650; }
+
 @media (max-width: 36rem) {
   .date-bar { gap: 1.1rem 0.5rem; }
   .date-field { flex: 1 1 9rem; }

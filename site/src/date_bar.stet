@@ -13,6 +13,11 @@ pub view DateBar() {
   </div>
 }
 
+// Names the dates, unless they're the whole season.
+pub view DatesNote() {
+  if not picked.is_whole_season { <p class="only">"{dates_label(picked.span)} only"</p> }
+}
+
 table End | label: Str {
   first   | "First date"
   last    | "Last date"

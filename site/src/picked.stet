@@ -11,6 +11,9 @@ pub live current = if @chosen is some(found) and found.season == @whole.season {
 pub live span = @current.span()
 pub live is_whole_season = @current.is_whole_season()
 
+// This ends a sentence that would otherwise be taken to be about the whole season.
+pub live proviso = if @is_whole_season { "" } else { " on these dates" }
+
 task drop_with_the_records {
   restart on source.lounge
 
@@ -18,3 +21,5 @@ task drop_with_the_records {
 }
 
 pub fn choose(dates: Dates) { @chosen = dates }
+
+pub fn leaves_out(minute: Int) -> Bool { not @is_whole_season and not @span.has(minute) }

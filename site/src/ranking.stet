@@ -5,6 +5,7 @@ import ./blame
 import ./floor { Desk, Floor }
 import ./group
 import ./heat { heat_shade }
+import ./picked
 import ./selection
 import ./source
 import ./trial
@@ -40,7 +41,7 @@ pub view Ranking() {
         "No seat is to blame, since no row has {group.size} seats without an aisle."
       </p>
     } else {
-      <p class="empty">"No seat ever broke a run by itself."</p>
+      <p class="empty">"No seat ever broke a run by itself{picked.proviso}."</p>
     }
   </section>
 }

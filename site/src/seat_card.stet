@@ -1,9 +1,11 @@
-// One seat's whole season.
+// One seat's season, or the part of it that's picked.
 import widgets/dialog
 import ./blame
 import ./calendar { date_label, duration_label, moment_label, periods_over, weekdays }
+import ./date_bar { DatesNote }
 import ./group
 import ./lanes { Lane, LaneKeys }
+import ./picked
 import ./position
 import ./selection
 import ./source
@@ -32,6 +34,7 @@ pub view SeatCard(seat: Size) {
         }
       </p>
     </hgroup>
+    <DatesNote/>
     if @culprit is some(culprit) and @longest is some(longest) {
       <dl class="stats">
         <div>
@@ -47,7 +50,7 @@ pub view SeatCard(seat: Size) {
         </div>
       </dl>
     } else {
-      <p>"This seat never broke a run of {group.size} by itself."</p>
+      <p>"This seat never broke a run of {group.size} by itself{picked.proviso}."</p>
     }
     <Weeks seat={seat} spells={@spells}/>
     <footer>
@@ -74,7 +77,7 @@ view Weeks(seat: Size, spells: [Span]) {
     <div class="days">
       for name in weekdays { <span>{name[..3]}</span> }
     </div>
-    for week in periods_over(source.lounge.season, calendar.week) key week.from {
+    for week in periods_over(picked.span, calendar.week) key week.from {
       <span>{date_label(week.from)}</span>
       <Lane seat={seat} spells={spells} shown={week}/>
     }

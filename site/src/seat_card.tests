@@ -1,5 +1,5 @@
 import test_tabs { css, role, wait }
-import ./helpers { arrival, open_friday, open_records }
+import ./helpers { arrival, open_friday, open_long_weekend, open_records, pick_dates }
 
 with test_tabs
 
@@ -44,4 +44,25 @@ test "a seat's spells are added up, and the longest is picked out" {
   tab.click("Open seat 3")
   expect tab.texts(css(".seat-card dd"))
     == ["2 h 10 min", "Place 1 of 6", "0 min", "2 h", "From Fri 4 Sep, 14:01"]
+}
+
+test "a seat's figures and weeks are those of the dates" {
+  set_time_limit(120s)
+  tab = open_long_weekend()
+  pick_dates(tab, 5, 7)
+  tab.click("3: broke a run for 0 min")
+  expect tab.texts(css(".seat-card p")) == [
+    "1 session and 0 repairs",
+    "5 Sep to 7 Sep 2026 only",
+    "This seat never broke a run of 5 by itself on these dates.",
+  ]
+  tab.click("Close")
+  pick_dates(tab, 7, 7)
+  tab.click("Open seat 2")
+  expect tab.texts(css(".seat-card dd"))
+    == ["2 h 1 min", "Place 1 of 8", "0 min", "2 h 1 min", "From Mon 7 Sep, 12:00"]
+  expect tab.texts(css(".seat-card .weeks > span")) == ["7 Sep"]
+  tab.click("Close")
+  pick_dates(tab, 5, 5)
+  expect tab.texts(css(".ranking .empty")) == ["No seat ever broke a run by itself on these dates."]
 }

@@ -2,6 +2,7 @@
 import ./calendar { date_label, duration_label, hour, moment_label, time_label, weekday, weekdays }
 import ./group
 import ./heat { Tally, Week, hours_in_week }
+import ./picked
 import ./position { Zoom }
 import ./span { Span }
 import ./wording { percent_label, total_label }
@@ -28,30 +29,32 @@ pub view Strips() {
       </div>
       <span class="total">"Lost"</span>
     </div>
-    if @weeks.size > 1 { <TypicalWeek hours={heat.typical_week(@weeks)}/> }
+    if @weeks.size > 1 { <TypicalWeek weeks={@weeks}/> }
     for week in @weeks key week.span.from { <OneWeek week={week}/> }
   </section>
 }
 
-view TypicalWeek(hours: [Tally]) {
-  live all = heat.total(hours)
-  live tips = List.filled_by(
-    hours.size,
-    i => "{weekday(i * hour)}s, {time_label(i * hour)}: {describe_share(hours[i])}",
-  )
+view TypicalWeek(weeks: [Week]) {
+  live hours = heat.typical_week(weeks)
+  live all = heat.total(@hours)
+  live tips = List.filled_by(@hours.size, i => {
+    is_left_out = weeks.all(week => picked.leaves_out(week.span.from + i * hour))
+    "{weekday(i * hour)}s, {time_label(i * hour)}: {describe_share(@hours[i], is_left_out)}"
+  })
 
   <div class="line typical">
     <span>"All weeks"</span>
-    <Strip label="All weeks" hours={hours} tips={@tips}/>
+    <Strip label="All weeks" hours={@hours} tips={@tips}/>
     <span class="total">{percent_label(@all.scattered, @all.judged())}</span>
   </div>
 }
 
 view OneWeek(week: Week) {
-  live tips = List.filled_by(
-    week.hours.size,
-    i => "{moment_label(week.span.from + i * hour)}: {describe(week.hours[i])}",
-  )
+  live tips = List.filled_by(week.hours.size, i => {
+    from = week.span.from + i * hour
+    "{moment_label(from)}: {describe(week.hours[i], picked.leaves_out(from))}"
+  })
+
   live all = heat.total(week.hours)
   live marked_day: Int? = if week.span.has(position.cursor) {
     (position.cursor - week.span.from) / calendar.day
@@ -91,8 +94,12 @@ fn zoom_to(span: Span, level: Zoom) {
   position.visit(first_loss else group.survey.first_judged(span) else span.from, level)
 }
 
-fn describe(tally: Tally) -> Text {
-  if tally.judged() == 0 { return "outside the records" }
+fn why_blank(is_left_out: Bool) -> Text {
+  if is_left_out { "outside your dates" } else { "outside the records" }
+}
+
+fn describe(tally: Tally, is_left_out: Bool) -> Text {
+  if tally.judged() == 0 { return why_blank(is_left_out) }
   lost = "{duration_label(tally.scattered)} lost"
   if tally.full == 0 {
     lost
@@ -101,8 +108,8 @@ fn describe(tally: Tally) -> Text {
   }
 }
 
-fn describe_share(tally: Tally) -> Text {
-  if tally.judged() == 0 { return "outside the records" }
+fn describe_share(tally: Tally, is_left_out: Bool) -> Text {
+  if tally.judged() == 0 { return why_blank(is_left_out) }
   "{percent_label(tally.scattered, tally.judged())} lost"
 }
 

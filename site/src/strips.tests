@@ -1,6 +1,6 @@
 import test_tabs { BrowserTab, css, role, wait }
 import ./heat { Shade }
-import ./helpers { arrival, open_friday, open_records }
+import ./helpers { arrival, open_friday, open_long_weekend, open_records, pick_dates }
 
 with test_tabs
 
@@ -61,4 +61,28 @@ test "the keyboard reads any hour's figures, and zooms in on one" {
   expect tips_after(tab, "tab tab right") == ["Mon 7 Sep, 01:00: 39 min lost"]
   tab.press("enter")
   expect arrival(tab) == "Mon 7 Sep, 01:21"
+}
+
+test "days outside the dates are blank, and no loss on them is visited" {
+  set_time_limit(120s)
+  tab = open_long_weekend()
+  pick_dates(tab, 5, 7)
+  expect tab.texts(css(".shares dd")) == ["3 h 1 min 60%", "2 h 1 min 40%", "0 min 0%"]
+  expect tab.texts(css(".culprits tbody button")) == ["2"]
+  expect tab.texts(css(".week button, .week .total")) == ["31 Aug", "0 min", "7 Sep", "2 h 1 min"]
+  expect tab.count(css(".day:nth-child(5) .shade-unknown")) == 3 * 24
+  expect tab.texts(css(".typical .total")) == ["40%"]
+  for tip in [
+    "Fri 4 Sep, 12:00: outside your dates", "Fridays, 12:00: outside your dates",
+    "Sat 5 Sep, 11:00: outside the records", "Saturdays, 11:00: outside the records",
+  ] {
+    expect tab.count(role(:option, tip)) == 1
+  }
+
+  tab.click("Fri 4 Sep, 12:00: outside your dates")
+  expect arrival(tab) == "Mon 7 Sep, 12:00" and tab.is_disabled("Previous loss")
+  tab.click("Week of 31 Aug")
+  expect arrival(tab) == "Sat 5 Sep, 12:00" and tab.is_disabled("Previous loss")
+  expect tab.texts(css("#timeline header p")) == ["0 min lost to scattering"]
+  expect tab.attribute(css(".plot-run .curve"), "d") == "M7920 0H7920V-5H8101V0"
 }

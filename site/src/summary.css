@@ -4,8 +4,6 @@
   gap: 1.25rem 3rem;
 }
 
-.only { margin-bottom: 0.4rem; color: var(--together); font-weight: 650; }
-
 h1 {
   font-size: clamp(1.6rem, 3.1vw, 2.5rem);
   font-weight: 750;

@@ -1,6 +1,7 @@
 // The season's answer in a sentence, and how it changes with the size of the group.
 import ./breaks { shortest_break }
-import ./calendar { dates_label, duration_label }
+import ./calendar { duration_label }
+import ./date_bar { DatesNote }
 import ./group
 import ./picked
 import ./selection
@@ -13,7 +14,7 @@ pub view Summary() {
 
   <section class="summary">
     <div>
-      if not picked.is_whole_season { <p class="only">"{dates_label(picked.span)} only"</p> }
+      <DatesNote/>
       <Headline judged={@judged}/>
       if @judged > 0 { <Shares judged={@judged}/> }
       if not group.survey.breaks.is_empty() { <Breaks/> }
