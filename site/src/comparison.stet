@@ -4,6 +4,7 @@ import worker
 import extra/data_table
 import ./candidate { Candidate, best_first }
 import ./group
+import ./picked
 import ./source
 import ./survey { Survey }
 import ./trial
@@ -18,7 +19,7 @@ pub view Comparison() {
 
   // The kept seats make no difference, so choosing a line leaves the list.
   task drop_what_is_outdated {
-    restart on source.lounge, group.size, group.stay, trial.terms
+    restart on source.lounge, picked.span, group.size, group.stay, trial.terms
 
     @progress = :unasked
   }
@@ -26,9 +27,9 @@ pub view Comparison() {
   task compare {
     run while @is_running
 
-    (seats, season) = (source.lounge.seats, source.lounge.season)
+    (seats, season, dates) = (source.lounge.seats, source.lounge.season, picked.span)
     (size, stay, terms) = (group.size, group.stay, trial.terms)
-    var recorded = await worker.keep(() => Survey(seats, season, stay)) else {
+    var recorded = await worker.keep(() => Survey(seats, season, stay).on(dates)) else {
       @progress = :failed
       return
     }

@@ -1,6 +1,9 @@
 import json
 import test_tabs { BrowserTab, becomes_true, css, wait }
-import ./helpers { first_bank, kept_seats, open_page, open_records, plan_figures }
+import ./helpers {
+  first_bank, kept_seats, open_long_weekend, open_page, open_records, pick_dates, plan_figures,
+  set_date,
+}
 import ./records { Records }
 
 with test_tabs
@@ -143,4 +146,37 @@ test "banks that don't fit on the list's first page are on the next" {
   expect listed(tab).size == 25
   tab.click(css(".comparison button", text: "2"))
   expect listed(tab) == ["51 to 52, 0 min, 0 min, 0"]
+}
+
+test "banks are compared on the dates, and other dates clear the list" {
+  set_time_limit(120s)
+  tab = open_long_weekend()
+  tab.click(first_bank)
+  expect plan_figures(tab) == ["7 h 2 min", "0 min", "2", "0"]
+  pick_dates(tab, 5, 7)
+  expect plan_figures(tab) == ["2 h 1 min", "0 min", "1", "0"]
+  compare(tab)
+  expect listed(tab) == ["1 to 5, 2 h 1 min, 0 min, 1"]
+
+  // Setting a date to what it is changes nothing.
+  set_date(tab, "Last date", 7)
+  expect listed(tab).size == 1
+  set_date(tab, "Last date", 5)
+  expect listed(tab) == [] and plan_figures(tab) == ["0 min", "0 min", "0", "0"]
+}
+
+test "other dates stop a comparison that's under way, and its list never shows" {
+  set_time_limit(120s)
+  tab = open_records(rows, "{sessions}\n5, 2026-09-05 12:00, 14:00")
+  pick_dates(tab, 4, 4)
+  tab.click("Compare banks")
+  expect status_of(tab) == "Tried 0 of 3 banks…"
+  always(
+    () => listed(tab).is_empty(),
+    () => {
+      tab.click("Whole season")
+      wait(1s)
+    },
+  )
+  expect status_of(tab).starts_with("Tries each bank")
 }

@@ -31,7 +31,7 @@ test "keeping A1 to A6 in the sample" {
   lounge = sample_season()
   kept = List.filled_by(lounge.seats.size, i => i < 6)
   replay = Replay(lounge.seats, kept, Terms {})
-  expect (replay.moved, replay.stayed) == (679, 215)
+  expect (replay.moved_on(lounge.season), replay.stayed_on(lounge.season)) == (679, 215)
   planned = Survey(replay.seats, lounge.season, 60)
   expect Verdict.all.map(it => total_label(planned.minutes_of(it, 5)))
     == ["1,771 h", "334 h", "79 h"]

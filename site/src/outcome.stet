@@ -1,9 +1,10 @@
-// What the plan would have changed, for the chosen group and stay.
+// What the plan would have changed, for the chosen dates, group and stay.
 import fields
 import extra/data_table
 import ./calendar { duration_label }
 import ./effect { Effect }
 import ./group
+import ./picked
 import ./survey { Survey }
 import ./trial
 import ./verdict { Verdict }
@@ -26,8 +27,10 @@ pub view PlanOutcome() {
       <dl class="figures">
         <div><dt>"Time won"</dt><dd>{total_label(effect.won)}</dd></div>
         <div><dt>"Time given up"</dt><dd>{total_label(effect.given_up)}</dd></div>
-        <div><dt>"Parties moved"</dt><dd>{replay.moved.with_commas()}</dd></div>
-        <div><dt>"Asked, but had to stay"</dt><dd>{replay.stayed.with_commas()}</dd></div>
+        <div><dt>"Parties moved"</dt><dd>{replay.moved_on(picked.span).with_commas()}</dd></div>
+        <div>
+          <dt>"Asked, but had to stay"</dt><dd>{replay.stayed_on(picked.span).with_commas()}</dd>
+        </div>
       </dl>
       <small class="muted">
         "Time is won when the group can sit together only with the plan, and given up when it can only "
@@ -39,7 +42,7 @@ pub view PlanOutcome() {
 }
 
 view Gain(minutes: Int) {
-  live whom = "for groups of {group.size} who stay {duration_label(group.stay)}"
+  live whom = "for groups of {group.size} who stay {duration_label(group.stay)}{picked.proviso}"
 
   if minutes > 0 {
     <strong class="is-together">"The plan gains time:"</strong>

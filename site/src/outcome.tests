@@ -1,5 +1,7 @@
 import test_tabs { BrowserTab, css }
-import ./helpers { first_bank, open_page, open_records, plan_figures, two_banks }
+import ./helpers {
+  first_bank, open_long_weekend, open_page, open_records, pick_dates, plan_figures, two_banks,
+}
 
 with test_tabs
 
@@ -78,4 +80,43 @@ test "keeping A1 to A6 in the sample gains time" {
   tab.resize(360, 740)
   expect not tab.overflows_horizontally(css("html"))
   expect not tab.overflows_horizontally(css(".planner .floor"))
+}
+
+test "dates outside the plan's weekdays win nothing" {
+  set_time_limit(120s)
+  tab = open_long_weekend()
+  for control in [first_bank, "Friday"] { tab.click(control) }
+  expect plan_figures(tab) == ["2 h 1 min", "0 min", "1", "0"]
+  pick_dates(tab, 4, 4)
+  expect plan_figures(tab) == ["0 min", "0 min", "0", "0"]
+  expect totals(tab) == ["0 min, 5 h 1 min, 0 min", "0 min, 5 h 1 min, 0 min"]
+  expect gain(tab)
+    == "The plan neither gains nor loses time for groups of 5 who stay 1 h on these dates."
+  for choice in ["With the plan", "As recorded"] {
+    tab.click(choice)
+    expect tab.texts(css("h1 em")) == ["5 h 1 min"]
+  }
+}
+
+// The pair moves to 6 and 7, which leaves the trio nowhere to go.
+test "a party counts on the day of its first start, and its move still holds on the next" {
+  set_time_limit(120s)
+  sessions = """
+    1, 2026-09-04 23:58, 03:00
+    2, 2026-09-05 00:02, 03:00
+    3, 2026-09-05 02:59, 03:00
+    4, 2026-09-05 02:59, 03:00
+    5, 2026-09-05 02:59, 03:00
+    """
+  tab = open_records(two_banks, sessions)
+  for control in [first_bank, "With the plan"] { tab.click(control) }
+  for (day, figures, visits) in [
+    (4, "2 min, 0 min, 1, 0", "1 visit"), (5, "2 h, 0 min, 0, 1", "0 visits"),
+  ] {
+    pick_dates(tab, day, day)
+    expect plan_figures(tab).join(", ") == figures
+    tab.click(css(".arrival .desk", text: "7"))
+    expect tab.has_text(css(".seat-card hgroup"), "The plan moves {visits} here on these dates.")
+    tab.click("Close")
+  }
 }

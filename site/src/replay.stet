@@ -16,10 +16,14 @@ pub data Replay {
   // The same parties in the same order, as they sat and as they would have.
   recorded: List<Party>,
   seated: List<Party>,
-  moved: Int,
-  // The parties that were asked to move, and had nowhere to go.
-  stayed: Int,
+  // The first start of each party that moved, and of each that was asked and had nowhere to go.
+  moved: List<Int>,
+  stayed: List<Int>,
 }
+
+pub fn Replay.moved_on(self, dates: Span) -> Size { @moved.count(start => dates.has(start)) }
+
+pub fn Replay.stayed_on(self, dates: Span) -> Size { @stayed.count(start => dates.has(start)) }
 
 spec fn must_be_asked(party: Party, kept: [Bool], terms: Terms) -> Bool {
   party.size < terms.smallest and any it in party.visits {
@@ -80,14 +84,23 @@ pub fn Replay.new(seats: [Seat], kept: [Bool], terms: Terms) -> Replay {
 
   claim are_separate(result.seated) and every seat in result.seats { are_in_order(seat.sessions) }
 
-  claim result.moved == range_list(0, result.recorded.size)
-    .count(i => result.seated[i].first != result.recorded[i].first)
-  claim result.moved + result.stayed
-    == result.recorded.count(party => must_be_asked(party, kept, terms))
+  // On any dates, the parties that are counted are those whose first start is on them.
+  claim every dates: Span {
+    result.moved_on(dates) == range_list(0, result.recorded.size).count(i => {
+      dates.from <= result.recorded[i].start < dates.to
+        and result.seated[i].first != result.recorded[i].first
+    })
+  }
+
+  claim every dates: Span {
+    result.moved_on(dates) + result.stayed_on(dates) == result.recorded.count(
+      party => dates.from <= party.start < dates.to and must_be_asked(party, kept, terms)
+    )
+  }
 
   recorded = parties_of(seats)
   var seating = Seating(seats.map(seat => visits_to(seat)))
-  var seated = recorded, moved = 0, stayed = 0
+  var seated = recorded, moved = List<Int>(), stayed = List<Int>()
   spec at_first = seating
   prove every minute: Int { seating.in_use_at(minute) == seats_in_use(seats, minute) }
   for i, party in recorded {
@@ -95,14 +108,21 @@ pub fn Replay.new(seats: [Seat], kept: [Bool], terms: Terms) -> Replay {
     invariant are_separate(seated) and every it: Visit { seating.has(it) == is_in_any(seated, it) }
     invariant every later in i..recorded.size { seated[later] == recorded[later] }
 
-    invariant moved == range_list(0, i).count(it => seated[it].first != recorded[it].first)
-    invariant moved + stayed == recorded[..i].count(it => must_be_asked(it, kept, terms))
+    invariant every dates: Span {
+      moved.count(start => dates.has(start)) == range_list(0, i)
+        .count(it => dates.has(recorded[it].start) and seated[it].first != recorded[it].first)
+    }
+
+    invariant every dates: Span {
+      moved.count(start => dates.has(start)) + stayed.count(start => dates.has(start))
+        == recorded[..i].count(it => dates.has(it.start) and must_be_asked(it, kept, terms))
+    }
 
     if not is_asked(party, kept, terms) { continue }
     spec (parties_before, seating_before) = (seated, seating)
     seated[i] = reseat(seats, kept, edit seating, party)
     proof others_sit_still(parties_before, seating_before, seated, seating, i)
-    if seated[i].first == party.first { stayed += 1 } else { moved += 1 }
+    if seated[i].first == party.first { stayed.push(party.start) } else { moved.push(party.start) }
   }
 
   reseated = List.filled_by(seats.size, i => Seat { ..seats[i], sessions: seating.taken[i] })
@@ -223,4 +243,15 @@ pub fn Replay.newcomers(self) -> List<List<Span>> {
   }
 
   found
+}
+
+// How many visits were moved to a seat, by the parties whose first start is on these dates.
+pub fn Replay.visits_moved_to(self, seat: Size, dates: Span) -> Int {
+  var count = 0
+  for i, party in @seated {
+    if party.first == @recorded[i].first or not dates.has(party.start) { continue }
+    count += party.visits.count(visit => visit.seat == seat)
+  }
+
+  count
 }

@@ -22,7 +22,7 @@ fn moves(rows: Str, sessions: [Str], repairs: Str = "", terms: Terms = Terms {})
     }
   }
 
-  found + ["{replay.moved} moved, {replay.stayed} stayed"]
+  found + ["{replay.moved.size} moved, {replay.stayed.size} stayed"]
 }
 
 test "a visit moves whole, to the first seat that's neither taken nor broken for a minute of it" {
@@ -66,7 +66,15 @@ const first_minute = friday + day - 30
 const minutes_modeled = 60
 
 data Guest { seat: Int, from: Int, to: Int, party: Int }
-data Modeled { guests: List<Guest>, was_at: List<Int>, moved: Int = 0, stayed: Int = 0 }
+data Asked { party: Int, start: Int, has_moved: Bool }
+
+data Modeled {
+  guests: List<Guest>,
+  was_at: List<Int>,
+  moved: Int = 0,
+  stayed: Int = 0,
+  asked: List<Asked> = [],
+}
 
 fn is_during(spans: [Span], minute: Int) -> Bool {
   spans.any(it => it.from <= first_minute + minute < it.to)
@@ -114,7 +122,7 @@ fn model(seats: [Seat], kept: [Bool], terms: Terms) -> Modeled {
     turns.push((members.map(it => it.from).sorted()[0], members[0].seat, party))
   }
 
-  for (_, first, party) in turns.sorted() {
+  for (start, first, party) in turns.sorted() {
     members = recorded.filter(it => it.party == party)
     size = Set.of(members.map(it => it.seat)).size
     minutes = members.flat_map(it => List.filled_by(it.to - it.from, i => (it.seat, it.from + i)))
@@ -131,6 +139,7 @@ fn model(seats: [Seat], kept: [Bool], terms: Terms) -> Modeled {
     }))
 
     if found is none { modeled.stayed += 1 } else { modeled.moved += 1 }
+    modeled.asked.push(Asked { party, start, has_moved: found is not none })
     for edit guest in modeled.guests {
       if guest.party == party { guest.seat += found else 0 }
     }
@@ -157,6 +166,21 @@ fn spans_at(guests: [Guest], seat: Int) -> List<Span> {
     .sorted_by(it => it.from)
 }
 
+// Many parties have visits on both sides of midnight, and count on the day of their first.
+fn expect_same_days(replay: Replay, modeled: Modeled) {
+  for (midnight, is_friday) in [(friday, true), (friday + day, false)] {
+    dates = Span { from: midnight, to: midnight + day }
+    asked = modeled.asked.filter(it => (it.start < 30) == is_friday)
+    movers = asked.filter(it => it.has_moved).map(it => it.party)
+    expect replay.moved_on(dates) == movers.size
+    expect replay.stayed_on(dates) == asked.size - movers.size
+    for seat in 0..replay.seats.size {
+      expect replay.visits_moved_to(seat, dates)
+        == modeled.guests.count(it => it.seat == seat and movers.has(it.party))
+    }
+  }
+}
+
 // Returns how many parties moved, and had to stay.
 fn expect_as_modeled(seed: Int) -> (Int, Int) {
   var rng = random.new(seed), seats = List<Seat>(), kept = List<Bool>(), bank = 0
@@ -178,7 +202,8 @@ fn expect_as_modeled(seed: Int) -> (Int, Int) {
   terms.days.retain(weekday => weekday != left_out)
 
   (replay, modeled) = (Replay(seats, kept, terms), model(seats, kept, terms))
-  expect (replay.moved, replay.stayed) == (modeled.moved, modeled.stayed)
+  expect (replay.moved.size, replay.stayed.size) == (modeled.moved, modeled.stayed)
+  expect_same_days(replay, modeled)
   var newcomers = List<Guest>()
   for i, guest in modeled.guests {
     if guest.seat != modeled.was_at[i] { newcomers.push(guest) }
@@ -194,7 +219,7 @@ fn expect_as_modeled(seed: Int) -> (Int, Int) {
       == seats.count(it => is_during(it.sessions, minute))
   }
 
-  (replay.moved, replay.stayed)
+  (replay.moved.size, replay.stayed.size)
 }
 
 test "a crowded hour agrees with the model, under any plan" {

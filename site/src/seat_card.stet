@@ -29,8 +29,9 @@ pub view SeatCard(seat: Size) {
       <h2>"Seat {found.name}"</h2>
       <p>
         "{found.sessions.size.with_noun("session", "sessions")} and {found.repairs.size.with_noun("repair", "repairs")}"
-        if trial.newcomers.get(seat) is some(moved) {
-          " as recorded. The plan moves {moved.size.with_noun("visit", "visits")} here."
+        if trial.is_shown and trial.replay is some(replay) {
+          moved = replay.visits_moved_to(seat, picked.span).with_noun("visit", "visits")
+          " as recorded. The plan moves {moved} here{picked.proviso}."
         }
       </p>
     </hgroup>

@@ -1,6 +1,7 @@
 import test_tabs { BrowserTab, becomes_true, css, role, wait }
 import ./helpers {
-  first_bank, kept_seats, open_page, open_records, plan_figures, two_banks, wait_until_loaded,
+  first_bank, kept_seats, open_long_weekend, open_page, open_records, pick_dates, picked_dates,
+  plan_figures, two_banks, wait_until_loaded,
 }
 import ./calendar
 
@@ -117,4 +118,20 @@ test "a saved plan that can't be read is no plan, and the records still show" {
     reload(tab)
     expect tab.is_visible("Your lounge") and kept_seats(tab) == kept
   }
+}
+
+test "the dates outlast the switch but not a reload, and change nothing that's saved" {
+  set_time_limit(120s)
+  tab = open_long_weekend()
+  tab.click(first_bank)
+  wait(1s)
+  before = ["records/own", "plans/own"].map(key => tab.stored_file(key))
+  pick_dates(tab, 6, 6)
+  pick_dates(tab, 7, 7)
+  tab.click("With the plan")
+  expect picked_dates(tab) == "07 to 07" and tab.texts(css(".shares dd"))[0] == "2 h 1 min 100%"
+  reload(tab)
+  expect picked_dates(tab) == "04 to 07" and kept_seats(tab) == "1 2 3 4 5"
+  expect not before.has(none)
+    and ["records/own", "plans/own"].map(key => tab.stored_file(key)) == before
 }
