@@ -11,7 +11,11 @@ pub fn Candidate.new(recorded: Survey, bank: [Size], size: GroupSize, terms: Ter
   kept = List.filled_by(recorded.seats.size, seat => bank.has(seat))
   replay = Replay(recorded.seats, kept, terms)
   planned = Survey(replay.seats, recorded.season, recorded.stay).on(recorded.dates)
-  Candidate { bank, effect: Effect(recorded, planned, size), moved: replay.moved_on(recorded.dates) }
+  Candidate {
+    bank,
+    effect: Effect(recorded, planned, size),
+    moved: replay.moved_on(recorded.dates),
+  }
 }
 
 // The greatest net gain comes first, and ties are in the floor's order.

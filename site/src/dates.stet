@@ -29,7 +29,9 @@ pub fn Dates.span(self) -> Span {
 }
 
 pub fn Dates.is_whole_season(self) -> Bool {
-  claim result == (@span().from <= @season.from and @season.to <= @span().to)
+  claim result == every number: Int {
+    if is_in_season(number, @season) { @first <= number <= @last }
+  }
 
   self == Dates(@season)
 }

@@ -75,8 +75,9 @@ pub fn kept_seats(tab: BrowserTab) -> Text { tab.texts(css(".planner .desk.kept"
 // The time won and given up, and the parties that moved and had to stay.
 pub fn plan_figures(tab: BrowserTab) -> List<Text> { tab.texts(css(".figures dd")) }
 
-// Most tests of dates have these three afternoons. For five friends who stay an hour, Friday the 4th
-// loses 5 h 1 min, Saturday has 3 h 1 min together, Sunday is in a break, and Monday loses 2 h 1 min.
+// Most tests of dates have these three afternoons. For five friends who stay an hour, Friday the
+// 4th loses 5 h 1 min, Saturday has 3 h 1 min together, Sunday is in a break, and Monday loses 2 h
+// 1 min.
 pub const long_weekend = """
   3, 2026-09-04 12:00, 18:00
   7, 2026-09-05 12:00, 16:00

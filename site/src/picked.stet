@@ -7,7 +7,12 @@ var chosen: Dates? = none
 pub live whole = Dates(source.lounge.season)
 
 // Other records are never counted with the old dates, even in the moment before those are dropped.
-pub live current = if @chosen is some(found) and found.season == @whole.season { found } else { @whole }
+pub live current = if @chosen is some(found) and found.season == @whole.season {
+  found
+} else {
+  @whole
+}
+
 pub live span = @current.span()
 pub live is_whole_season = @current.is_whole_season()
 

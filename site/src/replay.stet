@@ -247,6 +247,13 @@ pub fn Replay.newcomers(self) -> List<List<Span>> {
 
 // How many visits were moved to a seat, by the parties whose first start is on these dates.
 pub fn Replay.visits_moved_to(self, seat: Size, dates: Span) -> Int {
+  require @seated.size == @recorded.size
+  claim result == range_list(0, @seated.size).sum(i => {
+    is_counted =
+      @seated[i].first != @recorded[i].first and dates.from <= @seated[i].start < dates.to
+    if is_counted { @seated[i].visits.count(visit => visit.seat == seat) } else { 0 }
+  })
+
   var count = 0
   for i, party in @seated {
     if party.first == @recorded[i].first or not dates.has(party.start) { continue }

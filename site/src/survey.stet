@@ -61,6 +61,13 @@ pub fn Survey.on(self, dates: Span) -> Survey {
   claim identical(result.seats, @seats) and result.stay == @stay and result.season == @season
   claim result.dates == dates and result.breaks == @breaks
 
+  // Each total has the season's groups that arrive on those dates, and no others.
+  claim every wanted: Verdict {
+    every size: GroupSize {
+      result.season_total(wanted, size) == @minutes_between(dates.from, dates.to, wanted, size)
+    }
+  }
+
   // With the whole season picked, nothing changes.
   claim if dates.from <= @season.from and @season.to <= dates.to { result.vacancies == @vacancies }
 
