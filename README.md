@@ -75,7 +75,7 @@ A date that's typed takes effect at Enter, or on leaving its field.
 - **A plan is still replayed over the whole season.** A party is counted as moved or as staying if its
   first start is on those dates, and a seat's card counts the visits of those parties.
 - **The strips and a seat's card** have only the weeks with one of the dates. The other days are blank
-  in the strips and the plots, but a seat's lane still draws their sessions and repairs.
+  in the strips and the plots, and faded in a seat's lane.
 - **The cursor stays on the dates.** If they leave it out, it goes to their most striking minute.
 - **The records' counts, the notes and the breaks** still describe all that was pasted.
 - **The dates aren't saved,** and never change the records or the plan. A reload, or other records,

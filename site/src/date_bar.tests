@@ -167,3 +167,11 @@ test "the dates fit a phone's first screen" {
     expect box.x >= 0.0 and box.x + box.width <= 360.0 and box.y + box.height <= 740.0
   }
 }
+
+test "the page survives someone who presses everything with dates picked" {
+  set_time_limit(300s)
+  tab = open_long_weekend()
+  pick_dates(tab, 5, 7)
+  for control in ["Keep all of bank 1 to 5", "With the plan"] { tab.click(control) }
+  tab.run_random_steps(40)
+}

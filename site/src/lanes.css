@@ -16,6 +16,7 @@
 .seat .lane { height: 10px; }
 .lane path { fill: var(--mark); }
 .lane .is-broken { opacity: 0.55; }
+.lane .left-out { fill: var(--background); opacity: 0.8; }
 
 .followed .lane { outline: 1px solid var(--foreground); }
 .followed > :first-child { color: var(--foreground); font-weight: 700; }

@@ -1,8 +1,10 @@
 // Each seat's sessions and repairs, along the timeline.
 import ./blame
+import ./calendar { day, periods_over }
 import ./group
 import ./layout { labels_for }
 import ./paths
+import ./picked
 import ./position
 import ./selection
 import ./source
@@ -54,6 +56,11 @@ pub view Lane(seat: Size, spells: [Span], shown: Span) {
       transform="translate(0 0.3) scale(1 0.4)"
       d={paths.bars(spells, shown)}
     />
+    // Other days are only faded, since a session just after midnight can break a run before it.
+    if not picked.is_whole_season {
+      other_days = periods_over(shown, day).filter(it => picked.leaves_out(it.from))
+      <path class="left-out" d={paths.bars(other_days, shown)}/>
+    }
   </svg>
 }
 

@@ -62,6 +62,8 @@ test "a seat's figures and weeks are those of the dates" {
   expect tab.texts(css(".seat-card dd"))
     == ["2 h 1 min", "Place 1 of 8", "0 min", "2 h 1 min", "From Mon 7 Sep, 12:00"]
   expect tab.texts(css(".seat-card .weeks > span")) == ["7 Sep"]
+  faded = tab.attribute(css(".seat-card .left-out"), "d") else ""
+  expect faded.starts_with("M1440 0H2880V1H1440Z") and faded.ends_with("M8640 0H10080V1H8640Z")
   tab.click("Close")
   pick_dates(tab, 5, 5)
   expect tab.texts(css(".ranking .empty")) == ["No seat ever broke a run by itself on these dates."]
