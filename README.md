@@ -67,7 +67,8 @@ lines. Longer lists are only read when they're sent, and the notes say when they
 
 "First date" and "Last date" are both included, and start as the season's own. Only the season's dates
 can be picked. If one is set past the other, the other follows it, and "Whole season" puts both back.
-A date that's typed takes effect at Enter, or on leaving its field.
+A date from the calendar or an arrow key takes effect at once. One that's typed waits for Enter, or for
+the focus to leave, and is put back with a notice if it isn't the season's.
 
 - **The page tells of the groups that arrive on those dates,** in the headline, the totals, the chart
   of sizes, the ranking, a seat's figures, a plan's result and "Compare banks". A stay may run on past
@@ -76,7 +77,8 @@ A date that's typed takes effect at Enter, or on leaving its field.
   first start is on those dates, and a seat's card counts the visits of those parties.
 - **The strips and a seat's card** have only the weeks with one of the dates. The other days are blank
   in the strips and the plots, and faded in a seat's lane.
-- **The cursor stays on the dates.** If they leave it out, it goes to their most striking minute.
+- **The cursor stays on the dates.** As they change, it stays put if its minute is still counted, and
+  otherwise goes to the lost minute with the most free seats, or else to the first that's counted.
 - **The records' counts, the notes and the breaks** still describe all that was pasted.
 - **The dates aren't saved,** and never change the records or the plan. A reload, or other records,
   brings back the whole season. The switch leaves them alone.
@@ -145,8 +147,8 @@ The proofs cover calls that return. They don't rule out a panic.
 ### Counting
 
 These are proved for any seats, sessions and repairs, in any order and overlapping or not, and for
-any size and stay. `verdict.stet` and `breaks.stet` state the rules, `survey.stet` holds a season to
-them, and `scene.stet` holds the floor to them.
+any dates, size and stay. `verdict.stet` and `breaks.stet` state the rules, `survey.stet` holds a season
+to them, and `scene.stet` holds the floor to them.
 
 1. **A run never crosses an aisle or includes a broken computer.** No run is longer than the one
    that's called longest.
@@ -155,12 +157,13 @@ them, and `scene.stet` holds the floor to them.
 3. **Time lost to scattering never includes time when too few seats were free.** At every minute of
    such a stay, there were free seats for the whole group. Every lost minute is counted, just once.
 4. **No stay that touches a break is counted or blamed on a seat, and every other stay inside the
-   season is counted just once.** The breaks that are found are all of them, and each is whole.
+   season that starts on the dates is counted just once.** The breaks that are found are all of them,
+   and each is whole.
 
 | | Also proved | Only tested |
 |-|-|-|
-| The floor (`scene.stet`) | It has a verdict just when the arrival is judged. Its verdict, free count, longest run's length and blamed seats are the season's for that minute, and each seat's state is right. A player is only sent from a working computer, to a seat outside the run that's free for the group's stay. | Putting the advice into words, and following an opened seat. |
-| The strips (`heat.stet`) | Each hour has its own judged minutes of each verdict. The hours add up to their week, and the weeks and "All weeks" to the season's totals. An hour never looks lost unless some of it was, nor calm if any was. One that's mostly short of seats is shaded as that instead. | Which of the four heats an hour gets, and rounding. Totals of ten hours or more show as whole hours, so those on the page may not add up. |
+| The floor (`scene.stet`) | It has a verdict just when the arrival is judged and on the dates. Its verdict, free count, longest run's length and blamed seats are the season's for that minute, and each seat's state is right. A player is only sent from a working computer, to a seat outside the run that's free for the group's stay, and isn't among the kept seats that it's given. No move is suggested only if no run that they break leaves such a seat. | Giving it the kept seats just when the plan is showing, which of several moves it picks, putting the advice into words, and following an opened seat. |
+| The strips (`heat.stet`) | Each hour has its own judged minutes of each verdict. The hours add up to their week, and the weeks and "All weeks" to the totals. Each week has one of the dates. An hour never looks lost unless some of it was, nor calm if any was. One that's mostly short of seats is shaded as that instead. | Which of the four heats an hour gets, and rounding. Totals of ten hours or more show as whole hours, so those on the page may not add up. |
 | The ranking (`blame.stet`) | The seats blamed in a lost minute are exactly those that broke a run. Each is listed once with its true total, worst first. Ties are in the floor's order, and share a place. The part that's due to repairs is the minutes in which a repair overlaps the stay, even if a player does too. A seat's spells cover just the minutes when it's blamed. | The table's pages, and picking out the longest spell. |
 | "Seat by seat" (`layout.stet`) | Seats with different names get different labels. | Which label each gets, and that none is cut off. |
 
@@ -201,28 +204,44 @@ The claims are on `Replay.new`, `reseat` and `parties_of`.
 | | Also proved | Only tested |
 |-|-|-|
 | Parties (`visit.stet`, `party.stet`) | A seat's visits have just its sessions' minutes, and none is cut in two. Each is in just one party, which is a whole chain of neighbors. Parties are listed by first start, and then by first seat. | |
-| Moves (`plan.stet`, `replay.stet`) | Only a party that's too small, and on a kept seat in the plan's hours, is moved. Every such party is counted as moved or as staying. Given who sits where at its turn, a party gets the first place that will do, and stays only if there's none. The visits that are listed as moved are just those that were. | That each party that's asked gets its turn, in the listed order. |
+| Moves (`plan.stet`, `replay.stet`) | Only a party that's too small, and on a kept seat in the plan's hours, is moved. Every such party whose first start is on the dates is counted as moved or as staying, and no other is. Given who sits where at its turn, a party gets the first place that will do, and stays only if there's none. The visits that are listed as moved are just those that were, and a seat's count has those of the parties on the dates. | That each party that's asked gets its turn, in the listed order. |
 | The result (`effect.stet`, `candidate.stet`) | Time won and time given up are just the arrivals described above, and their difference is the change in time together. The banks that were tried are each listed once, by net gain and then in the floor's order. | Which banks are tried and with what, the progress, stopping, and clearing the list. |
 
 **That no plan changes your records, or any figure "As recorded", is only tested.** A replay makes
 new seats and leaves the recorded ones alone, and the plan is stored under a key of its own. Saving and
 forgetting the plan, and the switch, are only tested too.
 
+### The dates
+
+These are proved for any season and any dates. The claims are on `Survey`, `Survey.on` and `Dates`.
+
+10. **No total includes a group that arrives outside the dates,** and each has all the season's groups
+    that arrive on them. That goes for the losses that seats are blamed for, and for a plan's time won
+    and given up.
+11. **With the whole season picked, every arrival is judged as it is with no dates at all.** That the
+    page's figures are then the same, a plan's counts of parties among them, is only tested.
+
+Also proved: both dates are the season's, and start as its first and last. Both days are included, any
+of the season's days can be picked, and the other date only moves if it's passed.
+
+**That picking dates never changes your records or your plan is only tested.** So are the two fields,
+the cursor, naming the dates, clearing a comparison, and going back to the whole season.
+
 ### The rest
 
 **Also only tested:** that the rows are drawn with the same aisles; the counts of sessions, repairs
 and lines left out; the two notes; adding up the breaks; the limits on seats and seasons; the sample;
-saving, and keeping what's typed; that the views pass the season and the chosen size, stay and minute
-to the rules; and all that's drawn.
+saving, and keeping what's typed; that the views pass the season and the chosen dates, size, stay and
+minute to the rules; and all that's drawn.
 
 **Checked at run time,** wherever the compiler hasn't proved them: indexes, sums, that a span ends
-after it starts, and each function's plain `require` lines. None of the nine rules is left to these.
+after it starts, and each function's plain `require` lines. None of the eleven rules is left to these.
 
 Starts and ends are written in many ways and checked against the times that were meant
 (`entries.tests`). Generated lounges are checked from their text onward against two slow models. One
 has a crowded 40 minutes (`scene.tests`). The other has up to ten seats in any rows and aisles, and
-seasons that pass midnights, breaks, weeks' ends and New Year (`lounge.tests`). Page tests read back
-the figures and drawings of a Friday (`helpers.tests`) and a Sunday night that were worked out by hand.
+seasons that pass midnights, breaks, weeks' ends and New Year, on any dates (`lounge.tests`). Page tests
+read back the figures and drawings of a Friday (`helpers.tests`) and a Sunday night that were worked out by hand.
 A third model replays 2,000 crowded hours minute by minute, under drawn plans (`replay.tests`).
 
 ## Speed
@@ -235,16 +254,20 @@ Each change to a plan counts the season again on that thread. On the built page,
 took 0.3 s for the sample, under 2 s for 200 seats and six months, and 15 s for 1,000 seats over 399
 days. "Compare banks" takes about as long for each bank, but in a worker, so the page goes on responding.
 
+A change of dates costs about as much as a change of size, and less for fewer dates: up to 0.3 s for
+the sample, and 1 to 7 s for 1,000 seats over 399 days. "Compare banks" replays the whole season whatever
+the dates, so it's no quicker for a few.
+
 ## The code
 
 It's all in site/src.
 
 | | |
 |-|-|
-| Rules | `span`, `seat`, `runs`, `availability`, `verdict`, `breaks`, `survey`, `blame`, `scene`, `heat`, `heat_lemmas` |
+| Rules | `span`, `seat`, `runs`, `availability`, `verdict`, `breaks`, `survey`, `dates`, `blame`, `scene`, `heat`, `heat_lemmas` |
 | Records | `layout`, `line_endings`, `timestamp`, `entries`, `records`, `banks`, `written`, `problem`, `lounge`, `text_file`, `sample`, `example` |
 | The plan's rules | `plan`, `visit`, `party`, `seating`, `replay`, `replay_lemmas`, `effect`, `candidate` |
-| State | `source`, `trial`, `group`, `position`, `selection` |
+| State | `source`, `picked`, `trial`, `group`, `position`, `selection` |
 | Views | `app`, and the rest, which use `calendar`, `wording` and `paths` |
 
 The page uses Stet's look, icons, data_table, code_view, uploads, dialog, toasts and tooltips. It
@@ -254,5 +277,7 @@ leaves out these parts:
   a drag moves the cursor.
 - **shortcuts** is for keys across a page, and the few keys here belong to the focused plot or strip.
 - **list_keys** has no Page Up or Page Down along a row, which a strip uses to move by a day.
+- **range_slider** could pick two dates, but a phone has fewer pixels than a season may have days, and
+  each step of a drag would count the season again. The browser's own date fields are used instead.
 - **tabs** switches between panels, and the zoom levels and the two seasons all show the same ones.
 - **panes** fill their parent, and this is one page that scrolls.
