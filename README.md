@@ -162,7 +162,7 @@ to them, and `scene.stet` holds the floor to them.
 
 | | Also proved | Only tested |
 |-|-|-|
-| The floor (`scene.stet`) | It has a verdict just when the arrival is judged and on the dates. Its verdict, free count, longest run's length and blamed seats are the season's for that minute, and each seat's state is right. A player is only sent from a working computer, to a seat outside the run that's free for the group's stay, and isn't among the kept seats that it's given. No move is suggested only if no run that they break leaves such a seat. | Giving it the kept seats just when the plan is showing, which of several moves it picks, putting the advice into words, and following an opened seat. |
+| The floor (`scene.stet`) | It has a verdict just when the arrival is judged and on the dates. Its verdict, free count, longest run's length and blamed seats are the season's for that minute, and each seat's state is right. A player is only sent from a working computer, to a seat outside the run that's free for the group's stay, and isn't among the kept seats that it's given. They are only left where they are if no run that they break leaves such a seat. | Giving it the kept seats just when the plan is showing, which of several moves it picks, putting the advice into words, and following an opened seat. |
 | The strips (`heat.stet`) | Each hour has its own judged minutes of each verdict. The hours add up to their week, and the weeks and "All weeks" to the totals. Each week has one of the dates. An hour never looks lost unless some of it was, nor calm if any was. One that's mostly short of seats is shaded as that instead. | Which of the four heats an hour gets, and rounding. Totals of ten hours or more show as whole hours, so those on the page may not add up. |
 | The ranking (`blame.stet`) | The seats blamed in a lost minute are exactly those that broke a run. Each is listed once with its true total, worst first. Ties are in the floor's order, and share a place. The part that's due to repairs is the minutes in which a repair overlaps the stay, even if a player does too. A seat's spells cover just the minutes when it's blamed. | The table's pages, and picking out the longest spell. |
 | "Seat by seat" (`layout.stet`) | Seats with different names get different labels. | Which label each gets, and that none is cut off. |
