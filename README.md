@@ -156,13 +156,14 @@ to them, and `scene.stet` holds the floor to them.
    there's such a run.
 3. **Time lost to scattering never includes time when too few seats were free.** At every minute of
    such a stay, there were free seats for the whole group. Every lost minute is counted, just once.
-4. **No stay that touches a break is counted or blamed on a seat, and every other stay inside the
-   season that starts on the dates is counted just once.** The breaks that are found are all of them,
-   and each is whole.
+4. **A stay with any minute in a break is never counted, or blamed on a seat.** Every other stay is
+   counted just once, if it starts on the dates and is inside the season. Every break is found, from
+   its start to its end.
 
 | | Also proved | Only tested |
 |-|-|-|
-| The floor (`scene.stet`) | It has a verdict just when the arrival is judged and on the dates. Its verdict, free count, longest run's length and blamed seats are the season's for that minute, and each seat's state is right. A player is only sent from a working computer, to a seat outside the run that's free for the group's stay, and isn't among the kept seats that it's given. They are only left where they are if no run that they break leaves such a seat. | Giving it the kept seats just when the plan is showing, which of several moves it picks, putting the advice into words, and following an opened seat. |
+| The floor (`scene.stet`) | It has a verdict just when the arrival is judged and on the dates. Its verdict, free count, longest run's length and blamed seats are the season's for that minute, and each seat's state is right. | |
+| The floor's advice (`scene.stet`) | It only moves a player from a working computer. Their new seat is outside the run, is free for the group's stay, and isn't one that the advice was told is kept. It only says that a player can't be moved if there's no such seat, for any run that they break. | That it's told of the kept seats just when the plan is showing. Which move it picks, and its wording. That it speaks first of the seat that you last opened, if that one breaks a run. |
 | The strips (`heat.stet`) | Each hour has its own judged minutes of each verdict. The hours add up to their week, and the weeks and "All weeks" to the totals. Each week has one of the dates. An hour never looks lost unless some of it was, nor calm if any was. One that's mostly short of seats is shaded as that instead. | Which of the four heats an hour gets, and rounding. Totals of ten hours or more show as whole hours, so those on the page may not add up. |
 | The ranking (`blame.stet`) | The seats blamed in a lost minute are exactly those that broke a run. Each is listed once with its true total, worst first. Ties are in the floor's order, and share a place. The part that's due to repairs is the minutes in which a repair overlaps the stay, even if a player does too. A seat's spells cover just the minutes when it's blamed. | The table's pages, and picking out the longest spell. |
 | "Seat by seat" (`layout.stet`) | Seats with different names get different labels. | Which label each gets, and that none is cut off. |
@@ -183,12 +184,18 @@ These are proved for any three texts that give a lounge. The claims are on `Reco
    cell or a new line.** A row's name never reaches across a bar. No two seats answer to the same
    name, and each one ends in a number or has a session or a repair.
 
-These proofs stop at the reading of single words, which the claims share with the code. So these
-are only tested: splitting a line into columns, which includes pairing dates with times or refusing
-to; which time a text means; which words of a row are seats, and which names a range such as `A1-A6`
-stands for; which spellings are the same name; which rows are blank; and the other bars, spaces
-and line endings. So rule 6 is proved of the lines that are found, and finding them at each kind of
-ending is only tested. So is the fact that good records give a lounge at all.
+**These three rules are proved only from the point where the text has been split up and its words
+read.** The claims use the same code for that as the page does, so it's only tested:
+
+- Where each line ends, and which rows are blank.
+- Splitting a line into columns. That includes guessing whether a list has commas or tabs, and
+  pairing dates with times or refusing to.
+- Which time a text means, and which spellings are the same seat.
+- Which seats are written between two aisles, as in `A1-A6`. A dash between two numbers makes a
+  range even in a cell of its own, so don't mark an aisle with one.
+- Bars other than `|`, and unusual spaces.
+
+That good records give a lounge at all is only tested too.
 
 ### The plan
 
@@ -204,8 +211,9 @@ The claims are on `Replay.new`, `reseat` and `parties_of`.
 | | Also proved | Only tested |
 |-|-|-|
 | Parties (`visit.stet`, `party.stet`) | A seat's visits have just its sessions' minutes, and none is cut in two. Each is in just one party, which is a whole chain of neighbors. Parties are listed by first start, and then by first seat. | |
-| Moves (`plan.stet`, `replay.stet`) | Only a party that's too small, and on a kept seat in the plan's hours, is moved. Every such party whose first start is on the dates is counted as moved or as staying, and no other is. Given who sits where at its turn, a party gets the first place that will do, and stays only if there's none. The visits that are listed as moved are just those that were, and a seat's count has those of the parties on the dates. | That each party that's asked gets its turn, in the listed order. |
-| The result (`effect.stet`, `candidate.stet`) | Time won and time given up are just the arrivals described above, and their difference is the change in time together. The banks that were tried are each listed once, by net gain and then in the floor's order. | Which banks are tried and with what, the progress, stopping, and clearing the list. |
+| Moves (`plan.stet`, `replay.stet`) | Only a party that's too small, and on a kept seat in the plan's hours, is moved. Every such party whose first start is on the dates is counted as moved or as staying, and no other is. Given who sits where at its turn, a party gets the first place that will do, and stays only if there's none. The visits that are listed as moved are just those that were, and a seat's count has those of the parties on the dates. | That each party that's asked gets its turn, in the listed order. One that was skipped would count as staying, and no proof would notice. |
+| The result (`effect.stet`) | Time won and time given up are just the arrivals described above, and their difference is the change in time together. | |
+| "Compare banks" (`candidate.stet`) | The banks that were tried are each listed once, by net gain and then in the floor's order. | Each bank's figures. They come from the proved replay and counting, but no claim says that those are given that bank, your settings and your dates. Also which banks are tried, the progress, stopping, and clearing the list. |
 
 **That no plan changes your records, or any figure "As recorded", is only tested.** A replay makes
 new seats and leaves the recorded ones alone, and the plan is stored under a key of its own. Saving and
@@ -217,7 +225,7 @@ These are proved for any season and any dates. The claims are on `Survey`, `Surv
 
 10. **No total includes a group that arrives outside the dates,** and each has all the season's groups
     that arrive on them. That goes for the losses that seats are blamed for, and for a plan's time won
-    and given up.
+    and given up. For "Compare banks" it's only tested.
 11. **With the whole season picked, every arrival is judged as it is with no dates at all.** That the
     page's figures are then the same, a plan's counts of parties among them, is only tested.
 
@@ -231,8 +239,11 @@ the cursor, naming the dates, clearing a comparison, and going back to the whole
 
 **Also only tested:** that the rows are drawn with the same aisles; the counts of sessions, repairs
 and lines left out; the two notes; adding up the breaks; the limits on seats and seasons; the sample;
-saving, and keeping what's typed; that the views pass the season and the chosen dates, size, stay and
-minute to the rules; and all that's drawn.
+saving, and keeping what's typed; the percentages; and all that's drawn.
+
+**Two things that the rules rest on are only tested.** One is that the page hands them the right
+season, plan, dates, size, stay and minute. The other is the calendar: the rules count minutes and
+days by number, and no claim says which date or weekday a number is.
 
 **Checked at run time,** wherever the compiler hasn't proved them: indexes, sums, that a span ends
 after it starts, and each function's plain `require` lines. None of the eleven rules is left to these.
