@@ -126,3 +126,10 @@ test "no seat in the sample is used twice at once, or while it's broken" {
     for i in 1..busy.size { expect busy[i - 1].to <= busy[i].from }
   }
 }
+
+test "the sample's season starts with its first session, at 00:37" {
+  lounge = sample_season()
+  expect calendar.moment_label(lounge.season.from) == "Mon 31 Aug, 00:37"
+  expect lounge.season.to == opening + 13 * week
+  expect lounge.contents() == "60 seats, 14,482 sessions, 6 repairs"
+}
