@@ -3,12 +3,37 @@ import ./seat { Seat }
 import ./span { Span }
 
 // A lounge's floor, and what happened at each seat over a season.
-pub data Lounge {
-  rows: List<Row>,
-  seats: Frozen<List<Seat>>,
-  season: Span,
+pub type Lounge {
+  pub readonly rows: List<Row>,
+  pub readonly seats: Frozen<List<Seat>>,
+  pub readonly season: Span,
   // The line of each repair that has no minute in the season.
-  repairs_outside: List<Int> = [],
+  pub readonly repairs_outside: List<Int>,
+}
+  claim is_season_of(@season, @seats)
+
+// A season runs from the first session's start to the last one's end.
+spec fn is_season_of(season: Span, seats: [Seat]) -> Bool {
+  (every seat in seats {
+    every it in seat.sessions { season.from <= it.from and it.to <= season.to }
+  })
+    and (any seat in seats {
+      any it in seat.sessions { it.from == season.from }
+    })
+    and (any seat in seats {
+      any it in seat.sessions { it.to == season.to }
+    })
+}
+
+pub fn Lounge.new(
+  rows: [Row],
+  take seats: List<Seat>,
+  season: Span,
+  repairs_outside: [Int] = [],
+) -> Lounge {
+  proved require is_season_of(season, seats)
+
+  Lounge { rows, seats: Frozen.of(seats), season, repairs_outside }
 }
 
 pub fn Lounge.longest_bank(self) -> Int {

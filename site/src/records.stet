@@ -125,8 +125,9 @@ fn assemble(layout: Layout, sessions: [Entry], repairs: [Entry]) -> Outcome {
     )
   }
 
+  prove every it in sessions { seats[it.seat].sessions.has(it.span) }
   repairs_outside = repairs.filter(it => not it.span.overlaps(season)).map(it => it.line)
-  :ready(Lounge { rows: layout.rows, seats: Frozen.of(seats), season, repairs_outside })
+  :ready(Lounge(layout.rows, seats, season, repairs_outside: repairs_outside))
 }
 
 // A row's name with no colon, or a word for an aisle, would count as a seat that's always free.
@@ -136,7 +137,7 @@ fn may_be_a_stray_word(seat: Seat) -> Bool {
 }
 
 fn seats_with(layout: Layout, sessions: [Entry], repairs: [Entry]) -> List<Seat> {
-  claim is_same_floor(result, layout.seats)
+  claim is_same_floor(result, layout.seats) and every it in sessions { it.seat < result.size }
   claim every i, seat in result {
     seat.sessions == spans_at(sessions, i) and seat.repairs == spans_at(repairs, i)
   }

@@ -58,7 +58,7 @@ pub fn sample_season() -> Lounge {
     }
   }
 
-  Lounge { rows: layout.rows, seats: Frozen.of(simulation.seats), season }
+  Lounge(layout.rows, simulation.seats, season)
 }
 
 fn seats_with_repairs(layout: Layout) -> List<Seat> {
