@@ -125,8 +125,8 @@ six minutes late isn't. And it assumes that players agree to move.
   count of lost customers, since those who left aren't in the records.
 - **A seat breaks a run** in a lost minute if freeing it alone would have let the group sit
   together. It may be at the run's end. One minute can blame several seats, or none.
-- **The season** runs from the first session's start to the last one's end. A stay that would
-  outlast it isn't judged.
+- **The season** runs from the first session's start to the last one's end, in the sample too. A stay
+  that would outlast it isn't judged.
 - **A break** is five hours or more, inside the season, in which no seat has a session. Repairs make
   no difference. A stay with any minute in a break isn't judged either. It adds to no figure, the
   plots are blank there, and the floor has no verdict. The breaks' number and length are given beside

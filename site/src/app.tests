@@ -189,7 +189,7 @@ test "if no stay fits between the breaks, the page says so, and not that nothing
 test "the sample has no break, so all of it is counted" {
   set_time_limit(120s)
   tab = open_page()
-  expect shares(tab) == ["1,550 h 71%", "552 h 25%", "81 h 4%"]
+  expect shares(tab) == ["1,549 h 71%", "552 h 25%", "81 h 4%"]
   expect breaks(tab) == ""
 }
 

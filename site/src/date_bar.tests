@@ -115,7 +115,7 @@ test "other records bring back the whole season, even if it has the same dates" 
   pick_dates(tab, 7, 7)
   tab.click("Open the sample")
   expect picked_dates(tab) == "2026-08-31 to 2026-11-29" and named(tab) == ""
-  expect shares(tab) == ["1,550 h 71%", "552 h 25%", "81 h 4%"]
+  expect shares(tab) == ["1,549 h 71%", "552 h 25%", "81 h 4%"]
   tab.click("Back to my lounge")
   expect picked_dates(tab) == "04 to 07" and named(tab) == ""
 }

@@ -34,7 +34,7 @@ test "keeping A1 to A6 in the sample" {
   expect (replay.moved_on(lounge.season), replay.stayed_on(lounge.season)) == (679, 215)
   planned = Survey(replay.seats, lounge.season, 60)
   expect Verdict.all.map(it => total_label(planned.minutes_of(it, 5)))
-    == ["1,771 h", "334 h", "79 h"]
+    == ["1,770 h", "334 h", "79 h"]
   effect = Effect(Survey(lounge.seats, lounge.season, 60), planned, 5)
   expect [effect.won, effect.given_up].map(it => total_label(it)) == ["225 h", "4 h 17 min"]
 }

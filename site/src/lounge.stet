@@ -25,6 +25,17 @@ spec fn is_season_of(season: Span, seats: [Seat]) -> Bool {
     })
 }
 
+// Returns none if no seat has a session.
+pub fn season_of(seats: [Seat]) -> Span? {
+  claim if result is some(season) { is_season_of(season, seats) }
+
+  sessions = seats.flat_map(seat => seat.sessions)
+  Span {
+    from: (try sessions.min_by(it => it.from)).from,
+    to: (try sessions.max_by(it => it.to)).to,
+  }
+}
+
 pub fn Lounge.new(
   rows: [Row],
   take seats: List<Seat>,

@@ -74,7 +74,7 @@ test "keeping A1 to A6 in the sample gains time" {
   set_time_limit(120s)
   tab = open_page()
   tab.click("Keep all of bank A1 to A6")
-  expect totals(tab) == ["1,550 h, 552 h, 81 h", "1,771 h, 334 h, 79 h"]
+  expect totals(tab) == ["1,549 h, 552 h, 81 h", "1,770 h, 334 h, 79 h"]
   expect plan_figures(tab) == ["225 h", "4 h 17 min", "679", "215"]
   expect gain(tab) == "The plan gains time: 221 h in all, for groups of 5 who stay 1 h."
   tab.resize(360, 740)

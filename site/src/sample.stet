@@ -4,7 +4,7 @@ import random
 import time
 import ./calendar { day, hour, week }
 import ./layout { Layout }
-import ./lounge { Lounge }
+import ./lounge { Lounge, season_of }
 import ./seat { Seat }
 import ./span { Span }
 
@@ -17,7 +17,7 @@ const rows = """
   """
 
 const opening = calendar.midnight(time.Date { year: 2026, month: 8, day: 31 })
-const season = Span { from: opening, to: opening + 13 * week }
+const closing = opening + 13 * week
 
 // Each repair is a seat, the day of the season on which it broke, and how many days it was out.
 const repairs = [
@@ -47,7 +47,7 @@ pub fn sample_season() -> Lounge {
   }
 
   regulars_seat = layout.find("C5") else panic("the sample has this seat")
-  for minute in season.from..season.to {
+  for minute in opening..closing {
     // A regular comes after school every day, and always wants the same seat.
     if minute % day == 14 * hour and simulation.can_take(regulars_seat, minute, 8 * hour) {
       simulation.occupy(regulars_seat, minute, simulation.rng.between(6 * hour, 8 * hour))
@@ -58,6 +58,7 @@ pub fn sample_season() -> Lounge {
     }
   }
 
+  season = season_of(simulation.seats) else panic("the sample has sessions")
   Lounge(layout.rows, simulation.seats, season)
 }
 
@@ -114,7 +115,7 @@ fn Simulation.can_take(self, seat: Int, minute: Int, stay: Int) -> Bool {
 
 fn Simulation.occupy(edit self, seat: Int, minute: Int, stay: Int) {
   @taken_until[seat] = minute + stay
-  @seats[seat].sessions.push(Span { from: minute, to: min(minute + stay, season.to) })
+  @seats[seat].sessions.push(Span { from: minute, to: min(minute + stay, closing) })
 }
 
 test "no seat in the sample is used twice at once, or while it's broken" {
@@ -130,6 +131,6 @@ test "no seat in the sample is used twice at once, or while it's broken" {
 test "the sample's season starts with its first session, at 00:37" {
   lounge = sample_season()
   expect calendar.moment_label(lounge.season.from) == "Mon 31 Aug, 00:37"
-  expect lounge.season.to == opening + 13 * week
+  expect lounge.season.to == closing
   expect lounge.contents() == "60 seats, 14,482 sessions, 6 repairs"
 }
