@@ -2,8 +2,8 @@ import json
 import random
 import test_tabs { BrowserTab, becomes_true, css, role, wait }
 import ./helpers {
-  friday_repairs, friday_rows, friday_sessions, open_friday, open_page, open_records,
-  wait_until_loaded,
+  friday_repairs, friday_rows, friday_sessions, long_weekend, open_friday, open_long_weekend,
+  open_page, open_records, two_banks, wait_until_loaded,
 }
 
 with test_tabs
@@ -314,4 +314,32 @@ test "each line of a list has its own line in the form, whether it was saved or 
   tab.click("Edit my records")
   tab.type(role(:field, "Repairs"), "1, 2026-09-04\u{2028}2, 2026-09-04\u{c}3, 2026-09-04")
   expect tab.value(role(:field, "Repairs")) == "1, 2026-09-04\n2, 2026-09-04\n3, 2026-09-04"
+}
+
+fn time_lost(tab: BrowserTab) -> Text { tab.texts(css("h1 em")).join("") }
+
+test "a session whose end can't be read waits for the owner's say, and adds no lost time" {
+  set_time_limit(120s)
+  tab = open_long_weekend()
+  paste_records(tab, two_banks, "{long_weekend}\n4, 2026-09-04, 13:00, 2026-09-04, 14.00")
+  expect tab.texts(css(".problems li"))
+    == ["Line 4: “14.00” follows the end's date, but isn't a time such as 18:30."]
+  tab.click("Leave out 1 line")
+  expect time_lost(tab) == "7 h 2 min"
+  paste_records(tab, two_banks, "{long_weekend}\n4, 2026-09-04, 13:00, 2026-09-04, 14:00")
+  expect source_line(tab).ends_with("4 sessions, 0 repairs") and time_lost(tab) == "7 h 2 min"
+}
+
+test "a saved repair is read by today's rules" {
+  set_time_limit(120s)
+  (times, told, lost) = each(
+    ("13:00, 2026-09-05, 11.00", "0 repairs · 1 line left out", "7 h 2 min"),
+    ("13:00, 2026-09-05, 11:00", "1 repair", "7 h 2 min"),
+    ("13:00, 2026-09-05, new GPU", "1 repair", "10 h"),
+    ("2026-09-05, RTX 4070", "1 repair", "10 h"),
+  )
+  tab = open_records(two_banks, long_weekend, repairs: "4, 2026-09-04, {times}")
+  expect source_line(tab).ends_with(told) and time_lost(tab) == lost
+  tab.click("Edit my records")
+  expect tab.value(role(:field, "Repairs")) == "4, 2026-09-04, {times}"
 }

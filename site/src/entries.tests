@@ -235,3 +235,44 @@ test "a line in wide digits is listed, and isn't taken for a header" {
   expect fate_of("１,２０２６-０９-０４,２０２６-０９-０５", each(Kind.repair, Kind.session))
     == :listed("Seat “１” isn't in any row.")
 }
+
+fn not_a_clock(text: Str) -> Fate {
+  :listed("“{text}” follows the end's date, but isn't a time such as 18:30.")
+}
+
+test "an end's time that has its own column and can't be read is listed" {
+  time = each("14.00", "1400", "2 PM", "14시", "오전 0:30", "１４：００", "2026-09-04 14:00")
+  expect fate_of("1, 2026-09-04, 13:00, 2026-09-04, {time}", each(Kind.session, Kind.repair))
+    == not_a_clock(time)
+}
+
+const no_clock =
+  Fate.listed("“2026-09-04” is a date alone, and a session needs a time at both ends.")
+
+test "a session whose start or end is a date alone is listed" {
+  line = each(
+    "1, 2026-09-04, 13:00, 2026-09-04,",
+    "1, 2026-09-04, 13:00, 2026-09-04, cash",
+    "1, 2026-09-04 13:00, 2026-09-04",
+    "1, 2026-09-04 13:00, 2026-09-04, 14.00",
+    "1, 2026-09-04, 2026-09-04 13:00, 2026-09-04 14:00",
+    "1, 2026-09-04, 2026-09-04",
+  )
+  expect fate_of(line, :session) == no_clock
+}
+
+test "a repair's date alone is the whole day, whatever remark follows it" {
+  (line, from) = each(
+    ("1, 2026-09-04, 13:00, 2026-09-05, new GPU", 780),
+    ("1, 2026-09-04, 13:00, 2026-09-05, , RTX 4070", 780),
+    ("1, 2026-09-04 13:00, 2026-09-05, RTX 4070", 780),
+    ("1, 2026-09-04, 2026-09-05, RTX 4070", 0),
+  )
+  expect fate_of(line, :repair) == :counted(from, 2880)
+}
+
+test "a remark with a digit may follow an end that has its time" {
+  end = each("2026-09-04 14:00", "2026-09-04, 14:00", "14:00")
+  expect fate_of("1, 2026-09-04, 13:00, {end}, RTX 4070", each(Kind.session, Kind.repair))
+    == :counted(780, 840)
+}
