@@ -8,9 +8,9 @@ import ./problem { Problem, Unreadable }
 import ./span { Span }
 import ./timestamp { Column, Timestamp }
 import ./written {
-  are_as_written, are_sound_cells, are_sound_times, cells_cover, is_listed, is_skippable,
-  is_sound_line, lasts_no_time, line_covers, may_go_unmentioned, no_line_vanishes, takes_a_seat,
-  touches,
+  are_as_written, are_sound_cells, are_sound_times, are_timed_cells, cells_cover, has_both_times,
+  is_timed_line, is_listed, is_skippable, is_sound_line, lasts_no_time, line_covers,
+  may_go_unmentioned, no_line_vanishes, takes_a_seat, touches,
 }
 
 // A repair with no end lasts until this minute, which is after any date that can be read.
@@ -39,6 +39,15 @@ pub fn read_entries(text: Str, kind: Kind, layout: Layout) -> (List<Entry>, List
 
   claim no_line_vanishes(text, kind, layout, result.1)
 
+  // Every session that counts comes from a line with a time at both ends.
+  claim if kind == :session {
+    plain_text = with_plain_endings(text)
+    every entry in result.0 {
+      plain_text.lines().get(entry.line - 1) is some(line)
+        and is_timed_line(line, csv.guess_separator(plain_text))
+    }
+  }
+
   // A line that has a known seat and sound times is never refused.
   claim every index, line in with_plain_endings(text).lines() {
     if is_listed(result.1, index + 1) {
@@ -60,6 +69,7 @@ pub fn read_entries(text: Str, kind: Kind, layout: Layout) -> (List<Entry>, List
       1 <= entry.line <= index
         and not is_listed(problems, entry.line)
         and is_read_as(lines[entry.line - 1], separator, layout, entry)
+        and if kind == :session { is_timed_line(lines[entry.line - 1], separator) }
     }
 
     invariant every done in 0..index {
@@ -108,6 +118,7 @@ fn read_line(
     entry.line == number and takes_a_seat(line, separator, layout)
   }
 
+  claim if succeeds and result is not none and kind == :session { is_timed_line(line, separator) }
   claim if succeeds and result is none { is_skippable(line, separator, kind, layout) }
   claim if is_sound_line(line, separator, kind, layout) { succeeds }
 
@@ -172,6 +183,7 @@ fn read_entry(cells: [Text], line: Int, kind: Kind, layout: Layout) -> Entry? {
   }
 
   claim if succeeds and result is none { may_go_unmentioned(cells, kind, layout) }
+  claim if succeeds and result is not none and kind == :session { are_timed_cells(cells) }
   claim if are_sound_cells(cells, kind, layout) { succeeds }
   claim if succeeds and result is some(entry) {
     entry.line == line and entry.seat < layout.seats.size
@@ -227,6 +239,10 @@ fn read_span(start_text: Str, end_text: Str, kind: Kind) -> Span? {
 
   claim if succeeds and result is none {
     kind == :session and not end_text.is_empty() and lasts_no_time(start_text, end_text)
+  }
+
+  claim if succeeds and kind == :session {
+    not end_text.is_empty() and has_both_times(start_text, end_text)
   }
 
   claim if are_sound_times(start_text, end_text, kind) { succeeds }

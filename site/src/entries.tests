@@ -276,3 +276,44 @@ test "a remark with a digit may follow an end that has its time" {
   expect fate_of("1, 2026-09-04, 13:00, {end}, RTX 4070", each(Kind.session, Kind.repair))
     == :counted(780, 840)
 }
+
+// What a sheet may have in a column. Each column's time is an hour after the one before's.
+type Cell = date | clock | both | mistyped | blank | remark
+
+fn write_cell(cell: Cell, hours: Int) -> Text {
+  match cell {
+    :date => "2026-09-04"
+    :clock => "{hours}:00"
+    :both => "2026-09-04 {hours}:00"
+    :mistyped => "{hours}.00"
+    :blank => ""
+    :remark => "cash"
+  }
+}
+
+test "whatever is in its columns, a line that counts has the times that were written" {
+  set_time_limit(120s)
+  var sessions = 0
+  for choice in 0..Cell.all.size.pow(5) {
+    cells = List.filled_by(5, i => Cell.all[choice / Cell.all.size.pow(i) % Cell.all.size])
+    var line = "1", written = List<Int>()
+    for i, cell in cells {
+      line.add(", {write_cell(cell, 10 + i)}")
+      if cell is :clock | :both | :mistyped { written.push((10 + i) * 60) }
+    }
+
+    if fate_of(line, :session) is :counted(from, to) {
+      expect written.get(0) == from and written.get(1) == to
+      sessions += 1
+    }
+
+    // A repair may have a date alone, but not where its sheet has a column for the time.
+    if cells is [:date, :clock, :date, :clock | :both | :mistyped, _]
+        and fate_of(line, :repair) is :counted(from, to) {
+      expect [from, to] == written[..2]
+    }
+  }
+
+  // The start and the end take two, three or four columns, and any others may hold anything.
+  expect sessions == 2 * 216 + 3 * 36 + 6
+}

@@ -8,7 +8,7 @@ import ./layout { Layout, is_same_name }
 import ./line_endings { with_plain_endings }
 import ./problem { Problem }
 import ./span { Span }
-import ./timestamp
+import ./timestamp { Column }
 
 // Whether a minute is touched by the time from this start to this end. A blank end never comes.
 pub spec fn touches(start_text: Str, end_text: Str, minute: Int) -> Bool {
@@ -100,6 +100,22 @@ pub spec fn no_line_vanishes(text: Str, kind: Kind, layout: Layout, problems: [P
       or takes_a_seat(line, csv.guess_separator(plain), layout)
       or is_skippable(line, csv.guess_separator(plain), kind, layout)
   }
+}
+
+// Whether neither end is a date alone, which could only stand for a midnight that isn't written.
+pub spec fn has_both_times(start_text: Str, end_text: Str) -> Bool {
+  opaque
+  Column.of(start_text) != :date and Column.of(end_text) != :date
+}
+
+pub spec fn are_timed_cells(cells: [Text]) -> Bool {
+  cells.size >= 3 and not cells[2].is_empty() and has_both_times(cells[1], cells[2])
+}
+
+pub spec fn is_timed_line(line: Str, separator: csv.Separator) -> Bool {
+  opaque
+  if cells_of(line, separator) returns cells { return are_timed_cells(cells) }
+  false
 }
 
 // Whether these are times that must be accepted: a repair that's open or ends after it starts, or
