@@ -36,9 +36,13 @@ changed follow it. If two tabs change the same list, the later save wins.
 - **A line ends,** in all three lists, at a line feed, a return or the two together, a vertical tab, a
   form feed, U+0085, U+2028 or U+2029. Lines are numbered by all of these, and the form turns each
   into a line feed, so that its margin agrees.
+- **A session needs a time at both ends.** One whose start or end is a date alone is listed.
 - **An end that's a time alone** is the first such time after the start, as the two are written,
-  seconds included. `24:00` is the midnight that ends the start's day.
-- **The exception is an end that's exactly its start,** such as `09:00, 09:00`, which could mean no
+  seconds included, so one that's seconds before its start is on the next day. `24:00` is the
+  midnight that ends the start's day.
+- **An end with no AM or PM is on the 24-hour clock,** even if its start has one. So
+  `3, 2026-09-04 6:00 PM, 9:00` lasts 15 hours.
+- **An end that's exactly its start** isn't on the next day, since `09:00, 09:00` could mean no
   time or a whole day. Such a repair is refused, whether or not its end has a date, so give it a
   later end with its date. Such a session is someone who logged in and straight out. It isn't
   counted, unless it's partway through a minute, and then it takes up that minute. From a start of
@@ -51,6 +55,9 @@ changed follow it. If two tabs change the same list, the later save wins.
   `3, 2026-09-04, 18:00` is one of these, so put its date and time in one column.
 - **A time after an end's date is that end's time,** even if your sheet means it as a duration.
   `3, 2026-09-04, 2026-09-05, 1:30` ends at 01:30.
+- **If the start's time has its own column,** a line is listed when the column after its end's date
+  has a digit but isn't a time, as in `3, 2026-09-04, 13:00, 2026-09-05, 11.00`. A blank there, or a
+  remark with no digit, leaves the date alone, which in a repair is that whole day.
 
 A line that can't be read or is refused is listed with the reason, and is left out only if you say
 so. A line is taken for a header if no column has a seat, a date or a time, and the first three that
@@ -112,7 +119,8 @@ weekday on which they start.
   greatest net gain comes first, with ties in the floor's order. Changing the records, the dates, the
   group, the stay or the plan's other settings stops it and clears its list.
 - **The plan is saved** with your records, by seat name, and forgotten with them. A seat that leaves
-  the rows leaves the plan. The sample has a plan of its own, which isn't saved.
+  the rows leaves the plan, and stays out of it if it's put back. The sample has a plan of its own,
+  which isn't saved.
 
 **The replay has limits.** It knows which seats stayed free for a whole visit, which nobody at the
 counter does. It guesses at parties, so strangers who sit down together are one, and a friend who's
@@ -136,6 +144,8 @@ six minutes late isn't. And it assumes that players agree to move.
   totals still include those lost minutes.
 - **Times** are on the lounge's wall clock, with the year first and no time zone. Seconds are
   rounded outward, so a seat never looks free in a minute when it was used.
+- **A session of up to a week counts as written,** even a forgotten logout, which makes the closed
+  nights in it count as open.
 - **Likely mistakes are refused:** over 1,000 seats, a season over 400 days, and a session that has
   no end or lasts over a week. So is a word in a row that doesn't end in a number and has no session
   or repair, as in `Window 1-6` or `1-6 / 7-12`, since it would be a seat that's always free.
@@ -179,7 +189,7 @@ These are proved for any three texts that give a lounge. The claims are on `Reco
 6. **Every repair is counted or listed as a problem, and so is every session that lasts any time,**
    unless its line passes for a header, as described above. Once a line has been split into columns,
    it isn't refused if it has a known seat and a start, and then a later end or a repair's blank one.
-   A session has to be under a week.
+   A session has to be under a week, and to have a time at both ends. One with a date alone never counts.
 7. **The seats are those that were written, in order, with an aisle just where there's a bar, an empty
    cell or a new line.** A row's name never reaches across a bar. No two seats answer to the same
    name, and each one ends in a number or has a session or a repair.
@@ -189,7 +199,7 @@ read.** The claims use the same code for that as the page does, so it's only tes
 
 - Where each line ends, and which rows are blank.
 - Splitting a line into columns. That includes guessing whether a list has commas or tabs, and
-  pairing dates with times or refusing to.
+  pairing dates with times or refusing to, as for a time in its own column that can't be read.
 - Which time a text means, and which spellings are the same seat.
 - Which seats are written between two aisles, as in `A1-A6`. A dash between two numbers makes a
   range even in a cell of its own, so don't mark an aisle with one.
@@ -249,7 +259,8 @@ days by number, and no claim says which date or weekday a number is.
 after it starts, and each function's plain `require` lines. None of the eleven rules is left to these.
 
 Starts and ends are written in many ways and checked against the times that were meant
-(`entries.tests`). Generated lounges are checked from their text onward against two slow models. One
+(`entries.tests`), as is every way to fill five columns with dates, times, slips and blanks.
+Generated lounges are checked from their text onward against two slow models. One
 has a crowded 40 minutes (`scene.tests`). The other has up to ten seats in any rows and aisles, and
 seasons that pass midnights, breaks, weeks' ends and New Year, on any dates (`lounge.tests`). Page tests
 read back the figures and drawings of a Friday (`helpers.tests`) and a Sunday night that were worked out by hand.

@@ -153,6 +153,13 @@ fn join_dates_to_times(take cells: List<Text>) -> List<Text> {
     }
   }
 
+  // Where the start's time has a column, the end's does too, so a number there isn't a remark.
+  if columns[1..5] is [:date, :clock, :date, :date | :other] and has_a_digit(cells[4]) {
+    fail Unreadable {
+      reason: "“{cells[4]}” follows the end's date, but isn't a time such as 18:30.",
+    }
+  }
+
   for i in reverse 2..cells.size {
     if columns[i - 1] == :date and columns[i] == :clock {
       clock = cells.remove(i)
@@ -222,12 +229,14 @@ fn is_header(cells: [Text], layout: Layout) -> Bool {
     if layout.find(cell) is not none or timestamp.is_date_or_time(cell) { return false }
 
     // A later title may have a digit, as in "Fee for 1 hour".
-    if titles < 3 and cell.chars.any(char => unicode.is_digit(char)) { return false }
+    if titles < 3 and has_a_digit(cell) { return false }
     if not cell.is_empty() { titles += 1 }
   }
 
   true
 }
+
+fn has_a_digit(cell: Str) -> Bool { cell.chars.any(char => unicode.is_digit(char)) }
 
 fn read_span(start_text: Str, end_text: Str, kind: Kind) -> Span? {
   claim every minute: Int {
@@ -253,7 +262,13 @@ fn read_span(start_text: Str, end_text: Str, kind: Kind) -> Span? {
     fail Unreadable { reason: "This session has no end." }
   }
 
-  minutes_taken(start, timestamp.read_end(end_text, start), kind)
+  end = timestamp.read_end(end_text, start)
+  if kind == :session and (start.is_date_alone or end.is_date_alone) {
+    date = if start.is_date_alone { start_text } else { end_text }
+    fail Unreadable { reason: "“{date}” is a date alone, and a session needs a time at both ends." }
+  }
+
+  minutes_taken(start, end, kind)
 }
 
 fn minutes_taken(start: Timestamp, end: Timestamp, kind: Kind) -> Span? {

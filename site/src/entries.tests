@@ -86,7 +86,12 @@ fn expect_read_as_meant(start: Start, end: End, spelling: Spelling, kind: Kind) 
   (from, to) = meant(start, end)
   fate = fate_of(write_line(start, end, spelling), kind)
   touched = Fate.counted(from.floor_div(ticks_a_minute), to.ceil_div(ticks_a_minute))
-  if from < to {
+
+  // Before an end that's a time alone, the start's midnight is written.
+  has_a_date_alone = end is :date(_) or (start is :date and end is not :clock(_))
+  if kind == :session and has_a_date_alone {
+    expect fate is :listed(reason) and reason.ends_with("a session needs a time at both ends.")
+  } else if from < to {
     expect fate == touched
   } else if kind == :repair {
     expect if from == to { fate == no_time } else { fate != :dropped }

@@ -10,7 +10,11 @@ type Written = date(midnight: Int) | clock(ClockTime) | both(midnight: Int, cloc
 
 // A time as it was written. Compare these before rounding them, since rounding can make two times
 // equal, or swap them.
-pub type Timestamp { midnight: Int, clock: ClockTime = ClockTime {} }
+pub type Timestamp {
+  midnight: Int,
+  clock: ClockTime = ClockTime {},
+  pub readonly is_date_alone: Bool = false,
+}
 
 // In claims, a moment is its minute and the seconds into that.
 pub spec fn Timestamp.moment(self) -> (Int, F64) { (@midnight + @clock.minutes, @clock.seconds) }
@@ -32,7 +36,7 @@ pub fn Timestamp.is_same_moment(self, other: Timestamp) -> Bool {
 
 pub fn read_start(text: Str) -> Timestamp {
   match parse(text) {
-    some(:date(midnight)) => Timestamp { midnight }
+    some(:date(midnight)) => Timestamp { midnight, is_date_alone: true }
     some(:both(midnight, clock)) => Timestamp { midnight, clock }
     some(:clock(_)) | none => fail not_a_time(text)
   }
@@ -42,7 +46,7 @@ pub fn read_start(text: Str) -> Timestamp {
 // the start itself.
 pub fn read_end(text: Str, start: Timestamp) -> Timestamp {
   match parse(text) {
-    some(:date(midnight)) => Timestamp { midnight: midnight + day }
+    some(:date(midnight)) => Timestamp { midnight: midnight + day, is_date_alone: true }
     some(:both(midnight, clock)) => Timestamp { midnight, clock }
     some(:clock(clock)) => first_at(clock, start)
     none => fail not_a_time(text)

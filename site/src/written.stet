@@ -119,14 +119,16 @@ pub spec fn is_timed_line(line: Str, separator: csv.Separator) -> Bool {
 }
 
 // Whether these are times that must be accepted: a repair that's open or ends after it starts, or
-// a session that does so within a week.
+// a session that does so within a week, and has both its times.
 pub spec fn are_sound_times(start_text: Str, end_text: Str, kind: Kind) -> Bool {
   opaque
   if timestamp.read_start(start_text) returns start {
     if end_text.is_empty() { return kind == :repair }
     if timestamp.read_end(end_text, start) returns end {
       return start.moment() < end.moment()
-        and (kind == :repair or end.moment().0 - start.moment().0 < 7 * 24 * 60)
+        and (kind == :repair
+          or (has_both_times(start_text, end_text)
+            and end.moment().0 - start.moment().0 < 7 * 24 * 60))
     }
   }
 
