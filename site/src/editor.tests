@@ -343,3 +343,18 @@ test "a saved repair is read by today's rules" {
   tab.click("Edit my records")
   expect tab.value(role(:field, "Repairs")) == "4, 2026-09-04, {times}"
 }
+
+test "a saved row with a dash for an aisle is refused, and kept to be mended" {
+  set_time_limit(120s)
+  (tab, rows) = (open_page(), "1,2,3,4,5,-,6,7,8")
+  tab.store_file("records/own", json.encode(Records { rows, sessions: long_weekend }).bytes)
+  expect becomes_true(5s, () => tab.has_text(css("main"), "Mend the rows first."))
+  tab.click("Edit my records")
+  expect tab.value(role(:field, "Rows")) == rows
+  expect tab.texts(css(".problems li")) == [
+    "Line 1: A dash or a tilde can't reach across a comma or a tab. Put a range in one cell, and mark an aisle with | or an empty cell.",
+  ]
+  tab.type(role(:field, "Rows"), "1 - 5 | 6 - 8")
+  tab.click("Show my lounge")
+  expect time_lost(tab) == "7 h 2 min"
+}

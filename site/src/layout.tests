@@ -103,6 +103,18 @@ test "ranges are written in many ways" {
   expect names("PC-08-PC-10 PC-20 커플1–커플2 VIP") == "PC-08 PC-09 PC-10 PC-20 커플1 커플2 VIP"
 }
 
+const stray_dash = "1: A dash or a tilde can't reach across a comma or a tab. Put a range in one cell, and mark an aisle with | or an empty cell."
+
+test "a dash that would reach into another cell is refused" {
+  row = each("1,2,3,4,5,-,6,7,8", "1,2,3,4,5-,6,7,8", "1-5, -6", "5, - ,11", "1,VIP,-,6")
+  expect reasons(row.replace(",", each(",", "\t")).replace("-", each("-", "~", "–")))
+    == [stray_dash]
+}
+
+test "a dash with only spaces around it makes a range" {
+  expect names("1 - 3 | 4 ~ 5,\t6 -7\t8- 9") == "1 2 3 4 5 6 7 8 9"
+}
+
 test "a seat is found whatever its case, spaces and leading zeros" {
   layout = Layout.read("PC07 PC70")
   expect layout.find(" pc 7 ") == 0 and layout.find("PC070") == 1 and layout.find("7") is none
