@@ -111,6 +111,38 @@ test "a dash that would reach into another cell is refused" {
     == [stray_dash]
 }
 
+// What a cell may hold. Its numbers are written from N and M, and are in no other cell.
+table Cell    | pattern: Str | is_sound: Bool {
+  seat        | "N"          | true
+  named       | "PC-N"       | true
+  word        | "N석"        | true
+  range       | "N~M"        | true
+  spaced      | " N ~ M "    | true
+  empty       | " "          | true
+  dash        | "~"          | false
+  spaced_dash | " ~ "        | false
+  open_end    | "N~"         | false
+  open_start  | "~N"         | false
+}
+
+test "each cell of a row has just the seats that it would have alone, or the row is refused" {
+  (separator, dash) = (each(",", "\t", ",\t"), each("-", "~", "–"))
+  for choice in 0..Cell.all.size.pow(3) {
+    kinds = List.filled_by(3, i => Cell.all[choice / Cell.all.size.pow(i) % Cell.all.size])
+    cells = List.filled_by(3, i => {
+      kinds[i].pattern.replace("N", "{i + 1}0").replace("M", "{i + 1}2").replace("~", dash)
+    })
+
+    layout = Layout.read(cells.join(separator))
+    if layout.problems.is_empty() {
+      expect layout.seats.map(seat => seat.name)
+        == cells.flat_map(cell => Layout.read(cell).seats.map(seat => seat.name))
+    } else {
+      expect kinds.any(kind => not kind.is_sound) or kinds.all(kind => kind == :empty)
+    }
+  }
+}
+
 test "a dash with only spaces around it makes a range" {
   expect names("1 - 3 | 4 ~ 5,\t6 -7\t8- 9") == "1 2 3 4 5 6 7 8 9"
 }
