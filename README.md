@@ -31,6 +31,9 @@ changed follow it. If two tabs change the same list, the later save wins.
 
 - **One or more empty cells between two seats** are an aisle too. An empty cell is two tabs, or two
   commas, with at most spaces between them. Those at a row's ends or beside a bar add nothing.
+- **A dash or a tilde never reaches across a comma or a tab.** A row such as `4,5,-,6`, `4,5-,6` or
+  `VIP,-,6` is refused. One with only spaces around it still makes a range, so `1 2 3 - 4 5` is one
+  bank, even if that dash was meant for an aisle.
 - **All that's before a row's first colon is its name,** so a row with a bar there is refused, as in
   `1-3 | Back: 4-6`. With no bar, as in `1-3 Back: 4-6` or `1,2,3,,Back: 4-6`, it's still a name.
 - **A line ends,** in all three lists, at a line feed, a return or the two together, a vertical tab, a
@@ -201,8 +204,8 @@ read.** The claims use the same code for that as the page does, so it's only tes
 - Splitting a line into columns. That includes guessing whether a list has commas or tabs, and
   pairing dates with times or refusing to, as for a time in its own column that can't be read.
 - Which time a text means, and which spellings are the same seat.
-- Which seats are written between two aisles, as in `A1-A6`. A dash between two numbers makes a
-  range even in a cell of its own, so don't mark an aisle with one.
+- Which seats are written between two aisles, as in `A1-A6`, and that no range reaches across two
+  cells.
 - Bars other than `|`, and unusual spaces.
 
 That good records give a lounge at all is only tested too.

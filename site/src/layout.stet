@@ -201,10 +201,22 @@ fn too_many_seats() -> Unreadable {
 
 fn seat_names(bank: Str) -> List<Text> {
   // Korean writes a range with a tilde, and a word processor turns a hyphen into a dash.
-  spaced = unicode.words(bank.replace("~", "-").replace("–", "-").replace(",", " ")).join(" ")
-  joined = spaced.replace(" -", "-").replace("- ", "-")
+  plain = bank.replace("~", "-").replace("–", "-").replace("\t", ",")
+  cells = plain.split(',').list().map(cell => unicode.words(cell).join(" ")).filter(it => it != "")
+  for i in 1..cells.size {
+    if cells[i - 1].ends_with("-") or cells[i].starts_with("-") {
+      fail Unreadable {
+        reason: "A dash or a tilde can't reach across a comma or a tab. Put a range in one cell, and mark an aisle with | or an empty cell.",
+      }
+    }
+  }
+
   var names = List<Text>()
-  for word in joined.words() { names.append(expand(word)) }
+  for cell in cells {
+    joined = cell.replace(" -", "-").replace("- ", "-")
+    for word in joined.words() { names.append(expand(word)) }
+  }
+
   names
 }
 
