@@ -358,3 +358,35 @@ test "a saved row with a dash for an aisle is refused, and kept to be mended" {
   tab.click("Show my lounge")
   expect time_lost(tab) == "7 h 2 min"
 }
+
+// Types over what's in a list, with the Tab key for each tab.
+fn type_with_tab_key(tab: BrowserTab, list: Str, text: Str) {
+  for i, cell in text.split('\t').list() {
+    if i == 0 {
+      tab.type(role(:field, list), cell)
+    } else {
+      tab.press("tab")
+      for key in cell.chars { tab.press("{key}") }
+    }
+  }
+}
+
+test "the Tab key types a tab in each list, so two make an aisle" {
+  set_time_limit(120s)
+  tab = open_long_weekend()
+  tab.click("Edit my records")
+  type_with_tab_key(tab, "Rows", "1\t2\t3\t4\t5\t\t6\t7\t8")
+  expect tab.count(css(".preview .bank")) == 2
+  tab.click("Show my lounge")
+  expect time_lost(tab) == "7 h 2 min"
+
+  tab.click("Edit my records")
+  type_with_tab_key(tab, "Repairs", "4\t2026-09-04\t2026-09-05")
+  tab.click("Show my lounge")
+  expect source_line(tab).ends_with("1 repair") and time_lost(tab) == "10 h"
+
+  tab.click("Edit my records")
+  type_with_tab_key(tab, "Sessions", "3\t2026-09-04\t12:00\t18:00")
+  tab.click("Show my lounge")
+  expect source_line(tab).ends_with("1 session, 1 repair") and time_lost(tab) == "5 h 1 min"
+}
