@@ -21,7 +21,8 @@ unless two labels would then be the same, and then every seat there has its whol
 
 "Paste your own records" takes three lists, pasted or opened from files. The page asks before a file
 replaces a list, or a reload loses what you typed. If another tab saves, the lists that you haven't
-changed follow it. If two tabs change the same list, the later save wins.
+changed follow it. If two tabs change the same list, the later save wins. In a list, the Tab key types
+a tab, or indents the lines if some text is selected. Esc and then Tab moves on.
 
 | List | A line looks like | |
 |-|-|-|

@@ -170,6 +170,7 @@ view Field(label: Str, edit text: Text, placeholder: Str, problems: [Problem], c
       aria-label={label}
       placeholder={placeholder}
       value={edit @text}
+      indent={"\t"}
       on.keydown.escape={event.prevent_default()}
     />
     <ul class="problems">
