@@ -1,5 +1,7 @@
-import test_tabs { BrowserTab, css }
-import ./helpers { arrival, open_friday, open_records, scrubber, style_of, visit_hour }
+import test_tabs { BrowserTab, css, open_blank_tab }
+import ./helpers {
+  arrival, open_friday, open_records, scrubber, style_of, visit_hour, wait_until_loaded,
+}
 
 with test_tabs
 
@@ -96,4 +98,44 @@ test "a day in a break is blank, and the cursor lands on arrivals that are judge
   expect arrival(tab) == "Fri 4 Sep, 12:20"
   expect heading(tab) == "Fri 4 Sep: 0 min lost to scattering"
   expect tab.name_of(css(".plot-free svg[role=img]")) == "Free seats, from 5 to 5"
+}
+
+fn open_on_a_phone() -> BrowserTab {
+  tab = open_blank_tab()
+  tab.add_touch_screen()
+  tab.resize(390, 800)
+  tab.visit("/")
+  wait_until_loaded(tab)
+  tab
+}
+
+const charts: List<Text> = [scrubber, "Time of arrival, seat by seat"]
+
+// Puts a finger on the first of these points, slides it through the rest, and lifts it.
+fn swipe(tab: BrowserTab, chart: Str, points: [(F64, F64)]) {
+  for i, (x, y) in points {
+    if i == 0 { tab.finger_down(chart, x, y) } else { tab.finger_move(chart, x, y) }
+  }
+
+  tab.finger_up()
+}
+
+test "on a phone, scrolling leaves the cursor alone, and a tap or a sideways drag moves it" {
+  set_time_limit(120s)
+  tab = open_on_a_phone()
+  chart = charts[each(0, 1)]
+  x = tab.bounding_box(chart).width * 4.5 / 24.0
+  tab.finger_down(chart, x, 150.0)
+  top = tab.bounding_box(chart).y
+  tab.finger_move(chart, x, 20.0)
+  tab.finger_up()
+  expect tab.bounding_box(chart).y < top - 50.0
+  expect arrival(tab) == "Sat 31 Oct, 11:15"
+
+  swipe(tab, chart, [(x, 150.0)])
+  tapped = arrival(tab)
+  expect tapped.starts_with("Sat 31 Oct, 04:")
+  tab.press_in(chart, "end")
+  swipe(tab, chart, [(x + 130.0, 150.0), (x, 150.0)])
+  expect arrival(tab) == tapped
 }
