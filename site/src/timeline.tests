@@ -139,3 +139,31 @@ test "on a phone, scrolling leaves the cursor alone, and a tap or a sideways dra
   swipe(tab, chart, [(x + 130.0, 150.0), (x, 150.0)])
   expect arrival(tab) == tapped
 }
+
+test "wherever a finger goes, the cursor follows it just if the page doesn't scroll" {
+  set_time_limit(300s)
+  tab = open_on_a_phone()
+  var scrolls = 0, drags = 0
+
+  // A thumb may slip a little sideways before it sets off.
+  for slip in [0.0, -6.0, 13.0] {
+    for (dx, dy) in [(0.0, 130.0), (0.0, -24.0), (40.0, -90.0), (-90.0, 30.0), (30.0, 0.0)] {
+      tab.press_in(scrubber, "home")
+      tab.finger_down(scrubber, 140.0, 150.0)
+      box = tab.bounding_box(scrubber)
+      tab.finger_move(scrubber, 140.0 + slip, 150.0)
+      tab.finger_move(scrubber, 140.0 + slip + dx, 150.0 + dy)
+      tab.finger_up()
+      minute = tab.attribute(scrubber, "aria-valuenow")?.to_float() else panic("it's a number")
+      if tab.bounding_box(scrubber).y != box.y {
+        expect minute == 0.0
+        scrolls += 1
+      } else {
+        expect (minute / 1440.0 * box.width - (140.0 + slip + dx)).abs() < 1.0
+        drags += 1
+      }
+    }
+  }
+
+  expect scrolls >= 6 and drags >= 6
+}
