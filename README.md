@@ -14,7 +14,8 @@ no server, and your records stay in your browser.
 
 The page opens on an invented season. Choose a group's size and stay at the top. Pick a week or an
 hour in the heat strips to zoom in, and drag through the plots, or press Play, to see the floor at
-any minute. With the focus on a plot, the arrows, Home and End move the cursor, and + and - zoom.
+any minute. On a touch screen, a tap or a sideways drag moves the cursor, and scrolling leaves it
+alone. With the focus on a plot, the arrows, Home and End move the cursor, and + and - zoom.
 In a strip, the arrows, Page Up, Page Down, Home and End show an hour's figures, and Enter zooms in.
 Click any seat for its own season. "Seat by seat" labels a long name such as `PC-014` by its number,
 unless two labels would then be the same, and then every seat there has its whole name.

@@ -95,9 +95,51 @@ view Axis() {
   </div>
 }
 
+// In pixels. A finger that stays this close to where it landed is a tap.
+const tap_reach = 10.0
+
+// A finger or a pen may be starting to scroll the page, so it's `unsure` until it goes sideways.
+type Gesture = unsure | dragging | scrolling
+
+// Where a pointer went down, in the window, and the minute that the cursor was at.
+data Press { pointer: Int, x: F64, y: F64, minute: Int, gesture: Gesture }
+
 // This lies over the charts, and marks the group's arrival and its stay.
 view Scrubber(label: Str) {
-  var is_dragging = false
+  var held: Press? = none
+
+  fn start(pointer: PointerEvent) {
+    @held = none
+    if pointer.button != 0 { return }
+    @held = Press {
+      pointer: pointer.id,
+      x: pointer.client_x,
+      y: pointer.client_y,
+      minute: position.cursor,
+      gesture: if pointer.touch or pointer.pen { :unsure } else { :dragging },
+    }
+
+    slide(pointer)
+  }
+
+  fn slide(pointer: PointerEvent) {
+    was = @held else return
+    if was.pointer != pointer.id { return }
+    gesture = was.gesture_at(pointer)
+    @held = Press { ..was, gesture }
+    if gesture == :dragging { follow(pointer) }
+  }
+
+  fn lift(pointer: PointerEvent) {
+    was = @held.take() else return
+    if was.pointer == pointer.id and was.gesture_at(pointer) != :scrolling { follow(pointer) }
+  }
+
+  // The browser has the last word on what's a scroll, and may give it after a drag has begun.
+  fn cancel() {
+    was = @held.take() else return
+    if was.gesture == :dragging { position.move_to(was.minute) }
+  }
 
   <div
     class="scrubber"
@@ -108,17 +150,10 @@ view Scrubber(label: Str) {
     aria-valuemax={position.shown.minutes() - 1}
     aria-valuenow={position.cursor - position.shown.from}
     aria-valuetext={moment_label(position.cursor)}
-    on.pointerdown={
-      @is_dragging = event.button == 0
-      // A finger may only be starting to scroll the page.
-      if @is_dragging and not event.touch { follow(event) }
-    }
-    on.pointermove={if @is_dragging { follow(event) }}
-    on.pointerup={
-      if @is_dragging { follow(event) }
-      @is_dragging = false
-    }
-    on.pointercancel={@is_dragging = false}
+    on.pointerdown={start(event)}
+    on.pointermove={slide(event)}
+    on.pointerup={lift(event)}
+    on.pointercancel={cancel()}
     on.dblclick={position.zoom_in()}
     on.keydown={press(event)}
   >
@@ -128,6 +163,12 @@ view Scrubber(label: Str) {
       style.width="{percent(group.stay, position.shown.minutes())}%"
     ></span>
   </div>
+}
+
+fn Press.gesture_at(self, pointer: PointerEvent) -> Gesture {
+  (across, down) = ((pointer.client_x - @x).abs(), (pointer.client_y - @y).abs())
+  if @gesture == :dragging or max(across, down) <= tap_reach { return @gesture }
+  if across > down { :dragging } else { :scrolling }
 }
 
 fn follow(pointer: PointerEvent) {

@@ -167,3 +167,18 @@ test "wherever a finger goes, the cursor follows it just if the page doesn't scr
 
   expect scrolls >= 6 and drags >= 6
 }
+
+test "two fingers that go up together leave the cursor alone" {
+  set_time_limit(120s)
+  tab = open_on_a_phone()
+  for finger in 1..=2 {
+    tab.finger_down(scrubber, 60.0 * F64(finger), 150.0, finger: finger)
+  }
+
+  for finger in 1..=2 {
+    tab.finger_move(scrubber, 60.0 * F64(finger), 110.0, finger: finger)
+  }
+
+  for finger in 1..=2 { tab.finger_up(finger: finger) }
+  expect arrival(tab) == "Sat 31 Oct, 11:15"
+}
