@@ -140,3 +140,62 @@ test "the switch is in sight wherever the page or a seat's card is scrolled" {
   tab.focus("Go to its longest spell")
   expect_in_window(tab, ".seat-card .view-switch", width)
 }
+
+// The player at 3 moves to 6, which was the only run that three friends may have with the plan.
+fn open_for_three() -> BrowserTab {
+  tab = open_records("1-5 | 6-8 | 9", "3, 2026-09-04 12:00, 18:00")
+  tab.click("Group of 3")
+  tab
+}
+
+test "with the plan, the kept seats are closed to a small group all over the page" {
+  set_time_limit(120s)
+  tab = open_for_three()
+  before = season(tab)
+  tab.click(first_bank)
+  expect season(tab) == before and plan_figures(tab) == ["0 min", "5 h 1 min", "1", "0"]
+
+  tab.click("With the plan")
+  expect tab.texts(css("h1 em, .week .total")) == ["5 h 1 min", "5 h 1 min"]
+  expect ranked(tab) == ["1", "6", "5 h 1 min", "–"]
+  expect tab.has_text(css(".story"), "3 seats stay free, but the longest run is 2.")
+  expect tab.attribute(css(".plot-free .curve"), "d") == "M720 0H720V-3H1021V0"
+
+  // Each bar goes by its own size, whichever is chosen.
+  for size in [5, 3] {
+    tab.click("Group of {size}")
+    expect tab.texts(css(".bar")).join(", ")
+      == "0 min, 5 h 1 min, 0 min, 0 min, 5 h 1 min, 5 h 1 min, 5 h 1 min, 0 min, 0 min"
+  }
+
+  tab.click("As recorded")
+  expect season(tab) == before
+}
+
+test "a seat is closed as soon as a stay would reach the plan's hours" {
+  set_time_limit(120s)
+  tab = open_for_three()
+  for control in [first_bank, "With the plan"] { tab.click(control) }
+  tab.type("Start", "16:00")
+  expect plan_figures(tab)[..2] == ["0 min", "2 h"]
+  tab.click("Fri 4 Sep, 15:00: 59 min lost")
+  tab.click("4 hours")
+  expect tab.texts(css(".arrival h2, .verdict"))
+    == ["Fri 4 Sep, 15:01", "Enough seats, but scattered"]
+  tab.press_in(scrubber, "left")
+  expect tab.texts(css(".arrival h2, .verdict")) == ["Fri 4 Sep, 15:00", "Could sit together"]
+}
+
+test "a closed seat isn't blamed, even if it's broken too" {
+  set_time_limit(120s)
+  tab = open_records("1-3 | 4 | 5 | 6 | 7", "7, 2026-09-04 12:00, 18:00", repairs: "2, 2026-09-04")
+  for control in ["Group of 3", "Keep all of bank 1 to 3"] { tab.click(control) }
+  expect tab.texts(css("h1 em")) == ["5 h 1 min"]
+  expect ranked(tab) == ["1", "2", "5 h 1 min", "5 h 1 min"]
+  tab.click("With the plan")
+  for _ in ["the whole bank", "just the broken seat"] {
+    expect tab.texts(css("h1 em")) == ["5 h 1 min"] and ranked(tab) == []
+    expect tab.has_text(css(".story"), "Freeing any one seat wouldn't be enough.")
+    for seat in [1, 3] { tab.click("Keep seat {seat}") }
+  }
+}
