@@ -2,6 +2,7 @@
 import ./effect { Effect }
 import ./plan { Terms }
 import ./replay { Replay }
+import ./sign { survey_with_sign }
 import ./survey { Survey }
 import ./verdict { GroupSize }
 
@@ -10,10 +11,10 @@ pub data Candidate { bank: List<Size>, effect: Effect, moved: Int }
 pub fn Candidate.new(recorded: Survey, bank: [Size], size: GroupSize, terms: Terms) -> Candidate {
   kept = List.filled_by(recorded.seats.size, seat => bank.has(seat))
   replay = Replay(recorded.seats, kept, terms)
-  planned = Survey(replay.seats, recorded.season, recorded.stay).on(recorded.dates)
+  planned = survey_with_sign(replay.seats, kept, terms, size, recorded.season, recorded.stay)
   Candidate {
     bank,
-    effect: Effect(recorded, planned, size),
+    effect: Effect(recorded, planned.on(recorded.dates), size),
     moved: replay.moved_on(recorded.dates),
   }
 }

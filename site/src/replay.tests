@@ -1,7 +1,13 @@
 import random
 import time
 import ./calendar { day, hour, time_label }
+import ./candidate { Candidate }
+import ./effect { Effect }
 import ./records { Records }
+import ./scene { scene_at }
+import ./sign { survey_with_sign }
+import ./survey { Survey }
+import ./verdict { GroupSize, Vacancy }
 
 const friday = calendar.midnight(time.Date { year: 2026, month: 9, day: 4 })
 
@@ -181,6 +187,66 @@ fn expect_same_days(replay: Replay, modeled: Modeled) {
   }
 }
 
+// What a group finds with these guests seated, and these seats closed to it.
+data Finding { vacancy: Vacancy, breakers: List<Size> }
+
+fn longest_of(seats: [Seat], free: [Bool]) -> Size {
+  var longest = 0, run = 0
+  for i, is_free in free {
+    if i > 0 and seats[i].bank != seats[i - 1].bank { run = 0 }
+    run = if is_free { run + 1 } else { 0 }
+    longest = max(longest, run)
+  }
+
+  longest
+}
+
+fn look(seats: [Seat], guests: [Guest], closed: [Bool], size: Int, minutes: [Int]) -> Finding {
+  free = List.filled_by(
+    seats.size,
+    seat => not closed[seat] and minutes.all(minute => {
+      not is_during(seats[seat].repairs, minute)
+        and not guests.any(it => it.seat == seat and it.from <= minute < it.to)
+    }),
+  )
+
+  vacancy = Vacancy { free: free.count(it => it), longest: longest_of(seats, free) }
+  var breakers = List<Size>()
+  for seat in 0..seats.size {
+    if closed[seat] or not (vacancy.longest < size <= vacancy.free) { continue }
+    freed = List.filled_by(seats.size, other => free[other] or other == seat)
+    if longest_of(seats, freed) >= size { breakers.push(seat) }
+  }
+
+  Finding { vacancy, breakers }
+}
+
+fn expect_same_arrivals(seats: [Seat], kept: [Bool], terms: Terms, size: GroupSize, stay: Int) {
+  season = Span { from: first_minute, to: first_minute + minutes_modeled }
+  planned = survey_with_sign(Replay(seats, kept, terms).seats, kept, terms, size, season, stay)
+  (recorded, seated) = (guests_of(seats), model(seats, kept, terms).guests)
+  var effect = Effect { won: 0, given_up: 0 }, lost = List<(Int, List<Size>)>()
+  for arrival in 0..=minutes_modeled - stay {
+    minutes = List.filled_by(stay, i => arrival + i)
+    is_barred = size < terms.smallest and minutes.any(minute => is_in_hours(terms, minute))
+    was = look(seats, recorded, kept.map(_ => false), size, minutes).vacancy
+    now = look(seats, seated, kept.map(is_kept => is_kept and is_barred), size, minutes)
+    if was.longest < size <= now.vacancy.longest { effect.won += 1 }
+    if now.vacancy.longest < size <= was.longest { effect.given_up += 1 }
+    if now.vacancy.longest < size <= now.vacancy.free { lost.push((arrival, now.breakers)) }
+
+    expect planned.at(first_minute + arrival) == now.vacancy
+    scene = scene_at(planned, size, first_minute + arrival) else panic("there's no break")
+    expect Vacancy { free: scene.free, longest: scene.longest.size } == now.vacancy
+    expect scene.near_misses.map(miss => miss.seat) == now.breakers
+  }
+
+  expect planned.losses(size).map(loss => (loss.minute - first_minute, loss.breakers)) == lost
+  bank = List.filled_by(seats.size, seat => Size(seat)).filter(seat => kept[seat])
+  expect Candidate(Survey(Frozen.of(seats.list()), season, stay), bank, size, terms).effect
+    == effect
+}
+
 // Returns how many parties moved, and had to stay.
 fn expect_as_modeled(seed: Int) -> (Int, Int) {
   var rng = random.new(seed), seats = List<Seat>(), kept = List<Bool>(), bank = 0
@@ -204,6 +270,7 @@ fn expect_as_modeled(seed: Int) -> (Int, Int) {
   (replay, modeled) = (Replay(seats, kept, terms), model(seats, kept, terms))
   expect (replay.moved.size, replay.stayed.size) == (modeled.moved, modeled.stayed)
   expect_same_days(replay, modeled)
+  expect_same_arrivals(seats, kept, terms, 2 + rng.below(4), 1 + rng.below(8))
   var newcomers = List<Guest>()
   for i, guest in modeled.guests {
     if guest.seat != modeled.was_at[i] { newcomers.push(guest) }
