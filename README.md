@@ -111,6 +111,11 @@ weekday on which they start.
   that's side by side in one bank, has no kept seat, and has each seat free for the visit that it
   gets. Earlier moves count, and its own visits aren't in its way. With no such place it stays.
   Nobody else is moved, and nobody is moved to a kept seat even outside the plan's hours.
+- **A kept seat is closed** to a group that walks in, if the group is below the smallest party and any
+  minute of its stay is in the plan's hours. A closed seat isn't free, is in no run, and is never
+  blamed. That goes for all that's shown with the plan, for the plan's result and for "Compare banks".
+  Each bar in the chart of sizes goes by its own size. The floor strikes out a closed seat, and only
+  calls it used or broken if it's that too.
 - **Time won** is the arrivals that can sit together only with the plan, and **time given up** is
   those that can only without it. The plan gains or loses the difference.
 - **The switch** shows the whole page "As recorded" or "With the plan", and is only there while
@@ -129,7 +134,8 @@ weekday on which they start.
 
 **The replay has limits.** It knows which seats stayed free for a whole visit, which nobody at the
 counter does. It guesses at parties, so strangers who sit down together are one, and a friend who's
-six minutes late isn't. And it assumes that players agree to move.
+six minutes late isn't. And it assumes that players agree to move. A recorded party with nowhere to
+go stays on the kept seats, though they're closed to a group of its size that walks in.
 
 ## What the brief left open
 
@@ -137,7 +143,7 @@ six minutes late isn't. And it assumes that players agree to move.
   lost to scattering if enough seats stay free for the whole stay, but not side by side. It isn't a
   count of lost customers, since those who left aren't in the records.
 - **A seat breaks a run** in a lost minute if freeing it alone would have let the group sit
-  together. It may be at the run's end. One minute can blame several seats, or none.
+  together, which is never so of a closed seat. It may be at the run's end. One minute can blame several seats, or none.
 - **The season** runs from the first session's start to the last one's end, in the sample too. A stay
   that would outlast it isn't judged.
 - **A break** is five hours or more, inside the season, in which no seat has a session. Repairs make

@@ -15,6 +15,7 @@ pub view Arrival() {
   live kept = if trial.is_shown { trial.kept_seats } else { [] }
   live found = scene_at(group.survey, group.size, position.cursor, kept: @kept)
   live states = group.survey.seats.map(seat => state_of(seat, position.cursor, group.stay))
+  live closed = group.survey.seats.map(seat => seat.is_closed_during(position.cursor, group.stay))
 
   <section class="panel arrival">
     <header>
@@ -34,17 +35,23 @@ pub view Arrival() {
             class={if state == :broken { "breaker is-broken" } else { "breaker is-scattered" }}
           />
         } else {
+          // A seat that's really in use or broken is shown as that, and may be closed as well.
+          is_closed = @closed.get(seat) == true
           <Desk
             seat={seat}
-            note={state.label}
+            note="{state.label}{if is_closed and state != :closed { ", and closed to this group" } else { "" }}"
             class="is-{state.name}"
+            class.closed={is_closed}
             class.in-run={@found?.longest.has(seat) else false}
           />
         }
       }
     </Floor>
     <div class="keys">
-      for state in SeatState.all { <span class="key is-{state.name}">{state.label}</span> }
+      for state in SeatState.all {
+        if state == :closed and not group.has_closed_seats { continue }
+        <span class="key is-{state.name}">{state.label}</span>
+      }
       <span class="key is-scattered">"Breaks a run"</span>
       <span class="key is-free longest">"Longest run"</span>
       if trial.is_shown { <span class="key kept">"Kept for groups"</span> }

@@ -36,6 +36,7 @@
   color: var(--background);
 }
 
+.desk.closed { text-decoration: line-through; }
 .desk:hover { filter: brightness(1.2); }
 .desk.in-run { box-shadow: 0 0 0 1.5px var(--foreground), 0 0 12px var(--together); }
 

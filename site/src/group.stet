@@ -3,6 +3,7 @@ import ./blame
 import ./effect { Effect }
 import ./picked
 import ./seat { Stay }
+import ./sign { survey_with_sign }
 import ./source
 import ./span { join_minutes }
 import ./survey { Survey }
@@ -17,19 +18,42 @@ pub var stay: Stay = 60
 
 // A survey serves every size and any dates, so only a change of stay or of records repeats it.
 live all_recorded = Survey(source.lounge.seats, source.lounge.season, @stay)
-live all_planned = trial.replay.map(it => Survey(it.seats, source.lounge.season, @stay))
+
+// A plan has two: one for the sizes that its sign lets in, and one for those that it shuts out.
+// Each is only worked out if it's needed.
+live all_let_in = with_the_plan(trial.terms.smallest)
+live all_shut_out = with_the_plan(1)
+live let_in = @all_let_in.map(it => it.on(picked.span))
+live shut_out = @all_shut_out.map(it => it.on(picked.span))
+live is_let_in = trial.terms.lets_in(@size)
 
 pub live recorded = @all_recorded.on(picked.span)
-pub live planned = @all_planned.map(it => it.on(picked.span))
+pub live planned = if @is_let_in { @let_in } else { @shut_out }
 pub live effect = @planned.map(it => Effect(@recorded, it, @size))
 
 // The season that the page is showing.
 pub live survey = if trial.is_shown and @planned is some(found) { found } else { @recorded }
+pub live has_closed_seats = trial.is_shown and not @is_let_in
 pub live losses = @survey.losses(@size)
 pub live ranking = blame.rank(@survey.seats, @losses, @stay)
 
 // A spell is an unbroken stretch of lost time.
 pub live spells = join_minutes(@losses.map(loss => loss.minute))
+
+fn with_the_plan(friends: GroupSize) -> Survey? {
+  replay = try trial.replay
+  survey_with_sign(replay.seats, trial.kept, trial.terms, friends, source.lounge.season, @stay)
+}
+
+// The time that a group of any size loses in the season that the page is showing.
+pub fn time_lost_by(friends: GroupSize) -> Size {
+  if trial.is_shown
+      and (if trial.terms.lets_in(friends) { @let_in } else { @shut_out }) is some(found) {
+    return found.minutes_of(:scattered, friends)
+  }
+
+  @recorded.minutes_of(:scattered, friends)
+}
 
 pub fn choose_size(chosen: GroupSize) { @size = chosen }
 

@@ -27,7 +27,9 @@ test "a plan that moves a player out of the way wins the lost time" {
   tab.type("Staying", "2 h")
   expect plan_figures(tab) == ["4 h 1 min", "0 min", "1", "0"]
   tab.click("Group of 3")
-  expect gain(tab) == "The plan neither gains nor loses time for groups of 3 who stay 2 h."
+  expect plan_figures(tab) == ["0 min", "4 h 1 min", "1", "0"]
+  tab.click("Group of 2")
+  expect gain(tab) == "The plan neither gains nor loses time for groups of 2 who stay 2 h."
   expect plan_figures(tab) == ["0 min", "0 min", "1", "0"]
   tab.click("Keep none")
   expect gain(tab).starts_with("There's no plan yet.") and plan_figures(tab) == []

@@ -26,6 +26,8 @@ pub Plan is Json
 
 pub fn Terms.ends_next_day(self) -> Bool { @to <= @from }
 
+pub fn Terms.lets_in(self, size: Int) -> Bool { size >= @smallest }
+
 spec fn Terms.has_day(self, number: Int) -> Bool {
   any weekday in @days { weekday == number.floor_mod(7) }
 }
@@ -38,24 +40,41 @@ pub spec fn Terms.applies_at(self, minute: Int) -> Bool {
   (@has_day(today) and @from * 60 <= clock) or (@has_day(today - 1) and clock < @to * 60)
 }
 
-pub fn Terms.applies_during(self, span: Span) -> Bool {
-  claim result == any minute in span.from..span.to { @applies_at(minute) }
+// Each day's hours that have a minute in this span.
+pub fn Terms.hours_over(self, span: Span) -> List<Span> {
+  claim every hours in result {
+    hours.overlaps(span) and every minute in hours.from..hours.to { @applies_at(minute) }
+  }
 
+  claim every minute in span.from..span.to {
+    if @applies_at(minute) {
+      any hours in result { hours.from <= minute < hours.to }
+    }
+  }
+
+  var found = List<Span>()
   for number in span.from.floor_div(day) - 1..span.to.floor_div(day) + 1 {
     invariant every minute in span.from..span.to {
-      if @applies_at(minute) { @opening_day(minute) >= number }
+      if @applies_at(minute) and @opening_day(minute) < number {
+        any hours in found { hours.from <= minute < hours.to }
+      }
     }
 
     from = number * day + @from * hour
     to = number * day + @to * hour + if @ends_next_day() { day } else { 0 }
-
-    if @days.has(number.floor_mod(7)) and span.overlaps(Span { from, to }) {
-      prove @applies_at(max(from, span.from))
-      return true
-    }
+    hours = Span { from, to }
+    if @days.has(number.floor_mod(7)) and hours.overlaps(span) { found.push(hours) }
   }
 
-  false
+  found
+}
+
+pub fn Terms.applies_during(self, span: Span) -> Bool {
+  claim result == any minute in span.from..span.to { @applies_at(minute) }
+
+  found = @hours_over(span)
+  prove every hours in found { @applies_at(max(hours.from, span.from)) }
+  not found.is_empty()
 }
 
 spec fn Terms.opening_day(self, minute: Int) -> Int { (minute - @from * 60).floor_div(24 * 60) }

@@ -14,7 +14,8 @@ pub view Planner() {
       <div>
         <h2>"Try keeping seats for groups"</h2>
         <p>
-          "Pick the seats for a “groups only” sign. The season is replayed with smaller parties moved off them."
+          "Pick the seats for a “groups only” sign. The season is replayed with smaller parties moved off them, "
+          "and a smaller group that walks in finds them closed."
         </p>
       </div>
     </header>

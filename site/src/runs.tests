@@ -20,7 +20,7 @@ fn longest(picture: Str) -> Run {
 
 fn blamed(picture: Str, size: Size) -> List<Size> {
   (seats, free) = room(picture)
-  breakers(seats, free, size)
+  breakers(seats, free, size, 0, 1)
 }
 
 test "the longest run is the first of its size" {

@@ -4,12 +4,14 @@ import ./runs { Run }
 import ./seat { Seat, Stay }
 import ./survey { Survey }
 import ./verdict { GroupSize, Vacancy, Verdict, longest_run_decides, verdict_at }
+import ./visit { covers }
 
 pub table SeatState | label: Str {
   free              | "Free"
   soon              | "Not free for long"
   playing           | "In use"
   broken            | "Broken"
+  closed            | "Closed to this group"
 }
 
 // A player moves to a spare seat, or has none that isn't kept, or else the computer is broken.
@@ -90,6 +92,8 @@ fn Scene.new(seats: [Seat], kept: [Size], size: GroupSize, arrival: Int, stay: S
       seats,
       free_seats(seats, arrival, stay),
       size,
+      arrival,
+      stay,
     )
   } else {
     result.near_misses.is_empty()
@@ -122,15 +126,17 @@ fn Scene.new(seats: [Seat], kept: [Size], size: GroupSize, arrival: Int, stay: S
 
 spec fn state_at(seat: Seat, arrival: Int, stay: Int) -> SeatState {
   if seat.is_free_for(arrival, stay) { return :free }
-  if seat.is_free_at(arrival) { return :soon }
-  if seat.is_broken_at(arrival) { :broken } else { :playing }
+  if seat.is_broken_at(arrival) { return :broken }
+  if covers(seat.sessions, arrival) { return :playing }
+  if seat.is_ever_closed(arrival, stay) { :closed } else { :soon }
 }
 
 pub fn state_of(seat: Seat, arrival: Int, stay: Stay) -> SeatState {
   claim result == state_at(seat, arrival, stay)
 
   if seat.is_broken_during(arrival, 1) { return :broken }
-  if not seat.stays_free(arrival, 1) { return :playing }
+  if seat.sessions.any(session => session.has(arrival)) { return :playing }
+  if seat.is_closed_during(arrival, stay) { return :closed }
   if seat.stays_free(arrival, stay) { :free } else { :soon }
 }
 
@@ -144,7 +150,7 @@ fn near_misses(
 ) -> List<NearMiss> {
   proved require is_free == free_seats(seats, arrival, stay)
   proved require is_free.count(it => it) >= size
-  claim runs.are_the_breakers(result.map(miss => miss.seat), seats, is_free, size)
+  claim runs.are_the_breakers(result.map(miss => miss.seat), seats, is_free, size, arrival, stay)
   claim every miss in result { miss.is_sound(seats, kept, size, arrival, stay) }
   claim if kept.is_empty() {
     every miss in result { miss.remedy != :all_kept }
@@ -154,10 +160,11 @@ fn near_misses(
   for seat in 0..seats.size {
     invariant every other: Size {
       found.map(miss => miss.seat).has(other)
-        == (other < seat and runs.breaks_a_run(seats, is_free, other, size))
+        == (other < seat and runs.breaks_a_run(seats, is_free, other, size, arrival, stay))
     }
 
     run = runs.run_broken_by(seats, is_free, seat, size) else continue
+    if seats[seat].is_closed_during(arrival, stay) { continue }
     if seats[seat].is_broken_during(arrival, stay) {
       found.push(NearMiss { seat, run, remedy: :mend })
     } else {

@@ -1,4 +1,5 @@
 // One computer, and when it was free.
+import ./plan { Terms }
 import ./span { Span }
 
 // How many minutes a group means to stay.
@@ -11,14 +12,18 @@ pub data Seat {
   // These may be in any order, and may overlap.
   sessions: List<Span> = [],
   repairs: List<Span> = [],
+  // To a group that's too small for it, a kept seat is closed in the hours of these terms.
+  closed_by: Terms? = none,
 }
 
 pub fn Seat.has_no_record(self) -> Bool { @sessions.is_empty() and @repairs.is_empty() }
 
-// This is what "free" means in every claim: nobody is playing, and the computer works.
+// This is what "free" means in every claim: nobody is playing, the computer works, and the seat
+// isn't closed.
 pub spec fn Seat.is_free_at(self, minute: Int) -> Bool {
   (every session in @sessions { not (session.from <= minute < session.to) })
     and (every repair in @repairs { not (repair.from <= minute < repair.to) })
+    and not @is_closed_at(minute)
 }
 
 pub spec fn Seat.is_free_for(self, arrival: Int, stay: Int) -> Bool {
@@ -33,6 +38,14 @@ pub spec fn Seat.is_ever_broken(self, arrival: Int, stay: Int) -> Bool {
   any minute in arrival..arrival + stay { @is_broken_at(minute) }
 }
 
+pub spec fn Seat.is_closed_at(self, minute: Int) -> Bool {
+  @closed_by is some(terms) and terms.applies_at(minute)
+}
+
+pub spec fn Seat.is_ever_closed(self, arrival: Int, stay: Int) -> Bool {
+  any minute in arrival..arrival + stay { @is_closed_at(minute) }
+}
+
 spec fn is_clear_of(spans: [Span], arrival: Int, stay: Int) -> Bool {
   every busy in spans { arrival + stay <= busy.from or busy.to <= arrival }
 }
@@ -41,7 +54,9 @@ spec fn is_clear_of(spans: [Span], arrival: Int, stay: Int) -> Bool {
 proof fn spans_decide(seat: Seat, arrival: Int, stay: Int) {
   require stay >= 1
   claim seat.is_free_for(arrival, stay)
-    == (is_clear_of(seat.sessions, arrival, stay) and is_clear_of(seat.repairs, arrival, stay))
+    == (is_clear_of(seat.sessions, arrival, stay)
+      and is_clear_of(seat.repairs, arrival, stay)
+      and not seat.is_ever_closed(arrival, stay))
 
   // Whatever interrupts a stay takes the seat at the first minute that the two share.
   prove every busy in seat.sessions {
@@ -67,12 +82,36 @@ pub fn Seat.is_broken_during(self, arrival: Int, stay: Stay) -> Bool {
   interrupts(@repairs, arrival, stay)
 }
 
+pub fn Seat.is_closed_during(self, arrival: Int, stay: Stay) -> Bool {
+  claim result == @is_ever_closed(arrival, stay)
+
+  @closed_by is some(terms) and terms.applies_during(Span { from: arrival, to: arrival + stay })
+}
+
+// The hours in which the seat is closed, for as much of them as a span needs.
+pub fn Seat.closures(self, span: Span) -> List<Span> {
+  claim every stay: Stay {
+    every arrival in span.from..=span.to - stay {
+      is_clear_of(result, arrival, stay) == not @is_ever_closed(arrival, stay)
+    }
+  }
+
+  found = @closed_by?.hours_over(span) else []
+  prove every hours in found {
+    every arrival in span.from..hours.to { @is_closed_at(max(arrival, hours.from)) }
+  }
+
+  found
+}
+
 // Whether someone who arrives then could keep this seat for their whole stay.
 pub fn Seat.stays_free(self, arrival: Int, stay: Stay) -> Bool {
   claim result == @is_free_for(arrival, stay)
 
   proof spans_decide(self, arrival, stay)
-  not interrupts(@repairs, arrival, stay) and not interrupts(@sessions, arrival, stay)
+  not interrupts(@repairs, arrival, stay)
+    and not interrupts(@sessions, arrival, stay)
+    and not @is_closed_during(arrival, stay)
 }
 
 // Answers `stays_free` for each minute of a period, with one pass over the records.
@@ -83,6 +122,7 @@ pub fn Seat.openings(self, period: Span, stay: Stay) -> List<Bool> {
   var is_open = List.filled(period.minutes(), true)
   rule_out(edit is_open, period.from, @sessions, stay)
   rule_out(edit is_open, period.from, @repairs, stay)
+  rule_out(edit is_open, period.from, @closures(Span { ..period, to: period.to + stay }), stay)
   prove every i in 0..is_open.size { is_open[i] == @is_free_for(period.from + i, stay) } by {
     spans_decide(self, period.from + i, stay)
   }

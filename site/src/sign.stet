@@ -21,7 +21,7 @@ pub fn survey_with_sign(
   season: Span,
   stay: Stay,
 ) -> Survey {
-  require kept.size == seats.size
+  require kept.size == seats.size and every seat in seats { seat.closed_by is none }
   claim result.season == season and result.stay == stay and result.seats.size == seats.size
 
   // The sign makes nobody's seat used or broken.
@@ -34,8 +34,9 @@ pub fn survey_with_sign(
   // A seat is free just if it would be with no sign, and isn't closed.
   claim every i, seat in result.seats {
     every arrival: Int {
-      seat.is_free_for(arrival, stay) == (seats[i].is_free_for(arrival, stay)
-        and not (kept[i] and is_shut_out(terms, size, arrival, stay)))
+      seat.is_free_for(arrival, stay)
+        == (seats[i].is_free_for(arrival, stay)
+          and not (kept[i] and is_shut_out(terms, size, arrival, stay)))
     }
   }
 
@@ -57,5 +58,12 @@ pub fn survey_with_sign(
     }
   }
 
-  Survey(seats, season, stay)
+  if terms.lets_in(size) { return Survey(seats, season, stay) }
+  signed = List.filled_by(seats.size, i => if kept[i] {
+    Seat { ..seats[i], closed_by: terms }
+  } else {
+    seats[i]
+  })
+
+  Survey(Frozen.of(signed), season, stay)
 }

@@ -107,7 +107,7 @@ view Breaks() {
 }
 
 view BySize() {
-  live totals = group.sizes.map(size => group.survey.minutes_of(:scattered, size))
+  live totals = group.sizes.map(size => group.time_lost_by(size))
   live most = @totals.max() else 0
 
   <div class="panel by-size">

@@ -171,7 +171,14 @@ pub fn Survey.losses(self, size: GroupSize) -> List<Loss> {
   }
 
   claim every loss in result {
-    runs.are_the_breakers(loss.breakers, @seats, free_seats(@seats, loss.minute, @stay), size)
+    runs.are_the_breakers(
+      loss.breakers,
+      @seats,
+      free_seats(@seats, loss.minute, @stay),
+      size,
+      loss.minute,
+      @stay,
+    )
   }
 
   // At every minute of a stay that's called lost, there were seats for the whole group.
@@ -194,12 +201,20 @@ pub fn Survey.losses(self, size: GroupSize) -> List<Loss> {
   for i, vacancy in @vacancies {
     // The prover can find this by itself, but only by a long search.
     invariant every loss in losses {
-      runs.are_the_breakers(loss.breakers, @seats, free_seats(@seats, loss.minute, @stay), size)
+      runs.are_the_breakers(
+        loss.breakers,
+        @seats,
+        free_seats(@seats, loss.minute, @stay),
+        size,
+        loss.minute,
+        @stay,
+      )
     }
 
     if vacancy?.verdict(size) != :scattered { continue }
     minute = @season.from + i
-    losses.push(Loss { minute, breakers: runs.breakers(@seats, availability.at(minute), size) })
+    breakers = runs.breakers(@seats, availability.at(minute), size, minute, @stay)
+    losses.push(Loss { minute, breakers })
   }
 
   losses
