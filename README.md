@@ -115,7 +115,7 @@ weekday on which they start.
   minute of its stay is in the plan's hours. A closed seat isn't free, is in no run, and is never
   blamed. That goes for all that's shown with the plan, for the plan's result and for "Compare banks".
   Each bar in the chart of sizes goes by its own size. The floor strikes out a closed seat, and only
-  calls it used or broken if it's that too.
+  calls it used or broken if it's that too. Its lane shades the closed hours.
 - **Time won** is the arrivals that can sit together only with the plan, and **time given up** is
   those that can only without it. The plan gains or loses the difference.
 - **The switch** shows the whole page "As recorded" or "With the plan", and is only there while

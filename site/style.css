@@ -19,7 +19,7 @@
   --broken: light-dark(#d92d52, #ff5f7e);
   --kept: light-dark(#1470c8, #6cc4ff);
   --kept-sign: repeating-linear-gradient(135deg, light-dark(#0d1020, #fff) 0 3px, #1470c8 3px 6px);
-  --closed: light-dark(#dccfc7, #5a4640);
+  --closed: light-dark(#d8d8d8, #38383c);
   --moved: #2b86e0;
   --calm: light-dark(#d5ece6, #173a40);
   --heat-1: light-dark(#f7dfb5, #5b4d33);

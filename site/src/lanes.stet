@@ -1,4 +1,4 @@
-// Each seat's sessions and repairs, along the timeline.
+// Each seat's sessions, repairs and closed hours, along the timeline.
 import ./blame
 import ./calendar { day, periods_over }
 import ./group
@@ -45,6 +45,9 @@ pub view Lanes() {
 pub view Lane(seat: Size, spells: [Span], shown: Span) {
   <svg class="lane" viewBox="0 0 {shown.minutes()} 1" preserveAspectRatio="none" aria-hidden="true">
     if group.survey.seats.get(seat) is some(found) {
+      if found.closed_by is not none {
+        <path class="is-closed" d={paths.bars(found.closures(shown), shown)}/>
+      }
       <path class="is-playing" d={paths.bars(found.sessions, shown)}/>
       <path class="is-broken" d={paths.bars(found.repairs, shown)}/>
     }
@@ -69,6 +72,7 @@ pub view LaneKeys() {
     <span class="key is-playing">"In use"</span>
     if trial.is_shown { <span class="key is-moved">"Moved here"</span> }
     <span class="key is-broken">"Broken"</span>
+    if group.has_closed_seats { <span class="key is-closed">"Closed to this group"</span> }
     <span class="key is-scattered">"Breaks a run"</span>
   </div>
 }

@@ -178,6 +178,8 @@ test "a seat is closed as soon as a stay would reach the plan's hours" {
   for control in [first_bank, "With the plan"] { tab.click(control) }
   tab.type("Start", "16:00")
   expect plan_figures(tab)[..2] == ["0 min", "2 h"]
+  expect lane(tab, 1, 3, "closed") == "M960 0H1440V1H960Z" and lane(tab, 1, 3, "playing") == ""
+  expect tab.count(css(".lanes .is-closed")) == 5
   tab.click("Fri 4 Sep, 15:00: 59 min lost")
   tab.click("4 hours")
   expect tab.texts(css(".arrival h2, .verdict"))
