@@ -169,7 +169,8 @@ The proofs cover calls that return. They don't rule out a panic.
 
 These are proved for any seats, sessions and repairs, in any order and overlapping or not, and for
 any dates, size and stay. `verdict.stet` and `breaks.stet` state the rules, `survey.stet` holds a season
-to them, and `scene.stet` holds the floor to them.
+to them, and `scene.stet` holds the floor to them. `lounge.stet` holds every season, the sample's too,
+to its first session's start and its last one's end.
 
 1. **A run never crosses an aisle or includes a broken computer.** No run is longer than the one
    that's called longest.
@@ -221,13 +222,17 @@ That good records give a lounge at all is only tested too.
 ### The plan
 
 These are proved for any seats, sessions and repairs, and any kept seats, smallest party and hours.
-The claims are on `Replay.new`, `reseat` and `parties_of`.
+The claims are on `Replay.new`, `reseat`, `parties_of` and `survey_with_sign`.
 
 8. **A plan only changes where people sit.** At every minute, as many seats are in use as before. The
    floor, the repairs and the breaks are the same.
 9. **Nobody is moved onto a kept, taken or broken seat, or parted from their party.** The replayed
    seats have every recorded visit just once, and no others. A party that moves keeps its times and
    its order, in one bank.
+10. **No group sits together on a seat that's closed to it, and no such seat is blamed.** With the
+    sign, a seat is free just if it's free in the replay and isn't closed, and it has the same sessions
+    and repairs. The page counts once for the sizes that are let in and once for the rest. That each
+    figure and each bar is taken from the right count is only tested.
 
 | | Also proved | Only tested |
 |-|-|-|
@@ -244,10 +249,10 @@ forgetting the plan, and the switch, are only tested too.
 
 These are proved for any season and any dates. The claims are on `Survey`, `Survey.on` and `Dates`.
 
-10. **No total includes a group that arrives outside the dates,** and each has all the season's groups
+11. **No total includes a group that arrives outside the dates,** and each has all the season's groups
     that arrive on them. That goes for the losses that seats are blamed for, and for a plan's time won
     and given up. For "Compare banks" it's only tested.
-11. **With the whole season picked, every arrival is judged as it is with no dates at all.** That the
+12. **With the whole season picked, every arrival is judged as it is with no dates at all.** That the
     page's figures are then the same, a plan's counts of parties among them, is only tested.
 
 Also proved: both dates are the season's, and start as its first and last. Both days are included, any
@@ -260,14 +265,15 @@ the cursor, naming the dates, clearing a comparison, and going back to the whole
 
 **Also only tested:** that the rows are drawn with the same aisles; the counts of sessions, repairs
 and lines left out; the two notes; adding up the breaks; the limits on seats and seasons; the sample;
-saving, and keeping what's typed; the percentages; and all that's drawn.
+saving, and keeping what's typed; the Tab key; telling a scroll from a drag, with emulated touch and on
+no real phone; the percentages; and all that's drawn.
 
 **Two things that the rules rest on are only tested.** One is that the page hands them the right
 season, plan, dates, size, stay and minute. The other is the calendar: the rules count minutes and
 days by number, and no claim says which date or weekday a number is.
 
 **Checked at run time,** wherever the compiler hasn't proved them: indexes, sums, that a span ends
-after it starts, and each function's plain `require` lines. None of the eleven rules is left to these.
+after it starts, and each function's plain `require` lines. None of the twelve rules is left to these.
 
 Starts and ends are written in many ways and checked against the times that were meant
 (`entries.tests`), as is every way to fill five columns with dates, times, slips and blanks.
@@ -275,7 +281,8 @@ Generated lounges are checked from their text onward against two slow models. On
 has a crowded 40 minutes (`scene.tests`). The other has up to ten seats in any rows and aisles, and
 seasons that pass midnights, breaks, weeks' ends and New Year, on any dates (`lounge.tests`). Page tests
 read back the figures and drawings of a Friday (`helpers.tests`) and a Sunday night that were worked out by hand.
-A third model replays 2,000 crowded hours minute by minute, under drawn plans (`replay.tests`).
+A third model replays 2,000 crowded hours minute by minute, under drawn plans, and walks a group in at
+each minute (`replay.tests`).
 
 ## Speed
 
@@ -286,6 +293,12 @@ it 8 s, a change of size 1.6 s and a change of stay 3.5 s. The page doesn't resp
 Each change to a plan counts the season again on that thread. On the built page, that
 took 0.3 s for the sample, under 2 s for 200 seats and six months, and 15 s for 1,000 seats over 399
 days. "Compare banks" takes about as long for each bank, but in a worker, so the page goes on responding.
+
+With the plan showing, the chart of sizes needs two counts, one for the groups that are let in and one
+for those that aren't. So a change to the plan then takes about twice as long: 0.5 s for the sample,
+3.6 s for 200 seats and six months, and 53 s for 1,000 seats with 1.1 million sessions. The first switch
+to "With the plan" after a change takes the second count, and so does a change of size that first
+crosses the smallest party.
 
 A change of dates costs about as much as a change of size, and less for fewer dates: up to 0.3 s for
 the sample, and 1 to 7 s for 1,000 seats over 399 days. "Compare banks" replays the whole season whatever
@@ -299,7 +312,7 @@ It's all in site/src.
 |-|-|
 | Rules | `span`, `seat`, `runs`, `availability`, `verdict`, `breaks`, `survey`, `dates`, `blame`, `scene`, `heat`, `heat_lemmas` |
 | Records | `layout`, `line_endings`, `timestamp`, `entries`, `records`, `banks`, `written`, `problem`, `lounge`, `text_file`, `sample`, `example` |
-| The plan's rules | `plan`, `visit`, `party`, `seating`, `replay`, `replay_lemmas`, `effect`, `candidate` |
+| The plan's rules | `plan`, `visit`, `party`, `seating`, `replay`, `replay_lemmas`, `sign`, `effect`, `candidate` |
 | State | `source`, `picked`, `trial`, `group`, `position`, `selection` |
 | Views | `app`, and the rest, which use `calendar`, `wording` and `paths` |
 
