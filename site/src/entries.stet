@@ -9,7 +9,7 @@ import ./span { Span }
 import ./timestamp { Column, Timestamp }
 import ./written {
   are_as_written, are_sound_cells, are_sound_times, are_timed_cells, cells_cover, has_both_times,
-  is_timed_line, is_listed, is_skippable, is_sound_line, lasts_no_time, line_covers,
+  is_listed, is_skippable, is_sound_line, is_timed_line, lasts_no_time, line_covers,
   may_go_unmentioned, no_line_vanishes, takes_a_seat, touches,
 }
 

@@ -157,6 +157,11 @@ pub fn Survey.minutes_judged(self) -> Size {
 // every run had two or more seats in the way.
 pub data Loss { minute: Int, breakers: List<Size> }
 
+spec fn Loss.blames_rightly(self, seats: [Seat], size: Int, stay: Int) -> Bool {
+  opaque
+  runs.are_the_breakers(@breakers, seats, free_seats(seats, @minute, stay), size, @minute, stay)
+}
+
 pub fn Survey.losses(self, size: GroupSize) -> List<Loss> {
   // The headline's figure is the season's.
   claim result.size == @season_total(:scattered, size)
@@ -170,16 +175,7 @@ pub fn Survey.losses(self, size: GroupSize) -> List<Loss> {
     }
   }
 
-  claim every loss in result {
-    runs.are_the_breakers(
-      loss.breakers,
-      @seats,
-      free_seats(@seats, loss.minute, @stay),
-      size,
-      loss.minute,
-      @stay,
-    )
-  }
+  claim every loss in result { loss.blames_rightly(@seats, size, @stay) }
 
   // At every minute of a stay that's called lost, there were seats for the whole group.
   claim every loss in result {
@@ -199,17 +195,10 @@ pub fn Survey.losses(self, size: GroupSize) -> List<Loss> {
   var availability = Availability(@seats, @season.from, @stay)
   var losses = List<Loss>()
   for i, vacancy in @vacancies {
-    // The prover can find this by itself, but only by a long search.
-    invariant every loss in losses {
-      runs.are_the_breakers(
-        loss.breakers,
-        @seats,
-        free_seats(@seats, loss.minute, @stay),
-        size,
-        loss.minute,
-        @stay,
-      )
-    }
+    // The prover can find these by itself, but only by a long search.
+    invariant identical(availability.seats, @seats) and availability.stay == @stay
+    invariant every loss in losses { @had(loss.minute, :scattered, size) }
+    invariant every loss in losses { loss.blames_rightly(@seats, size, @stay) }
 
     if vacancy?.verdict(size) != :scattered { continue }
     minute = @season.from + i
