@@ -72,9 +72,7 @@ pub fn Terms.hours_over(self, span: Span) -> List<Span> {
 pub fn Terms.applies_during(self, span: Span) -> Bool {
   claim result == any minute in span.from..span.to { @applies_at(minute) }
 
-  found = @hours_over(span)
-  prove every hours in found { @applies_at(max(hours.from, span.from)) }
-  not found.is_empty()
+  not @hours_over(span).is_empty()
 }
 
 spec fn Terms.opening_day(self, minute: Int) -> Int { (minute - @from * 60).floor_div(24 * 60) }

@@ -96,12 +96,7 @@ pub fn Seat.closures(self, span: Span) -> List<Span> {
     }
   }
 
-  found = @closed_by?.hours_over(span) else []
-  prove every hours in found {
-    every arrival in span.from..hours.to { @is_closed_at(max(arrival, hours.from)) }
-  }
-
-  found
+  @closed_by?.hours_over(span) else []
 }
 
 // Whether someone who arrives then could keep this seat for their whole stay.
