@@ -1,5 +1,7 @@
 import test_tabs { BrowserTab, becomes_true, css }
-import ./helpers { open_friday, open_page, open_records, scrubber }
+import ./helpers {
+  open_friday, open_page, open_records, ranked, scrubber, shares, source_line, time_lost,
+}
 
 with test_tabs
 
@@ -30,14 +32,6 @@ test "the page survives someone who presses everything" {
 const one_row = "1-5 | 6-7"
 const afternoon = "7, 2026-09-04 12:00, 18:00"
 
-// The time together, scattered and short of seats.
-fn shares(tab: BrowserTab) -> List<Text> { tab.texts(css(".shares dd")) }
-
-// Each seat's place, name and total, and the part that's due to repairs.
-fn ranked(tab: BrowserTab) -> List<Text> {
-  tab.texts(css(".culprits tbody td")).filter(text => text != "")
-}
-
 test "an all-day repair is counted, and its seat is blamed" {
   set_time_limit(120s)
   repair = each(
@@ -46,16 +40,14 @@ test "an all-day repair is counted, and its seat is blamed" {
     "3, 2026-09-04, 00:00, 24:00",
   )
   tab = open_records(one_row, afternoon, repairs: repair)
-  expect tab.texts(css(".source-bar p"))
-    == ["Your lounge · 4 Sep 2026 · 7 seats, 1 session, 1 repair"]
+  expect source_line(tab) == "Your lounge · 4 Sep 2026 · 7 seats, 1 session, 1 repair"
   expect shares(tab) == ["0 min 0%", "5 h 1 min 100%", "0 min 0%"]
   expect ranked(tab) == ["1", "3", "5 h 1 min", "5 h 1 min"]
 }
 
 test "an all-day session makes a season of that day" {
   tab = open_records(one_row, "3, 2026-09-04 00:00, 24:00")
-  expect tab.texts(css(".source-bar p"))
-    == ["Your lounge · 4 Sep 2026 · 7 seats, 1 session, 0 repairs"]
+  expect source_line(tab) == "Your lounge · 4 Sep 2026 · 7 seats, 1 session, 0 repairs"
   expect shares(tab) == ["0 min 0%", "23 h 100%", "0 min 0%"]
   expect tab.attribute(css(".plot-run .lost"), "d") == "M0 0H1381V1H0Z"
   expect ranked(tab) == ["1", "3", "23 h", "–"]
@@ -81,8 +73,7 @@ test "a repair until 24:00 is over at midnight" {
 
 test "a session that ends as it starts is neither counted nor complained of" {
   tab = open_records(one_row, "{afternoon}\n3, 2026-09-04 13:00, 13:00")
-  expect tab.texts(css(".source-bar p"))
-    == ["Your lounge · 4 Sep 2026 · 7 seats, 1 session, 0 repairs"]
+  expect source_line(tab) == "Your lounge · 4 Sep 2026 · 7 seats, 1 session, 0 repairs"
   expect shares(tab) == ["5 h 1 min 100%", "0 min 0%", "0 min 0%"]
 }
 
@@ -92,7 +83,7 @@ test "a loss that runs past Sunday's midnight is split between the weeks, and co
   set_time_limit(120s)
   sessions = "7, 2026-09-06 22:00, 03:00\n3, 2026-09-06 23:20, 23:50"
   tab = open_records(one_row, sessions, repairs: "3, 2026-09-06 23:50, 00:30")
-  expect tab.texts(css("h1 em")) == ["2 h 9 min"]
+  expect time_lost(tab) == "2 h 9 min"
   expect shares(tab) == ["1 h 52 min 46%", "2 h 9 min 54%", "0 min 0%"]
   expect tab.texts(css(".week .total")) == ["1 h 39 min", "30 min"]
   expect tab.texts(css(".typical .total")) == ["54%"]
@@ -118,7 +109,7 @@ fn breaks(tab: BrowserTab) -> Text { tab.texts(css(".breaks")).join("") }
 test "the month between two afternoons adds to no total, strip or ranking" {
   set_time_limit(120s)
   tab = open_with_a_broken_seat(two_afternoons)
-  expect tab.texts(css("h1 em")) == ["10 h"]
+  expect time_lost(tab) == "10 h"
   expect shares(tab) == ["0 min 0%", "10 h 100%", "0 min 0%"]
   expect ranked(tab) == ["1", "3", "10 h", "10 h"]
   expect tab.texts(css(".week .total")) == ["5 h 1 min", "–", "–", "–", "5 h 1 min"]
@@ -151,14 +142,14 @@ test "the floor has no verdict, blame or advice for a stay that reaches a break"
 test "five hours with no session are a break, and a minute less is an empty lounge" {
   set_time_limit(120s)
   tab = open_with_a_broken_seat("6, 2026-09-04 12:00, 18:00\n6, 2026-09-04 23:00, 24:00")
-  expect tab.texts(css("h1 em")) == ["5 h 2 min"]
+  expect time_lost(tab) == "5 h 2 min"
   expect tab.attribute(css(".plot-run .lost"), "d") == "M720 0H1021V1H720ZM1380 0H1381V1H1380Z"
   expect tab.attribute(css(".plot-run .curve"), "d") == "M720 0H720V-2H1021V0M1380 0H1380V-2H1381V0"
   tab.type("Staying", "2 h")
-  expect tab.texts(css("h1 em")) == ["4 h 1 min"]
+  expect time_lost(tab) == "4 h 1 min"
 
   other = open_with_a_broken_seat("6, 2026-09-04 12:00, 18:00\n6, 2026-09-04 22:59, 24:00")
-  expect becomes_true(5s, () => other.texts(css("h1 em")) == ["11 h"])
+  expect becomes_true(5s, () => time_lost(other) == "11 h")
   expect other.attribute(css(".plot-run .lost"), "d") == "M720 0H1381V1H720Z"
 }
 
@@ -211,8 +202,8 @@ test "sessions are counted whatever ends their lines" {
   ending = each("\u{2028}", "\r")
   sessions = "1, 2026-09-04 12:00, 18:00, cash{ending}3, 2026-09-04 12:00, 18:00, card"
   tab = open_records("1-6", "{sessions}{ending}9, 2026-09-04 12:00, 18:00")
-  expect tab.texts(css(".source-bar p"))
-    == ["Your lounge · 4 Sep 2026 · 6 seats, 2 sessions, 0 repairs · 1 line left out"]
+  expect source_line(tab)
+    == "Your lounge · 4 Sep 2026 · 6 seats, 2 sessions, 0 repairs · 1 line left out"
   expect shares(tab) == ["0 min 0%", "0 min 0%", "5 h 1 min 100%"]
   tab.click("Edit my records")
   tab.click("Show my lounge")

@@ -1,8 +1,7 @@
-import json
 import test_tabs { BrowserTab, becomes_true, css, wait }
 import ./helpers {
   first_bank, kept_seats, open_long_weekend, open_page, open_records, pick_dates, plan_figures,
-  set_date,
+  save_elsewhere, set_date,
 }
 import ./records { Records }
 
@@ -87,7 +86,7 @@ fn make(tab: BrowserTab, change: Change) {
     :end => tab.type("End", "11:00")
     :weekday => tab.click("Friday")
     :records => {
-      tab.store_file("records/own", json.encode(Records { rows: "5 10 15 1-4", sessions }).bytes)
+      save_elsewhere(tab, Records { rows: "5 10 15 1-4", sessions })
       expect becomes_true(5s, () => tab.has_text(css(".source-bar"), "7 seats"))
     }
   }

@@ -1,19 +1,11 @@
-import json
 import test_tabs { BrowserTab, becomes_true, css, wait }
 import ./helpers {
   arrival, long_weekend, open_long_weekend, open_page, open_records, pick_dates, picked_dates,
-  scrubber, set_date,
+  ranked, save_elsewhere, scrubber, set_date, shares, time_lost,
 }
 import ./records { Records }
 
 with test_tabs
-
-// The time together, scattered and short of seats.
-fn shares(tab: BrowserTab) -> List<Text> { tab.texts(css(".shares dd")) }
-
-fn ranked(tab: BrowserTab) -> List<Text> {
-  tab.texts(css(".culprits tbody td")).filter(text => text != "")
-}
 
 fn named(tab: BrowserTab) -> Text { tab.texts(css(".summary .only")).join("") }
 
@@ -27,7 +19,7 @@ test "the dates start as the season's, and the page follows them" {
   expect tab.count(css(".week")) == 2
 
   set_date(tab, "Last date", 4)
-  expect named(tab) == "4 Sep 2026 only" and tab.texts(css("h1 em")) == ["5 h 1 min"]
+  expect named(tab) == "4 Sep 2026 only" and time_lost(tab) == "5 h 1 min"
   expect shares(tab) == ["0 min 0%", "5 h 1 min 100%", "0 min 0%"]
   expect tab.texts(css(".bar")).join(", ")
     == "0 min, 0 min, 5 h 1 min, 5 h 1 min, 5 h 1 min, 5 h 1 min, 0 min, 0 min, 0 min"
@@ -49,14 +41,14 @@ test "one date follows the other, and dates with nothing to count say so" {
   pick_dates(tab, 4, 5)
   expect named(tab) == "4 Sep to 5 Sep 2026 only"
   set_date(tab, "First date", 7)
-  expect picked_dates(tab) == "07 to 07" and tab.texts(css("h1 em")) == ["2 h 1 min"]
+  expect picked_dates(tab) == "07 to 07" and time_lost(tab) == "2 h 1 min"
   set_date(tab, "Last date", 6)
   expect picked_dates(tab) == "06 to 06" and named(tab) == "6 Sep 2026 only"
   expect tab.texts(css("h1")) == ["These dates have nothing to count."]
   expect tab.count(css(".shares, .by-size, .strip, .arrival, .ranking")) == 0
   expect tab.is_focused("Last date")
   tab.click("Whole season")
-  expect picked_dates(tab) == "04 to 07" and tab.texts(css("h1 em")) == ["7 h 2 min"]
+  expect picked_dates(tab) == "04 to 07" and time_lost(tab) == "7 h 2 min"
   expect arrival(tab) == "Fri 4 Sep, 12:00"
 }
 
@@ -110,7 +102,7 @@ test "other records bring back the whole season, even if it has the same dates" 
   set_time_limit(120s)
   tab = open_long_weekend()
   pick_dates(tab, 5, 5)
-  tab.store_file("records/own", json.encode(Records { rows: "1-8", sessions: long_weekend }).bytes)
+  save_elsewhere(tab, Records { rows: "1-8", sessions: long_weekend })
   expect becomes_true(5s, () => picked_dates(tab) == "04 to 07")
   pick_dates(tab, 7, 7)
   tab.click("Open the sample")

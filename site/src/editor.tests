@@ -1,26 +1,16 @@
-import json
 import random
 import test_tabs { BrowserTab, becomes_true, css, role, wait }
 import ./helpers {
   friday_repairs, friday_rows, friday_sessions, long_weekend, open_friday, open_long_weekend,
-  open_page, open_records, two_banks, wait_until_loaded,
+  open_page, open_records, paste_records, save_elsewhere, source_line, time_lost, two_banks,
+  wait_until_loaded,
 }
 
 with test_tabs
 
 const friday_line = "Your lounge · 4 Sep 2026 · 10 seats, 9 sessions, 1 repair"
 
-fn source_line(tab: BrowserTab) -> Text { tab.texts(css(".source-bar p")).join("") }
-
 fn shows_sample(tab: BrowserTab) -> Bool { source_line(tab).starts_with("An invented sample") }
-
-fn paste_records(tab: BrowserTab, rows: Str, sessions: Str, repairs: Str = "") {
-  tab.click(css(".source-bar .primary"))
-  tab.type(role(:field, "Rows"), rows)
-  tab.type(role(:field, "Sessions"), sessions)
-  tab.type(role(:field, "Repairs"), repairs)
-  tab.click("Show my lounge")
-}
 
 test "pasted records outlast a reload, and a look at the sample" {
   set_time_limit(120s)
@@ -161,10 +151,7 @@ test "sessions can come from a file in EUC-KR, but not from a workbook" {
 test "saved records that give no lounge say why, and can be mended" {
   set_time_limit(120s)
   tab = open_page()
-  tab.store_file(
-    "records/own",
-    json.encode(Records { rows: "1-10 10", sessions: friday_sessions }).bytes,
-  )
+  save_elsewhere(tab, Records { rows: "1-10 10", sessions: friday_sessions })
   expect becomes_true(5s, () => tab.is_visible("Edit my records"))
   expect shows_sample(tab) and not tab.is_visible("Back to my lounge")
   expect tab.is_visible("Your own records can't be shown. Mend the rows first.")
@@ -262,7 +249,7 @@ test "in any order of steps, each list has what was typed, or else what was last
         if step == :close_and_save_elsewhere { tab.click("Close") }
         saved = lists_of(version)
         theirs = Records { rows: saved[0], sessions: saved[1], repairs: saved[2] }
-        tab.store_file("records/own", json.encode(theirs).bytes)
+        save_elsewhere(tab, theirs)
       }
       :reload => {
         if typed.any(text => text is not none) { questions += 1 }
@@ -316,8 +303,6 @@ test "each line of a list has its own line in the form, whether it was saved or 
   expect tab.value(role(:field, "Repairs")) == "1, 2026-09-04\n2, 2026-09-04\n3, 2026-09-04"
 }
 
-fn time_lost(tab: BrowserTab) -> Text { tab.texts(css("h1 em")).join("") }
-
 test "a session whose end can't be read waits for the owner's say, and adds no lost time" {
   set_time_limit(120s)
   tab = open_long_weekend()
@@ -347,7 +332,7 @@ test "a saved repair is read by today's rules" {
 test "a saved row with a dash for an aisle is refused, and kept to be mended" {
   set_time_limit(120s)
   (tab, rows) = (open_page(), "1,2,3,4,5,-,6,7,8")
-  tab.store_file("records/own", json.encode(Records { rows, sessions: long_weekend }).bytes)
+  save_elsewhere(tab, Records { rows, sessions: long_weekend })
   expect becomes_true(5s, () => tab.has_text(css("main"), "Mend the rows first."))
   tab.click("Edit my records")
   expect tab.value(role(:field, "Rows")) == rows

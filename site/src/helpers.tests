@@ -1,5 +1,5 @@
 import json
-import test_tabs { BrowserTab, becomes_true, css, open_tab }
+import test_tabs { BrowserTab, becomes_true, css, open_tab, role }
 import ./records { Records }
 
 // The page tests share one Friday, which is small enough to work out by hand. For five friends who
@@ -38,16 +38,44 @@ pub fn wait_until_loaded(tab: BrowserTab) {
   expect becomes_true(5s, () => tab.count(css("h1")) == 1)
 }
 
-// Opens the page on these records, as if they'd been pasted in another tab.
+// The page hears of these records as it would if another tab had saved them.
+pub fn save_elsewhere(tab: BrowserTab, records: Records) {
+  tab.store_file("records/own", json.encode(records).bytes)
+}
+
+// Types over the three lists in the form, and sends it.
+pub fn paste_records(tab: BrowserTab, rows: Str, sessions: Str, repairs: Str = "") {
+  tab.click(css(".source-bar .primary"))
+  tab.type(role(:field, "Rows"), rows)
+  tab.type(role(:field, "Sessions"), sessions)
+  tab.type(role(:field, "Repairs"), repairs)
+  tab.click("Show my lounge")
+}
+
+// Opens the page on these records, without going through the form.
 pub fn open_records(rows: Str, sessions: Str, repairs: Str = "") -> BrowserTab {
   tab = open_page()
-  tab.store_file("records/own", json.encode(Records { rows, sessions, repairs }).bytes)
+  save_elsewhere(tab, Records { rows, sessions, repairs })
   expect becomes_true(5s, () => tab.is_visible("Your lounge"))
   tab
 }
 
 pub fn open_friday() -> BrowserTab {
   open_records(friday_rows, friday_sessions, repairs: friday_repairs)
+}
+
+// Whose records are showing, their dates, and how many there are.
+pub fn source_line(tab: BrowserTab) -> Text { tab.texts(css(".source-bar p")).join("") }
+
+// The figure in the headline.
+pub fn time_lost(tab: BrowserTab) -> Text { tab.texts(css("h1 em")).join("") }
+
+// The time together, scattered and short of seats.
+pub fn shares(tab: BrowserTab) -> List<Text> { tab.texts(css(".shares dd")) }
+
+// Each seat's place, name and total, and the part that's due to repairs.
+pub fn ranked(tab: BrowserTab) -> List<Text> {
+  tab.texts(css(".culprits tbody td")).filter(text => text != "")
 }
 
 pub const scrubber = "Time of arrival"

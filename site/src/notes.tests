@@ -1,8 +1,7 @@
-import json
 import random
 import test_tabs { BrowserTab, becomes_true, css, role }
 import ./calendar { time_label }
-import ./helpers { open_page, open_records }
+import ./helpers { open_page, open_records, save_elsewhere }
 import ./records { Records }
 
 with test_tabs
@@ -96,7 +95,7 @@ test "whatever the records, just the unused seats and the repairs that miss the 
   tab.click("Paste your own records")
   for seed in 1..=30 {
     drawn = draw(seed)
-    tab.store_file("records/own", json.encode(drawn.records).bytes)
+    save_elsewhere(tab, drawn.records)
     expect becomes_true(5s, () => tab.value(role(:field, "Rows")) == drawn.records.rows)
     wanted = [drawn.unused, drawn.outside].filter(all => all.size > 0).map(all => figures_for(all))
     expect beside_results(tab).map(note => figures(note)) == wanted

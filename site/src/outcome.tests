@@ -1,6 +1,7 @@
 import test_tabs { BrowserTab, css }
 import ./helpers {
-  first_bank, open_long_weekend, open_page, open_records, pick_dates, plan_figures, two_banks,
+  first_bank, open_long_weekend, open_page, open_records, pick_dates, plan_figures, time_lost,
+  two_banks,
 }
 
 with test_tabs
@@ -96,7 +97,7 @@ test "dates outside the plan's weekdays win nothing" {
     == "The plan neither gains nor loses time for groups of 5 who stay 1 h on these dates."
   for choice in ["With the plan", "As recorded"] {
     tab.click(choice)
-    expect tab.texts(css("h1 em")) == ["5 h 1 min"]
+    expect time_lost(tab) == "5 h 1 min"
   }
 }
 

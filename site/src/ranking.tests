@@ -1,13 +1,12 @@
 import test_tabs { css }
-import ./helpers { open_friday, open_records, style_of }
+import ./helpers { open_friday, open_records, ranked, style_of }
 
 with test_tabs
 
 test "the seats are ranked by how long each was the only one in the way" {
   set_time_limit(120s)
   tab = open_friday()
-  expect tab.texts(css(".culprits tbody td")).filter(text => text != "")
-    == ["1", "4", "2 h", "2 h", "2", "3", "1 h 30 min", "–", "3", "1", "1 h", "–"]
+  expect ranked(tab) == ["1", "4", "2 h", "2 h", "2", "3", "1 h 30 min", "–", "3", "1", "1 h", "–"]
   expect style_of(tab, "tr:nth-child(1) .track .is-broken") == "width:100%"
   expect style_of(tab, "tr:nth-child(1) .track .is-scattered") == "width:0%"
   expect style_of(tab, "tr:nth-child(2) .track .is-scattered") == "width:75%"

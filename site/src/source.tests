@@ -1,20 +1,13 @@
 import test_tabs { BrowserTab, becomes_true, css, role, wait }
 import ./helpers {
-  first_bank, kept_seats, open_long_weekend, open_page, open_records, pick_dates, picked_dates,
-  plan_figures, two_banks, wait_until_loaded,
+  first_bank, kept_seats, open_long_weekend, open_page, open_records, paste_records, pick_dates,
+  picked_dates, plan_figures, shares, two_banks, wait_until_loaded,
 }
 import ./calendar
 
 with test_tabs
 
 const afternoon = "3, 2026-09-04 12:00, 18:00"
-
-fn paste(tab: BrowserTab, rows: Str, sessions: Str = afternoon) {
-  tab.click(css(".source-bar .primary"))
-  tab.type(role(:field, "Rows"), rows)
-  tab.type(role(:field, "Sessions"), sessions)
-  tab.click("Show my lounge")
-}
 
 fn reload(tab: BrowserTab) {
   wait(1s)
@@ -30,7 +23,7 @@ fn settings(tab: BrowserTab) -> Text {
 test "a plan outlasts a reload, follows the rows, and is forgotten with the records" {
   set_time_limit(120s)
   tab = open_page()
-  paste(tab, two_banks)
+  paste_records(tab, two_banks, afternoon)
   wait(1s)
   records = tab.stored_file("records/own")
   tab.click(first_bank)
@@ -41,13 +34,13 @@ test "a plan outlasts a reload, follows the rows, and is forgotten with the reco
   expect kept_seats(tab) == "1 2 3 4 5" and settings(tab) == "4, 6 days, 9 to 24"
   expect records is not none and tab.stored_file("records/own") == records
 
-  paste(tab, "8-6 | 4-1")
+  paste_records(tab, "8-6 | 4-1", afternoon)
   expect kept_seats(tab) == "4 3 2 1"
   tab.click("With the plan")
   expect tab.texts(css(".arrival .desk.is-playing")) == ["8"]
 
   // Seat 5 left the plan, so it comes back as any other seat.
-  paste(tab, two_banks)
+  paste_records(tab, two_banks, afternoon)
   expect kept_seats(tab) == "1 2 3 4"
 
   tab.click("Open the sample")
@@ -56,7 +49,7 @@ test "a plan outlasts a reload, follows the rows, and is forgotten with the reco
   tab.click("Forget")
   wait(1s)
   expect tab.stored_file("plans/own") is none
-  paste(tab, two_banks)
+  paste_records(tab, two_banks, afternoon)
   expect kept_seats(tab) == "" and settings(tab) == "5, 7 days, 0 to 24"
 }
 
@@ -77,7 +70,7 @@ test "a kept seat stays kept when its name is spelled another way" {
   set_time_limit(120s)
   tab = open_records("PC01-PC05", "PC03, 2026-09-04 12:00, 18:00")
   tab.click("Keep seat PC02")
-  paste(tab, "pc1-pc5", sessions: "PC03, 2026-09-04 12:00, 18:00")
+  paste_records(tab, "pc1-pc5", "PC03, 2026-09-04 12:00, 18:00")
   expect kept_seats(tab) == "pc2"
 }
 
@@ -106,7 +99,7 @@ test "a plan that was left without records isn't given to the next ones" {
   tab = open_page()
   tab.store_file("plans/own", `{"kept": ["1", "2"]}`.bytes)
   wait(1s)
-  paste(tab, two_banks)
+  paste_records(tab, two_banks, afternoon)
   expect kept_seats(tab) == ""
 }
 
@@ -129,7 +122,7 @@ test "the dates outlast the switch but not a reload, and change nothing that's s
   pick_dates(tab, 6, 6)
   pick_dates(tab, 7, 7)
   tab.click("With the plan")
-  expect picked_dates(tab) == "07 to 07" and tab.texts(css(".shares dd"))[0] == "2 h 1 min 100%"
+  expect picked_dates(tab) == "07 to 07" and shares(tab)[0] == "2 h 1 min 100%"
   reload(tab)
   expect picked_dates(tab) == "04 to 07" and kept_seats(tab) == "1 2 3 4 5"
   expect not before.has(none)

@@ -1,6 +1,6 @@
 import test_tabs { BrowserTab, css, role, wait }
 import ./heat { Shade }
-import ./helpers { arrival, open_friday, open_long_weekend, open_records, pick_dates }
+import ./helpers { arrival, open_friday, open_long_weekend, open_records, pick_dates, shares }
 
 with test_tabs
 
@@ -67,7 +67,7 @@ test "days outside the dates are blank, and no loss on them is visited" {
   set_time_limit(120s)
   tab = open_long_weekend()
   pick_dates(tab, 5, 7)
-  expect tab.texts(css(".shares dd")) == ["3 h 1 min 60%", "2 h 1 min 40%", "0 min 0%"]
+  expect shares(tab) == ["3 h 1 min 60%", "2 h 1 min 40%", "0 min 0%"]
   expect tab.texts(css(".culprits tbody button")) == ["2"]
   expect tab.texts(css(".week button, .week .total")) == ["31 Aug", "0 min", "7 Sep", "2 h 1 min"]
   expect tab.count(css(".day:nth-child(5) .shade-unknown")) == 3 * 24

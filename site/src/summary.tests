@@ -1,5 +1,5 @@
 import test_tabs { css }
-import ./helpers { open_friday, open_records, style_of }
+import ./helpers { open_friday, open_records, shares, style_of }
 
 with test_tabs
 
@@ -8,11 +8,11 @@ test "the totals are those worked out by hand" {
   tab = open_friday()
   expect tab.texts(css("h1"))
     == ["For 5 h 59 min there were seats for 5 friends, but not side by side."]
-  expect tab.texts(css(".shares dd")) == ["3 h 3 min 28%", "5 h 59 min 54%", "1 h 59 min 18%"]
+  expect shares(tab) == ["3 h 3 min 28%", "5 h 59 min 54%", "1 h 59 min 18%"]
   expect tab.texts(css(".lead button")) == ["4"]
   expect style_of(tab, ".share-bar .is-scattered") == "width:54.312%"
   tab.type("Staying", "1 min")
-  expect tab.texts(css(".shares dd")) == ["6 h 50%", "5 h 42%", "1 h 8%"]
+  expect shares(tab) == ["6 h 50%", "5 h 42%", "1 h 8%"]
 }
 
 test "each size has its own bar, which chooses it" {

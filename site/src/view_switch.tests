@@ -1,13 +1,12 @@
 import test_tabs { BrowserTab, css }
-import ./helpers { arrival, first_bank, open_page, open_records, plan_figures, scrubber, two_banks }
+import ./helpers {
+  arrival, first_bank, open_page, open_records, plan_figures, ranked, scrubber, shares, time_lost,
+  two_banks,
+}
 
 with test_tabs
 
 fn showing(tab: BrowserTab) -> List<Text> { tab.texts(css(".view-switch [aria-pressed=true]")) }
-
-fn ranked(tab: BrowserTab) -> List<Text> {
-  tab.texts(css(".culprits tbody td")).filter(text => text != "")
-}
 
 // What's drawn in a seat's lane, where the bank and the seat in it are counted from 1.
 fn lane(tab: BrowserTab, bank: Int, seat: Int, kind: Str) -> Text? {
@@ -29,13 +28,13 @@ test "the switch shows the whole page with the plan, and then just as it was rec
   expect pasted[1].ends_with("1, 2, 4, 5, 6 and 2 more.") and showing(tab) == []
   tab.click(first_bank)
   expect showing(tab) == ["As recorded"] and season(tab) == before
-  expect tab.texts(css("h1 em")) == ["5 h 1 min"] and ranked(tab) == ["1", "3", "5 h 1 min", "–"]
+  expect time_lost(tab) == "5 h 1 min" and ranked(tab) == ["1", "3", "5 h 1 min", "–"]
   expect tab.count(css(".arrival .kept, .is-moved")) == 0
 
   tab.click("With the plan")
   expect showing(tab) == ["With the plan"]
   expect tab.texts(css("h1")) == ["Groups of 5 lost no time to scattered seating."]
-  expect tab.texts(css(".shares dd")) == ["5 h 1 min 100%", "0 min 0%", "0 min 0%"]
+  expect shares(tab) == ["5 h 1 min 100%", "0 min 0%", "0 min 0%"]
   expect tab.texts(css(".week .total")) == ["0 min"] and ranked(tab) == []
   expect tab.attribute(css(".plot-run .curve"), "d") == "M720 0H720V-5H1021V0"
   expect tab.texts(css(".arrival .desk.is-playing")) == ["6"]
@@ -110,7 +109,7 @@ test "only visits in the plan's hours are moved, and both views leave out the sa
   expect plan_figures(tab) == ["1 h 1 min", "0 min", "2", "0"]
   for (choice, lost) in [("As recorded", "5 h 3 min"), ("With the plan", "4 h 2 min")] {
     tab.click(choice)
-    expect tab.texts(css("h1 em")) == [lost]
+    expect time_lost(tab) == lost
     expect tab.has_text(css(".breaks"), "1 break of 5 h 59 min is left out.")
   }
 
@@ -192,11 +191,11 @@ test "a closed seat isn't blamed, even if it's broken too" {
   set_time_limit(120s)
   tab = open_records("1-3 | 4 | 5 | 6 | 7", "7, 2026-09-04 12:00, 18:00", repairs: "2, 2026-09-04")
   for control in ["Group of 3", "Keep all of bank 1 to 3"] { tab.click(control) }
-  expect tab.texts(css("h1 em")) == ["5 h 1 min"]
+  expect time_lost(tab) == "5 h 1 min"
   expect ranked(tab) == ["1", "2", "5 h 1 min", "5 h 1 min"]
   tab.click("With the plan")
   for _ in ["the whole bank", "just the broken seat"] {
-    expect tab.texts(css("h1 em")) == ["5 h 1 min"] and ranked(tab) == []
+    expect time_lost(tab) == "5 h 1 min" and ranked(tab) == []
     expect tab.has_text(css(".story"), "Freeing any one seat wouldn't be enough.")
     for seat in [1, 3] { tab.click("Keep seat {seat}") }
   }
