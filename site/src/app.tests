@@ -1,4 +1,5 @@
 import test_tabs { BrowserTab, becomes_true, css }
+import ./fixtures { afternoon_at_7 }
 import ./helpers {
   open_friday, open_page, open_records, ranked, scrubber, shares, source_line, time_lost,
 }
@@ -30,7 +31,6 @@ test "the page survives someone who presses everything" {
 
 // In this row, five friends can only sit together if seat 3 is free.
 const one_row = "1-5 | 6-7"
-const afternoon = "7, 2026-09-04 12:00, 18:00"
 
 test "an all-day repair is counted, and its seat is blamed" {
   set_time_limit(120s)
@@ -39,7 +39,7 @@ test "an all-day repair is counted, and its seat is blamed" {
     "3, 2026-09-04 00:00:00, 23:59:59",
     "3, 2026-09-04, 00:00, 24:00",
   )
-  tab = open_records(one_row, afternoon, repairs: repair)
+  tab = open_records(one_row, afternoon_at_7, repairs: repair)
   expect source_line(tab) == "Your lounge · 4 Sep 2026 · 7 seats, 1 session, 1 repair"
   expect shares(tab) == ["0 min 0%", "5 h 1 min 100%", "0 min 0%"]
   expect ranked(tab) == ["1", "3", "5 h 1 min", "5 h 1 min"]
@@ -54,7 +54,7 @@ test "an all-day session makes a season of that day" {
 }
 
 test "a repair that's seconds short of a day lasts until the next day" {
-  tab = open_records(one_row, afternoon, repairs: "3, 2026-09-03 14:00:20, 13:59:30")
+  tab = open_records(one_row, afternoon_at_7, repairs: "3, 2026-09-03 14:00:20, 13:59:30")
   expect shares(tab) == ["3 h 1 min 60%", "2 h 40%", "0 min 0%"]
   expect tab.attribute(css(".plot-run .lost"), "d") == "M720 0H840V1H720Z"
 }
@@ -72,7 +72,7 @@ test "a repair until 24:00 is over at midnight" {
 }
 
 test "a session that ends as it starts is neither counted nor complained of" {
-  tab = open_records(one_row, "{afternoon}\n3, 2026-09-04 13:00, 13:00")
+  tab = open_records(one_row, "{afternoon_at_7}\n3, 2026-09-04 13:00, 13:00")
   expect source_line(tab) == "Your lounge · 4 Sep 2026 · 7 seats, 1 session, 0 repairs"
   expect shares(tab) == ["5 h 1 min 100%", "0 min 0%", "0 min 0%"]
 }
@@ -157,9 +157,9 @@ test "the breaks are counted and added up beside the totals" {
   set_time_limit(120s)
   (sessions, told) = each(
     (two_afternoons, "1 break of 714 h is left out."),
-    ("{afternoon}\n6, 2026-09-04 23:00, 24:00", "1 break of 5 h is left out."),
+    ("{afternoon_at_7}\n6, 2026-09-04 23:00, 24:00", "1 break of 5 h is left out."),
     (
-      "{afternoon}\n6, 2026-09-04 23:00, 24:00\n6, 2026-09-05 06:10, 08:00",
+      "{afternoon_at_7}\n6, 2026-09-04 23:00, 24:00\n6, 2026-09-05 06:10, 08:00",
       "2 breaks, of 11 h 10 min in all, are left out.",
     ),
   )

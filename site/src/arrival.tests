@@ -1,4 +1,5 @@
 import test_tabs { BrowserTab, css, wait }
+import ./fixtures { afternoon_at_3 }
 import ./helpers { open_friday, open_records, visit_hour }
 
 with test_tabs
@@ -90,7 +91,7 @@ test "with the plan showing, the advice sends nobody to a kept seat" {
 
 test "the group is given other seats, if that leaves the player one that isn't kept" {
   set_time_limit(120s)
-  tab = open_records("1-6", "3, 2026-09-04 12:00, 18:00")
+  tab = open_records("1-6", afternoon_at_3)
   tab.click("Keep seat 6")
   expect advice_in(tab) == "If the player at 3 sat at 6 meanwhile, the group could have 1 to 5."
   tab.click("With the plan")

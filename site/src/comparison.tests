@@ -1,4 +1,5 @@
 import test_tabs { BrowserTab, becomes_true, css, wait }
+import ./fixtures { afternoon_at_3 }
 import ./helpers {
   first_bank, kept_seats, open_long_weekend, open_page, open_records, pick_dates, plan_figures,
   save_elsewhere, set_date,
@@ -182,7 +183,7 @@ test "other dates stop a comparison that's under way, and its list never shows" 
 
 test "a compared bank is closed to a group that's too small for it" {
   set_time_limit(120s)
-  tab = open_records("1-5 | 6-8 | 9", "3, 2026-09-04 12:00, 18:00")
+  tab = open_records("1-5 | 6-8 | 9", afternoon_at_3)
   tab.click("Group of 3")
   compare(tab)
   expect listed(tab) == ["1 to 5, 0 min, 5 h 1 min, 1", "6 to 8, 0 min, 5 h 1 min, 0"]

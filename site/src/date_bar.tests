@@ -1,7 +1,8 @@
 import test_tabs { BrowserTab, becomes_true, css, wait }
+import ./fixtures { long_weekend }
 import ./helpers {
-  arrival, long_weekend, open_long_weekend, open_page, open_records, pick_dates, picked_dates,
-  ranked, save_elsewhere, scrubber, set_date, shares, time_lost,
+  arrival, open_long_weekend, open_page, open_records, pick_dates, picked_dates, ranked,
+  save_elsewhere, scrubber, set_date, shares, time_lost,
 }
 import ./records { Records }
 

@@ -1,9 +1,11 @@
 import random
 import test_tabs { BrowserTab, becomes_true, css, role, wait }
+import ./fixtures {
+  afternoon_at_7, friday_repairs, friday_rows, friday_sessions, long_weekend, two_banks,
+}
 import ./helpers {
-  friday_repairs, friday_rows, friday_sessions, long_weekend, open_friday, open_long_weekend,
-  open_page, open_records, paste_records, save_elsewhere, source_line, time_lost, two_banks,
-  wait_until_loaded,
+  open_friday, open_long_weekend, open_page, open_records, paste_records, save_elsewhere,
+  source_line, time_lost, wait_until_loaded,
 }
 
 with test_tabs
@@ -65,7 +67,7 @@ test "a repair that ends as it starts is listed, and waits for the owner's say" 
   set_time_limit(120s)
   repair = each("3, 2026-09-04 09:00, 09:00", "3, 2026-09-04 09:00, 2026-09-04 09:00")
   tab = open_page()
-  paste_records(tab, "1-5 | 6-7", "7, 2026-09-04 12:00, 18:00", repairs: repair)
+  paste_records(tab, "1-5 | 6-7", afternoon_at_7, repairs: repair)
   expect tab.texts(css(".field:last-child .problems li"))
     == ["Line 1: This repair ends as it starts. Give it a later end, with its date."]
   expect shows_sample(tab)
@@ -77,12 +79,7 @@ test "a repair that ends as it starts is listed, and waits for the owner's say" 
 test "a repair that's pasted three columns to the right is listed, and isn't taken for a header" {
   set_time_limit(120s)
   tab = open_page()
-  paste_records(
-    tab,
-    "1-5 | 6-7",
-    "7, 2026-09-04 12:00, 18:00",
-    repairs: ",,,3,2026-09-04,2026-09-05",
-  )
+  paste_records(tab, "1-5 | 6-7", afternoon_at_7, repairs: ",,,3,2026-09-04,2026-09-05")
   expect tab.texts(css(".field:last-child .problems li"))
     == ["Line 1: This line's first column should have its seat."]
   expect shows_sample(tab) and tab.is_visible("Leave out 1 line")

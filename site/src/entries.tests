@@ -1,10 +1,9 @@
-import time
+import ./fixtures { friday, lounge_of }
 import ./records { Records }
 
 // These tests write a start and an end in each way that's allowed, and hold what becomes of the
 // line against the times that were meant. They count in ticks from Friday's first moment, and share
 // no arithmetic with the reader.
-const friday = calendar.midnight(time.Date { year: 2026, month: 9, day: 4 })
 const ticks_a_second = 10
 const ticks_a_minute = 60 * ticks_a_second
 const ticks_an_hour = 60 * ticks_a_minute
@@ -70,8 +69,7 @@ fn fate_of(line: Str, kind: Kind) -> Fate {
   }
 
   reading = pasted.read()
-  :ready(lounge) = reading.outcome else panic("the records weren't read")
-  seat = lounge.seats[0]
+  seat = lounge_of(reading).seats[0]
   spans = if kind == :repair { seat.repairs } else { seat.sessions }
   problems = if kind == :repair { reading.repair_problems } else { reading.session_problems }
   expect spans.size + problems.size <= 1 and problems.all(problem => problem.line == 2)

@@ -1,32 +1,10 @@
+// The steps and the questions that the page tests share.
 import json
 import test_tabs { BrowserTab, becomes_true, css, open_tab, role }
+import ./fixtures {
+  afternoon_at_3, friday_repairs, friday_rows, friday_sessions, long_weekend, two_banks,
+}
 import ./records { Records }
-
-// The page tests share one Friday, which is small enough to work out by hand. For five friends who
-// stay an hour, arrivals from 12:00 to 23:00 are judged, and they find this:
-//
-//   12:00 to 13:00  together
-//   13:01 to 14:30  scattered, by the player at seat 3
-//   14:31 to 15:59  scattered, by seats 1 and 3 at once
-//   16:00 to 16:59  scattered, by the player at seat 1
-//   17:00           together
-//   17:01 to 18:00  scattered, by the repair of seat 4
-//   18:01 to 19:59  too few seats
-//   20:00 to 20:59  scattered, by the repair of seat 4
-//   21:00 to 23:00  together
-pub const friday_rows = "Front: 1-5 | 6-7\nBack: 8-10"
-pub const friday_repairs = "4, 2026-09-04 18:00, 21:00"
-pub const friday_sessions = """
-  10, 2026-09-04 12:00, 12:30
-  3, 2026-09-04 14:00, 16:00
-  1, 2026-09-04 15:30, 17:00
-  6, 2026-09-04 19:00, 20:00
-  7, 2026-09-04 19:00, 20:00
-  8, 2026-09-04 19:00, 20:00
-  9, 2026-09-04 19:00, 20:00
-  10, 2026-09-04 19:00, 20:00
-  10, 2026-09-04 23:00, 24:00
-  """
 
 pub fn open_page() -> BrowserTab {
   tab = open_tab("/")
@@ -94,8 +72,7 @@ pub fn style_of(tab: BrowserTab, selector: Str) -> Text {
   style.split(';').list().filter(part => part != "").sorted().join(";")
 }
 
-// Most tests of plans have these rows, and keep the first bank.
-pub const two_banks = "1-5 | 6-8"
+// Most tests of plans keep the first of `two_banks`.
 pub const first_bank = "Keep all of bank 1 to 5"
 
 pub fn kept_seats(tab: BrowserTab) -> Text { tab.texts(css(".planner .desk.kept")).join(" ") }
@@ -103,14 +80,7 @@ pub fn kept_seats(tab: BrowserTab) -> Text { tab.texts(css(".planner .desk.kept"
 // The time won and given up, and the parties that moved and had to stay.
 pub fn plan_figures(tab: BrowserTab) -> List<Text> { tab.texts(css(".figures dd")) }
 
-// Most tests of dates have these three afternoons. For five friends who stay an hour, Friday the
-// 4th loses 5 h 1 min, Saturday has 3 h 1 min together, Sunday is in a break, and Monday loses 2 h
-// 1 min.
-pub const long_weekend = """
-  3, 2026-09-04 12:00, 18:00
-  7, 2026-09-05 12:00, 16:00
-  2, 2026-09-07 12:00, 15:00
-  """
+pub fn open_afternoon() -> BrowserTab { open_records(two_banks, afternoon_at_3) }
 
 pub fn open_long_weekend() -> BrowserTab { open_records(two_banks, long_weekend) }
 

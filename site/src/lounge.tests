@@ -1,6 +1,7 @@
 import time
 import ./blame { Culprit }
 import ./calendar
+import ./fixtures { lounge_of }
 import ./heat { Tally }
 import ./records { Records }
 import ./scene { scene_at }
@@ -87,8 +88,7 @@ fn History.paste(self) -> Lounge {
 
   reading = pasted.read()
   expect reading.bad_lines() == 0
-  :ready(lounge) = reading.outcome else panic("the records weren't read")
-  lounge
+  lounge_of(reading)
 }
 
 // For each minute, how long a seat has until it's next used for one of these purposes.

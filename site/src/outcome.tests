@@ -1,7 +1,7 @@
 import test_tabs { BrowserTab, css }
+import ./fixtures { afternoon_at_7, on_friday, two_banks }
 import ./helpers {
   first_bank, open_long_weekend, open_page, open_records, pick_dates, plan_figures, time_lost,
-  two_banks,
 }
 
 with test_tabs
@@ -14,7 +14,7 @@ fn totals(tab: BrowserTab) -> List<Text> {
 }
 
 fn open_with_plan(rows: Str, sessions: [Str], repairs: Str = "") -> BrowserTab {
-  tab = open_records(rows, sessions.join("\n").replace(": ", ", 2026-09-04 "), repairs: repairs)
+  tab = open_records(rows, on_friday(sessions), repairs: repairs)
   tab.click(first_bank)
   tab
 }
@@ -38,7 +38,7 @@ test "a plan that moves a player out of the way wins the lost time" {
 
 test "a plan that moves a player into the way loses time, and says so" {
   set_time_limit(120s)
-  tab = open_records(two_banks, "7, 2026-09-04 12:00, 18:00")
+  tab = open_records(two_banks, afternoon_at_7)
   tab.click("Keep all of bank 6 to 8")
   expect gain(tab) == "The plan loses time: 5 h 1 min in all, for groups of 5 who stay 1 h."
   expect totals(tab) == ["5 h 1 min, 0 min, 0 min", "0 min, 5 h 1 min, 0 min"]

@@ -1,9 +1,9 @@
+import ./fixtures { lounge_of, on_friday }
 import ./records { Records }
 
-// Each party's seats and its number of visits. Sessions are a seat, a start and an end on one day.
+// Each party's seats and its number of visits.
 fn found(rows: Str, sessions: [Str]) -> List<Text> {
-  pasted = sessions.map(line => line.replace(": ", ", 2026-09-04 ")).join("\n")
-  lounge = Records { rows, sessions: pasted }.read().lounge() else panic("the records weren't read")
+  lounge = lounge_of(Records { rows, sessions: on_friday(sessions) }.read())
   parties_of(lounge.seats).map(party => {
     names = lounge.seats[party.first..party.first + party.size].map(seat => seat.name)
     "{names.join(" ")} ({party.visits.size})"

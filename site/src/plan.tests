@@ -1,6 +1,4 @@
-import time
-
-const friday = calendar.midnight(time.Date { year: 2026, month: 9, day: 4 })
+import ./fixtures { friday }
 
 // The hours from Friday's start to Monday's end that are in the plan's, as counted from the first.
 fn hours_of(terms: Terms) -> List<Span> {

@@ -1,9 +1,7 @@
 import test_tabs { BrowserTab, css, wait }
-import ./helpers { first_bank, kept_seats, open_records, two_banks }
+import ./helpers { first_bank, kept_seats, open_afternoon, open_records }
 
 with test_tabs
-
-fn open_afternoon() -> BrowserTab { open_records(two_banks, "3, 2026-09-04 12:00, 18:00") }
 
 test "seats are kept singly or by bank" {
   set_time_limit(120s)

@@ -1,18 +1,15 @@
-import ./timestamp
+import ./fixtures { friday, lounge_of }
 
-const noon = timestamp.read_start("2026-09-04 12:00").rounded_down() catch _ {
-  panic("that's a time")
-}
+const noon = friday + 12 * 60
 
-fn lounge_of(sessions: Str, repairs: Str = "") -> Lounge {
+fn three_seats_with(sessions: Str, repairs: Str = "") -> Lounge {
   reading = Records { rows: "1-3", sessions, repairs }.read()
   expect reading.session_problems == [] and reading.repair_problems == []
-  :ready(lounge) = reading.outcome else panic("the records weren't read")
-  lounge
+  lounge_of(reading)
 }
 
 test "sessions go to their seats, and the season runs from the first to the last" {
-  lounge = lounge_of("3, 2026-09-04 13:00, 15:00\n1, 2026-09-04 12:00, 2026-09-04 12:30")
+  lounge = three_seats_with("3, 2026-09-04 13:00, 15:00\n1, 2026-09-04 12:00, 2026-09-04 12:30")
   expect lounge.seats.map(seat => seat.sessions)
     == [[Span { from: noon, to: noon + 30 }], [], [Span { from: noon + 60, to: noon + 180 }]]
   expect lounge.season == Span { from: noon, to: noon + 180 }
@@ -21,16 +18,16 @@ test "sessions go to their seats, and the season runs from the first to the last
 
 test "a spreadsheet's tabs, quotes, headers, blanks and extra columns are understood" {
   month = "\u{feff}좌석\t시작\t종료\t요금\r\n\"02\"\t2026-09-04 12:00\t13:00\t1,500\r\n\t\t\t\r\n"
-  expect lounge_of(month + month).seats.map(seat => seat.sessions.size) == [0, 2, 0]
+  expect three_seats_with(month + month).seats.map(seat => seat.sessions.size) == [0, 2, 0]
 }
 
 test "a date and its time may have a column each" {
   line = each("1, 2026-09-04, 12:00, 13:00", "1, 2026-09-04, 12:00, 2026-09-04, 13:00")
-  expect lounge_of(line).season == Span { from: noon, to: noon + 60 }
+  expect three_seats_with(line).season == Span { from: noon, to: noon + 60 }
 }
 
 test "a repair with no end lasts, and doesn't stretch the season" {
-  lounge = lounge_of("1, 2026-09-04 12:00, 13:00", repairs: "2, 2020-01-01")
+  lounge = three_seats_with("1, 2026-09-04 12:00, 13:00", repairs: "2, 2020-01-01")
   expect lounge.season == Span { from: noon, to: noon + 60 }
   expect lounge.seats.map(seat => seat.is_broken_during(noon + 59, 1)) == [false, true, false]
 }
@@ -83,12 +80,13 @@ test "a season may last 400 days, and not a minute more" {
 }
 
 test "a session may last a week, and not a minute more" {
-  expect lounge_of("1, 2026-09-04 12:00, 2026-09-11 12:00").season.minutes() == 10_080
+  expect three_seats_with("1, 2026-09-04 12:00, 2026-09-11 12:00").season.minutes() == 10_080
   expect advice("1", "1, 2026-09-04 12:00, 2026-09-11 12:01") == "Add at least one session."
 }
 
 test "a repair with no end outlasts the latest session that can be read" {
-  lounge = lounge_of("1, 2999-12-31 24:00, 23:59", repairs: "2, 1900-01-01\n3, 2999-12-31 24:00")
+  lounge =
+    three_seats_with("1, 2999-12-31 24:00, 23:59", repairs: "2, 1900-01-01\n3, 2999-12-31 24:00")
   last = lounge.season.to - 1
   expect lounge.seats.map(seat => seat.is_broken_during(last, 1)) == [false, true, true]
 }
@@ -176,6 +174,6 @@ test "whatever ends each line, it's counted or else listed by its number" (
   reading = Records { rows: "1-3", sessions: text, repairs: text }.read()
   expect reading.session_problems.map(it => it.line) == listed
   expect reading.repair_problems.map(it => it.line) == listed
-  :ready(lounge) = reading.outcome else panic("the records weren't read")
+  lounge = lounge_of(reading)
   expect lounge.seats[1].sessions.size == counted and lounge.seats[1].repairs.size == counted
 }

@@ -1,25 +1,18 @@
 import random
-import time
 import ./calendar { day, hour, time_label }
 import ./candidate { Candidate }
 import ./effect { Effect }
+import ./fixtures { friday, lounge_of, on_friday }
 import ./records { Records }
 import ./scene { scene_at }
 import ./sign { survey_with_sign }
 import ./survey { Survey }
 import ./verdict { GroupSize, Vacancy }
 
-const friday = calendar.midnight(time.Date { year: 2026, month: 9, day: 4 })
-
 // Where each visit that moved now is, and then how many parties moved and had to stay.
 fn moves(rows: Str, sessions: [Str], repairs: Str = "", terms: Terms = Terms {}) -> List<Text> {
-  pasted = Records {
-    rows,
-    sessions: sessions.join("\n").replace(": ", ", 2026-09-04 "),
-    repairs: repairs.replace(": ", ", 2026-09-04 "),
-  }
-
-  seats = (pasted.read().lounge() else panic("the records weren't read")).seats
+  pasted = Records { rows, sessions: on_friday(sessions), repairs: on_friday([repairs]) }
+  seats = lounge_of(pasted.read()).seats
   replay = Replay(seats, List.filled_by(seats.size, i => i < 5), terms)
   var found = List<Text>()
   for seat, spans in replay.newcomers() {

@@ -1,5 +1,6 @@
 import ./blame
 import ./calendar { time_label }
+import ./fixtures { lounge_of }
 import ./lounge { Lounge }
 import ./records { Records }
 
@@ -27,8 +28,7 @@ fn paste(history: [Use]) -> Lounge {
     )
   }
 
-  :ready(found) = pasted.read().outcome else panic("the records weren't read")
-  found
+  lounge_of(pasted.read())
 }
 
 // The plan, with a dot for each seat that stays free.

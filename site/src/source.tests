@@ -1,13 +1,12 @@
 import test_tabs { BrowserTab, becomes_true, css, role, wait }
+import ./fixtures { afternoon_at_3, two_banks }
 import ./helpers {
-  first_bank, kept_seats, open_long_weekend, open_page, open_records, paste_records, pick_dates,
-  picked_dates, plan_figures, shares, two_banks, wait_until_loaded,
+  first_bank, kept_seats, open_afternoon, open_long_weekend, open_page, open_records, paste_records,
+  pick_dates, picked_dates, plan_figures, shares, wait_until_loaded,
 }
 import ./calendar
 
 with test_tabs
-
-const afternoon = "3, 2026-09-04 12:00, 18:00"
 
 fn reload(tab: BrowserTab) {
   wait(1s)
@@ -23,7 +22,7 @@ fn settings(tab: BrowserTab) -> Text {
 test "a plan outlasts a reload, follows the rows, and is forgotten with the records" {
   set_time_limit(120s)
   tab = open_page()
-  paste_records(tab, two_banks, afternoon)
+  paste_records(tab, two_banks, afternoon_at_3)
   wait(1s)
   records = tab.stored_file("records/own")
   tab.click(first_bank)
@@ -34,13 +33,13 @@ test "a plan outlasts a reload, follows the rows, and is forgotten with the reco
   expect kept_seats(tab) == "1 2 3 4 5" and settings(tab) == "4, 6 days, 9 to 24"
   expect records is not none and tab.stored_file("records/own") == records
 
-  paste_records(tab, "8-6 | 4-1", afternoon)
+  paste_records(tab, "8-6 | 4-1", afternoon_at_3)
   expect kept_seats(tab) == "4 3 2 1"
   tab.click("With the plan")
   expect tab.texts(css(".arrival .desk.is-playing")) == ["8"]
 
   // Seat 5 left the plan, so it comes back as any other seat.
-  paste_records(tab, two_banks, afternoon)
+  paste_records(tab, two_banks, afternoon_at_3)
   expect kept_seats(tab) == "1 2 3 4"
 
   tab.click("Open the sample")
@@ -49,7 +48,7 @@ test "a plan outlasts a reload, follows the rows, and is forgotten with the reco
   tab.click("Forget")
   wait(1s)
   expect tab.stored_file("plans/own") is none
-  paste_records(tab, two_banks, afternoon)
+  paste_records(tab, two_banks, afternoon_at_3)
   expect kept_seats(tab) == "" and settings(tab) == "5, 7 days, 0 to 24"
 }
 
@@ -76,7 +75,7 @@ test "a kept seat stays kept when its name is spelled another way" {
 
 test "two tabs share a plan, and changing it leaves the other's draft alone" {
   set_time_limit(120s)
-  first = open_records(two_banks, afternoon)
+  first = open_afternoon()
   second = open_page()
   first.click(first_bank)
   wait(1s)
@@ -99,13 +98,13 @@ test "a plan that was left without records isn't given to the next ones" {
   tab = open_page()
   tab.store_file("plans/own", `{"kept": ["1", "2"]}`.bytes)
   wait(1s)
-  paste_records(tab, two_banks, afternoon)
+  paste_records(tab, two_banks, afternoon_at_3)
   expect kept_seats(tab) == ""
 }
 
 test "a saved plan that can't be read is no plan, and the records still show" {
   set_time_limit(120s)
-  tab = open_records(two_banks, afternoon)
+  tab = open_afternoon()
   for (smallest, kept) in [(3, "1"), (99, "")] {
     tab.store_file("plans/own", (`{"kept": ["1"], "terms": {"smallest": ` + "{smallest}}}").bytes)
     reload(tab)

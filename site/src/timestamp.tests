@@ -1,4 +1,5 @@
-const friday = calendar.midnight(time.Date { year: 2026, month: 9, day: 4 })
+import ./fixtures { friday }
+
 const half_past_six = friday + 18 * 60 + 30
 
 fn start_minute(text: Str) -> Int { read_start(text).rounded_down() }

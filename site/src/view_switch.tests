@@ -1,7 +1,8 @@
 import test_tabs { BrowserTab, css }
+import ./fixtures { afternoon_at_3, afternoon_at_7, two_banks }
 import ./helpers {
-  arrival, first_bank, open_page, open_records, plan_figures, ranked, scrubber, shares, time_lost,
-  two_banks,
+  arrival, first_bank, open_afternoon, open_page, open_records, plan_figures, ranked, scrubber,
+  shares, time_lost,
 }
 
 with test_tabs
@@ -19,11 +20,12 @@ fn season(tab: BrowserTab) -> List<Text> {
     + [lane(tab, 1, 3, "playing"), lane(tab, 2, 1, "playing")].map(path => path else "none")
 }
 
-const afternoon = "M720 0H1080V1H720Z"
+// A lane's bar from 12:00 to 18:00, at the zoom of a day.
+const noon_to_six = "M720 0H1080V1H720Z"
 
 test "the switch shows the whole page with the plan, and then just as it was recorded" {
   set_time_limit(120s)
-  tab = open_records(two_banks, "3, 2026-09-04 12:00, 18:00")
+  tab = open_afternoon()
   (before, pasted) = (season(tab), tab.texts(css(".source-bar p, .notes li")))
   expect pasted[1].ends_with("1, 2, 4, 5, 6 and 2 more.") and showing(tab) == []
   tab.click(first_bank)
@@ -41,7 +43,7 @@ test "the switch shows the whole page with the plan, and then just as it was rec
   expect tab.texts(css(".arrival .desk.kept")).join(" ") == "1 2 3 4 5"
   expect tab.is_visible("3: Free (kept for groups)")
   expect lane(tab, 1, 3, "playing") == "" and lane(tab, 1, 3, "moved") == ""
-  expect lane(tab, 2, 1, "playing") == afternoon and lane(tab, 2, 1, "moved") == afternoon
+  expect lane(tab, 2, 1, "playing") == noon_to_six and lane(tab, 2, 1, "moved") == noon_to_six
   expect tab.texts(css(".source-bar p, .notes li")) == pasted
   expect plan_figures(tab) == ["5 h 1 min", "0 min", "1", "0"]
   expect tab.texts(css(".outcome tbody td:nth-child(2)")) == ["0 min", "5 h 1 min", "0 min"]
@@ -52,7 +54,7 @@ test "the switch shows the whole page with the plan, and then just as it was rec
 
 test "the ranking and a seat's own season follow the switch, which the card has too" {
   set_time_limit(120s)
-  tab = open_records(two_banks, "7, 2026-09-04 12:00, 18:00")
+  tab = open_records(two_banks, afternoon_at_7)
   tab.click("Keep all of bank 6 to 8")
   tab.click("With the plan")
   expect ranked(tab) == ["1", "1", "5 h 1 min", "–"]
@@ -70,7 +72,7 @@ test "the ranking and a seat's own season follow the switch, which the card has 
 
 test "the switch and the plan leave the minute and the zoom alone" {
   set_time_limit(120s)
-  tab = open_records(two_banks, "3, 2026-09-04 12:00, 18:00")
+  tab = open_afternoon()
   tab.click("4 hours")
   tab.press_in(scrubber, "end")
   for control in [first_bank, "With the plan", "Keep seat 6", "As recorded"] {
@@ -82,7 +84,7 @@ test "the switch and the plan leave the minute and the zoom alone" {
 
 test "when the last seat is let go, the page is as recorded" {
   set_time_limit(120s)
-  tab = open_records(two_banks, "3, 2026-09-04 12:00, 18:00")
+  tab = open_afternoon()
   before = season(tab)
   for control in [first_bank, "With the plan", "Keep none"] { tab.click(control) }
   expect showing(tab) == [] and season(tab) == before
@@ -142,7 +144,7 @@ test "the switch is in sight wherever the page or a seat's card is scrolled" {
 
 // The player at 3 moves to 6, which was the only run that three friends may have with the plan.
 fn open_for_three() -> BrowserTab {
-  tab = open_records("1-5 | 6-8 | 9", "3, 2026-09-04 12:00, 18:00")
+  tab = open_records("1-5 | 6-8 | 9", afternoon_at_3)
   tab.click("Group of 3")
   tab
 }
@@ -189,7 +191,7 @@ test "a seat is closed as soon as a stay would reach the plan's hours" {
 
 test "a closed seat isn't blamed, even if it's broken too" {
   set_time_limit(120s)
-  tab = open_records("1-3 | 4 | 5 | 6 | 7", "7, 2026-09-04 12:00, 18:00", repairs: "2, 2026-09-04")
+  tab = open_records("1-3 | 4 | 5 | 6 | 7", afternoon_at_7, repairs: "2, 2026-09-04")
   for control in ["Group of 3", "Keep all of bank 1 to 3"] { tab.click(control) }
   expect time_lost(tab) == "5 h 1 min"
   expect ranked(tab) == ["1", "2", "5 h 1 min", "5 h 1 min"]
