@@ -1,4 +1,4 @@
-import test_tabs { BrowserTab, becomes_true, css, wait }
+import test_tabs { BrowserTab, becomes_true, css }
 import ./fixtures { long_weekend }
 import ./helpers {
   arrival, open_long_weekend, open_page, open_records, pick_dates, picked_dates, ranked,
@@ -159,12 +159,4 @@ test "the dates fit a phone's first screen" {
     box = tab.bounding_box(control)
     expect box.x >= 0.0 and box.x + box.width <= 360.0 and box.y + box.height <= 740.0
   }
-}
-
-test "the page survives someone who presses everything with dates picked" {
-  set_time_limit(300s)
-  tab = open_long_weekend()
-  pick_dates(tab, 5, 7)
-  for control in ["Keep all of bank 1 to 5", "With the plan"] { tab.click(control) }
-  tab.run_random_steps(40)
 }

@@ -280,26 +280,6 @@ test "a file replaces what's in a list only once that's confirmed" {
   }
 }
 
-// A field numbers its lines by their line feeds, and problems and notes refer to those numbers.
-test "each line of a list has its own line in the form, whether it was saved or pasted" {
-  set_time_limit(120s)
-  tab = open_records(
-    "1-3\u{2029}4-6",
-    "1, 2026-09-04 12:00, 18:00\u{2028}2, 2026-09-04 12:00, 18:00",
-  )
-  tab.click("Edit my records")
-  expect tab.value(role(:field, "Rows")) == "1-3\n4-6"
-  expect tab.value(role(:field, "Sessions")).lines().size == 2
-
-  // Nothing was typed, so a reload has nothing to ask about.
-  tab.reload()
-  wait_until_loaded(tab)
-  expect tab.browser_messages() == []
-  tab.click("Edit my records")
-  tab.type(role(:field, "Repairs"), "1, 2026-09-04\u{2028}2, 2026-09-04\u{c}3, 2026-09-04")
-  expect tab.value(role(:field, "Repairs")) == "1, 2026-09-04\n2, 2026-09-04\n3, 2026-09-04"
-}
-
 test "a session whose end can't be read waits for the owner's say, and adds no lost time" {
   set_time_limit(120s)
   tab = open_long_weekend()

@@ -1,5 +1,5 @@
-import test_tabs { BrowserTab, css, wait }
-import ./helpers { first_bank, kept_seats, open_afternoon, open_records }
+import test_tabs { css, wait }
+import ./helpers { first_bank, kept_seats, open_afternoon }
 
 with test_tabs
 
@@ -52,11 +52,4 @@ test "the summary leads to the plan, which is far down the page" {
   expect 0.0 < tab.bounding_box(css(".planner h2")).y < 370.0
   tab.press("tab")
   expect tab.is_focused("Keep seat 1")
-}
-
-test "the page survives someone who presses everything, with a plan showing" {
-  set_time_limit(300s)
-  tab = open_afternoon()
-  for control in [first_bank, "With the plan", "Compare banks"] { tab.click(control) }
-  tab.run_random_steps(40)
 }

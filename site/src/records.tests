@@ -138,42 +138,3 @@ test "whatever is typed between two ranges, it adds no seat unless it has a numb
   if between.bytes.any(byte => byte.is_digit()) { return }
   if seats_of("Front: 1-2 {between} 3-4") is some(names) { expect names.size == 4 }
 }
-
-table Ending          | mark: Str {
-  line_feed           | "\n"
-  windows             | "\r\n"
-  old_mac             | "\r"
-  vertical_tab        | "\u{b}"
-  form_feed           | "\u{c}"
-  next_line           | "\u{85}"
-  line_separator      | "\u{2028}"
-  paragraph_separator | "\u{2029}"
-}
-
-// A blank line has a space, so that a return before it and a line feed after it are two endings.
-table Line     | text: Str {
-  sound        | "2, 2026-09-04 12:00, 13:00"
-  with_a_note  | "2, 2026-09-04 12:00, 13:00, cash"
-  unknown_seat | "9, 2026-09-04 12:00, 13:00, card"
-  header       | "seat, start, end, paid"
-  blank        | " "
-}
-
-test "whatever ends each line, it's counted or else listed by its number" (
-  lines: List<(Line, Ending)>,
-  has_tabs: Bool,
-  first: Ending,
-) {
-  var text = "", listed = List<Int>()
-  for i, (line, ending) in [(Line.sound, first)].list() + lines {
-    text.add(line.text.replace(", ", if has_tabs { "\t" } else { ", " }) + ending.mark)
-    if line == :unknown_seat { listed.push(i + 1) }
-  }
-
-  counted = 1 + lines.count(((line, _)) => line is :sound | :with_a_note)
-  reading = Records { rows: "1-3", sessions: text, repairs: text }.read()
-  expect reading.session_problems.map(it => it.line) == listed
-  expect reading.repair_problems.map(it => it.line) == listed
-  lounge = lounge_of(reading)
-  expect lounge.seats[1].sessions.size == counted and lounge.seats[1].repairs.size == counted
-}

@@ -1,5 +1,5 @@
 import random
-import ./calendar { day, hour, time_label }
+import ./calendar { day, time_label }
 import ./candidate { Candidate }
 import ./effect { Effect }
 import ./fixtures { friday, lounge_of, on_friday }

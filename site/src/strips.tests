@@ -1,6 +1,8 @@
 import test_tabs { BrowserTab, css, role, wait }
 import ./heat { Shade }
-import ./helpers { arrival, open_friday, open_long_weekend, open_records, pick_dates, shares }
+import ./helpers {
+  arrival, open_friday, open_long_weekend, open_records, pick_dates, ranked, shares, time_lost,
+}
 
 with test_tabs
 
@@ -85,4 +87,24 @@ test "days outside the dates are blank, and no loss on them is visited" {
   expect arrival(tab) == "Sat 5 Sep, 12:00" and tab.is_disabled("Previous loss")
   expect tab.texts(css("#timeline header p")) == ["0 min lost to scattering"]
   expect tab.attribute(css(".plot-run .curve"), "d") == "M7920 0H7920V-5H8101V0"
+}
+
+// Arrivals from 22:00 on Sunday to 02:00 are judged. Seat 3's player is in the way from 22:21, and
+// its repair from 22:51 to 00:29.
+test "a loss that runs past Sunday's midnight is split between the weeks, and counted once" {
+  set_time_limit(120s)
+  sessions = "7, 2026-09-06 22:00, 03:00\n3, 2026-09-06 23:20, 23:50"
+  tab = open_records("1-5 | 6-7", sessions, repairs: "3, 2026-09-06 23:50, 00:30")
+  expect time_lost(tab) == "2 h 9 min"
+  expect shares(tab) == ["1 h 52 min 46%", "2 h 9 min 54%", "0 min 0%"]
+  expect tab.texts(css(".week .total")) == ["1 h 39 min", "30 min"]
+  expect tab.texts(css(".typical .total")) == ["54%"]
+  expect ranked(tab) == ["1", "3", "2 h 9 min", "1 h 39 min"]
+  expect tab.texts(css("#timeline header p")) == ["1 h 39 min lost to scattering"]
+  tab.click("Later")
+  expect tab.texts(css("#timeline header p")) == ["30 min lost to scattering"]
+  expect tab.attribute(css(".plot-run .curve"), "d") == "M0 0H0V-2H30V-5H121V0"
+  tab.click("Open seat 3")
+  expect tab.texts(css(".seat-card dd"))
+    == ["2 h 9 min", "Place 1 of 7", "1 h 39 min", "2 h 9 min", "From Sun 6 Sep, 22:21"]
 }
