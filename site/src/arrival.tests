@@ -107,24 +107,3 @@ test "a player who can be moved is named before one who can't" {
   tab.click("Close")
   expect advice_in(tab).starts_with("Seat 3 is in the way of 1 to 5,")
 }
-
-test "the floor shows which seats are closed, and calls them used or broken only if they are" {
-  set_time_limit(120s)
-  tab = open_records(
-    "1-4 | 5",
-    "3, 2026-09-04 12:00, 18:00\n5, 2026-09-04 12:00, 18:00",
-    repairs: "2, 2026-09-04",
-  )
-  for control in ["Group of 2", "Keep all of bank 1 to 4"] { tab.click(control) }
-  expect tab.count(css(".arrival :is(.closed, .is-closed)")) == 0
-  tab.click("With the plan")
-  expect [1, 2, 3].map(seat => tab.name_of(css(".arrival .desk", text: "{seat}"))) == [
-    "1: Closed to this group (kept for groups)",
-    "2: Broken, and closed to this group (kept for groups)",
-    "3: In use, and closed to this group (kept for groups)",
-  ]
-  expect tab.texts(css(".arrival .closed")) == ["1", "2", "3", "4"]
-  expect tab.texts(css(".arrival .is-closed")) == ["1", "4", "Closed to this group"]
-  tab.click("Group of 5")
-  expect tab.count(css(".arrival :is(.closed, .is-closed)")) == 0
-}

@@ -1,5 +1,4 @@
 import test_tabs { BrowserTab, becomes_true, css, wait }
-import ./fixtures { afternoon_at_3 }
 import ./helpers {
   first_bank, kept_seats, open_long_weekend, open_page, open_records, pick_dates, plan_figures,
   save_elsewhere, set_date,
@@ -8,13 +7,13 @@ import ./records { Records }
 
 with test_tabs
 
-fn listed(tab: BrowserTab) -> List<Text> {
+pub fn listed(tab: BrowserTab) -> List<Text> {
   tab.texts(css(".comparison tbody td")).filter(it => it != "").chunks(4).map(it => it.join(", "))
 }
 
 fn status_of(tab: BrowserTab) -> Text { tab.texts(css(".ask p")).join("") }
 
-fn compare(tab: BrowserTab) {
+pub fn compare(tab: BrowserTab) {
   tab.click("Compare banks")
   expect becomes_true(60s, () => not listed(tab).is_empty())
 }
@@ -179,12 +178,4 @@ test "other dates stop a comparison that's under way, and its list never shows" 
     },
   )
   expect status_of(tab).starts_with("Tries each bank")
-}
-
-test "a compared bank is closed to a group that's too small for it" {
-  set_time_limit(120s)
-  tab = open_records("1-5 | 6-8 | 9", afternoon_at_3)
-  tab.click("Group of 3")
-  compare(tab)
-  expect listed(tab) == ["1 to 5, 0 min, 5 h 1 min, 1", "6 to 8, 0 min, 5 h 1 min, 0"]
 }

@@ -99,3 +99,14 @@ pub fn pick_dates(tab: BrowserTab, first: Int, last: Int) {
 pub fn picked_dates(tab: BrowserTab) -> Text {
   "{tab.value("First date")} to {tab.value("Last date")}".replace("2026-09-", "")
 }
+
+// What's drawn in a seat's lane, where the bank and the seat in it are counted from 1.
+pub fn lane(tab: BrowserTab, bank: Int, seat: Int, kind: Str) -> Text? {
+  tab.attribute(css(".lanes > :nth-child({bank}) > :nth-child({seat}) .is-{kind}"), "d")
+}
+
+// All that the page says or draws about the season, outside the plan's own panel.
+pub fn season_shown(tab: BrowserTab) -> List<Text> {
+  tab.texts(css("main > :not(.planner)"))
+    + [lane(tab, 1, 3, "playing"), lane(tab, 2, 1, "playing")].map(path => path else "none")
+}

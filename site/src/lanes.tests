@@ -1,12 +1,11 @@
 import test_tabs { BrowserTab, css }
-import ./helpers { open_friday, open_records }
+import ./helpers { lane, open_friday, open_records }
 
 with test_tabs
 
 // The sessions, repairs and spells that are drawn for a seat of the first bank.
 fn drawn(tab: BrowserTab, seat: Int) -> List<Text?> {
-  lane = ".lanes > :first-child > :nth-child({seat})"
-  ["playing", "broken", "scattered"].map(kind => tab.attribute(css("{lane} .is-{kind}"), "d"))
+  ["playing", "broken", "scattered"].map(kind => lane(tab, 1, seat, kind))
 }
 
 test "a lane shows its seat's sessions and repairs, and when it broke a run" {

@@ -6,14 +6,14 @@ import ./helpers {
 
 with test_tabs
 
-fn gain(tab: BrowserTab) -> Text { tab.texts(css(".gain")).join("") }
+pub fn gain(tab: BrowserTab) -> Text { tab.texts(css(".gain")).join("") }
 
 // The time together, scattered and short of seats, as recorded and then with the plan.
-fn totals(tab: BrowserTab) -> List<Text> {
+pub fn totals(tab: BrowserTab) -> List<Text> {
   [2, 3].map(column => tab.texts(css(".outcome tbody td:nth-child({column})")).join(", "))
 }
 
-fn open_with_plan(rows: Str, sessions: [Str], repairs: Str = "") -> BrowserTab {
+pub fn open_with_plan(rows: Str, sessions: [Str], repairs: Str = "") -> BrowserTab {
   tab = open_records(rows, on_friday(sessions), repairs: repairs)
   tab.click(first_bank)
   tab
@@ -122,25 +122,4 @@ test "a party counts on the day of its first start, and its move still holds on 
     expect tab.has_text(css(".seat-card hgroup"), "The plan moves {visits} here on these dates.")
     tab.click("Close")
   }
-}
-
-test "a group that's too small wins nothing under the sign" {
-  set_time_limit(120s)
-  tab = open_with_plan("1-5 | 6 | 7", ["2: 12:00, 18:00", "4: 12:00, 18:00"])
-  tab.click("Group of 3")
-  expect totals(tab) == ["0 min, 5 h 1 min, 0 min", "0 min, 0 min, 5 h 1 min"]
-  expect plan_figures(tab) == ["0 min", "0 min", "2", "0"]
-  tab.type("Smallest party", "3")
-  expect plan_figures(tab) == ["5 h 1 min", "0 min", "2", "0"]
-}
-
-test "keeping E1 to E10 in the sample gains time for five, and costs four" {
-  set_time_limit(120s)
-  tab = open_page()
-  tab.click("Keep all of bank E1 to E10")
-  expect plan_figures(tab) == ["297 h", "4 h 15 min", "1,112", "365"]
-  tab.click("Group of 4")
-  expect plan_figures(tab) == ["0 min", "63 h", "1,112", "365"]
-  expect totals(tab)[1] == "1,678 h, 385 h, 120 h"
-  expect gain(tab) == "The plan loses time: 63 h in all, for groups of 4 who stay 1 h."
 }

@@ -1,24 +1,13 @@
 import test_tabs { BrowserTab, css }
-import ./fixtures { afternoon_at_3, afternoon_at_7, two_banks }
+import ./fixtures { afternoon_at_7, two_banks }
 import ./helpers {
-  arrival, first_bank, open_afternoon, open_page, open_records, plan_figures, ranked, scrubber,
-  shares, time_lost,
+  arrival, first_bank, lane, open_afternoon, open_page, open_records, plan_figures, ranked,
+  scrubber, season_shown, shares, time_lost,
 }
 
 with test_tabs
 
 fn showing(tab: BrowserTab) -> List<Text> { tab.texts(css(".view-switch [aria-pressed=true]")) }
-
-// What's drawn in a seat's lane, where the bank and the seat in it are counted from 1.
-fn lane(tab: BrowserTab, bank: Int, seat: Int, kind: Str) -> Text? {
-  tab.attribute(css(".lanes > :nth-child({bank}) > :nth-child({seat}) .is-{kind}"), "d")
-}
-
-// All that the page says or draws about the season, outside the plan's own panel.
-fn season(tab: BrowserTab) -> List<Text> {
-  tab.texts(css("main > :not(.planner)"))
-    + [lane(tab, 1, 3, "playing"), lane(tab, 2, 1, "playing")].map(path => path else "none")
-}
 
 // A lane's bar from 12:00 to 18:00, at the zoom of a day.
 const noon_to_six = "M720 0H1080V1H720Z"
@@ -26,10 +15,10 @@ const noon_to_six = "M720 0H1080V1H720Z"
 test "the switch shows the whole page with the plan, and then just as it was recorded" {
   set_time_limit(120s)
   tab = open_afternoon()
-  (before, pasted) = (season(tab), tab.texts(css(".source-bar p, .notes li")))
+  (before, pasted) = (season_shown(tab), tab.texts(css(".source-bar p, .notes li")))
   expect pasted[1].ends_with("1, 2, 4, 5, 6 and 2 more.") and showing(tab) == []
   tab.click(first_bank)
-  expect showing(tab) == ["As recorded"] and season(tab) == before
+  expect showing(tab) == ["As recorded"] and season_shown(tab) == before
   expect time_lost(tab) == "5 h 1 min" and ranked(tab) == ["1", "3", "5 h 1 min", "–"]
   expect tab.count(css(".arrival .kept, .is-moved")) == 0
 
@@ -49,7 +38,7 @@ test "the switch shows the whole page with the plan, and then just as it was rec
   expect tab.texts(css(".outcome tbody td:nth-child(2)")) == ["0 min", "5 h 1 min", "0 min"]
 
   tab.click("As recorded")
-  expect season(tab) == before
+  expect season_shown(tab) == before
 }
 
 test "the ranking and a seat's own season follow the switch, which the card has too" {
@@ -85,9 +74,9 @@ test "the switch and the plan leave the minute and the zoom alone" {
 test "when the last seat is let go, the page is as recorded" {
   set_time_limit(120s)
   tab = open_afternoon()
-  before = season(tab)
+  before = season_shown(tab)
   for control in [first_bank, "With the plan", "Keep none"] { tab.click(control) }
-  expect showing(tab) == [] and season(tab) == before
+  expect showing(tab) == [] and season_shown(tab) == before
   tab.click(first_bank)
   expect showing(tab) == ["As recorded"]
 }
@@ -140,65 +129,4 @@ test "the switch is in sight wherever the page or a seat's card is scrolled" {
   tab.click("Open seat C5")
   tab.focus("Go to its longest spell")
   expect_in_window(tab, ".seat-card .view-switch", width)
-}
-
-// The player at 3 moves to 6, which was the only run that three friends may have with the plan.
-fn open_for_three() -> BrowserTab {
-  tab = open_records("1-5 | 6-8 | 9", afternoon_at_3)
-  tab.click("Group of 3")
-  tab
-}
-
-test "with the plan, the kept seats are closed to a small group all over the page" {
-  set_time_limit(120s)
-  tab = open_for_three()
-  before = season(tab)
-  tab.click(first_bank)
-  expect season(tab) == before and plan_figures(tab) == ["0 min", "5 h 1 min", "1", "0"]
-
-  tab.click("With the plan")
-  expect tab.texts(css("h1 em, .week .total")) == ["5 h 1 min", "5 h 1 min"]
-  expect ranked(tab) == ["1", "6", "5 h 1 min", "–"]
-  expect tab.has_text(css(".story"), "3 seats stay free, but the longest run is 2.")
-  expect tab.attribute(css(".plot-free .curve"), "d") == "M720 0H720V-3H1021V0"
-
-  // Each bar goes by its own size, whichever is chosen.
-  for size in [5, 3] {
-    tab.click("Group of {size}")
-    expect tab.texts(css(".bar")).join(", ")
-      == "0 min, 5 h 1 min, 0 min, 0 min, 5 h 1 min, 5 h 1 min, 5 h 1 min, 0 min, 0 min"
-  }
-
-  tab.click("As recorded")
-  expect season(tab) == before
-}
-
-test "a seat is closed as soon as a stay would reach the plan's hours" {
-  set_time_limit(120s)
-  tab = open_for_three()
-  for control in [first_bank, "With the plan"] { tab.click(control) }
-  tab.type("Start", "16:00")
-  expect plan_figures(tab)[..2] == ["0 min", "2 h"]
-  expect lane(tab, 1, 3, "closed") == "M960 0H1440V1H960Z" and lane(tab, 1, 3, "playing") == ""
-  expect tab.count(css(".lanes .is-closed")) == 5
-  tab.click("Fri 4 Sep, 15:00: 59 min lost")
-  tab.click("4 hours")
-  expect tab.texts(css(".arrival h2, .verdict"))
-    == ["Fri 4 Sep, 15:01", "Enough seats, but scattered"]
-  tab.press_in(scrubber, "left")
-  expect tab.texts(css(".arrival h2, .verdict")) == ["Fri 4 Sep, 15:00", "Could sit together"]
-}
-
-test "a closed seat isn't blamed, even if it's broken too" {
-  set_time_limit(120s)
-  tab = open_records("1-3 | 4 | 5 | 6 | 7", afternoon_at_7, repairs: "2, 2026-09-04")
-  for control in ["Group of 3", "Keep all of bank 1 to 3"] { tab.click(control) }
-  expect time_lost(tab) == "5 h 1 min"
-  expect ranked(tab) == ["1", "2", "5 h 1 min", "5 h 1 min"]
-  tab.click("With the plan")
-  for _ in ["the whole bank", "just the broken seat"] {
-    expect time_lost(tab) == "5 h 1 min" and ranked(tab) == []
-    expect tab.has_text(css(".story"), "Freeing any one seat wouldn't be enough.")
-    for seat in [1, 3] { tab.click("Keep seat {seat}") }
-  }
 }
