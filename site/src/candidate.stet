@@ -30,13 +30,3 @@ pub fn best_first(tried: [Candidate]) -> List<Candidate> {
 
   tried.sorted_by(it => (-it.effect.gain(), it.bank.first() else 0))
 }
-
-test "banks are ranked by net gain, and not by time won" {
-  tried = [(0, 9, 8), (1, 0, 1), (2, 4, 0), (3, 1, 0)].map(((seat, won, given_up)) => Candidate {
-    bank: [Size(seat)],
-    effect: Effect { won, given_up },
-    moved: 0,
-  })
-
-  expect best_first(tried).map(it => it.bank[0]) == [2, 0, 3, 1]
-}

@@ -2,6 +2,7 @@ import ./plan { Terms }
 import ./replay { Replay }
 import ./sample { sample_season }
 import ./seat { Seat }
+import ./sign { survey_with_sign }
 import ./span { Span }
 import ./verdict { Verdict }
 import ./wording { total_label }
@@ -32,7 +33,7 @@ test "keeping A1 to A6 in the sample" {
   kept = List.filled_by(lounge.seats.size, i => i < 6)
   replay = Replay(lounge.seats, kept, Terms {})
   expect (replay.moved_on(lounge.season), replay.stayed_on(lounge.season)) == (679, 215)
-  planned = Survey(replay.seats, lounge.season, 60)
+  planned = survey_with_sign(replay.seats, kept, Terms {}, 5, lounge.season, 60)
   expect Verdict.all.map(it => total_label(planned.minutes_of(it, 5)))
     == ["1,770 h", "334 h", "79 h"]
   effect = Effect(Survey(lounge.seats, lounge.season, 60), planned, 5)

@@ -1,16 +1,18 @@
+// These tests compare everything from the pasted text onward with a slow model, on floors of any
+// shape and in seasons that span three weeks. The model shares no code with the page.
 import time
 import ./blame { Culprit }
 import ./calendar
 import ./fixtures { lounge_of }
 import ./heat { Tally }
+import ./lounge { Lounge }
 import ./records { Records }
 import ./scene { scene_at }
+import ./span { Span }
 import ./survey { Survey }
 import ./verdict { Vacancy, Verdict }
 
-// These tests compare everything from the pasted text onward with a slow model, on floors of any
-// shape and in seasons that span three weeks. The model shares no code with the page. It counts
-// minutes from Monday 21 December 2026, so it also passes the end of a month and of a year.
+// Minutes are counted from Monday 21 December 2026, so they pass the end of a month and of a year.
 const monday = calendar.midnight(time.Date { year: 2026, month: 12, day: 21 })
 const minutes_modeled = 21 * 1440
 
