@@ -1,6 +1,6 @@
 import test_tabs { BrowserTab, css, wait }
 import ./fixtures { afternoon_at_3 }
-import ./helpers { open_friday, open_records, visit_hour }
+import ./helpers { advice_in, open_friday, open_records, visit_hour }
 
 with test_tabs
 
@@ -62,11 +62,6 @@ test "the day plays until it's paused, or the records end" {
   tab.click("Play")
   wait(30s)
   expect told(tab)[0] == "Fri 4 Sep, 23:00" and tab.is_disabled("Play")
-}
-
-// What the story says after its first sentence.
-fn advice_in(tab: BrowserTab) -> Text {
-  told(tab)[2].cut_text(". ").1 else panic("there's no advice")
 }
 
 test "with the plan showing, the advice sends nobody to a kept seat" {

@@ -1,10 +1,11 @@
 // What the page shows to a group that's too small for the kept seats.
 import test_tabs { BrowserTab, css }
+import ./calendar { weekdays }
 import ./comparison { compare, listed }
 import ./fixtures { afternoon_at_3, afternoon_at_7 }
 import ./helpers {
-  first_bank, lane, open_page, open_records, plan_figures, ranked, scrubber, season_shown,
-  time_lost,
+  advice_in, first_bank, lane, lost_by_size, open_page, open_records, pick_dates, plan_figures,
+  ranked, scrubber, season_shown, time_lost,
 }
 import ./outcome { gain, open_with_plan, totals }
 
@@ -33,7 +34,7 @@ test "with the plan, the kept seats are closed to a small group all over the pag
   // Each bar goes by its own size, whichever is chosen.
   for size in [5, 3] {
     tab.click("Group of {size}")
-    expect tab.texts(css(".bar")).join(", ")
+    expect lost_by_size(tab)
       == "0 min, 5 h 1 min, 0 min, 0 min, 5 h 1 min, 5 h 1 min, 5 h 1 min, 0 min, 0 min"
   }
 
@@ -118,4 +119,51 @@ test "a compared bank is closed to a group that's too small for it" {
   tab = open_for_three()
   compare(tab)
   expect listed(tab) == ["1 to 5, 0 min, 5 h 1 min, 1", "6 to 8, 0 min, 5 h 1 min, 0"]
+}
+
+test "Friday's hours close the seats on Saturday too, and each date has its own arrivals and moves" {
+  set_time_limit(120s)
+  sessions = "8, 2026-09-04 20:00, 04:00\n2, 2026-09-05 01:00, 03:00"
+  tab = open_records("1-5 | 6-7 | 8", sessions)
+  for control in ["Group of 3", first_bank] { tab.click(control) }
+  for name in weekdays.filter(it => it != "Friday") { tab.click(name) }
+  tab.type("Start", "22:00")
+  tab.type("End", "02:00")
+  expect plan_figures(tab) == ["0 min", "4 h 59 min", "1", "0"]
+  pick_dates(tab, 4, 4)
+  expect plan_figures(tab) == ["0 min", "2 h 59 min", "0", "0"]
+  pick_dates(tab, 5, 5)
+  expect plan_figures(tab) == ["0 min", "2 h", "1", "0"]
+}
+
+// Only the first bank can seat five or more, and it's kept for parties of 7.
+fn open_kept_for_seven() -> BrowserTab {
+  tab = open_records("1-8 | 9-12 | 13-16", "4, 2026-09-04 12:00, 18:00")
+  tab.click("Keep all of bank 1 to 8")
+  tab.type("Smallest party", "7")
+  tab
+}
+
+const five_to_ten_lose =
+  "0 min, 0 min, 0 min, 5 h 1 min, 5 h 1 min, 5 h 1 min, 5 h 1 min, 5 h 1 min, 5 h 1 min"
+
+test "the chart of sizes closes the seats just to the sizes below the smallest party" {
+  set_time_limit(120s)
+  tab = open_kept_for_seven()
+  expect lost_by_size(tab) == five_to_ten_lose
+  tab.click("With the plan")
+  expect lost_by_size(tab)
+    == "0 min, 0 min, 0 min, 5 h 1 min, 5 h 1 min, 0 min, 0 min, 5 h 1 min, 5 h 1 min"
+}
+
+test "with no weekday picked, the seats are still kept, but none is closed and nobody moves" {
+  set_time_limit(120s)
+  tab = open_kept_for_seven()
+  tab.click("With the plan")
+  expect tab.count(css(".arrival .desk.closed")) == 8
+  for name in weekdays { tab.click(name) }
+  expect plan_figures(tab) == ["0 min", "0 min", "0", "0"]
+  expect lost_by_size(tab) == five_to_ten_lose
+  expect tab.count(css(".arrival .desk.kept")) == 8 and tab.count(css(".arrival .desk.closed")) == 0
+  expect advice_in(tab).starts_with("If the player at 4 sat at 9 meanwhile,")
 }

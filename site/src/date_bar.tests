@@ -1,8 +1,8 @@
 import test_tabs { BrowserTab, becomes_true, css }
 import ./fixtures { long_weekend }
 import ./helpers {
-  arrival, open_long_weekend, open_page, open_records, pick_dates, picked_dates, ranked,
-  save_elsewhere, scrubber, set_date, shares, time_lost,
+  arrival, lost_by_size, open_long_weekend, open_page, open_records, pick_dates, picked_dates,
+  ranked, save_elsewhere, scrubber, set_date, shares, time_lost,
 }
 import ./records { Records }
 
@@ -22,7 +22,7 @@ test "the dates start as the season's, and the page follows them" {
   set_date(tab, "Last date", 4)
   expect named(tab) == "4 Sep 2026 only" and time_lost(tab) == "5 h 1 min"
   expect shares(tab) == ["0 min 0%", "5 h 1 min 100%", "0 min 0%"]
-  expect tab.texts(css(".bar")).join(", ")
+  expect lost_by_size(tab)
     == "0 min, 0 min, 5 h 1 min, 5 h 1 min, 5 h 1 min, 5 h 1 min, 0 min, 0 min, 0 min"
   expect ranked(tab) == ["1", "3", "5 h 1 min", "–"] and tab.count(css(".week")) == 1
   expect pasted[0].ends_with("4 Sep to 7 Sep 2026 · 8 seats, 3 sessions, 0 repairs")

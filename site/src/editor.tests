@@ -107,15 +107,6 @@ test "a form that's half filled gives advice, and survives being closed" {
   expect tab.value(role(:field, "Rows")) == friday_rows
 }
 
-test "the example can be shown as it is" {
-  set_time_limit(120s)
-  tab = open_page()
-  tab.click("Paste your own records")
-  tab.click("Fill in an example")
-  tab.click("Show my lounge")
-  expect source_line(tab) == "Your lounge · 4 Sep 2026 · 18 seats, 8 sessions, 1 repair"
-}
-
 test "another tab's records arrive without erasing what's being typed" {
   set_time_limit(120s)
   first = open_page()

@@ -38,6 +38,12 @@ pub fn open_records(rows: Str, sessions: Str, repairs: Str = "") -> BrowserTab {
   tab
 }
 
+pub fn open_example() -> BrowserTab {
+  tab = open_page()
+  for control in ["Paste your own records", "Fill in an example", "Show my lounge"] { tab.click(control) }
+  tab
+}
+
 pub fn open_friday() -> BrowserTab {
   open_records(friday_rows, friday_sessions, repairs: friday_repairs)
 }
@@ -50,6 +56,14 @@ pub fn time_lost(tab: BrowserTab) -> Text { tab.texts(css("h1 em")).join("") }
 
 // The time together, scattered and short of seats.
 pub fn shares(tab: BrowserTab) -> List<Text> { tab.texts(css(".shares dd")) }
+
+// The time lost in each bar of the chart, for groups of 2 to 10.
+pub fn lost_by_size(tab: BrowserTab) -> Text { tab.texts(css(".bar")).join(", ") }
+
+// What the floor's story says after its first sentence.
+pub fn advice_in(tab: BrowserTab) -> Text {
+  tab.texts(css(".story"))[0].cut_text(". ").1 else panic("there's no advice")
+}
 
 // Each seat's place, name and total, and the part that's due to repairs.
 pub fn ranked(tab: BrowserTab) -> List<Text> {

@@ -1,5 +1,5 @@
 import test_tabs { css }
-import ./helpers { open_friday, open_records, ranked, style_of }
+import ./helpers { open_example, open_friday, open_records, ranked, style_of }
 
 with test_tabs
 
@@ -32,4 +32,11 @@ test "a long ranking is in pages, and ties share a place" {
   expect tab.count(css(".culprits td", text: "1")) == 10
   tab.click("Next page")
   expect tab.count(css(".culprits td", text: "1")) == 2
+}
+
+test "seats keep their places when a heading puts them in another order" {
+  set_time_limit(120s)
+  tab = open_example()
+  tab.click(css(".culprits th button", text: "Broke a run"))
+  expect ranked(tab).chunks(4).map(line => line[..2].join(": ")) == ["3: 5", "2: 3", "1: 13"]
 }

@@ -73,6 +73,12 @@ test "a mistyped year is pointed out" {
     == "The sessions run from 4 Sep 2026 to 4 Sep 2062, which is over 400 days. Check lines 2 and 1, or paste fewer months."
 }
 
+test "of the lines that share a season's start or end, the first is pointed out" {
+  (early, late) = ("2026-09-04 12:00, 13:00", "2062-09-04 12:00, 13:00")
+  expect advice("1-2", "2, {early}\n1, {early}\n2, {late}\n1, {late}")
+    == "The sessions run from 4 Sep 2026 to 4 Sep 2062, which is over 400 days. Check lines 1 and 3, or paste fewer months."
+}
+
 test "a season may last 400 days, and not a minute more" {
   first = "1, 2026-01-01 00:00, 01:00"
   expect advice("1", "{first}\n1, 2027-02-04 23:00, 24:00") is none

@@ -1,5 +1,5 @@
 import test_tabs { css }
-import ./helpers { open_friday, open_records, shares, style_of }
+import ./helpers { open_friday, open_page, open_records, ranked, shares, style_of }
 
 with test_tabs
 
@@ -30,4 +30,15 @@ test "each size has its own bar, which chooses it" {
 test "records that are shorter than the stay say so" {
   tab = open_records("1-5", "1, 2026-09-04 12:00, 12:30")
   expect tab.texts(css("h1")) == ["These records are shorter than a stay of 1 h."]
+}
+
+test "the sample's totals and ranking follow the group's size and stay" {
+  set_time_limit(120s)
+  tab = open_page()
+  tab.click("Group of 3")
+  tab.type("Staying", "2 h")
+  expect shares(tab) == ["1,771 h 81%", "302 h 14%", "108 h 5%"]
+  worst = ranked(tab)[..12].chunks(4).map(line => line.list())
+  expect worst.map(line => line[1..3].join(", ")) == ["B4, 34 h", "E8, 28 h", "C3, 27 h"]
+  expect worst[0][3] == "1 h 45 min"
 }

@@ -1,6 +1,7 @@
 import test_tabs { BrowserTab, css, open_blank_tab }
 import ./helpers {
-  arrival, open_friday, open_records, scrubber, style_of, visit_hour, wait_until_loaded,
+  arrival, open_afternoon, open_friday, open_records, scrubber, style_of, visit_hour,
+  wait_until_loaded,
 }
 
 with test_tabs
@@ -63,6 +64,26 @@ test "the keys zoom a level at a time" {
   tab = open_friday()
   for (key, level) in [("-", "Week"), ("=", "Day"), ("=", "4 hours"), ("-", "Day")] {
     tab.press_in(scrubber, key)
+    expect tab.texts(css("#timeline [aria-pressed=true]")) == [level]
+  }
+}
+
+test "an arrow moves half an hour in a week, and is left to the browser with Ctrl or Alt" {
+  tab = open_afternoon()
+  tab.click("Week")
+  expect arrival(tab) == "Fri 4 Sep, 12:00"
+  for keys in ["right", "ctrl+right", "alt+right"] {
+    tab.press_in(scrubber, keys)
+    expect arrival(tab) == "Fri 4 Sep, 12:30"
+  }
+}
+
+test "a double click zooms in a level, until there's no closer one" {
+  set_time_limit(120s)
+  tab = open_afternoon()
+  tab.click("Week")
+  for level in ["Day", "4 hours", "4 hours"] {
+    tab.double_click(scrubber)
     expect tab.texts(css("#timeline [aria-pressed=true]")) == [level]
   }
 }
