@@ -3,6 +3,7 @@ import icons { Icon }
 import ./calendar { moment_label }
 import ./floor { Desk, Floor }
 import ./group
+import ./kept { none_kept }
 import ./position
 import ./runs { Run }
 import ./scene { Scene, SeatState, scene_at, state_of }
@@ -12,7 +13,7 @@ import ./trial
 import ./wording { verdict_label }
 
 pub view Arrival() {
-  live kept = if trial.is_shown { trial.kept_seats } else { [] }
+  live kept = if trial.is_shown { trial.kept } else { none_kept }
   live found = scene_at(group.survey, group.size, position.cursor, kept: @kept)
   live states = group.survey.seats.map(seat => state_of(seat, position.cursor, group.stay))
   live closed = group.survey.seats.map(seat => seat.is_closed_during(position.cursor, group.stay))

@@ -1,5 +1,6 @@
 // A bank that's tried as the only kept seats.
 import ./effect { Effect }
+import ./kept { Kept }
 import ./plan { Terms }
 import ./replay { Replay }
 import ./sign { survey_with_sign }
@@ -9,7 +10,7 @@ import ./verdict { GroupSize }
 pub data Candidate { bank: List<Size>, effect: Effect, moved: Int }
 
 pub fn Candidate.new(recorded: Survey, bank: [Size], size: GroupSize, terms: Terms) -> Candidate {
-  kept = List.filled_by(recorded.seats.size, seat => bank.has(seat))
+  kept = Kept.of(bank)
   replay = Replay(recorded.seats, kept, terms)
   planned = survey_with_sign(replay.seats, kept, terms, size, recorded.season, recorded.stay)
   Candidate {

@@ -16,8 +16,7 @@ test "the seats that are tried win and give up the time that the model says" {
   set_time_limit(120s)
   for hour in crowded_hours() {
     recorded = Survey(Frozen.of(hour.seats), modeled_season, hour.stay)
-    bank = List.filled_by(hour.seats.size, seat => Size(seat)).filter(seat => hour.kept[seat])
-    expect Candidate(recorded, bank, hour.size, hour.terms).effect == modeled_effect(hour)
+    expect Candidate(recorded, hour.kept, hour.size, hour.terms).effect == modeled_effect(hour)
   }
 }
 

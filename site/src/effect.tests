@@ -1,3 +1,4 @@
+import ./kept { Kept }
 import ./plan { Terms }
 import ./replay { Replay }
 import ./sample { sample_season }
@@ -30,7 +31,7 @@ test "only the groups that arrive on the dates win time or give it up" {
 test "keeping A1 to A6 in the sample" {
   set_time_limit(120s)
   lounge = sample_season()
-  kept = List.filled_by(lounge.seats.size, i => i < 6)
+  kept = Kept.of([0, 1, 2, 3, 4, 5])
   replay = Replay(lounge.seats, kept, Terms {})
   expect (replay.moved_on(lounge.season), replay.stayed_on(lounge.season)) == (679, 215)
   planned = survey_with_sign(replay.seats, kept, Terms {}, 5, lounge.season, 60)

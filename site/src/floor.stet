@@ -38,7 +38,7 @@ pub view Floor(desk: view(Size), below: view(Row) = view(_) {}) {
 // A class on the desk gives its color, and `note` says what that means.
 pub view Desk(seat: Size, note: Str, ...button) {
   live name = source.lounge.seats.get(seat)?.name else ""
-  live is_marked = trial.is_shown and trial.is_kept(seat)
+  live is_marked = trial.is_shown and trial.kept.has(seat)
   live label = if @is_marked { "{@name}: {note} (kept for groups)" } else { "{@name}: {note}" }
 
   <button
@@ -60,9 +60,9 @@ pub view SeatPicker() {
       found = source.lounge.seats.get(seat) else return
       <button
         class="plain desk pickable"
-        class.kept={trial.is_kept(seat)}
+        class.kept={trial.kept.has(seat)}
         aria-label="Keep seat {found.name}"
-        aria-pressed={trial.is_kept(seat)}
+        aria-pressed={trial.kept.has(seat)}
         data-tip={found.name}
         on.click={trial.toggle([seat])}
       >
@@ -77,7 +77,7 @@ pub view SeatPicker() {
             class="plain whole-bank"
             style.--desks="{bank.size}"
             aria-label="Keep all of bank {source.lounge.bank_label(bank)}"
-            aria-pressed={bank.all(seat => trial.is_kept(seat))}
+            aria-pressed={bank.all(seat => trial.kept.has(seat))}
             on.click={trial.toggle(bank)}
           >
             "All"

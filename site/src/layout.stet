@@ -133,17 +133,6 @@ pub fn Layout.find(self, name: Str) -> Size? {
   @positions.get(name_key(name))
 }
 
-// Whether each seat answers to one of these names.
-pub fn are_named(seats: [Seat], names: [Text]) -> List<Bool> {
-  claim result.size == seats.size
-  claim every i, seat in seats {
-    result[i] == any name in names { is_same_name(name, seat.name) }
-  }
-
-  keys = Set.of(names.map(name => name_key(name)))
-  seats.map(seat => keys.has(name_key(seat.name)))
-}
-
 fn Layout.add_row(edit self, line: Str) {
   claim @problems == old @problems
   claim if succeeds {
@@ -286,7 +275,7 @@ pub fn labels_for(seats: [Seat]) -> List<Text> {
 }
 
 // Spreadsheets drop leading zeros, so "pc 07" and "PC7" are the same seat.
-fn name_key(name: Str) -> Text {
+pub fn name_key(name: Str) -> Text {
   lower = unicode.lower(unicode.trim(name)).replace(" ", "")
   if Numbered.read(lower) is some(parts) { "{parts.prefix}{parts.number}" } else { lower }
 }

@@ -13,17 +13,17 @@ pub const minutes_modeled = 60
 pub const modeled_season = Span { from: first_minute, to: first_minute + minutes_modeled }
 
 // The seats in that hour, a plan for them, and a group that walks in.
-pub data Hour { seats: List<Seat>, kept: List<Bool>, terms: Terms, size: GroupSize, stay: Stay }
+pub data Hour { seats: List<Seat>, kept: List<Size>, terms: Terms, size: GroupSize, stay: Stay }
 
 pub fn crowded_hours() -> List<Hour> { List.filled_by(2000, seed => draw_hour(seed)) }
 
 fn draw_hour(seed: Int) -> Hour {
-  var rng = random.new(seed), seats = List<Seat>(), kept = List<Bool>(), bank = 0
+  var rng = random.new(seed), seats = List<Seat>(), kept = List<Size>(), bank = 0
   (most, longest) = (1 + rng.below(6), [3, 10, 30][rng.below(3)])
   for i in 0..1 + rng.below(12) {
     sessions = draw_spans(edit rng, most, longest)
     seats.push(Seat { name: "{i}", bank, sessions, repairs: draw_spans(edit rng, 1, longest) })
-    kept.push(rng.below(3) == 0)
+    if rng.below(3) == 0 { kept.push(i) }
     if rng.below(5) == 0 { bank += 1 }
   }
 
@@ -112,13 +112,13 @@ pub fn Hour.replayed(self) -> Modeled {
     size = Set.of(members.map(it => it.seat)).size
     minutes = members.flat_map(it => List.filled_by(it.to - it.from, i => (it.seat, it.from + i)))
     if size >= terms.smallest { continue }
-    if not minutes.any(((seat, minute)) => kept[seat] and is_in_hours(terms, minute)) { continue }
+    if not minutes.any(((seat, minute)) => kept.has(seat) and is_in_hours(terms, minute)) { continue }
     others = modeled.guests.filter(it => it.party != party)
     shifts = List.filled_by(seats.size - size + 1, place => place - first)
     found = shifts.first_where(shift => minutes.all(((was_at, minute)) => {
       seat = was_at + shift
       seats[seat].bank == seats[first + shift].bank
-        and not kept[seat]
+        and not kept.has(seat)
         and not is_during(seats[seat].repairs, minute)
         and not others.any(it => it.seat == seat and it.from <= minute < it.to)
     }))
@@ -147,10 +147,10 @@ fn longest_of(seats: [Seat], free: [Bool]) -> Size {
   longest
 }
 
-fn look(seats: [Seat], guests: [Guest], closed: [Bool], size: Int, minutes: [Int]) -> Finding {
+fn look(seats: [Seat], guests: [Guest], closed: [Size], size: Int, minutes: [Int]) -> Finding {
   free = List.filled_by(
     seats.size,
-    seat => not closed[seat] and minutes.all(minute => {
+    seat => not closed.has(seat) and minutes.all(minute => {
       not is_during(seats[seat].repairs, minute)
         and not guests.any(it => it.seat == seat and it.from <= minute < it.to)
     }),
@@ -159,7 +159,7 @@ fn look(seats: [Seat], guests: [Guest], closed: [Bool], size: Int, minutes: [Int
   vacancy = Vacancy { free: free.count(it => it), longest: longest_of(seats, free) }
   var breakers = List<Size>()
   for seat in 0..seats.size {
-    if closed[seat] or not (vacancy.longest < size <= vacancy.free) { continue }
+    if closed.has(seat) or not (vacancy.longest < size <= vacancy.free) { continue }
     freed = List.filled_by(seats.size, other => free[other] or other == seat)
     if longest_of(seats, freed) >= size { breakers.push(seat) }
   }
@@ -170,14 +170,14 @@ fn look(seats: [Seat], guests: [Guest], closed: [Bool], size: Int, minutes: [Int
 // What the group finds at each arrival, from the first minute on.
 pub fn Hour.found_as_recorded(self) -> List<Finding> {
   guests = guests_of(@seats)
-  @stays().map(minutes => look(@seats, guests, @kept.map(_ => false), @size, minutes))
+  @stays().map(minutes => look(@seats, guests, [], @size, minutes))
 }
 
 pub fn Hour.found_with_the_plan(self) -> List<Finding> {
   guests = @replayed().guests
   @stays().map(minutes => {
     is_barred = @size < @terms.smallest and minutes.any(minute => is_in_hours(@terms, minute))
-    look(@seats, guests, @kept.map(is_kept => is_kept and is_barred), @size, minutes)
+    look(@seats, guests, if is_barred { @kept[..] } else { [] }, @size, minutes)
   })
 }
 

@@ -7,7 +7,7 @@ import ./plan { EndHour, PartySize, StartHour, Terms, Weekday }
 import ./trial
 
 pub view Planner() {
-  live count = trial.kept.count(is_kept => is_kept)
+  live count = trial.kept.count()
 
   <section class="panel planner" id="planner" tabindex="-1">
     <header>

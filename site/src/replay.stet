@@ -1,6 +1,7 @@
 // A season as it would have been with some seats kept for groups.
 import ./banks { is_same_floor }
 import ./breaks { breaks_ignore_seating, is_in_a_break }
+import ./kept { Kept }
 import ./party { Party, are_separate, is_in_any, parties_of }
 import ./plan { Terms }
 import ./seat { Seat }
@@ -25,38 +26,33 @@ pub fn Replay.moved_on(self, dates: Span) -> Size { @moved.count(start => dates.
 
 pub fn Replay.stayed_on(self, dates: Span) -> Size { @stayed.count(start => dates.has(start)) }
 
-spec fn must_be_asked(party: Party, kept: [Bool], terms: Terms) -> Bool {
+spec fn must_be_asked(party: Party, kept: Kept, terms: Terms) -> Bool {
   party.size < terms.smallest and any it in party.visits {
-    it.seat < kept.size
-      and kept[it.seat]
-      and any minute in it.span.from..it.span.to { terms.applies_at(minute) }
+    kept.has(it.seat) and any minute in it.span.from..it.span.to { terms.applies_at(minute) }
   }
 }
 
 // Whether the party could be put at `place`, if nobody else were there: side by side in one bank,
 // with no kept seat, and no computer that's broken during the visit that it gets.
-spec fn is_allowed(seats: [Seat], kept: [Bool], party: Party, place: Int) -> Bool {
+spec fn is_allowed(seats: [Seat], kept: Kept, party: Party, place: Int) -> Bool {
   0 <= place < seats.size and place + party.size <= seats.size and every it in party.visits {
     seat = place + it.seat - party.first
-    0 <= seat < min(seats.size, kept.size)
+    0 <= seat < seats.size
       and seats[seat].bank == seats[place].bank
-      and not kept[seat]
+      and not kept.has(seat)
       and not seats[seat].is_ever_broken(it.span.from, it.span.to - it.span.from)
   }
 }
 
 // Nobody is parted from their party. It only moves if it's asked, and to a place that's allowed.
-spec fn is_fair(seats: [Seat], kept: [Bool], terms: Terms, was: Party, now: Party) -> Bool {
+spec fn is_fair(seats: [Seat], kept: Kept, terms: Terms, was: Party, now: Party) -> Bool {
   now.is_same_as(was)
     and if now.first != was.first {
       must_be_asked(was, kept, terms) and is_allowed(seats, kept, was, now.first)
     }
 }
 
-// `kept` has an answer for each seat.
-pub fn Replay.new(seats: [Seat], kept: [Bool], terms: Terms) -> Replay {
-  require kept.size == seats.size
-
+pub fn Replay.new(seats: [Seat], kept: Kept, terms: Terms) -> Replay {
   // A plan only changes where people sit.
   claim is_same_floor(result.seats, seats)
   claim every i, seat in result.seats { seat.repairs == seats[i].repairs }
@@ -129,15 +125,15 @@ pub fn Replay.new(seats: [Seat], kept: [Bool], terms: Terms) -> Replay {
   Replay { seats: Frozen.of(reseated), recorded, seated, moved, stayed }
 }
 
-fn is_asked(party: Party, kept: [Bool], terms: Terms) -> Bool {
+fn is_asked(party: Party, kept: Kept, terms: Terms) -> Bool {
   claim result == must_be_asked(party, kept, terms)
 
   party.size < terms.smallest
-    and party.visits.any(visit => kept[visit.seat] and terms.applies_during(visit.span))
+    and party.visits.any(visit => kept.has(visit.seat) and terms.applies_during(visit.span))
 }
 
 // Whether the place is allowed, and no visit is in the way but the party's own.
-spec fn would_do(seats: [Seat], kept: [Bool], seating: Seating, party: Party, place: Int) -> Bool {
+spec fn would_do(seats: [Seat], kept: Kept, seating: Seating, party: Party, place: Int) -> Bool {
   is_allowed(seats, kept, party, place) and every it in party.visits {
     every other: Visit {
       if seating.has(other) and other.seat == place + it.seat - party.first {
@@ -155,8 +151,8 @@ spec fn is_reseated(before: Seating, was: Party, after: Seating, now: Party) -> 
 }
 
 // Returns the party as it then sits.
-fn reseat(seats: [Seat], kept: [Bool], edit seating: Seating, party: Party) -> Party {
-  proved require kept.size == seats.size and seating.taken.size == seats.size
+fn reseat(seats: [Seat], kept: Kept, edit seating: Seating, party: Party) -> Party {
+  proved require seating.taken.size == seats.size
   proved require party.is_sound(seats) and every it in party.visits { seating.has(it) }
 
   // It goes to the first place that will do, and stays if there's none.
@@ -187,8 +183,8 @@ fn reseat(seats: [Seat], kept: [Bool], edit seating: Seating, party: Party) -> P
 }
 
 // The party has stood up, so its own visits aren't in its way.
-fn first_place(seats: [Seat], kept: [Bool], seating: Seating, party: Party) -> Size? {
-  proved require kept.size == seats.size and party.is_sound(seats)
+fn first_place(seats: [Seat], kept: Kept, seating: Seating, party: Party) -> Size? {
+  proved require party.is_sound(seats)
   claim if result is some(place) { is_open_to(seats, kept, seating, party, place) }
   claim every place in 0..(result else seats.size) {
     not is_open_to(seats, kept, seating, party, place)
@@ -201,25 +197,19 @@ fn first_place(seats: [Seat], kept: [Bool], seating: Seating, party: Party) -> S
   none
 }
 
-spec fn is_open_to(
-  seats: [Seat],
-  kept: [Bool],
-  seating: Seating,
-  party: Party,
-  place: Int,
-) -> Bool {
+spec fn is_open_to(seats: [Seat], kept: Kept, seating: Seating, party: Party, place: Int) -> Bool {
   is_allowed(seats, kept, party, place)
     and every it in party.visits { seating.has_room(place + it.seat - party.first, it.span) }
 }
 
-fn will_do(seats: [Seat], kept: [Bool], seating: Seating, party: Party, place: Size) -> Bool {
-  proved require kept.size == seats.size and place + party.size <= seats.size
+fn will_do(seats: [Seat], kept: Kept, seating: Seating, party: Party, place: Size) -> Bool {
+  proved require place + party.size <= seats.size
   proved require party.is_sound(seats)
   claim result == is_open_to(seats, kept, seating, party, place)
 
   for visit in party.visits {
     seat = place + visit.seat - party.first
-    if kept[seat] or seats[seat].bank != seats[place].bank { return false }
+    if kept.has(seat) or seats[seat].bank != seats[place].bank { return false }
     if not seating.is_vacant(seat, visit.span) { return false }
     if seats[seat].is_broken_during(visit.span.from, visit.span.minutes()) { return false }
   }

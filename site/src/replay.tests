@@ -9,7 +9,7 @@ import ./records { Records }
 fn moves(rows: Str, sessions: [Str], repairs: Str = "", terms: Terms = Terms {}) -> List<Text> {
   pasted = Records { rows, sessions: on_friday(sessions), repairs: on_friday([repairs]) }
   seats = lounge_of(pasted.read()).seats
-  replay = Replay(seats, List.filled_by(seats.size, i => i < 5), terms)
+  replay = Replay(seats, Kept.of([0, 1, 2, 3, 4]), terms)
   var found = List<Text>()
   for seat, spans in replay.newcomers() {
     for span in spans {
@@ -79,7 +79,7 @@ fn expect_same_days(replay: Replay, modeled: Modeled) {
 
 // Returns how many parties moved, and had to stay.
 fn expect_as_modeled(hour: Hour) -> (Int, Int) {
-  (replay, modeled) = (Replay(hour.seats, hour.kept, hour.terms), hour.replayed())
+  (replay, modeled) = (Replay(hour.seats, Kept.of(hour.kept), hour.terms), hour.replayed())
   expect (replay.moved.size, replay.stayed.size) == (modeled.moved, modeled.stayed)
   expect_same_days(replay, modeled)
   var newcomers = List<Guest>()

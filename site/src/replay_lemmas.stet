@@ -12,7 +12,7 @@ proof fn others_sit_still(were: [Party], before: Seating, are: [Party], after: S
 
 proof fn own_visits_make_way(
   seats: [Seat],
-  kept: [Bool],
+  kept: Kept,
   before: Seating,
   after: Seating,
   party: Party,

@@ -1,5 +1,6 @@
 // The floor as a group finds it at one minute.
 import ./availability { free_seats }
+import ./kept { Kept, none_kept }
 import ./runs { Run }
 import ./seat { Seat, Stay }
 import ./survey { Survey }
@@ -21,11 +22,11 @@ pub type Remedy = move_to(Size) | all_kept | mend
 pub data NearMiss { seat: Size, run: Run, remedy: Remedy }
 
 // Whether a player could have this seat, and leave the group those from `first` up to `end`.
-spec fn is_spare(free: [Bool], kept: [Size], seat: Int, first: Int, end: Int) -> Bool {
+spec fn is_spare(free: [Bool], kept: Kept, seat: Int, first: Int, end: Int) -> Bool {
   0 <= seat < free.size and free[seat] and not (first <= seat < end) and not kept.has(seat)
 }
 
-spec fn has_spare(free: [Bool], kept: [Size], first: Int, end: Int) -> Bool {
+spec fn has_spare(free: [Bool], kept: Kept, first: Int, end: Int) -> Bool {
   any seat in 0..free.size { is_spare(free, kept, seat, first, end) }
 }
 
@@ -35,7 +36,7 @@ spec fn has_spare(free: [Bool], kept: [Size], first: Int, end: Int) -> Bool {
 spec fn NearMiss.is_sound(
   self,
   seats: [Seat],
-  kept: [Size],
+  kept: Kept,
   size: Int,
   arrival: Int,
   stay: Int,
@@ -65,7 +66,7 @@ pub data Scene {
 
 // Returns none for an arrival that isn't counted, so the floor has no verdict, blame or advice for
 // it. The advice sends nobody to the seats in `kept`.
-pub fn scene_at(survey: Survey, size: GroupSize, arrival: Int, kept: [Size] = []) -> Scene? {
+pub fn scene_at(survey: Survey, size: GroupSize, arrival: Int, kept: Kept = none_kept) -> Scene? {
   claim (result is not none) == survey.counts(arrival)
   claim if result is some(found) {
     found == Scene(survey.seats, kept, size, arrival, survey.stay)
@@ -78,7 +79,7 @@ pub fn scene_at(survey: Survey, size: GroupSize, arrival: Int, kept: [Size] = []
   }
 }
 
-fn Scene.new(seats: [Seat], kept: [Size], size: GroupSize, arrival: Int, stay: Stay) -> Scene {
+fn Scene.new(seats: [Seat], kept: Kept, size: GroupSize, arrival: Int, stay: Stay) -> Scene {
   claim every i in result.longest.first..result.longest.first + result.longest.size {
     seats[i].bank == seats[result.longest.first].bank and seats[i].is_free_for(arrival, stay)
   }
@@ -103,7 +104,7 @@ fn Scene.new(seats: [Seat], kept: [Size], size: GroupSize, arrival: Int, stay: S
 
   // The advice never goes against the sign, and with no sign every player has somewhere to go.
   claim every miss in result.near_misses {
-    (every seat in kept { miss.remedy != :move_to(seat) })
+    (if miss.remedy is :move_to(seat) { not kept.has(seat) })
       and if kept.is_empty() { miss.remedy != :all_kept }
   }
 
@@ -142,7 +143,7 @@ pub fn state_of(seat: Seat, arrival: Int, stay: Stay) -> SeatState {
 
 fn near_misses(
   seats: [Seat],
-  kept: [Size],
+  kept: Kept,
   is_free: [Bool],
   size: GroupSize,
   arrival: Int,
@@ -180,7 +181,7 @@ fn near_misses(
 proof fn a_seat_is_spare(is_free: [Bool], taken: Int, first: Int, end: Int) {
   require 0 <= first <= taken < end <= is_free.size and not is_free[taken]
   require is_free.count(it => it) >= end - first
-  claim has_spare(is_free, [], first, end)
+  claim has_spare(is_free, none_kept, first, end)
 
   // The run holds too few of the free seats, so one is before it or after it.
   prove is_free[first..end].count(it => it) < end - first
@@ -188,13 +189,7 @@ proof fn a_seat_is_spare(is_free: [Bool], taken: Int, first: Int, end: Int) {
 
 // Each run that the player breaks is tried, since the only seat that they may have could be in the
 // first of them.
-fn find_move(
-  seats: [Seat],
-  kept: [Size],
-  is_free: [Bool],
-  seat: Size,
-  size: GroupSize,
-) -> NearMiss? {
+fn find_move(seats: [Seat], kept: Kept, is_free: [Bool], seat: Size, size: GroupSize) -> NearMiss? {
   proved require is_free.size == seats.size and seat < seats.size
   claim match result {
     some(miss) => miss.seat == seat
@@ -220,7 +215,7 @@ fn find_move(
   none
 }
 
-fn spare_seat(is_free: [Bool], kept: [Size], run: Run) -> Size? {
+fn spare_seat(is_free: [Bool], kept: Kept, run: Run) -> Size? {
   claim match result {
     some(seat) => is_spare(is_free, kept, seat, run.first, run.first + run.size)
     none => not has_spare(is_free, kept, run.first, run.first + run.size)

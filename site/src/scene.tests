@@ -121,8 +121,8 @@ test "the advice is the first move that works and avoids the kept seats, on ever
     survey = Survey(found.seats, found.season, 1)
     for signs in 0..512 by 23 {
       kept = List.filled_by(9, seat => Size(seat)).filter(seat => (signs >> seat) & 1 == 1)
-      scene =
-        scene_at(survey, size, found.season.from + 1, kept: kept) else panic("there's no break")
+      scene = scene_at(survey, size, found.season.from + 1, kept: Kept.of(kept))
+        else panic("there's no break")
       expect scene.near_misses.map(miss => miss.seat) == model_breakers(drawn, size)
       for miss in scene.near_misses {
         if model_moves(drawn, size, miss.seat, kept).first() is some((first, spare)) {

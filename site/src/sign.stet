@@ -1,4 +1,5 @@
 // The season that a group finds when it walks in and reads the plan's sign.
+import ./kept { Kept }
 import ./plan { Terms }
 import ./seat { Seat, Stay }
 import ./span { Span }
@@ -11,17 +12,17 @@ spec fn is_shut_out(terms: Terms, size: Int, arrival: Int, stay: Int) -> Bool {
   size < terms.smallest and any minute in arrival..arrival + stay { terms.applies_at(minute) }
 }
 
-// `seats` are the replay's, and `kept` has an answer for each. The survey serves every size that's
-// on the same side of the smallest party as this one.
+// `seats` are the replay's. The survey serves every size that's on the same side of the smallest
+// party as this one.
 pub fn survey_with_sign(
   seats: Frozen<List<Seat>>,
-  kept: [Bool],
+  kept: Kept,
   terms: Terms,
   size: GroupSize,
   season: Span,
   stay: Stay,
 ) -> Survey {
-  require kept.size == seats.size and every seat in seats { seat.closed_by is none }
+  require every seat in seats { seat.closed_by is none }
   claim result.season == season and result.stay == stay and result.seats.size == seats.size
 
   // The sign makes nobody's seat used or broken.
@@ -36,7 +37,7 @@ pub fn survey_with_sign(
     every arrival: Int {
       seat.is_free_for(arrival, stay)
         == (seats[i].is_free_for(arrival, stay)
-          and not (kept[i] and is_shut_out(terms, size, arrival, stay)))
+          and not (kept.has(i) and is_shut_out(terms, size, arrival, stay)))
     }
   }
 
@@ -45,7 +46,9 @@ pub fn survey_with_sign(
     if result.had(arrival, :together, size) and is_shut_out(terms, size, arrival, stay) {
       any first in 0..=seats.size - size {
         every i in first..first + size {
-          not kept[i] and seats[i].bank == seats[first].bank and seats[i].is_free_for(arrival, stay)
+          not kept.has(i)
+            and seats[i].bank == seats[first].bank
+            and seats[i].is_free_for(arrival, stay)
         }
       }
     }
@@ -54,12 +57,12 @@ pub fn survey_with_sign(
   // Nor is such a seat ever blamed.
   claim every loss in result.losses(size) {
     if is_shut_out(terms, size, loss.minute, stay) {
-      every seat in loss.breakers { kept.get(seat) == false }
+      every seat in loss.breakers { seat < seats.size and not kept.has(seat) }
     }
   }
 
   if terms.lets_in(size) { return Survey(seats, season, stay) }
-  signed = List.filled_by(seats.size, i => if kept[i] {
+  signed = List.filled_by(seats.size, i => if kept.has(i) {
     Seat { ..seats[i], closed_by: terms }
   } else {
     seats[i]

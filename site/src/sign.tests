@@ -5,7 +5,8 @@ import ./scene { scene_at }
 import ./verdict { Vacancy }
 
 fn expect_as_modeled(hour: Hour) {
-  Hour { seats, kept, terms, size, stay } = hour
+  Hour { seats, terms, size, stay, .. } = hour
+  kept = Kept.of(hour.kept)
   replay = Replay(seats, kept, terms)
   planned = survey_with_sign(replay.seats, kept, terms, size, modeled_season, stay)
   var lost = List<(Int, List<Size>)>()

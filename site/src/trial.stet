@@ -1,15 +1,14 @@
 // The plan that the owner is trying, and the season as it would have been with it.
-import ./layout { are_named }
+import ./kept { Kept }
 import ./plan { Plan, Terms }
 import ./replay { Replay }
 import ./source
 
 pub live terms = source.plan.terms
-pub live kept = are_named(source.lounge.seats, source.plan.kept)
-pub live kept_seats = List.filled_by(@kept.size, seat => Size(seat)).filter(seat => @kept[seat])
+pub live kept = Kept.named(source.lounge.seats, source.plan.kept)
 
 // With no kept seat there's no plan.
-pub live has_plan = @kept.has(true)
+pub live has_plan = not @kept.is_empty()
 pub live replay: Replay? = if @has_plan { Replay(source.lounge.seats, @kept, @terms) } else { none }
 
 // The page shows the season either as recorded or with the plan.
@@ -28,17 +27,15 @@ task return_to_records {
 
 pub fn show(is_wanted: Bool) { @wants_plan = is_wanted }
 
-pub fn is_kept(seat: Size) -> Bool { @kept.get(seat) == true }
-
 // Keeps all these seats, or lets them go if they're all kept already.
 pub fn toggle(seats: [Size]) {
-  is_wanted = not seats.all(seat => is_kept(seat))
-  all = List.filled_by(@kept.size, seat => Size(seat))
-  keep_only(all.filter(seat => if seats.has(seat) { is_wanted } else { is_kept(seat) }))
+  is_wanted = not seats.all(seat => @kept.has(seat))
+  all = List.filled_by(source.lounge.seats.size, seat => Size(seat))
+  keep_only(all.filter(seat => if seats.has(seat) { is_wanted } else { @kept.has(seat) }))
 }
 
 pub fn keeps_only(seats: [Size]) -> Bool {
-  @kept.count(it => it) == seats.size and seats.all(seat => is_kept(seat))
+  @kept.count() == seats.size and seats.all(seat => @kept.has(seat))
 }
 
 pub fn keep_only(seats: [Size]) {
