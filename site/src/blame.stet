@@ -1,7 +1,68 @@
-// Adds up which seats broke runs.
+// Which seats are blamed for a lost minute, and for how long in all.
+import ./availability { free_seats }
+import ./runs { breaks_a_run, run_broken_by }
 import ./seat { Seat, Stay }
 import ./span { Span, join_minutes }
-import ./survey { Loss }
+
+// A seat that's closed to the group is never blamed, since freeing it wouldn't let them sit there.
+spec fn is_to_blame(
+  seats: [Seat],
+  free: [Bool],
+  seat: Int,
+  size: Int,
+  arrival: Int,
+  stay: Int,
+) -> Bool {
+  breaks_a_run(seats, free, seat, size) and not seats[seat].is_ever_closed(arrival, stay)
+}
+
+pub spec fn are_the_breakers(
+  listed: [Size],
+  seats: [Seat],
+  size: Int,
+  arrival: Int,
+  stay: Int,
+) -> Bool {
+  free = free_seats(seats, arrival, stay)
+  (every i in 1..listed.size { listed[i - 1] < listed[i] }) and every seat: Size {
+    listed.has(seat) == is_to_blame(seats, free, seat, size, arrival, stay)
+  }
+}
+
+// The seats that each, by themselves, keep a group of this size from sitting together.
+pub fn breakers(seats: [Seat], free: [Bool], size: Size, arrival: Int, stay: Stay) -> List<Size> {
+  require size >= 1
+  proved require free == free_seats(seats, arrival, stay)
+  claim are_the_breakers(result, seats, size, arrival, stay)
+
+  var found = List<Size>()
+  for seat in 0..seats.size {
+    invariant every other: Size {
+      found.has(other) == (other < seat and is_to_blame(seats, free, other, size, arrival, stay))
+    }
+
+    if run_broken_by(seats, free, seat, size) is none { continue }
+    if not seats[seat].is_closed_during(arrival, stay) { found.push(seat) }
+  }
+
+  found
+}
+
+// A minute that was lost to scattering, and the seats that broke a run then. There are none if
+// every run had two or more seats in the way.
+pub data Loss { minute: Int, breakers: List<Size> }
+
+pub spec fn Loss.blames_rightly(self, seats: [Seat], size: Int, stay: Int) -> Bool {
+  opaque
+
+  claim if result {
+    every seat in @breakers {
+      seat < seats.size and not seats[seat].is_ever_closed(@minute, stay)
+    }
+  }
+
+  are_the_breakers(@breakers, seats, size, @minute, stay)
+}
 
 // `for_repair` is the part of `minutes` in which a repair was in the way.
 pub data Culprit { seat: Size, minutes: Int = 0, for_repair: Int = 0 }

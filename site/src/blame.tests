@@ -1,3 +1,5 @@
+import ./runs { room }
+
 const desks = [
   Seat { name: "1", bank: 0 },
   Seat { name: "2", bank: 0, repairs: [Span { from: 20, to: 22 }] },
@@ -27,3 +29,18 @@ test "tied seats share a place in the floor's order, and a repair explains only 
 }
 
 expect spells_of(losses, 1) == [Span { from: 10, to: 12 }, Span { from: 21, to: 23 }]
+
+fn blamed(picture: Str, size: Size) -> List<Size> {
+  (seats, free) = room(picture)
+  breakers(seats, free, size, 0, 1)
+}
+
+test "a seat breaks a run from its middle or from its end" {
+  expect blamed("..x..", 5) == [2]
+  expect blamed("x....x", 5) == [0, 5]
+}
+
+test "a seat isn't blamed if freeing it wouldn't be enough" {
+  expect blamed("..xx..", 5) == []
+  expect blamed("..x|..", 5) == []
+}

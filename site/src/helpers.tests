@@ -40,7 +40,10 @@ pub fn open_records(rows: Str, sessions: Str, repairs: Str = "") -> BrowserTab {
 
 pub fn open_example() -> BrowserTab {
   tab = open_page()
-  for control in ["Paste your own records", "Fill in an example", "Show my lounge"] { tab.click(control) }
+  for control in ["Paste your own records", "Fill in an example", "Show my lounge"] {
+    tab.click(control)
+  }
+
   tab
 }
 

@@ -112,7 +112,10 @@ pub fn Hour.replayed(self) -> Modeled {
     size = Set.of(members.map(it => it.seat)).size
     minutes = members.flat_map(it => List.filled_by(it.to - it.from, i => (it.seat, it.from + i)))
     if size >= terms.smallest { continue }
-    if not minutes.any(((seat, minute)) => kept.has(seat) and is_in_hours(terms, minute)) { continue }
+    if not minutes.any(((seat, minute)) => kept.has(seat) and is_in_hours(terms, minute)) {
+      continue
+    }
+
     others = modeled.guests.filter(it => it.party != party)
     shifts = List.filled_by(seats.size - size + 1, place => place - first)
     found = shifts.first_where(shift => minutes.all(((was_at, minute)) => {

@@ -1,6 +1,6 @@
 // Runs of free seats at one moment. Seats are listed row by row, from left to right, and `free` has
 // an answer for each of them.
-import ./seat { Seat, Stay }
+import ./seat { Seat }
 
 pub data Run { first: Size, size: Size }
 
@@ -51,6 +51,11 @@ pub spec fn is_only_obstacle(seats: [Seat], free: [Bool], seat: Int, first: Int,
     and every i in first..end { free[i] == (i != seat) and seats[i].bank == seats[seat].bank }
 }
 
+// Whether freeing this seat alone would make a run of this size.
+pub spec fn breaks_a_run(seats: [Seat], free: [Bool], seat: Int, size: Int) -> Bool {
+  any first in 0..seats.size { is_only_obstacle(seats, free, seat, first, first + size) }
+}
+
 pub fn is_broken_only_by(seats: [Seat], free: [Bool], run: Run, seat: Size) -> Bool {
   require free.size == seats.size and run.has(seat) and run.first + run.size <= seats.size
   claim result == is_only_obstacle(seats, free, seat, run.first, run.first + run.size)
@@ -68,9 +73,7 @@ pub fn run_broken_by(seats: [Seat], free: [Bool], seat: Size, size: Size) -> Run
   claim match result {
     some(run) =>
       run.size == size and is_only_obstacle(seats, free, seat, run.first, run.first + size)
-    none => every first in 0..seats.size {
-      not is_only_obstacle(seats, free, seat, first, first + size)
-    }
+    none => not breaks_a_run(seats, free, seat, size)
   }
 
   if free[seat] { return none }
@@ -85,48 +88,4 @@ pub fn run_broken_by(seats: [Seat], free: [Bool], seat: Size, size: Size) -> Run
   }
 
   if end - first == size { Run { first, size } } else { none }
-}
-
-// A seat that's closed to the group is never blamed, since freeing it wouldn't let them sit there.
-pub spec fn breaks_a_run(
-  seats: [Seat],
-  free: [Bool],
-  seat: Int,
-  size: Int,
-  arrival: Int,
-  stay: Int,
-) -> Bool {
-  (any first in 0..seats.size { is_only_obstacle(seats, free, seat, first, first + size) })
-    and not seats[seat].is_ever_closed(arrival, stay)
-}
-
-pub spec fn are_the_breakers(
-  listed: [Size],
-  seats: [Seat],
-  free: [Bool],
-  size: Int,
-  arrival: Int,
-  stay: Int,
-) -> Bool {
-  (every i in 1..listed.size { listed[i - 1] < listed[i] }) and every seat: Size {
-    listed.has(seat) == breaks_a_run(seats, free, seat, size, arrival, stay)
-  }
-}
-
-// The seats that each, by themselves, keep a group of this size from sitting together.
-pub fn breakers(seats: [Seat], free: [Bool], size: Size, arrival: Int, stay: Stay) -> List<Size> {
-  require free.size == seats.size and size >= 1
-  claim are_the_breakers(result, seats, free, size, arrival, stay)
-
-  var found = List<Size>()
-  for seat in 0..seats.size {
-    invariant every other: Size {
-      found.has(other) == (other < seat and breaks_a_run(seats, free, other, size, arrival, stay))
-    }
-
-    if run_broken_by(seats, free, seat, size) is none { continue }
-    if not seats[seat].is_closed_during(arrival, stay) { found.push(seat) }
-  }
-
-  found
 }

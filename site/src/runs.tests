@@ -1,11 +1,15 @@
-// Reads a picture such as "..x|..", where a dot is a free seat and a bar is an aisle.
-fn room(picture: Str) -> (List<Seat>, List<Bool>) {
+import ./span { Span }
+
+// Reads a picture such as "..x|..", where a dot is a free seat and a bar is an aisle. The other
+// seats are in use in minute 0.
+pub fn room(picture: Str) -> (List<Seat>, List<Bool>) {
   var seats = List<Seat>(), free = List<Bool>(), bank = 0
   for mark in picture.bytes {
     if mark == '|' {
       bank += 1
     } else {
-      seats.push(Seat { name: "{seats.size}", bank })
+      sessions: List<Span> = if mark == '.' { [] } else { [Span { from: 0, to: 1 }] }
+      seats.push(Seat { name: "{seats.size}", bank, sessions })
       free.push(mark == '.')
     }
   }
@@ -18,11 +22,6 @@ fn longest(picture: Str) -> Run {
   longest_run(seats, free)
 }
 
-fn blamed(picture: Str, size: Size) -> List<Size> {
-  (seats, free) = room(picture)
-  breakers(seats, free, size, 0, 1)
-}
-
 test "the longest run is the first of its size" {
   expect longest(".x...x...") == Run { first: 2, size: 3 }
   expect longest("xxx").size == 0
@@ -32,14 +31,4 @@ test "the longest run is the first of its size" {
 test "a run stops at an aisle" {
   expect longest("x..|...x") == Run { first: 3, size: 3 }
   expect longest(".|.|.").size == 1
-}
-
-test "a seat breaks a run from its middle or from its end" {
-  expect blamed("..x..", 5) == [2]
-  expect blamed("x....x", 5) == [0, 5]
-}
-
-test "a seat isn't blamed if freeing it wouldn't be enough" {
-  expect blamed("..xx..", 5) == []
-  expect blamed("..x|..", 5) == []
 }

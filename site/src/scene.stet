@@ -1,5 +1,6 @@
 // The floor as a group finds it at one minute.
 import ./availability { free_seats }
+import ./blame { are_the_breakers, breakers }
 import ./kept { Kept, none_kept }
 import ./runs { Run }
 import ./seat { Seat, Stay }
@@ -88,14 +89,7 @@ fn Scene.new(seats: [Seat], kept: Kept, size: GroupSize, arrival: Int, stay: Sta
   claim result.verdict == verdict_at(seats, size, arrival, stay)
   claim Vacancy { free: result.free, longest: result.longest.size }.is_true_of(seats, arrival, stay)
   claim if result.verdict == :scattered {
-    runs.are_the_breakers(
-      result.near_misses.map(miss => miss.seat),
-      seats,
-      free_seats(seats, arrival, stay),
-      size,
-      arrival,
-      stay,
-    )
+    are_the_breakers(result.near_misses.map(miss => miss.seat), seats, size, arrival, stay)
   } else {
     result.near_misses.is_empty()
   }
@@ -118,7 +112,8 @@ fn Scene.new(seats: [Seat], kept: Kept, size: GroupSize, arrival: Int, stay: Sta
     longest,
     verdict: outcome,
     near_misses: if outcome == :scattered {
-      near_misses(seats, kept, is_free, size, arrival, stay)
+      breakers(seats, is_free, size, arrival, stay)
+        .map(seat => near_miss(seats, kept, is_free, seat, size, arrival, stay))
     } else {
       []
     },
@@ -141,41 +136,25 @@ pub fn state_of(seat: Seat, arrival: Int, stay: Stay) -> SeatState {
   if seat.stays_free(arrival, stay) { :free } else { :soon }
 }
 
-fn near_misses(
+// The run that a blamed seat breaks, and what would free it.
+fn near_miss(
   seats: [Seat],
   kept: Kept,
   is_free: [Bool],
+  seat: Size,
   size: GroupSize,
   arrival: Int,
   stay: Stay,
-) -> List<NearMiss> {
+) -> NearMiss {
   proved require is_free == free_seats(seats, arrival, stay)
-  proved require is_free.count(it => it) >= size
-  claim runs.are_the_breakers(result.map(miss => miss.seat), seats, is_free, size, arrival, stay)
-  claim every miss in result { miss.is_sound(seats, kept, size, arrival, stay) }
-  claim if kept.is_empty() {
-    every miss in result { miss.remedy != :all_kept }
-  }
+  proved require is_free.count(it => it) >= size and runs.breaks_a_run(seats, is_free, seat, size)
+  claim result.seat == seat and result.is_sound(seats, kept, size, arrival, stay)
+  claim if kept.is_empty() { result.remedy != :all_kept }
 
-  var found = List<NearMiss>()
-  for seat in 0..seats.size {
-    invariant every other: Size {
-      found.map(miss => miss.seat).has(other)
-        == (other < seat and runs.breaks_a_run(seats, is_free, other, size, arrival, stay))
-    }
-
-    run = runs.run_broken_by(seats, is_free, seat, size) else continue
-    if seats[seat].is_closed_during(arrival, stay) { continue }
-    if seats[seat].is_broken_during(arrival, stay) {
-      found.push(NearMiss { seat, run, remedy: :mend })
-    } else {
-      proof a_seat_is_spare(is_free, seat, run.first, run.first + size)
-      found.push(find_move(seats, kept, is_free, seat, size)
-        else NearMiss { seat, run, remedy: :all_kept })
-    }
-  }
-
-  found
+  run = runs.run_broken_by(seats, is_free, seat, size) else panic("a blamed seat breaks a run")
+  if seats[seat].is_broken_during(arrival, stay) { return NearMiss { seat, run, remedy: :mend } }
+  proof a_seat_is_spare(is_free, seat, run.first, run.first + size)
+  find_move(seats, kept, is_free, seat, size) else NearMiss { seat, run, remedy: :all_kept }
 }
 
 proof fn a_seat_is_spare(is_free: [Bool], taken: Int, first: Int, end: Int) {

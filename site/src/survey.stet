@@ -1,7 +1,7 @@
 // A season, judged as if a group had walked in at every minute of it, or of some of its dates.
-import ./availability { Availability, free_seats }
+import ./availability { Availability }
+import ./blame { Loss }
 import ./breaks { are_the_breaks, find_breaks, is_in_a_break, is_judged, judged_arrivals }
-import ./runs
 import ./seat { Seat, Stay }
 import ./span { Span }
 import ./verdict { GroupSize, Vacancy, Verdict, vacancy_at, verdict_at }
@@ -153,15 +153,6 @@ pub fn Survey.minutes_judged(self) -> Size {
   @vacancies.count(vacancy => vacancy is not none)
 }
 
-// A minute that was lost to scattering, and the seats that broke a run then. There are none if
-// every run had two or more seats in the way.
-pub data Loss { minute: Int, breakers: List<Size> }
-
-spec fn Loss.blames_rightly(self, seats: [Seat], size: Int, stay: Int) -> Bool {
-  opaque
-  runs.are_the_breakers(@breakers, seats, free_seats(seats, @minute, stay), size, @minute, stay)
-}
-
 pub fn Survey.losses(self, size: GroupSize) -> List<Loss> {
   // The headline's figure is the season's.
   claim result.size == @season_total(:scattered, size)
@@ -202,7 +193,7 @@ pub fn Survey.losses(self, size: GroupSize) -> List<Loss> {
 
     if vacancy?.verdict(size) != :scattered { continue }
     minute = @season.from + i
-    breakers = runs.breakers(@seats, availability.at(minute), size, minute, @stay)
+    breakers = blame.breakers(@seats, availability.at(minute), size, minute, @stay)
     losses.push(Loss { minute, breakers })
   }
 
