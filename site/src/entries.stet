@@ -1,12 +1,14 @@
-// Reads pasted sessions or repairs. Each line has a seat, a start and an end.
+// Reads pasted sessions or repairs. Each line has a seat, a start and an end. What's here is
+// proved, from the point where columns.stet has split a line and timestamp.stet has read its times.
 import csv
 import unicode
 import ./calendar { week }
+import ./columns { cells_of, has_a_digit }
 import ./layout { Layout }
 import ./line_endings { with_plain_endings }
 import ./problem { Problem, Unreadable }
 import ./span { Span }
-import ./timestamp { Column, Timestamp }
+import ./timestamp { Timestamp }
 import ./written {
   are_as_written, are_sound_cells, are_sound_times, are_timed_cells, cells_cover, has_both_times,
   is_listed, is_skippable, is_sound_line, is_timed_line, lasts_no_time, line_covers,
@@ -132,56 +134,6 @@ fn read_line(
   found
 }
 
-// Each line is split by itself, so that a stray quote spoils only that line.
-pub fn cells_of(line: Str, separator: csv.Separator) -> List<Text> {
-  rows = csv.rows(line, separator) catch _ {
-    fail Unreadable { reason: "This line has a stray quote or line break." }
-  }
-
-  join_dates_to_times(rows.flat_map(row => row.map(cell => Text(cell.trim()))))
-}
-
-// Some programs give a date and its time a column each, which would read as a start and an end.
-fn join_dates_to_times(take cells: List<Text>) -> List<Text> {
-  // Most lines have no date by itself, and reading their times twice would be slow.
-  if cells.all(cell => cell.has(':') or Column.of(cell) != :date) { return cells }
-
-  columns = cells.map(cell => Column.of(cell)) + List.filled(4, Column.blank)
-  if has_two_readings(columns[1], columns[2], columns[3], columns[4]) {
-    fail Unreadable {
-      reason: "These columns could be read in two ways. Put the start's date and time in one, and the end in the next.",
-    }
-  }
-
-  // Where the start's time has a column, the end's does too, so a number there isn't a remark.
-  if columns[1..5] is [:date, :clock, :date, :date | :other] and has_a_digit(cells[4]) {
-    fail Unreadable {
-      reason: "“{cells[4]}” follows the end's date, but isn't a time such as 18:30.",
-    }
-  }
-
-  for i in reverse 2..cells.size {
-    if columns[i - 1] == :date and columns[i] == :clock {
-      clock = cells.remove(i)
-      cells[i - 1].add(" {clock}")
-    }
-  }
-
-  cells
-}
-
-// These are the four columns after the seat.
-table has_two_readings(first: Column, second: Column, third: Column, fourth: Column) -> Bool {
-  // The time may be the start's, or the end.
-  :date | :clock | :blank | _      => true
-  // The blank may be the start's time, or the end.
-  :date | :blank | :date  | _      => true
-  :date | :blank | :blank | :clock => true
-  // The first time may be the start's, or the end's.
-  :date | :date  | :clock | :clock => true
-  _     | _      | _      | _      => false
-}
-
 // Returns none for a line that takes up no seat: a blank, a header, or a session of no length.
 fn read_entry(cells: [Text], line: Int, kind: Kind, layout: Layout) -> Entry? {
   // A repair is counted or refused if there's so much as a digit in its seat, its start or its end.
@@ -235,8 +187,6 @@ fn is_header(cells: [Text], layout: Layout) -> Bool {
 
   true
 }
-
-fn has_a_digit(cell: Str) -> Bool { cell.chars.any(char => unicode.is_digit(char)) }
 
 fn read_span(start_text: Str, end_text: Str, kind: Kind) -> Span? {
   claim every minute: Int {

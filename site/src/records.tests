@@ -21,11 +21,6 @@ test "a spreadsheet's tabs, quotes, headers, blanks and extra columns are unders
   expect three_seats_with(month + month).seats.map(seat => seat.sessions.size) == [0, 2, 0]
 }
 
-test "a date and its time may have a column each" {
-  line = each("1, 2026-09-04, 12:00, 13:00", "1, 2026-09-04, 12:00, 2026-09-04, 13:00")
-  expect three_seats_with(line).season == Span { from: noon, to: noon + 60 }
-}
-
 test "a repair with no end lasts, and doesn't stretch the season" {
   lounge = three_seats_with("1, 2026-09-04 12:00, 13:00", repairs: "2, 2020-01-01")
   expect lounge.season == Span { from: noon, to: noon + 60 }

@@ -3,7 +3,8 @@
 // tested.
 import csv
 import unicode
-import ./entries { Kind, cells_of, never_mended }
+import ./columns { cells_of }
+import ./entries { Kind, never_mended }
 import ./layout { Layout, is_same_name }
 import ./line_endings { with_plain_endings }
 import ./problem { Problem }
