@@ -1,7 +1,8 @@
 // What parts two banks in the list of rows.
 import test_tabs { css }
 import ./helpers { open_records, shares }
-import ./layout { Layout, Row, max_seats, reasons }
+import ./layout { Layout, Row, reasons }
+import ./ranges { max_seats }
 
 test "an aisle or a new row starts a new bank" {
   layout = Layout.read("Window: 1-3 | 4 5\n\n| 6, 7 || 8 |")

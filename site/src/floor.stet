@@ -1,5 +1,6 @@
 // The lounge from above.
-import ./layout { Row, short_name }
+import ./labels { short_name }
+import ./layout { Row }
 import ./selection
 import ./source
 import ./trial
@@ -8,9 +9,12 @@ import ./wording { percent }
 // In pixels. A floor that would need narrower desks scrolls sideways.
 const narrowest_desk = 22
 
+// In halves of a desk, which is how wide an aisle is drawn.
+fn width_of(row: Row) -> Int { row.banks.sum(bank => 2 * bank.size + 1) - 1 }
+
 // `desk` draws the seat at a position, and `below` draws what goes under a row's desks.
 pub view Floor(desk: view(Size), below: view(Row) = view(_) {}) {
-  live widest = source.lounge.rows.map(row => row.width()).max() else 0
+  live widest = source.lounge.rows.map(row => width_of(row)).max() else 0
 
   <div class="floor">
     for i, row in source.lounge.rows key i {
@@ -21,7 +25,7 @@ pub view Floor(desk: view(Size), below: view(Row) = view(_) {}) {
         style.min-width="{@widest * narrowest_desk / 2}px"
       >
         <small aria-hidden="true">{row.name}</small>
-        <div style.width="{percent(row.width(), @widest)}%">
+        <div style.width="{percent(width_of(row), @widest)}%">
           <div class="banks">
             for j, bank in row.banks key j {
               if j > 0 { <span class="aisle"></span> }

@@ -1,5 +1,5 @@
 // The seats that a plan keeps for groups.
-import ./layout { is_same_name, name_key }
+import ./names { is_same_name, name_key }
 import ./seat { Seat }
 
 // Seats are given by their positions among the lounge's. There's a flag for each, up to the last

@@ -1,5 +1,13 @@
 import test_tabs { css }
 import ./helpers { advice_in, open_records, plan_figures, time_lost }
+import ./layout { Layout }
+
+expect ["A12", "PC-014", "Sofa"].map(name => short_name(name)) == ["A12", "14", "Sofa"]
+
+test "seats are labeled by their numbers for as long as those tell them apart" {
+  expect labels_for(Layout.read("PC-01-PC-03 VIP").seats) == ["1", "2", "3", "VIP"]
+  expect labels_for(Layout.read("PC-01-PC-02 2").seats) == ["PC-01", "PC-02", "2"]
+}
 
 test "a desk has just its number, while the advice and the plan use its whole name" with test_tabs {
   set_time_limit(120s)

@@ -2,7 +2,7 @@
 import ./blame
 import ./calendar { day, periods_over }
 import ./group
-import ./layout { labels_for }
+import ./labels { labels_for }
 import ./paths
 import ./picked
 import ./position

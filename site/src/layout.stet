@@ -2,17 +2,13 @@
 import unicode
 import ./banks { adds_a_bank, are_in_bank_order, banks_of }
 import ./line_endings { with_plain_endings }
+import ./names { is_same_name, known_key, name_key }
 import ./problem { Problem, Unreadable }
+import ./ranges { max_seats, seat_names, too_many_seats }
 import ./seat { Seat }
-
-// The largest lounges have a few hundred seats, so more than this is a mistyped range.
-pub const max_seats = 1000
 
 // Each bank lists its seats by their positions among all the lounge's seats.
 pub data Row { name: Text, banks: List<List<Size>> }
-
-// In halves of a desk, which is how wide an aisle is drawn.
-pub fn Row.width(self) -> Int { @banks.sum(bank => 2 * bank.size + 1) - 1 }
 
 pub type Layout {
   pub readonly rows: List<Row> = [],
@@ -122,9 +118,6 @@ fn with_bars_for_empty_cells(row: Str) -> Text {
 
 fn is_blank(line: Str) -> Bool { unicode.trim(line).is_empty() }
 
-// Whether two names are one seat's, apart from their case, spaces and leading zeros.
-pub spec fn is_same_name(a: Str, b: Str) -> Bool { known_key(a) == known_key(b) }
-
 // A name finds its own seat, and no two seats answer to the same name.
 pub fn Layout.find(self, name: Str) -> Size? {
   claim if result is some(i) { i < @seats.size }
@@ -183,102 +176,3 @@ fn Layout.add_bank(edit self, names: [Text]) -> List<Size> {
   proof if names.size > 0 { adds_a_bank(earlier, names.map(name => Seat { name, bank })) }
   added
 }
-
-fn too_many_seats() -> Unreadable {
-  Unreadable { reason: "That's more than {max_seats.with_commas()} seats." }
-}
-
-fn seat_names(bank: Str) -> List<Text> {
-  // Korean writes a range with a tilde, and a word processor turns a hyphen into a dash.
-  plain = bank.replace("~", "-").replace("–", "-").replace("\t", ",")
-  cells = plain.split(',').list().map(cell => unicode.words(cell).join(" ")).filter(it => it != "")
-  for i in 1..cells.size {
-    if cells[i - 1].ends_with("-") or cells[i].starts_with("-") {
-      fail Unreadable {
-        reason: "A dash or a tilde can't reach across a comma or a tab. Put a range in one cell, and mark an aisle with | or an empty cell.",
-      }
-    }
-  }
-
-  var names = List<Text>()
-  for cell in cells {
-    joined = cell.replace(" -", "-").replace("- ", "-")
-    for word in joined.words() { names.append(expand(word)) }
-  }
-
-  names
-}
-
-// A name may have hyphens of its own, as PC-01 does, so a range is split at one that follows a
-// number.
-fn expand(word: Str) -> List<Text> {
-  for at, byte in word.bytes {
-    if byte == '-' and Numbered.read(word[..at]) is some(first) {
-      last = Numbered.read(word[at + 1..]) else fail not_a_range(word)
-      if not (last.prefix.is_empty() or last.prefix.equals_no_case_ascii(first.prefix)) {
-        fail not_a_range(word)
-      }
-
-      return first.through(last)
-    }
-  }
-
-  [word]
-}
-
-fn not_a_range(word: Str) -> Unreadable {
-  Unreadable { reason: "“{word}” isn't a range such as 1-6 or A1-A6." }
-}
-
-// A name that ends in a number, such as PC07.
-type Numbered { prefix: Str, number: u32, digits: Size }
-
-fn Numbered.read(name: Str) -> Numbered? {
-  start = (name.bytes.find_last_where(byte => not byte.is_digit()) else -1) + 1
-  number = try u32.of(try name[start..].parse_digits(10))
-  Numbered { prefix: name[..start], number, digits: name.size - start }
-}
-
-fn Numbered.through(self, last: Numbered) -> List<Text> {
-  distance = Int(last.number) - Int(@number)
-  if distance.abs() >= max_seats { fail too_many_seats() }
-  step = if distance < 0 { -1 } else { 1 }
-  digits = min(@digits, last.digits)
-  List.filled_by(distance.abs() + 1, i => "{@prefix}{(Int(@number) + i * step).zero_pad(digits)}")
-}
-
-// A desk has room for about three characters, so "PC-014" is labeled by its number.
-pub fn short_name(name: Str) -> Text {
-  if name.char_count() > 3 and Numbered.read(name) is some(parts) { "{parts.number}" } else { name }
-}
-
-spec fn are_all_different(names: [Text]) -> Bool {
-  every later in 0..names.size {
-    every earlier in 0..later { names[earlier] != names[later] }
-  }
-}
-
-// What to call each seat in a list that doesn't show their rows. If two short names would be the
-// same, all the seats keep their whole names.
-pub fn labels_for(seats: [Seat]) -> List<Text> {
-  claim result.size == seats.size
-  claim if are_all_different(seats.map(seat => seat.name)) { are_all_different(result) }
-
-  var labels = List<Text>()
-  for seat in seats {
-    label = short_name(seat.name)
-    if labels.has(label) { return seats.map(it => it.name) }
-    labels.push(label)
-  }
-
-  labels
-}
-
-// Spreadsheets drop leading zeros, so "pc 07" and "PC7" are the same seat.
-pub fn name_key(name: Str) -> Text {
-  lower = unicode.lower(unicode.trim(name)).replace(" ", "")
-  if Numbered.read(lower) is some(parts) { "{parts.prefix}{parts.number}" } else { lower }
-}
-
-// To a proof this is none if the call doesn't return, which lets a type's claim use it.
-fn known_key(name: Str) -> Text? { name_key(name) }

@@ -5,8 +5,9 @@ import csv
 import unicode
 import ./columns { cells_of }
 import ./entries { Kind, never_mended }
-import ./layout { Layout, is_same_name }
+import ./layout { Layout }
 import ./line_endings { with_plain_endings }
+import ./names { is_same_name }
 import ./problem { Problem }
 import ./span { Span }
 import ./timestamp { Column }
