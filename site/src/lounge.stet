@@ -1,3 +1,4 @@
+import ./entries { Entry }
 import ./layout { Row }
 import ./seat { Seat }
 import ./span { Span }
@@ -25,9 +26,11 @@ spec fn is_season_of(season: Span, seats: [Seat]) -> Bool {
     })
 }
 
-// Returns none if no seat has a session.
-pub fn season_of(seats: [Seat]) -> Span? {
-  claim if result is some(season) { is_season_of(season, seats) }
+fn season_of(seats: [Seat]) -> Span? {
+  claim match result {
+    some(season) => is_season_of(season, seats)
+    none => every seat in seats { seat.sessions.is_empty() }
+  }
 
   sessions = seats.flat_map(seat => seat.sessions)
   Span {
@@ -36,14 +39,16 @@ pub fn season_of(seats: [Seat]) -> Span? {
   }
 }
 
-pub fn Lounge.new(
-  rows: [Row],
-  take seats: List<Seat>,
-  season: Span,
-  repairs_outside: [Int] = [],
-) -> Lounge {
-  proved require is_season_of(season, seats)
+// Returns none if no seat has a session. If the seats' repairs were pasted, `repairs` has their
+// lines.
+pub fn Lounge.new(rows: [Row], take seats: List<Seat>, repairs: [Entry] = []) -> Lounge? {
+  claim match result {
+    some(lounge) => identical(lounge.seats[..], (old seats)[..])
+    none => every seat in old seats { seat.sessions.is_empty() }
+  }
 
+  season = try season_of(seats)
+  repairs_outside = repairs.filter(it => not it.span.overlaps(season)).map(it => it.line)
   Lounge { rows, seats: Frozen.of(seats), season, repairs_outside }
 }
 

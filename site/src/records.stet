@@ -95,39 +95,28 @@ fn assemble(layout: Layout, sessions: [Entry], repairs: [Entry]) -> Outcome {
 
   claim if result is :ready(lounge) { not lounge.seats.any(seat => may_be_a_stray_word(seat)) }
 
-  // The season runs from the first session's start to the last one's end.
-  claim if result is :ready(lounge) {
-    (every it in sessions {
-      lounge.season.from <= it.span.from and it.span.to <= lounge.season.to
-    })
-      and (any it in sessions { it.span.from == lounge.season.from })
-      and (any it in sessions { it.span.to == lounge.season.to })
+  lounge = Lounge(layout.rows, seats_with(layout, sessions, repairs), repairs: repairs)
+    else return :stuck("Add at least one session.")
+  if lounge.season.minutes() > max_season_days * day {
+    return :stuck(advice_on_a_long_season(lounge.season, sessions))
   }
 
-  (some(first), some(last)) = (
-    sessions.min_by(it => it.span.from),
-    sessions.max_by(it => it.span.to),
-  ) else return :stuck("Add at least one session.")
-
-  season = Span { from: first.span.from, to: last.span.to }
-  if season.minutes() > max_season_days * day {
-    return :stuck(
-      "The sessions run from {calendar.dates_label(season)}, which is over {max_season_days} days. "
-        + "Check lines {first.line} and {last.line}, or paste fewer months."
-    )
-  }
-
-  seats = seats_with(layout, sessions, repairs)
-  if seats.first_where(seat => may_be_a_stray_word(seat)) is some(stray) {
+  if lounge.seats.first_where(seat => may_be_a_stray_word(seat)) is some(stray) {
     return :stuck(
       "“{stray.name}” is in the rows, but has no session or repair. Write | for an aisle, or start a "
         + "line with its name and a colon. If it's a seat, end its name with a number."
     )
   }
 
-  prove every it in sessions { seats[it.seat].sessions.has(it.span) }
-  repairs_outside = repairs.filter(it => not it.span.overlaps(season)).map(it => it.line)
-  :ready(Lounge(layout.rows, seats, season, repairs_outside: repairs_outside))
+  :ready(lounge)
+}
+
+fn advice_on_a_long_season(season: Span, sessions: [Entry]) -> Text {
+  first = sessions.first_where(it => it.span.from == season.from)
+    else panic("a session starts the season")
+  last = sessions.first_where(it => it.span.to == season.to) else panic("a session ends the season")
+  "The sessions run from {calendar.dates_label(season)}, which is over {max_season_days} days. "
+    + "Check lines {first.line} and {last.line}, or paste fewer months."
 }
 
 // A row's name with no colon, or a word for an aisle, would count as a seat that's always free.

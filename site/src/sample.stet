@@ -4,7 +4,7 @@ import random
 import time
 import ./calendar { day, hour, week }
 import ./layout { Layout }
-import ./lounge { Lounge, season_of }
+import ./lounge { Lounge }
 import ./seat { Seat }
 import ./span { Span }
 
@@ -58,8 +58,7 @@ pub fn sample_season() -> Lounge {
     }
   }
 
-  season = season_of(simulation.seats) else panic("the sample has sessions")
-  Lounge(layout.rows, simulation.seats, season)
+  Lounge(layout.rows, simulation.seats) else panic("the sample has sessions")
 }
 
 fn seats_with_repairs(layout: Layout) -> List<Seat> {
