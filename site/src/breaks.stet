@@ -1,8 +1,8 @@
-// Records can't say when the lounge was closed, so a long time with no session stands for that.
+// Records can't say when the lounge was open, so a long time with no session is left out as a
+// break.
 import ./calendar { hour }
-import ./seat { Seat, Stay, rule_out }
+import ./seat { Seat, Stay, rule_out, seats_in_use }
 import ./span { Span }
-import ./visit { seats_in_use }
 
 pub const shortest_break = 5 * hour
 
@@ -43,7 +43,7 @@ pub spec fn are_the_breaks(spans: [Span], seats: [Seat], season: Span) -> Bool {
 pub fn find_breaks(seats: [Seat], season: Span) -> List<Span> {
   claim are_the_breaks(result, seats, season)
 
-  // No minute in which someone played is ever left out as closed.
+  // No minute in which someone played is ever left out as a break.
   claim every found in result {
     every seat in seats {
       every session in seat.sessions { not session.overlaps(found) }

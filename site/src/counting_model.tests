@@ -140,16 +140,16 @@ fn look(gaps: [Gap], free: [Bool], size: Friends) -> Finding {
 }
 
 // Whether each minute of the three weeks is in five hours or more between two sessions.
-fn closed_minutes(sessions: [Use]) -> List<Bool> {
-  var is_closed = List.filled(minutes_modeled, false)
+fn minutes_in_breaks(sessions: [Use]) -> List<Bool> {
+  var is_in_a_break = List.filled(minutes_modeled, false)
   for use in sessions {
     if sessions.any(other => other.start() <= use.end() < other.end()) { continue }
     next =
       sessions.map(other => other.start()).filter(start => start > use.end()).min() else continue
-    if next - use.end() >= 300 { is_closed[use.end()..next].fill(true) }
+    if next - use.end() >= 300 { is_in_a_break[use.end()..next].fill(true) }
   }
 
-  is_closed
+  is_in_a_break
 }
 
 // There's a finding for each arrival from `start` on, which is none if it isn't judged, and a tally
@@ -172,9 +172,9 @@ fn History.model(self, size: Friends, stay: Length, picked: Picked = every_day) 
   var findings = List<Finding?>(), hours = List.filled(21 * 24, Tally {})
   var seats = List.filled_by(@seat_count(), seat => Culprit { seat })
   var seen = Map<List<Bool>, Finding>()
-  is_closed = closed_minutes(sessions.map(((_, use)) => use))
+  is_in_a_break = minutes_in_breaks(sessions.map(((_, use)) => use))
   for arrival in start..end - stay + 1 {
-    if not picked.has(arrival) or is_closed[arrival..arrival + stay].has(true) {
+    if not picked.has(arrival) or is_in_a_break[arrival..arrival + stay].has(true) {
       findings.push(none)
       continue
     }

@@ -4,7 +4,7 @@ import ./lounge { Lounge }
 const most_named = 5
 
 pub view Notes(lounge: Lounge, is_stale: Bool = false) {
-  live unused = lounge.seats.filter(seat => seat.has_no_record()).map(seat => seat.name)
+  live unused = lounge.seats.filter(seat => seat.is_unused()).map(seat => seat.name)
   live lines = lounge.repairs_outside.map(line => "{line}")
 
   if @unused.size + @lines.size > 0 {

@@ -2,7 +2,6 @@
 import fields
 import extra/data_table
 import ./calendar { duration_label }
-import ./effect { Effect }
 import ./group
 import ./picked
 import ./survey { Survey }

@@ -3,7 +3,7 @@ import ./calendar { weekdays }
 import ./comparison { Comparison }
 import ./floor { SeatPicker }
 import ./outcome { PlanOutcome }
-import ./plan { EndHour, PartySize, StartHour, Terms, Weekday }
+import ./plan { Terms, Weekday }
 import ./trial
 
 pub view Planner() {

@@ -122,7 +122,7 @@ fn advice_on_a_long_season(season: Span, sessions: [Entry]) -> Text {
 // A row's name with no colon, or a word for an aisle, would count as a seat that's always free.
 fn may_be_a_stray_word(seat: Seat) -> Bool {
   is_numbered = seat.name.bytes.last()?.is_digit() else false
-  not is_numbered and seat.has_no_record()
+  not is_numbered and seat.is_unused()
 }
 
 fn seats_with(layout: Layout, sessions: [Entry], repairs: [Entry]) -> List<Seat> {

@@ -4,10 +4,10 @@ import ./breaks { breaks_ignore_seating, is_in_a_break }
 import ./kept { Kept }
 import ./party { Party, are_separate, is_in_any, parties_of }
 import ./plan { Terms }
-import ./seat { Seat }
+import ./seat { Seat, seats_in_use }
 import ./seating { Seating, are_in_order }
 import ./span { Span }
-import ./visit { Visit, seats_in_use, visits_to }
+import ./visit { Visit, visits_to }
 
 part replay_lemmas
 

@@ -4,9 +4,9 @@ import ./blame { are_the_breakers, breakers }
 import ./kept { Kept, none_kept }
 import ./runs { Run }
 import ./seat { Seat, Stay }
+import ./span { covers }
 import ./survey { Survey }
 import ./verdict { GroupSize, Vacancy, Verdict, longest_run_decides, verdict_at }
-import ./visit { covers }
 
 pub table SeatState | label: Str {
   free              | "Free"

@@ -1,6 +1,6 @@
 // One computer, and when it was free.
 import ./plan { Terms }
-import ./span { Span }
+import ./span { Span, covers }
 
 // How many minutes a group means to stay.
 pub type Stay = Int where it >= 1
@@ -16,7 +16,8 @@ pub data Seat {
   closed_by: Terms? = none,
 }
 
-pub fn Seat.has_no_record(self) -> Bool { @sessions.is_empty() and @repairs.is_empty() }
+// Whether the records never mention the seat.
+pub fn Seat.is_unused(self) -> Bool { @sessions.is_empty() and @repairs.is_empty() }
 
 // This is what "free" means in every claim: nobody is playing, the computer works, and the seat
 // isn't closed.
@@ -44,6 +45,10 @@ pub spec fn Seat.is_closed_at(self, minute: Int) -> Bool {
 
 pub spec fn Seat.is_ever_closed(self, arrival: Int, stay: Int) -> Bool {
   any minute in arrival..arrival + stay { @is_closed_at(minute) }
+}
+
+pub spec fn seats_in_use(seats: [Seat], minute: Int) -> Int {
+  seats.count(seat => covers(seat.sessions, minute))
 }
 
 spec fn is_clear_of(spans: [Span], arrival: Int, stay: Int) -> Bool {

@@ -1,6 +1,6 @@
 // Who sits where during a replay. No seat ever has two visits at once.
-import ./span { Span }
-import ./visit { Visit, are_all_apart, covers }
+import ./span { Span, covers }
+import ./visit { Visit, are_all_apart }
 
 pub spec fn are_in_order(spans: [Span]) -> Bool {
   every later in 0..spans.size {

@@ -14,6 +14,10 @@ pub fn Span.has(self, minute: Int) -> Bool { @from <= minute < @to }
 
 pub fn Span.overlaps(self, other: Span) -> Bool { @from < other.to and other.from < @to }
 
+pub spec fn covers(spans: [Span], minute: Int) -> Bool {
+  any span in spans { span.from <= minute < span.to }
+}
+
 // Joins each stretch of consecutive minutes into a span.
 pub fn join_minutes(minutes: [Int]) -> List<Span> {
   claim every minute: Int { result.any(span => span.has(minute)) == minutes.has(minute) }

@@ -121,7 +121,7 @@ view Strip(label: Str, hours: [Tally], tips: [Text], marked_day: Int? = none, on
   // The focus follows `current`, but mustn't jump here as the page opens.
   var has_moved = false
 
-  fn press(event: KeyEvent) {
+  fn handle_key(event: KeyEvent) {
     if event.ctrl or event.meta or event.alt { return }
     wanted = match event.key {
       "ArrowLeft" => @current - 1
@@ -143,7 +143,7 @@ view Strip(label: Str, hours: [Tally], tips: [Text], marked_day: Int? = none, on
     role="listbox"
     aria-label={label}
     aria-orientation="horizontal"
-    on.keydown={press(event)}
+    on.keydown={handle_key(event)}
   >
     for day in 0..7 {
       <div class="day" role="presentation" class.marked={marked_day == day}>

@@ -37,7 +37,7 @@ spec fn is_right(
 }
 
 // A stay that would outlast the season isn't judged, since the records can't say how it ends. Nor
-// is one that meets a break, when the lounge may have been closed.
+// is one that meets a break, when the lounge may not have been open.
 pub fn Survey.new(seats: Frozen<List<Seat>>, season: Span, stay: Stay) -> Survey {
   claim identical(result.seats, seats) and result.stay == stay and result.season == season
   claim result.dates == season
@@ -178,7 +178,7 @@ pub fn Survey.losses(self, size: GroupSize) -> List<Loss> {
   // No seat is blamed for a group that arrives outside the dates.
   claim every loss in result { @dates.from <= loss.minute < @dates.to }
 
-  // No seat is blamed for a stay during which the lounge may have been closed.
+  // No seat is blamed for a stay that meets a break.
   claim every loss in result {
     every minute in loss.minute..loss.minute + @stay { not is_in_a_break(@seats, @season, minute) }
   }

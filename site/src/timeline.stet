@@ -102,16 +102,16 @@ const tap_reach = 10.0
 type Gesture = unsure | dragging | scrolling
 
 // Where a pointer went down, in the window, and the minute that the cursor was at.
-data Press { pointer: Int, x: F64, y: F64, minute: Int, gesture: Gesture }
+data HeldPointer { pointer: Int, x: F64, y: F64, minute: Int, gesture: Gesture }
 
 // This lies over the charts, and marks the group's arrival and its stay.
 view Scrubber(label: Str) {
-  var held: Press? = none
+  var held: HeldPointer? = none
 
   fn start(pointer: PointerEvent) {
     @held = none
     if pointer.button != 0 { return }
-    @held = Press {
+    @held = HeldPointer {
       pointer: pointer.id,
       x: pointer.client_x,
       y: pointer.client_y,
@@ -126,7 +126,7 @@ view Scrubber(label: Str) {
     was = @held else return
     if was.pointer != pointer.id { return }
     gesture = was.gesture_at(pointer)
-    @held = Press { ..was, gesture }
+    @held = HeldPointer { ..was, gesture }
     if gesture == :dragging { follow(pointer) }
   }
 
@@ -155,7 +155,7 @@ view Scrubber(label: Str) {
     on.pointerup={lift(event)}
     on.pointercancel={cancel()}
     on.dblclick={position.zoom_in()}
-    on.keydown={press(event)}
+    on.keydown={handle_key(event)}
   >
     <span
       class="stay"
@@ -165,7 +165,7 @@ view Scrubber(label: Str) {
   </div>
 }
 
-fn Press.gesture_at(self, pointer: PointerEvent) -> Gesture {
+fn HeldPointer.gesture_at(self, pointer: PointerEvent) -> Gesture {
   (across, down) = ((pointer.client_x - @x).abs(), (pointer.client_y - @y).abs())
   if @gesture == :dragging or max(across, down) <= tap_reach { return @gesture }
   if across > down { :dragging } else { :scrolling }
@@ -177,7 +177,7 @@ fn follow(pointer: PointerEvent) {
   position.move_to(position.shown.from + offset)
 }
 
-fn press(event: KeyEvent) {
+fn handle_key(event: KeyEvent) {
   if event.ctrl or event.meta or event.alt { return }
   match event.key {
     "ArrowLeft" => position.move_by(-position.zoom.step)

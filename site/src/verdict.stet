@@ -9,7 +9,7 @@ pub type GroupSize = Size where it >= 1
 pub type Verdict = together | scattered | full
 
 // Whether a group can have `size` seats from `first` on: there's no aisle among them, and at no
-// minute of the stay is any of them taken or broken.
+// minute of the stay is any of them taken, broken or closed to the group.
 spec fn can_sit(seats: [Seat], first: Int, size: Int, arrival: Int, stay: Int) -> Bool {
   0 <= first and first + size <= seats.size and every i in first..first + size {
     seats[i].bank == seats[first].bank and seats[i].is_free_for(arrival, stay)
@@ -26,7 +26,9 @@ pub spec fn verdict_at(seats: [Seat], size: Int, arrival: Int, stay: Int) -> Ver
   if seats.count(seat => seat.is_free_for(arrival, stay)) >= size { :scattered } else { :full }
 }
 
-// An owner is never told to rearrange a lounge that was simply too busy.
+// This is the brief's third rule: an owner is never told to rearrange a lounge that was simply too
+// busy. Nothing has to call it. It's proved of `verdict_at`, so it holds of the totals, the strips
+// and the floor, which are all proved to give that verdict.
 pub proof fn scattered_means_enough_seats(
   seats: [Seat],
   size: Int,
@@ -85,7 +87,9 @@ pub proof fn longest_run_decides(seats: [Seat], free: [Bool], run: Run, arrival:
   }
 }
 
-// The floor and the season work out a minute separately. Each is true of it, so they agree.
+// The floor and the season work out a minute separately, and each is proved to be true of it. This
+// says that only one vacancy can be, so the floor's free seats and longest run are those in the
+// plots. Nothing has to call it either.
 pub proof fn true_vacancies_agree(a: Vacancy, b: Vacancy, seats: [Seat], arrival: Int, stay: Int) {
   require a.is_true_of(seats, arrival, stay) and b.is_true_of(seats, arrival, stay)
   claim a == b

@@ -1,6 +1,6 @@
 // A visit is one seat's unbroken stretch of sessions, touching or overlapping.
 import ./seat { Seat }
-import ./span { Span }
+import ./span { Span, covers }
 
 pub data Visit { seat: Size, span: Span }
 
@@ -12,14 +12,6 @@ pub spec fn are_all_apart(visits: [Visit]) -> Bool {
         or not visits[earlier].span.overlaps(visits[later].span)
     }
   }
-}
-
-pub spec fn covers(spans: [Span], minute: Int) -> Bool {
-  any span in spans { span.from <= minute < span.to }
-}
-
-pub spec fn seats_in_use(seats: [Seat], minute: Int) -> Int {
-  seats.count(seat => covers(seat.sessions, minute))
 }
 
 // Whether each ends before the next starts, with time between them.

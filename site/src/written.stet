@@ -53,7 +53,7 @@ pub spec fn are_as_written(spans: [Span], name: Str, text: Str, problems: [Probl
 }
 
 // No column has a seat, a date or a time, and the first three that aren't blank have no digit.
-pub spec fn has_no_record(cells: [Text], layout: Layout) -> Bool {
+spec fn is_blank_or_a_header(cells: [Text], layout: Layout) -> Bool {
   every i, cell in cells {
     cell.is_empty()
       or (layout.find(cell) is none
@@ -76,7 +76,7 @@ pub spec fn lasts_no_time(start_text: Str, end_text: Str) -> Bool {
 }
 
 pub spec fn may_go_unmentioned(cells: [Text], kind: Kind, layout: Layout) -> Bool {
-  has_no_record(cells, layout)
+  is_blank_or_a_header(cells, layout)
     or (kind == :session and cells.size >= 3 and lasts_no_time(cells[1], cells[2]))
 }
 
