@@ -337,9 +337,9 @@ plan.
 
 | | The sample: 60 seats, 13 weeks | 200 seats, six months | 1,000 seats, 399 days |
 |-|-|-|-|
-| A change of size | 0.4 s | 1.6 s | |
+| A change of size | 0.4 s | 1.6 s | 10 s |
 | A change of dates, which is quicker for fewer | up to 0.3 s | | 1 to 7 s |
-| A change to the plan, "As recorded" | 0.3 s | under 2 s | 15 s |
+| A change to the plan, "As recorded" | 0.3 s | under 2 s | 15 to 25 s |
 | A change to the plan, "With the plan" | 0.5 s | 3.6 s | 53 s |
 
 At 200 seats, pasting took 9 s, showing the records 8 s and a change of stay 3.5 s. "With the plan"
